@@ -4,11 +4,14 @@ import io
 import system
 import ./bridges { Bridge }
 import ./description
+import ./logs { BridgeLog }
 
 // Rebuilds drawbridge openings from controller logs, and finds the movements that are slowing down.
-data Options { description: cli.File }
+data Options { description: cli.File, logs: LogFiles }
 
-Options is cli.Cli { description as "DESCRIPTION" }
+type LogFiles = List<cli.FileOrDash> where it.size > 0
+
+Options is cli.Cli { description as "DESCRIPTION", logs as "LOG" }
 
 type BadInput { message: Text }
 
@@ -19,6 +22,23 @@ fn read_description(file: cli.File) -> List<Bridge> {
   }
 }
 
+fn read_logs(files: [cli.FileOrDash], city: [Bridge]) -> List<BridgeLog> {
+  var city_logs = city.map(bridge => BridgeLog.new(bridge))
+  for file in files {
+    var reader = logs.FileReader.new()
+    io.reader_or_stdin(file.path())
+        .each_line(line => reader.add_line(line, city, edit city_logs)) catch e {
+      fail match e {
+        logs.BadRow(row) => BadInput { message: "{file.text()}:{row.line}: {row.message}" }
+        io.Error(reason) => BadInput { message: reason.unquoted() }
+      }
+    }
+  }
+
+  for edit log in city_logs { log.tidy() }
+  city_logs
+}
+
 fn report_error(exit_code: u8, message: Str) -> u8 {
   io.report(exit_code, "drawbridge: {system.unquoted_line(message)}")
 }
@@ -26,6 +46,10 @@ fn report_error(exit_code: u8, message: Str) -> u8 {
 fn main() -> u8 {
   options = cli.read<Options>("drawbridge") catch e { return cli.report(e) }
   city = read_description(options.description) catch e { return report_error(2, e.message) }
-  for bridge in city { Console.print("{bridge.name}: {bridge.parts.size} parts") }
+  city_logs = read_logs(options.logs, city) catch e { return report_error(2, e.message) }
+  for index, bridge in city {
+    Console.print("{bridge.name}: {city_logs[index].events.sum(events => events.size)} events")
+  }
+
   0
 }

@@ -3,5 +3,5 @@
 set -eu
 examples=$(dirname "$0")/../examples
 
-"$PROGRAM" "$examples/harbour.txt" | grep -q 'harbour: 6 parts'
+"$PROGRAM" "$examples/harbour.txt" "$examples/morning.csv" | grep -q 'harbour: 68 events'
 "$PROGRAM" --help | grep -q usage

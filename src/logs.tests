@@ -1,0 +1,53 @@
+import ./description
+
+const header = "time,bridge,part,event,wind\n"
+
+fn read_files(files: [Str]) -> BridgeLog {
+  city = description.parse("bridge b\nlights lights\ndeck leaf") catch _ { panic("it's valid") }
+  var logs = [BridgeLog.new(city[0])]
+  for file in files {
+    var reader = FileReader.new()
+    for line in file.lines() { reader.add_line(line, city, edit logs) }
+  }
+
+  logs[0].tidy()
+  logs[0]
+}
+
+test "files may overlap, come in any order and use any offset" {
+  early = "1970-01-01T00:00:01.5Z,b,leaf,raising,\n1970-01-01T00:00:01.5Z,b,leaf,stopped,\n"
+  late = "1970-01-01T01:00:09+01:00,b,leaf,lowering,\n"
+  expect read_files([header + late + early, header + early]).events[1] == [
+    Event { time: 1500, signal: :start(:river) },
+    Event { time: 1500, signal: :stop },
+    Event { time: 9000, signal: :start(:road) },
+  ]
+}
+
+test "wind comes beside an event, or in a file of its own" {
+  log = read_files([
+    "{header}1970-01-01T00:00:02Z,b,lights,on,3.5",
+    "wind,bridge,time\n7,b,1970-01-01T00:00:01Z\n,b,1970-01-01T00:00:03Z",
+  ])
+  expect log.wind.map(reading => (reading.time, reading.speed)) == [(1000, 7.0), (2000, 3.5)]
+  expect log.events[0] == [Event { time: 2000, signal: :switch(:river) }]
+}
+
+fn refusal(file: Str) -> Text {
+  _ = read_files([file]) catch e { return "{e.line}: {e.message}" }
+  "accepted"
+}
+
+const row = "time,bridge,part,event,wind\n2026-03-01T08:00:00Z"
+
+test refusal {
+  "{row},c,leaf,up,"                    => "2: the description has no bridge named `c`"
+  "{row},b,gate,up,"                    => "2: b has no part named `gate`"
+  "{row},b,,up,"                        => "2: b has no part named ``"
+  "{row},b,lights,stopped,"             => "2: lights (lights) has no event `stopped`"
+  "{row},b,leaf,up,-1"                  => "2: expected a wind speed from 0 to 150 m/s"
+  "{row},b,leaf,up,999"                 => "2: expected a wind speed from 0 to 150 m/s"
+  "{row},b,leaf,up,NaN"                 => "2: expected a wind speed from 0 to 150 m/s"
+  "{row},b,\"leaf,up,\n"                => "2: a quote isn't closed"
+  "time,bridge\n2026-03-01T08:00:00Z,b" => "2: the header has no column named `part`"
+}
