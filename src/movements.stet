@@ -1,0 +1,193 @@
+// Follows one part through its events, to find its movements and the holes in its log.
+import ./bridges { Action, End }
+import ./logs { Event }
+import ./spans { Instant, Span }
+
+// `arrives` says whether the part is taken to be at the end that it was heading for.
+pub table Outcome | arrives: Bool | text: Str {
+  full            | true          | "full travel"
+  completed       | true          | "completed from partway"
+  stopped         | false         | "stopped"
+  reversed        | false         | "reversed"
+  switched        | true          | ""
+  unknown         | true          | "not fully logged"
+}
+
+pub data Movement { action: Action, span: Span, outcome: Outcome }
+
+pub table Flaw | text: Str {
+  no_start     | "finished a movement whose start isn't logged"
+  no_end       | "began a movement whose end isn't logged"
+  no_return    | "set out for where it already was, so a movement isn't logged"
+  unfinished   | "isn't back when the log ends"
+}
+
+// A hole in the log. It showed at `time`, and the missing lines are taken to be within `span`.
+pub data Hole { flaw: Flaw, time: Instant, span: Span }
+
+// `away` has the times when the part wasn't at rest at its road end.
+pub data Trace { movements: List<Movement> = [], holes: List<Hole> = [], away: List<Span> = [] }
+
+// A part is `presumed` to be at an end if it's probably there, but the log didn't see it arrive.
+type Pose = at(End) | presumed(End) | between | moving(Run)
+
+data Run { toward: End, start: Instant, is_from_end: Bool }
+
+data Ended { toward: End, start: Instant, outcome: Outcome }
+
+// What one event does to a part.
+data Step { pose: Pose, ended: Ended? = none, flaw: Flaw? = none }
+
+fn Pose.rests_at(self, end: End) -> Bool { self == :at(end) or self == :presumed(end) }
+
+fn step_while_moving(run: Run, event: Event) -> Step {
+  ended = Ended { toward: run.toward, start: run.start, outcome: :unknown }
+  match event.signal {
+    :stop => Step { pose: :between, ended: Ended { ..ended, outcome: :stopped } }
+    :arrive(end) if end == run.toward => Step {
+      pose: :at(end),
+      ended: Ended { ..ended, outcome: if run.is_from_end { :full } else { :completed } },
+    }
+    :arrive(end) | :switch(end) => Step {
+      pose: :at(end),
+      ended: Ended { ..ended, toward: end },
+      flaw: :no_start,
+    }
+    :start(toward) => {
+      pose = Pose.moving(Run { toward, start: event.time, is_from_end: false })
+      if toward == run.toward { return Step { pose, ended, flaw: :no_end } }
+      Step { pose, ended: Ended { ..ended, outcome: :reversed } }
+    }
+  }
+}
+
+fn step_while_still(pose: Pose, event: Event) -> Step {
+  match event.signal {
+    :start(toward) => Step {
+      pose: :moving(Run { toward, start: event.time, is_from_end: pose == :at(toward.opposite()) }),
+      flaw: if pose.rests_at(toward) { :no_return } else { none },
+    }
+    :switch(toward) => Step {
+      pose: :at(toward),
+      ended: Ended { toward, start: event.time, outcome: :switched },
+      flaw: if pose.rests_at(toward) { :no_return } else { none },
+    }
+    :arrive(end) if pose.rests_at(end) => Step { pose: :at(end) }  // A limit switch may bounce.
+    :arrive(end) => Step {
+      pose: :at(end),
+      ended: Ended { toward: end, start: event.time, outcome: :unknown },
+      flaw: :no_start,
+    }
+    :stop => Step { pose: if pose is :at(end) { :presumed(end) } else { pose }, flaw: :no_start }
+  }
+}
+
+// Where the lines that are missing before `now` belong: just before it if the part had been at its
+// road end, and otherwise just after its last event, which may be closures ago.
+fn hole_span(pose: Pose, last_event: Instant?, now: Instant, lost_after_ms: Size) -> Span {
+  last = last_event else return Span { start: now - lost_after_ms, end: now }
+  if pose.rests_at(:road) {
+    return Span { start: max(last, now - lost_after_ms), end: now }
+  }
+
+  Span { start: last, end: min(now, last + lost_after_ms) }
+}
+
+// Records a movement whose end isn't logged. `now` is the part's next event, or the log's end.
+fn Trace.lose(edit self, part: Size, run: Run, now: Instant, lost_after_ms: Size) {
+  action = Action { part, toward: run.toward }
+  @movements.push(Movement {
+    action,
+    span: Span { start: run.start, end: run.start },
+    outcome: :unknown,
+  })
+
+  span = Span { start: run.start, end: min(now, run.start + lost_after_ms) }
+  @holes.push(Hole { flaw: :no_end, time: run.start, span })
+}
+
+// Whether the part is known to be at rest at `end` after its first `count` events.
+spec fn has_arrived(events: [Event], count: Int, end: End) -> Bool {
+  if count == 0 { return end is :road }
+  0 < count <= events.size
+    and (events[count - 1].signal == :arrive(end) or events[count - 1].signal == :switch(end))
+}
+
+// Whether the part left one end at events[at], and its very next event was to reach the other.
+spec fn is_unbroken(events: [Event], at: Int, movement: Movement) -> Bool {
+  0 <= at < events.size - 1
+    and has_arrived(events, at, movement.action.toward.opposite())
+    and events[at] == Event { time: movement.span.start, signal: :start(movement.action.toward) }
+    and events[at + 1] == Event { time: movement.span.end, signal: :arrive(movement.action.toward) }
+}
+
+// `events` are the part's own, in order of time, and none is after `log_end`. A movement that goes
+// on for longer than `lost_after_ms` is taken to have lost its end.
+pub fn follow(part: Size, events: [Event], log_end: Instant, lost_after_ms: Size) -> Trace {
+  // A movement that was stopped, reversed or resumed is never called a full travel.
+  claim every movement in result.movements {
+    if movement.outcome is :full {
+      any at in 0..events.size { is_unbroken(events, at, movement) }
+    }
+  }
+
+  var found = Trace {}, pose = Pose.at(:road)
+  for index, event in events {
+    invariant if pose is :at(end) { has_arrived(events, index, end) }
+    invariant if pose is :moving(run) and run.is_from_end {
+      index > 0
+        and has_arrived(events, index - 1, run.toward.opposite())
+        and events[index - 1] == Event { time: run.start, signal: :start(run.toward) }
+    }
+
+    invariant every movement in found.movements {
+      if movement.outcome is :full {
+        any at in 0..events.size { is_unbroken(events, at, movement) }
+      }
+    }
+
+    if pose is :moving(run) and event.time - run.start > lost_after_ms {
+      found.lose(part, run, event.time, lost_after_ms)
+      pose = :presumed(run.toward)
+    }
+
+    step = if pose is :moving(run) {
+      step_while_moving(run, event)
+    } else {
+      step_while_still(pose, event)
+    }
+
+    last_event = events.get(index - 1)?.time
+    if step.flaw is some(flaw) {
+      span = hole_span(pose, last_event, event.time, lost_after_ms)
+      found.holes.push(Hole { flaw, time: event.time, span })
+    } else if last_event is some(start) and not pose.rests_at(:road) {
+      found.away.push(Span { start, end: event.time })
+    }
+
+    if step.ended is some(ended) {
+      movement = Movement {
+        action: Action { part, toward: ended.toward },
+        span: Span { start: ended.start, end: event.time },
+        outcome: ended.outcome,
+      }
+
+      prove if movement.outcome is :full { is_unbroken(events, index - 1, movement) }
+      found.movements.push(movement)
+    }
+
+    pose = step.pose
+  }
+
+  if pose is :moving(run) {
+    found.lose(part, run, log_end, lost_after_ms)
+    pose = :presumed(run.toward)
+  }
+
+  if events.last() is some(last) and not pose.rests_at(:road) {
+    span = Span { start: last.time, end: log_end }
+    found.holes.push(Hole { flaw: :unfinished, time: log_end, span })
+  }
+
+  found
+}
