@@ -3,6 +3,7 @@ import cli
 import io
 import system
 import ./bridges { Bridge }
+import ./closures
 import ./description
 import ./logs { BridgeLog }
 
@@ -48,7 +49,8 @@ fn main() -> u8 {
   city = read_description(options.description) catch e { return report_error(2, e.message) }
   city_logs = read_logs(options.logs, city) catch e { return report_error(2, e.message) }
   for index, bridge in city {
-    Console.print("{bridge.name}: {city_logs[index].events.sum(events => events.size)} events")
+    history = closures.rebuild(bridge, city_logs[index], 300_000)
+    Console.print("{bridge.name}: {history.closures.size} closures")
   }
 
   0

@@ -20,7 +20,7 @@ fn refused(message: Str) -> CommandResult {
 test "input is read, or refused with its file and line" with scenarios {
   with_tool(() => {
     expect run_command("harbour.txt morning.csv")
-      == CommandResult { stdout: "harbour: 68 events\n" }
+      == CommandResult { stdout: "harbour: 3 closures\n" }
     expect run_command("x morning.csv") == refused("x: no such file or folder")
     expect run_command("harbour.txt x") == refused("x: no such file or folder")
 

@@ -19,6 +19,7 @@ pub table Flaw | text: Str {
   no_start     | "finished a movement whose start isn't logged"
   no_end       | "began a movement whose end isn't logged"
   no_return    | "set out for where it already was, so a movement isn't logged"
+  overran      | "reversed after far longer than a full travel: it stalled, or its end isn't logged"
   unfinished   | "isn't back when the log ends"
 }
 
@@ -106,6 +107,17 @@ fn Trace.lose(edit self, part: Size, run: Run, now: Instant, lost_after_ms: Size
   @holes.push(Hole { flaw: :no_end, time: run.start, span })
 }
 
+// When an arrival is lost, the next movement looks like a reversal. Its length gives it away, since
+// it took over half as long again as the part's median full travel.
+fn overrun_holes(movements: [Movement], toward: End) -> List<Hole> {
+  alike = movements.filter(movement => movement.action.toward == toward)
+  travels = alike.filter(it => it.outcome is :full).map(it => it.span.length_ms()).sorted()
+  usual = travels.get(travels.size / 2) else return []
+  alike
+    .filter(it => it.outcome is :reversed and it.span.length_ms() > usual + usual / 2)
+    .map(it => Hole { flaw: :overran, time: it.span.start, span: it.span })
+}
+
 // Whether the part is known to be at rest at `end` after its first `count` events.
 spec fn has_arrived(events: [Event], count: Int, end: End) -> Bool {
   if count == 0 { return end is :road }
@@ -189,5 +201,6 @@ pub fn follow(part: Size, events: [Event], log_end: Instant, lost_after_ms: Size
     found.holes.push(Hole { flaw: :unfinished, time: log_end, span })
   }
 
+  for toward in End.all { found.holes.append(overrun_holes(found.movements, toward)) }
   found
 }

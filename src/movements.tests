@@ -51,6 +51,10 @@ test outline {
     "completed 510-540, full 550-610, no_start! 400-500"
   "500 lowering, 560 down"                       => "completed 500-560, no_return! 400-500"
   "0 on, 800 on, 900 off"                        => "switched 0-0, switched 800-800, switched 900-900, no_return! 0-100"
+  "0 raising, 60 up, 70 lowering, 130 down, 200 raising, 291 lowering, 351 down" =>
+    "full 0-60, full 70-130, reversed 200-291, completed 291-351, overran! 200-291"
+  "0 raising, 60 up, 70 lowering, 130 down, 200 raising, 290 lowering, 350 down" =>
+    "full 0-60, full 70-130, reversed 200-290, completed 290-350"
   "950 raising"                                  => "unknown 950-950, no_end! 950-999, unfinished! 950-999"
 }
 

@@ -1,0 +1,61 @@
+import ./samples
+
+fn history_of(script: Str) -> History {
+  bridge = samples.bridge(samples.parts)
+  rebuild(bridge, samples.log(bridge, script), samples.lost_after_ms)
+}
+
+fn outline(script: Str) -> Text {
+  history_of(script).closures
+    .map(closure => {
+      end = if closure.is_in_doubt() { "?" } else { "{closure.span.end / 1000}" }
+      "{closure.began() / 1000}-{end} ({closure.movements.size})"
+    })
+    .join(", ")
+}
+
+const lift = "20 leaf raising, 30 leaf up, 40 leaf lowering, 50 leaf down"
+const shut = "0 lights on, 5 gate lowering, 10 gate down, 20 leaf raising, 30 leaf up, 40 leaf lowering, 50 leaf down"
+const second_lift = "2000 leaf raising, 2010 leaf up, 2020 leaf lowering, 2030 leaf down, 2040 gate raising, 2045 gate up, 2050 lights off"
+
+test outline {
+  ""                      => ""
+  lift                    => "20-50 (2)"
+
+  // A second lift belongs to the same closure, however near the road came to reopening.
+  "{shut}, {second_lift}" => "0-2050 (8)"
+  "{shut}, 60 gate raising, 62 gate lowering, 64 gate down, {second_lift}" => "0-2050 (10)"
+  "{shut}, 60 gate raising, 65 gate up, 70 gate lowering, 75 gate down, {second_lift}" => "0-2050 (10)"
+  "{shut}, 60 lights off, 1990 lights on, {second_lift}" => "0-2050 (10)"
+  "0 lights on, 9 lights off, 9 lights on, 20 lights off" => "0-20 (4)"
+
+  // One second of open road makes two closures.
+  "0 lights on, 9 lights off, 10 lights on, 20 lights off" => "0-9 (2), 10-20 (2)"
+
+  // A lock doesn't close the road.
+  "0 bolt unlocking, 5 bolt unlocked, {lift}, 90 bolt locking, 95 bolt locked" => "20-50 (2)"
+}
+
+test "whichever line is lost, its closure is in doubt and its neighbours aren't" {
+  var middle = samples.plain_closure(3600)
+  middle.remove(each(0..14))
+  script = samples.plain_closure(0) + middle + samples.plain_closure(7200)
+  history = history_of(script.join(","))
+  expect history.closures.map(closure => closure.is_in_doubt()) == [false, true, false]
+  expect history.closures[2].span == Span { start: 7_200_000, end: 7_400_000 }
+}
+
+test "a log that begins or ends partway through a closure has that one in doubt" {
+  cut = each(1..14)
+  script = samples.plain_closure(0)[cut..]
+    + samples.plain_closure(3600)
+    + samples.plain_closure(7200)[..cut]
+  expect history_of(script.join(",")).closures.map(closure => closure.is_in_doubt())
+    == [true, false, true]
+}
+
+test "an outage partway through a closure doesn't swallow the next one" {
+  script = samples.plain_closure(0)[..each(1..14)] + samples.plain_closure(86_400)
+  expect history_of(script.join(",")).closures.map(closure => closure.is_in_doubt())
+    == [true, false]
+}
