@@ -9,7 +9,7 @@ fn outline(script: Str) -> Text {
   history_of(script).closures
     .map(closure => {
       end = if closure.is_in_doubt() { "?" } else { "{closure.span.end / 1000}" }
-      "{closure.began() / 1000}-{end} ({closure.movements.size})"
+      "{closure.began() / 1000}-{end} ({closure.steps.size})"
     })
     .join(", ")
 }
@@ -58,4 +58,28 @@ test "an outage partway through a closure doesn't swallow the next one" {
   script = samples.plain_closure(0)[..each(1..14)] + samples.plain_closure(86_400)
   expect history_of(script.join(",")).closures.map(closure => closure.is_in_doubt())
     == [true, false]
+}
+
+// The faults of a bridge that has waits, with a ? before those that cast doubt.
+fn faults_of(script: Str) -> Text {
+  bridge = samples.bridge(samples.interlocked)
+  history = rebuild(bridge, samples.log(bridge, script), samples.lost_after_ms)
+  history.faults
+    .map(fault => if fault.casts_doubt { "? {fault.text}" } else { fault.text })
+    .join("; ")
+}
+
+fn plain_with(before: Str, after: Str) -> Text {
+  samples.plain_closure(0).join(",").replace(before, after)
+}
+
+test faults_of {
+  // The other leaf never moves, which counts as being down.
+  samples.plain_closure(0).join(",")                            => ""
+  plain_with("30 bolt unlocked,30 leaf raising", "30 leaf raising,30 bolt unlocked") => ""
+  plain_with("30 leaf raising", "29 leaf raising")              => "? leaf raise didn't wait for bolt unlock"
+  plain_with("10 gate lowering", "9 gate lowering")             => "gate lower didn't wait 10s after lights on"
+  plain_with("170 leaf down", "170 leaf stopped, 190 leaf lowering, 191 leaf down") =>
+    "? bolt lock didn't wait for leaf lower"
+  "0 leaf raising, 50 leaf up, 60 leaf lowering, 110 leaf down" => "? leaf raise didn't wait for bolt unlock"
 }

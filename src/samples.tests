@@ -6,6 +6,21 @@ import ./spans
 
 pub const parts = "bridge b\nlights lights\nbarrier gate\nlock bolt\ndeck leaf other\n"
 
+pub const interlocked = """
+  bridge b
+  lights lights
+  barrier gate
+  lock bolt
+  deck leaf other
+  gate lower after lights on + 10s
+  bolt unlock after gate lower
+  leaf raise after bolt unlock
+  other raise after bolt unlock
+  bolt lock after leaf lower, other lower
+  gate raise after bolt lock
+  lights off after gate raise
+  """
+
 // Five minutes.
 pub const lost_after_ms = 300_000
 
