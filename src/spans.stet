@@ -48,3 +48,44 @@ pub fn merge(spans: [Span]) -> List<Span> {
 
   merged
 }
+
+// How many of the milliseconds in start..end are inside at least one of the spans.
+pub spec fn count_covered(spans: [Span], start: Int, end: Int) -> Int {
+  range_list(start, end).count(instant => covers(spans, instant))
+}
+
+// Counting on from `done`, over a stretch that's bare until `start` and then covered until `end`.
+proof fn count_next_block(spans: [Span], from: Int, done: Int, start: Int, end: Int) {
+  require from <= done <= start <= end
+  require every instant in done..end { covers(spans, instant) == (instant >= start) }
+  claim count_covered(spans, from, end) == count_covered(spans, from, done) + end - start
+  decreases end - done
+
+  if end > done {
+    count_next_block(spans, from, done, min(start, end - 1), end - 1)
+  }
+}
+
+// How much of `within` the spans cover, where any overlap counts once.
+pub fn covered_ms(spans: [Span], within: Span) -> Int {
+  claim result == count_covered(spans, within.start, within.end)
+
+  blocks = merge(spans)
+  var total = 0, done = within.start
+  for index, block in blocks {
+    invariant within.start <= done <= within.end
+    invariant total == count_covered(spans, within.start, done)
+    invariant every instant in done..within.end {
+      covers(spans, instant) == covers(blocks[index..], instant)
+    }
+
+    start = block.start.clamp(done, within.end)
+    end = block.end.clamp(start, within.end)
+    proof count_next_block(spans, within.start, done, start, end)
+    total += end - start
+    done = end
+  }
+
+  proof count_next_block(spans, within.start, done, within.end, within.end)
+  total
+}

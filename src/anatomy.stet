@@ -1,0 +1,83 @@
+// What the time of one closure went on.
+import ./bridges { Bridge }
+import ./closures { Closure }
+import ./movements { Movement }
+import ./spans { Span, count_covered, covers }
+
+pub data Breakdown { machinery_ms: Int, operator_ms: Int, boat_ms: Int }
+
+pub fn break_down(bridge: Bridge, closure: Closure) -> Breakdown {
+  // Every millisecond for which the road was closed is counted, and counted once.
+  claim result.machinery_ms + result.operator_ms + result.boat_ms
+    == closure.span.end - closure.span.start
+  claim result.machinery_ms >= 0 and result.operator_ms >= 0 and result.boat_ms >= 0
+
+  split(closure.span, working_spans(closure), standing_open(deck_movements(bridge, closure)))
+}
+
+// A millisecond is the machinery's if anything is `working`, or else the boat's if the decks are
+// `standing` open, or else the operator's.
+fn split(closed: Span, working: [Span], standing: [Span]) -> Breakdown {
+  spec instants = range_list(closed.start, closed.end)
+  claim result.machinery_ms == instants.count(at => covers(working, at))
+  claim result.boat_ms == instants.count(at => not covers(working, at) and covers(standing, at))
+  claim result.operator_ms
+    == instants.count(at => not covers(working, at) and not covers(standing, at))
+  claim result.machinery_ms + result.operator_ms + result.boat_ms == closed.end - closed.start
+
+  either = working + standing
+  machinery_ms = spans.covered_ms(working, closed)
+  either_ms = spans.covered_ms(either, closed)
+  proof counts_divide(working, standing, closed.start, closed.end)
+  Breakdown {
+    machinery_ms,
+    operator_ms: closed.length_ms() - either_ms,
+    boat_ms: either_ms - machinery_ms,
+  }
+}
+
+proof fn counts_divide(first: [Span], second: [Span], start: Int, end: Int) {
+  require start <= end
+  claim count_covered(first + second, start, end) - count_covered(first, start, end)
+    == range_list(start, end).count(at => not covers(first, at) and covers(second, at))
+  claim end - start - count_covered(first + second, start, end)
+    == range_list(start, end).count(at => not covers(first, at) and not covers(second, at))
+  decreases end - start
+
+  if start < end { counts_divide(first, second, start, end - 1) }
+}
+
+// A delay that the description calls for is the controller's doing, so it's machinery time too.
+fn working_spans(closure: Closure) -> List<Span> {
+  closure.steps.map(step => step.movement.span)
+    + closure.steps.filter_map(step => step.release?.delay)
+}
+
+fn deck_movements(bridge: Bridge, closure: Closure) -> List<Movement> {
+  closure.steps.map(step => step.movement).filter(it => bridge.parts[it.action.part].kind is :deck)
+}
+
+fn seats_deck(movement: Movement) -> Bool {
+  movement.action.toward is :road and movement.outcome.arrives
+}
+
+// The pauses in which the decks stand open, fully or partly. A pause for a second leaf to leave its
+// seat isn't one, and nor is a pause after the first leaf is down again.
+fn standing_open(decks: [Movement]) -> List<Span> {
+  var pauses = List<Span>(), raised = Set<Size>(), last_to_end: Movement? = none
+  for movement in decks {
+    part = movement.action.part
+    if last_to_end is some(last) and last.span.end < movement.span.start {
+      if raised.has(part) and not seats_deck(last) {
+        pauses.push(Span { start: last.span.end, end: movement.span.start })
+      }
+    }
+
+    if seats_deck(movement) { _ = raised.swap_remove(part) } else { _ = raised.add(part) }
+    if last_to_end is not some(last) or last.span.end <= movement.span.end {
+      last_to_end = movement
+    }
+  }
+
+  pauses
+}
