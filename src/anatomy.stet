@@ -81,3 +81,39 @@ fn standing_open(decks: [Movement]) -> List<Span> {
 
   pauses
 }
+
+// A lift is partial if no deck got all the way up.
+pub type Lift = full | partial
+
+// A new lift begins whenever a deck is raised after one was lowered, even if it never got down.
+pub fn lifts(bridge: Bridge, closure: Closure) -> List<Lift> {
+  decks = deck_movements(bridge, closure)
+  decks.chunks_by(movement => movement.action.toward).filter_map(run => {
+    if run[0].action.toward is :road { return none }
+    if run.any(movement => movement.outcome.arrives) { Lift.full } else { Lift.partial }
+  })
+}
+
+// For each step, whether it held the road: it's the last to finish in its spell of machinery time,
+// or one that held the road was waiting for it.
+pub fn critical_steps(closure: Closure) -> List<Bool> {
+  steps = closure.steps
+  var is_critical = List.filled(steps.size, false)
+  for spell in spans.merge(working_spans(closure)) {
+    first = steps.partition_point(step => step.movement.span.start < spell.start)
+    end = steps.partition_point(step => step.movement.span.start <= spell.end)
+
+    // Lights that go off as the last barrier arrives tie with it, and take no time.
+    latest = steps[first..end].find_max_by(
+      step => (step.movement.span.end, step.movement.span.length_ms())
+    ) else continue
+    var at = first + latest
+    while at >= first {
+      is_critical[at] = steps[at].movement.outcome is not :switched
+      release = steps[at].release else break
+      at -= release.places_back
+    }
+  }
+
+  is_critical
+}

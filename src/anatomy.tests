@@ -40,3 +40,40 @@ test deck_seconds {
   "0 lights on, 0 leaf raising, 5 leaf lowering, 10 leaf down, 40 leaf raising, 45 leaf lowering, 50 leaf down, 50 lights off" =>
     (20, 30, 0)
 }
+
+fn lifts_of(script: Str) -> List<Lift> {
+  bridge = samples.bridge(samples.parts)
+  lifts(bridge, only_closure(bridge, script))
+}
+
+test lifts_of {
+  "0 lights on, 9 lights off" => []
+  "0 leaf raising, 1 other raising, 5 leaf up, 6 other up, 7 leaf lowering, 7 other lowering, 9 leaf down, 9 other down" => [:full]
+  "0 leaf raising, 2 leaf stopped, 3 leaf raising, 5 leaf up, 7 leaf lowering, 9 leaf down" => [:full]
+  "0 leaf raising, 4 leaf up, 5 leaf lowering, 6 leaf raising, 7 leaf lowering, 9 leaf down" => [:full, :partial]
+}
+
+test "the chain that finishes last holds the road, and not the slowest movement" {
+  bridge = samples.bridge("""
+    bridge b
+    barrier a-in a-out b-in b-out
+    a-out lower after a-in lower
+    b-out lower after b-in lower
+    """)
+  closure = only_closure(
+    bridge,
+    [
+      "0 a-in lowering, 10 a-in down, 11 a-out lowering, 20 a-out down",
+      "0 b-in lowering, 12 b-in down, 12 b-out lowering, 18 b-out down",
+      "50 a-in raising, 50 a-out raising, 50 b-in raising, 50 b-out raising",
+      "55 a-in up, 55 a-out up, 57 b-in up, 55 b-out up",
+    ].join(","),
+  )
+
+  var names = List<Text>()
+  for at, is_critical in critical_steps(closure) {
+    if is_critical { names.push(bridge.label(closure.steps[at].movement.action)) }
+  }
+
+  expect names == ["a-in lower", "a-out lower", "b-in raise"]
+}
