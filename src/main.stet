@@ -2,17 +2,45 @@
 import cli
 import io
 import system
+import time
 import ./bridges { Bridge }
-import ./closures
+import ./closures { History }
 import ./description
+import ./listing
 import ./logs { BridgeLog }
+import ./spans { Instant }
 
 // Rebuilds drawbridge openings from controller logs, and finds the movements that are slowing down.
-data Options { description: cli.File, logs: LogFiles }
+type Command =
+  | closures(Input)  // list each road closure, with what its time went on
+  | check(Input)     // list missing log lines, and movements that didn't wait
+
+data Input {
+  description: cli.File,      // the bridges' parts, and which movements wait for which
+  logs: LogFiles,             // CSV files of events and wind, or - for standard input
+  bridge: Text?,              // only this bridge
+  from: time.Date?,           // only from this day on, in UTC
+  to: time.Date?,             // only up to and including this day
+  lost_after: Patience = 5m,  // a movement that goes on for longer has lost its end
+}
 
 type LogFiles = List<cli.FileOrDash> where it.size > 0
+type Patience = Duration where it >= 1ms, "must be more than zero"
 
-Options is cli.Cli { description as "DESCRIPTION", logs as "LOG" }
+Command is cli.Cli
+
+Input is cli.Cli {
+  description as "DESCRIPTION"
+  logs as "LOG"
+  bridge as "--bridge NAME"
+  from as "--from DATE"
+  to as "--to DATE"
+}
+
+// A bridge, with as much of its history as the command line asks for.
+data Subject { bridge: Bridge, history: History }
+
+data Output { text: Text, exit_code: u8 = 0 }
 
 type BadInput { message: Text }
 
@@ -40,18 +68,63 @@ fn read_logs(files: [cli.FileOrDash], city: [Bridge]) -> List<BridgeLog> {
   city_logs
 }
 
+fn Input.includes(self, instant: Instant) -> Bool {
+  moment = Moment.from_ms(instant)
+  if @from is some(first) and moment < first.start_of_day() { return false }
+  @to is not some(last) or moment < last.start_of_day() + 24h
+}
+
+// Dates select from the finished closures, so that one which spans midnight stays whole.
+fn load(input: Input) -> List<Subject> {
+  if input.from is some(first) and input.to is some(last) and first > last {
+    fail BadInput { message: "--from is after --to" }
+  }
+
+  city = read_description(input.description)
+  if input.bridge is some(name) and not city.any(bridge => bridge.name == name) {
+    fail BadInput { message: "the description has no bridge named `{name}`" }
+  }
+
+  var subjects = List<Subject>()
+  for index, log in read_logs(input.logs, city) {
+    bridge = city[index]
+    if input.bridge is some(name) and name != bridge.name { continue }
+
+    var history = closures.rebuild(bridge, log, input.lost_after.ms())
+    history.closures.retain(closure => input.includes(closure.began()))
+    history.faults.retain(fault => input.includes(fault.time))
+    subjects.push(Subject { bridge, history })
+  }
+
+  subjects
+}
+
+fn run(command: Command) -> Output {
+  match command {
+    :closures(input) => {
+      sections = load(input).map(it => listing.closure_table(it.bridge, it.history.closures))
+      Output { text: sections.join("\n") }
+    }
+    :check(input) => {
+      subjects = load(input)
+      Output {
+        text: subjects.map(it => listing.fault_table(it.bridge, it.history.faults)).join("\n"),
+        exit_code: if subjects.all(it => it.history.faults.is_empty()) { 0 } else { 1 },
+      }
+    }
+  }
+}
+
 fn report_error(exit_code: u8, message: Str) -> u8 {
   io.report(exit_code, "drawbridge: {system.unquoted_line(message)}")
 }
 
 fn main() -> u8 {
-  options = cli.read<Options>("drawbridge") catch e { return cli.report(e) }
-  city = read_description(options.description) catch e { return report_error(2, e.message) }
-  city_logs = read_logs(options.logs, city) catch e { return report_error(2, e.message) }
-  for index, bridge in city {
-    history = closures.rebuild(bridge, city_logs[index], 300_000)
-    Console.print("{bridge.name}: {history.closures.size} closures")
+  command = cli.read<Command>("drawbridge") catch e { return cli.report(e) }
+  output = run(command) catch e { return report_error(2, e.message) }
+  io.with_stdout(add => add(output.text)) catch e {
+    return report_error(3, "the output is incomplete: {e}")
   }
 
-  0
+  output.exit_code
 }

@@ -17,16 +17,71 @@ fn refused(message: Str) -> CommandResult {
   CommandResult { exit_code: 2, stderr: "drawbridge: {message}\n" }
 }
 
-test "input is read, or refused with its file and line" with scenarios {
+fn printed(text: Str) -> CommandResult { CommandResult { stdout: "{text}\n" } }
+
+test "closures lists a plain lift, a partial lift and a reopening" with scenarios {
   with_tool(() => {
-    expect run_command("harbour.txt morning.csv")
-      == CommandResult { stdout: "harbour: 3 closures\n" }
-    expect run_command("x morning.csv") == refused("x: no such file or folder")
-    expect run_command("harbour.txt x") == refused("x: no such file or folder")
+    expect run_command("closures harbour.txt morning.csv") == printed("""
+      harbour: 3 closures
+        began (UTC)          closed  machinery  operator  boat  lifts
+        2026-03-02 07:30:00    4:46       2:59      0:13  1:34  full
+        2026-03-02 09:00:00    2:51       1:52      0:14  0:45  partial
+        2026-03-02 11:15:00    6:56       3:53      0:13  2:50  full + full
+      """)
+  })
+}
+
+test "a closure with a missing line has no times, and check says why" with scenarios {
+  with_tool(() => {
+    expect run_command("check harbour.txt morning.csv") == printed("harbour: 0 faults")
+
+    write_file("lost.csv", morning.replace("2026-03-02T09:00:40Z,harbour,north-deck,raising,", ""))
+    why = "north-deck finished a movement whose start isn't logged"
+    expect run_command("closures harbour.txt lost.csv").stdout
+      .contains("09:00:00       ?          ?         ?     ?  in doubt: {why}\n")
+
+    checked = run_command("check harbour.txt lost.csv")
+    expect checked.exit_code == 1
+    expect checked.stdout.starts_with("harbour: 2 faults\n  2026-03-02 09:01:10  {why}\n")
+  })
+}
+
+test "a bridge and days can be chosen, and a closure belongs to the day it began" with scenarios {
+  with_tool(() => {
+    write_file("city.txt", "bridge a\nlights l\nbridge b\nlights l\n")
+    write_file(
+      "log.csv",
+      "time,bridge,part,event\n2026-03-01T23:59:59Z,a,l,on\n2026-03-02T00:01:00Z,a,l,off",
+    )
+    expect run_command("closures city.txt log.csv --from 2026-03-01 --to 2026-03-01") == printed("""
+      a: 1 closure
+        began (UTC)          closed  machinery  operator  boat  lifts
+        2026-03-01 23:59:59    1:01       0:00      1:01  0:00  none
+
+      b: 0 closures
+      """)
+    expect run_command("closures city.txt log.csv --bridge a --from 2026-03-02")
+      == printed("a: 0 closures")
+    expect run_command("closures city.txt log.csv --bridge a --to 2026-02-28")
+      == printed("a: 0 closures")
+  })
+}
+
+test "bad input is refused, with its file and line" with scenarios {
+  with_tool(() => {
+    expect run_command("check x morning.csv") == refused("x: no such file or folder")
+    expect run_command("check harbour.txt x") == refused("x: no such file or folder")
 
     write_file("bad.txt", "bridge b\ndeck a a\n")
-    expect run_command("bad.txt morning.csv") == refused("bad.txt:2: there are two parts named a")
-    expect run_command("harbour.txt -", input: "time,bridge\n\nnoon,harbour\n")
+    expect run_command("check bad.txt morning.csv")
+      == refused("bad.txt:2: there are two parts named a")
+    expect run_command("check harbour.txt -", input: "time,bridge\n\nnoon,harbour\n")
       == refused("-:3: expected a time such as 2026-03-01T08:15:00Z")
+
+    check = "check harbour.txt morning.csv"
+    expect run_command("{check} --bridge x") == refused("the description has no bridge named `x`")
+    expect run_command("{check} --from 2026-03-02 --to 2026-03-01")
+      == refused("--from is after --to")
+    expect run_command("{check} --lost-after 0s").exit_code == 2
   })
 }

@@ -3,5 +3,5 @@
 set -eu
 examples=$(dirname "$0")/../examples
 
-"$PROGRAM" "$examples/harbour.txt" "$examples/morning.csv" | grep -q 'harbour: 3 closures'
+"$PROGRAM" closures "$examples/harbour.txt" "$examples/morning.csv" | grep -q 'harbour: 3 closures'
 "$PROGRAM" --help | grep -q usage

@@ -1,0 +1,54 @@
+// How times and tables are written.
+import printf
+import time
+import unicode
+import ./anatomy { Breakdown }
+import ./spans { Instant }
+
+// Such as "2026-03-02 07:30:00", in UTC.
+pub fn date_time(instant: Instant) -> Text {
+  moment = Moment.from_ms(instant)
+  clock = time.time_of_day(moment)
+  "{time.date(moment)} {clock.hour.zero_pad(2)}:{clock.minute.zero_pad(2)}:{clock.second.zero_pad(2)}"
+}
+
+fn rounded_seconds(ms: Int) -> Int { (ms + 500) / 1000 }
+
+// Such as "4:46" or "1:02:03".
+fn clock_time(seconds: Int) -> Text {
+  rest = (seconds % 60).zero_pad(2)
+  if seconds < 3600 { return "{seconds / 60}:{rest}" }
+  "{seconds / 3600}:{(seconds / 60 % 60).zero_pad(2)}:{rest}"
+}
+
+pub fn length(ms: Int) -> Text { clock_time(rounded_seconds(ms)) }
+
+// The closed, machinery, operator and boat times. It's their running total that's rounded, so that
+// the three parts still add up to the whole.
+pub fn breakdown_cells(times: Breakdown) -> List<Text> {
+  machinery = rounded_seconds(times.machinery_ms)
+  with_operator = rounded_seconds(times.machinery_ms + times.operator_ms)
+  closed = rounded_seconds(times.machinery_ms + times.operator_ms + times.boat_ms)
+  [closed, machinery, with_operator - machinery, closed - with_operator].map(
+    seconds => clock_time(seconds)
+  )
+}
+
+// `layout` has an l or an r for each column.
+pub fn indented_table(rows: [List<Text>], layout: Str) -> Text {
+  alignments =
+    layout.bytes.map(letter => if letter == 'r' { unicode.Align.right } else { unicode.Align.left })
+  unicode.format_table(rows, alignments).lines().map(row => "  {row}\n").join("")
+}
+
+// Names come from the user's files, so a line that holds one is made safe for a terminal.
+pub fn line(text: Str) -> Text { "{printf.replace_control_chars(text)}\n" }
+
+test length {
+  0         => "0:00"
+  59_500    => "1:00"
+  3_723_000 => "1:02:03"
+}
+
+expect breakdown_cells(Breakdown { machinery_ms: 1400, operator_ms: 1400, boat_ms: 1400 })
+  == ["0:04", "0:01", "0:02", "0:01"]
