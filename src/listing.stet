@@ -1,8 +1,11 @@
-// The text of the `closures` and `check` commands.
+// The text of the `closures`, `steps` and `check` commands.
 import ./anatomy
 import ./bridges { Bridge }
 import ./closures { Closure, Fault }
+import ./spans { Span }
 import ./wording
+
+const chart_width = 40
 
 // A line for each closure.
 pub fn closure_table(bridge: Bridge, closures: [Closure]) -> Text {
@@ -26,6 +29,51 @@ pub fn closure_table(bridge: Bridge, closures: [Closure]) -> Text {
 fn lifts_text(bridge: Bridge, closure: Closure) -> Text {
   lifts = anatomy.lifts(bridge, closure)
   if lifts.is_empty() { "none" } else { lifts.map(lift => "{lift.name}").join(" + ") }
+}
+
+// A chart of each closure's movements.
+pub fn closure_charts(bridge: Bridge, closures: [Closure]) -> Text {
+  if closures.is_empty() { return closure_table(bridge, closures) }
+  closures.map(closure => closure_chart(bridge, closure)).join("\n")
+}
+
+fn closure_chart(bridge: Bridge, closure: Closure) -> Text {
+  began = closure.began()
+  var text =
+    wording.line("{bridge.name}, {wording.date_time(began)} UTC: {summary(bridge, closure)}")
+
+  is_critical = anatomy.critical_steps(closure)
+  whole = Span { start: began, end: closure.span.end }
+  var rows: List<List<Text>> = [["start", "movement", "took", "# held the road", ""]]
+  for index, step in closure.steps {
+    movement = step.movement
+    mark = if is_critical[index] and not closure.is_in_doubt() { "#" } else { "=" }
+    is_timed = movement.outcome is not :switched | :unknown
+    rows.push([
+      wording.length(movement.span.start - began),
+      bridge.label(movement.action),
+      if is_timed { wording.seconds(F64(movement.span.length_ms()) / 1000.0) } else { "" },
+      bar(movement.span, whole, if is_timed { mark } else { "|" }),
+      movement.outcome.text,
+    ])
+  }
+
+  text + wording.indented_table(rows, "rlrll") + fault_rows(closure.faults)
+}
+
+fn summary(bridge: Bridge, closure: Closure) -> Text {
+  if closure.is_in_doubt() { return "in doubt" }
+  times = wording.breakdown_cells(anatomy.break_down(bridge, closure))
+  "closed {times[0]} = machinery {times[1]} + operator {times[2]} + boat {times[3]}"
+}
+
+// Marks each column that the span reaches into, and always at least one. A lock that's still moving
+// when the road reopens is cut off at the chart's edge.
+fn bar(span: Span, whole: Span, mark: Str) -> Text {
+  scale_ms = max(whole.length_ms(), 1)
+  first = min((span.start - whole.start) * chart_width / scale_ms, chart_width - 1)
+  end = ((span.end - whole.start) * chart_width).ceil_div(scale_ms).clamp(first + 1, chart_width)
+  ".".repeat(first) + mark.repeat(end - first) + ".".repeat(chart_width - end)
 }
 
 // A line for each fault.

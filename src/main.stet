@@ -13,6 +13,7 @@ import ./spans { Instant }
 // Rebuilds drawbridge openings from controller logs, and finds the movements that are slowing down.
 type Command =
   | closures(Input)  // list each road closure, with what its time went on
+  | steps(Input)     // chart the movements of each closure
   | check(Input)     // list missing log lines, and movements that didn't wait
 
 data Input {
@@ -103,6 +104,10 @@ fn run(command: Command) -> Output {
   match command {
     :closures(input) => {
       sections = load(input).map(it => listing.closure_table(it.bridge, it.history.closures))
+      Output { text: sections.join("\n") }
+    }
+    :steps(input) => {
+      sections = load(input).map(it => listing.closure_charts(it.bridge, it.history.closures))
       Output { text: sections.join("\n") }
     }
     :check(input) => {

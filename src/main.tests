@@ -85,3 +85,24 @@ test "bad input is refused, with its file and line" with scenarios {
     expect run_command("{check} --lost-after 0s").exit_code == 2
   })
 }
+
+test "steps charts each closure, and marks what held the road" with scenarios {
+  with_tool(() => {
+    charts = run_command("steps harbour.txt morning.csv").stdout.split_text("\n\n").list()
+    expect charts.size == 3
+    expect charts[1] == """
+      harbour, 2026-03-02 09:00:00 UTC: closed 2:51 = machinery 1:52 + operator 0:14 + boat 0:45
+        start  movement               took  # held the road
+         0:00  lights on                    |.......................................
+         0:10  north-barrier lower  12.0 s  ..====..................................  full travel
+         0:10  south-barrier lower  14.0 s  ..####..................................  full travel
+         0:30  centre-lock unlock    8.0 s  .......##...............................  full travel
+         0:40  north-deck raise     30.0 s  .........########.......................  stopped
+         1:55  north-deck lower     31.0 s  ..........................#########.....  completed from partway
+         2:30  centre-lock lock      8.0 s  ...................................##...  full travel
+         2:40  north-barrier raise  10.0 s  .....................................===  full travel
+         2:40  south-barrier raise  11.0 s  .....................................###  full travel
+         2:51  lights off                   .......................................|
+      """
+  })
+}

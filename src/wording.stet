@@ -15,13 +15,15 @@ pub fn date_time(instant: Instant) -> Text {
 fn rounded_seconds(ms: Int) -> Int { (ms + 500) / 1000 }
 
 // Such as "4:46" or "1:02:03".
-fn clock_time(seconds: Int) -> Text {
-  rest = (seconds % 60).zero_pad(2)
-  if seconds < 3600 { return "{seconds / 60}:{rest}" }
-  "{seconds / 3600}:{(seconds / 60 % 60).zero_pad(2)}:{rest}"
+fn clock_time(count: Int) -> Text {
+  rest = (count % 60).zero_pad(2)
+  if count < 3600 { return "{count / 60}:{rest}" }
+  "{count / 3600}:{(count / 60 % 60).zero_pad(2)}:{rest}"
 }
 
 pub fn length(ms: Int) -> Text { clock_time(rounded_seconds(ms)) }
+
+pub fn seconds(amount: F64) -> Text { "{amount.to_fixed(1)} s" }
 
 // The closed, machinery, operator and boat times. It's their running total that's rounded, so that
 // the three parts still add up to the whole.
@@ -30,7 +32,7 @@ pub fn breakdown_cells(times: Breakdown) -> List<Text> {
   with_operator = rounded_seconds(times.machinery_ms + times.operator_ms)
   closed = rounded_seconds(times.machinery_ms + times.operator_ms + times.boat_ms)
   [closed, machinery, with_operator - machinery, closed - with_operator].map(
-    seconds => clock_time(seconds)
+    count => clock_time(count)
   )
 }
 
