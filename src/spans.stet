@@ -6,6 +6,12 @@ pub type Instant = Int
 
 pub fn timestamp(instant: Instant) -> Text { time.format(Moment.from_ms(instant)) }
 
+pub fn day_of(instant: Instant) -> time.Date { time.date(Moment.from_ms(instant)) }
+
+pub fn month_of(instant: Instant) -> time.YearMonth { day_of(instant).year_month() }
+
+pub fn days_between(earlier: Instant, later: Instant) -> F64 { F64(later - earlier) / 86_400_000.0 }
+
 pub data Span { start: Instant, end: Instant } where start <= end
 
 pub fn Span.length_ms(self) -> Int { @end - @start }
