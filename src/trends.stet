@@ -1,0 +1,153 @@
+// Decides whether one movement's full travels are getting slower.
+import ./numbers
+import ./spans { Instant }
+import ./wind { Allowance, Sample }
+
+const week_ms = 7 * 86_400_000
+
+// No verdict is given on less than this.
+pub const least_weeks = 8
+pub const least_months = 3
+
+// The periods that are judged all end now. They are this many weeks, twice that and so on, up to
+// the whole record, so that years of steady running can't hide a recent decline.
+const shortest_period_weeks = 13
+
+// A period's first and last weeks are compared, this many of each.
+const compared_weeks = 4
+
+// A finding has to stand out from chance by this many standard deviations.
+const sure = 3.0
+
+// The cases go from the least serious to the most.
+pub table Verdict | text: Str {
+  too_few         | "too few travels to tell"
+  steady          | "not slowing"
+  wind_unclear    | "can't be told apart from the wind"
+  erratic         | "slower, but not steadily"
+  no_wind         | "slower, but the wind isn't known"
+  jumped          | "suddenly slower"
+  slowing         | "SLOWING"
+}
+
+pub data Travel { time: Instant, seconds: F64, wind: F64? }
+
+// The travel time at the start and at the end of a period.
+pub data Change { since: Instant, before: F64, after: F64 }
+
+// `compared` has the travels that the verdict rests on, as they would have been in the usual wind.
+pub data Trend { verdict: Verdict, change: Change?, allowance: Allowance?, compared: List<Travel> }
+
+// Each week counts once however busy it was, since the travels of one spell of weather are alike.
+data Week { start: Instant, seconds: F64, winds: List<F64> }
+
+pub fn Change.growth(self) -> F64 { @after - @before }
+
+// `travels` are in order of time. `threshold` is the least slowing that matters, such as 0.03.
+pub fn assess(travels: [Travel], threshold: F64) -> Trend {
+  if not is_enough(travels) {
+    return Trend { verdict: :too_few, change: none, allowance: none, compared: travels }
+  }
+
+  (allowance, compared) = allow_for_wind(travels)
+  weeks = weeks_of(compared)
+  var (verdict, change) = judge(weeks, allowance, threshold)
+  var length = shortest_period_weeks
+  while length < weeks.size {
+    // The most serious verdict wins, and of equal ones, that with the larger change.
+    (recent_verdict, recent_change) = judge(weeks.last_items(length), allowance, threshold)
+    is_larger = recent_verdict is not :steady and recent_change.growth() > change.growth()
+    if Int(recent_verdict) > Int(verdict) or (recent_verdict == verdict and is_larger) {
+      (verdict, change) = (recent_verdict, recent_change)
+    }
+
+    length *= 2
+  }
+
+  Trend { verdict, change, allowance, compared }
+}
+
+// Weeks begin on Monday, and 1970 began on a Thursday.
+fn week_number(time: Instant) -> Int { (time + 3 * 86_400_000).floor_div(week_ms) }
+
+fn is_enough(travels: [Travel]) -> Bool {
+  travels.chunks_by(travel => week_number(travel.time)).size >= least_weeks
+    and travels.chunks_by(travel => spans.month_of(travel.time)).size >= least_months
+}
+
+// If the readings miss much of the record, or its latest weeks, leaving out the travels that have
+// none could hide a decline. Then all are compared as they are.
+fn allow_for_wind(travels: [Travel]) -> (Allowance?, List<Travel>) {
+  measured = travels.filter(travel => travel.wind is not none)
+  is_usable = is_enough(measured)
+    and measured.size * 2 >= travels.size
+    and travels[travels.size - 1].time - measured[measured.size - 1].time
+      <= compared_weeks * week_ms
+  if not is_usable { return (none, travels) }
+
+  samples =
+    travels.filter_map(it => Sample { time: it.time, seconds: it.seconds, wind: try it.wind })
+  allowance = wind.learn(samples)
+  adjusted = samples.map(it => Travel {
+    time: it.time,
+    seconds: it.seconds - allowance.extra_seconds(it.wind),
+    wind: it.wind,
+  })
+
+  (allowance, adjusted)
+}
+
+fn weeks_of(travels: [Travel]) -> List<Week> {
+  travels.chunks_by(travel => week_number(travel.time)).map(week => Week {
+    start: week[0].time,
+    seconds: numbers.middle_mean(week.map(travel => travel.seconds)),
+    winds: week.filter_map(travel => travel.wind),
+  })
+}
+
+fn judge(weeks: [Week], allowance: Allowance?, threshold: F64) -> (Verdict, Change) {
+  (first, last) = (weeks.first_items(compared_weeks), weeks.last_items(compared_weeks))
+  change = Change { since: weeks[0].start, before: level(first), after: level(last) }
+  least_growth = threshold * change.before
+  is_slower = change.growth() > 0.0 and change.growth() >= least_growth
+
+  known = allowance else return (if is_slower { :no_wind } else { :steady }, change)
+  margin =
+    sure * known.uncertainty(first.flat_map(week => week.winds), last.flat_map(week => week.winds))
+  verdict: Verdict = if not is_slower {
+    // The allowance may be so unsure that a change of twice the threshold would look like this.
+    could_hide_slowing = margin > least_growth and change.growth() + margin > 2.0 * least_growth
+    if could_hide_slowing { :wind_unclear } else { :steady }
+  } else if change.growth() <= margin {
+    :wind_unclear
+  } else if numbers.rise_score(weeks.map(week => week.seconds)) < sure {
+    :erratic
+  } else if is_one_step(weeks) {
+    :jumped
+  } else {
+    :slowing
+  }
+
+  (verdict, change)
+}
+
+fn level(weeks: [Week]) -> F64 { numbers.middle_mean(weeks.map(week => week.seconds)) }
+
+// Whether two flat levels leave less than half as much unexplained as a straight line does.
+fn is_one_step(weeks: [Week]) -> Bool {
+  days = deviations(weeks.map(week => spans.days_between(weeks[0].start, week.start)))
+  seconds = deviations(weeks.map(week => week.seconds))
+  line_misses = spread(seconds) - numbers.dot(days, seconds).powi(2) / spread(days)
+  for at in 1..weeks.size {
+    if spread(seconds[..at]) + spread(seconds[at..]) < line_misses / 2.0 { return true }
+  }
+
+  false
+}
+
+fn deviations(values: [F64]) -> List<F64> {
+  mean = numbers.mean(values)
+  values.map(value => value - mean)
+}
+
+fn spread(values: [F64]) -> F64 { deviations(values).sum(deviation => deviation * deviation) }

@@ -1,0 +1,99 @@
+import random
+
+const day_ms = 86_400_000
+
+// Two travels a day of about a minute, with a second of scatter, and a jam now and then. `wear`
+// gives the extra seconds on each day, and `season` the day's usual wind.
+fn record(seed: u64, days: Int, wear: fn(F64) -> F64, season: fn(F64) -> F64) -> List<Travel> {
+  var rng = random.new(seed), travels = List<Travel>()
+  for half_day in 0..days * 2 {
+    day = F64(half_day) / 2.0
+    wind = season(day) * (0.4 + 1.2 * rng.float())
+    jam = if rng.chance(0.02) { 90.0 } else { 0.0 }
+    seconds = 60.0 + wear(day) + wind * wind / 15.0 + rng.normal() + jam
+    travels.push(Travel { time: half_day * day_ms / 2, seconds, wind })
+  }
+
+  travels
+}
+
+fn verdict_of(travels: [Travel]) -> Verdict { assess(travels, 0.03).verdict }
+
+test "a sound part isn't named, whether the seasons get windier or calmer" {
+  seed = u64(each(0..10))
+  expect verdict_of(record(seed, 300, _ => 0.0, day => 3.0 + day / 40.0)) == :steady
+  expect verdict_of(record(seed, 300, _ => 0.0, day => 11.0 - day / 40.0)) == :steady
+}
+
+test "wear is found and measured, even when calmer weather makes the times shorter" {
+  trend = assess(record(u64(each(0..10)), 300, day => day / 60.0, day => 11.0 - day / 40.0), 0.03)
+  expect trend.verdict == :slowing
+  expect trend.change is some(change) and (change.growth() - 4.6).abs() < 1.0
+}
+
+test "years of steady running don't hide a recent decline" {
+  expect verdict_of(record(1, 1500, day => max(day - 1400.0, 0.0) / 20.0, _ => 5.0)) == :slowing
+}
+
+test "a part that has been repaired isn't named" {
+  expect verdict_of(record(1, 360, day => if day < 320.0 { day / 30.0 } else { 0.0 }, _ => 5.0))
+    == :steady
+}
+
+test "a sudden change isn't called gradual, and a recent one isn't passed over" {
+  expect verdict_of(record(1, 300, day => if day > 150.0 { 6.0 } else { 0.0 }, _ => 5.0)) == :jumped
+  expect verdict_of(record(1, 300, day => if day > 283.0 { 6.0 } else { 0.0 }, _ => 5.0))
+    == :erratic
+}
+
+test "the threshold decides how much slowing matters" {
+  travels = record(1, 300, day => day / 250.0, _ => 5.0)
+  expect assess(travels, 0.03).verdict == :steady
+  expect assess(travels, 0.01).verdict == :slowing
+}
+
+test "a verdict needs eight weeks, in three months" {
+  expect verdict_of([]) == :too_few
+  expect verdict_of(record(1, 59, day => day, _ => 5.0)) == :too_few
+  expect verdict_of(record(1, 60, day => day, _ => 5.0)) == :slowing
+  expect verdict_of(record(1, 300, day => day, _ => 5.0).filter(it => it.time % (50 * day_ms) == 0))
+    == :too_few
+}
+
+test "without wind readings, or without recent ones, slowing is mentioned but not named" {
+  last_reading = each(-1, 250) * day_ms
+  var travels = record(1, 300, day => max(day - 250.0, 0.0) / 5.0, _ => 5.0)
+  for edit travel in travels {
+    if travel.time > last_reading { travel.wind = none }
+  }
+
+  expect verdict_of(travels) == :no_wind
+}
+
+test "when wind and time go in step, neither is blamed" {
+  (wind_rate, seconds_rate) = each((0.05, 0.05), (-0.05, 0.0))
+  travels = List.filled_by(200, day => Travel {
+    time: day * day_ms,
+    seconds: 60.0 + F64(day) * seconds_rate,
+    wind: 10.0 + F64(day) * wind_rate,
+  })
+
+  expect verdict_of(travels) == :wind_unclear
+}
+
+test "a motor that drops to a low speed above some wind isn't taken for a worn one" {
+  var travels = record(u64(each(0..10)), 300, _ => 0.0, day => 3.0 + day / 40.0)
+  for edit travel in travels {
+    if travel.wind is some(speed) and speed > 10.0 { travel.seconds += 20.0 }
+  }
+
+  expect verdict_of(travels) is not :slowing | :jumped
+}
+
+test "travels that take no time at all are steady" {
+  expect verdict_of(List.filled_by(100, day => Travel {
+    time: day * day_ms,
+    seconds: 0.0,
+    wind: 0.0,
+  })) == :steady
+}
