@@ -1,0 +1,68 @@
+// Gathers like movements: those of one part, in one direction, from end to end.
+import ./anatomy
+import ./bridges { Action, Bridge, End }
+import ./closures { Closure }
+import ./logs { WindReading }
+import ./movements { Movement }
+import ./trends { Travel, Trend }
+import ./wind
+
+// `held_count` is how many of the full travels held the road.
+pub data Comparison {
+  action: Action,
+  full_count: Int,
+  interrupted_count: Int,
+  held_count: Int,
+  trend: Trend,
+}
+
+// One comparison for each movement of each part, apart from the lights. `closures` are in order.
+pub fn compare(
+  bridge: Bridge,
+  closures: [Closure],
+  readings: [WindReading],
+  threshold: F64,
+) -> List<Comparison> {
+  var made = List<Movement>(), critical = List<Movement>()
+  for closure in closures {
+    if closure.is_in_doubt() { continue }
+    for index, is_critical in anatomy.critical_steps(closure) {
+      made.push(closure.steps[index].movement)
+      if is_critical { critical.push(closure.steps[index].movement) }
+    }
+  }
+
+  var comparisons = List<Comparison>()
+  for index, part in bridge.parts {
+    if part.kind is :lights { continue }
+    for toward in [End.river, :road] {
+      action = Action { part: index, toward }
+      travels = full_travels(made, action, readings)
+      comparisons.push(Comparison {
+        action,
+        full_count: travels.size,
+        interrupted_count: made.count(movement => movement.action == action) - travels.size,
+        held_count: critical.count(
+          movement => movement.action == action and movement.outcome is :full
+        ),
+        trend: trends.assess(travels, threshold),
+      })
+    }
+  }
+
+  comparisons
+}
+
+fn full_travels(made: [Movement], action: Action, readings: [WindReading]) -> List<Travel> {
+  // Only the full travels of this very movement are compared, and none of them is left out.
+  spec alike = made.filter(movement => movement.action == action and movement.outcome is :full)
+  claim result.map(travel => travel.time) == alike.map(movement => movement.span.start)
+
+  made
+    .filter(movement => movement.action == action and movement.outcome is :full)
+    .map(movement => Travel {
+      time: movement.span.start,
+      seconds: F64(movement.span.length_ms()) / 1000.0,
+      wind: wind.speed_at(readings, movement.span.start),
+    })
+}
