@@ -5,16 +5,19 @@ import system
 import time
 import ./bridges { Bridge }
 import ./closures { History }
+import ./comparison
 import ./description
 import ./listing
-import ./logs { BridgeLog }
+import ./logs { BridgeLog, WindReading }
+import ./report { Study }
 import ./spans { Instant }
 
 // Rebuilds drawbridge openings from controller logs, and finds the movements that are slowing down.
 type Command =
-  | closures(Input)  // list each road closure, with what its time went on
-  | steps(Input)     // chart the movements of each closure
-  | check(Input)     // list missing log lines, and movements that didn't wait
+  | report(Input, Judging)  // name the movements that are slowing down
+  | closures(Input)         // list each road closure, with what its time went on
+  | steps(Input)            // chart the movements of each closure
+  | check(Input)            // list missing log lines, and movements that didn't wait
 
 data Input {
   description: cli.File,      // the bridges' parts, and which movements wait for which
@@ -25,10 +28,16 @@ data Input {
   lost_after: Patience = 5m,  // a movement that goes on for longer has lost its end
 }
 
+data Judging {
+  threshold: Percent = 3.0,  // the least slowing that matters, in percent
+}
+
+type Percent = F64 where it > 0.0, "must be more than zero"
 type LogFiles = List<cli.FileOrDash> where it.size > 0
 type Patience = Duration where it >= 1ms, "must be more than zero"
 
 Command is cli.Cli
+Judging is cli.Cli { threshold as "--threshold PERCENT" }
 
 Input is cli.Cli {
   description as "DESCRIPTION"
@@ -39,7 +48,7 @@ Input is cli.Cli {
 }
 
 // A bridge, with as much of its history as the command line asks for.
-data Subject { bridge: Bridge, history: History }
+data Subject { bridge: Bridge, history: History, wind: List<WindReading> }
 
 data Output { text: Text, exit_code: u8 = 0 }
 
@@ -94,7 +103,7 @@ fn load(input: Input) -> List<Subject> {
     var history = closures.rebuild(bridge, log, input.lost_after.ms())
     history.closures.retain(closure => input.includes(closure.began()))
     history.faults.retain(fault => input.includes(fault.time))
-    subjects.push(Subject { bridge, history })
+    subjects.push(Subject { bridge, history, wind: log.wind })
   }
 
   subjects
@@ -102,6 +111,16 @@ fn load(input: Input) -> List<Subject> {
 
 fn run(command: Command) -> Output {
   match command {
+    :report(input, judging) => {
+      threshold = judging.threshold / 100.0
+      studies = load(input).map(it => Study {
+        bridge: it.bridge,
+        history: it.history,
+        comparisons: comparison.compare(it.bridge, it.history.closures, it.wind, threshold),
+      })
+
+      Output { text: report.text(studies) }
+    }
     :closures(input) => {
       sections = load(input).map(it => listing.closure_table(it.bridge, it.history.closures))
       Output { text: sections.join("\n") }

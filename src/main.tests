@@ -106,3 +106,80 @@ test "steps charts each closure, and marks what held the road" with scenarios {
       """
   })
 }
+
+// A bridge of one deck is lifted daily from January to April. Raising it takes 0.12 s longer each
+// day, and lowering it takes 10 s longer from March on.
+fn write_worn_bridge(wind: Str) {
+  var log = "time,bridge,part,event,wind\n"
+  for day in 0..120 {
+    start = Moment.from_seconds(1_767_261_600) + 24h * day
+    down = start + if day < 59 { 150s } else { 160s }
+    events = [
+      (start, "raising"),
+      (start + 50s + 120ms * day, "up"),
+      (start + 100s, "lowering"),
+      (down, "down"),
+    ]
+    for (at, event) in events { log.add("{at},old,deck,{event},{wind}\n") }
+  }
+
+  write_file("old.txt", "bridge old\ndeck deck\n")
+  write_file("old.csv", log)
+}
+
+test "the report names what's slowing, and shows the months" with scenarios {
+  with_tool(() => {
+    write_worn_bridge("5")
+    expect run_command("report old.txt old.csv") == printed("""
+      Slowing down
+        old  deck raise  +22.9%  51.3 s in 2026-01  63.0 s in 2026-04
+
+      To watch
+        old  deck lower  +20.0%  50.0 s in 2026-01  60.0 s in 2026-04  suddenly slower
+
+      == old ==
+      120 closures from 2026-01-01 to 2026-04-30: 0 with a second lift, 0 with a partial lift.
+      The longest took 2:40, from 2026-03-01 10:00:00 UTC.
+
+      The average closure
+        month    closures  closed  machinery  operator  boat
+        2026-01        31    2:30       1:42      0:00  0:48
+        2026-02        28    2:30       1:45      0:00  0:45
+        2026-03        31    2:40       1:59      0:00  0:41
+        2026-04        30    2:40       2:03      0:00  0:37
+        all           120    2:35       1:52      0:00  0:43
+
+      Movements
+                    full  interrupted  held the road  strong wind adds  verdict
+        deck raise   120            0           100%   +0.0 s at 5 m/s  SLOWING
+        deck lower   120            0           100%   +0.0 s at 5 m/s  suddenly slower
+
+      Seconds of full travel, in the usual wind (* without allowing for wind)
+                    2026-01  2026-02  2026-03  2026-04
+        deck raise     51.8     55.3     58.9     62.5
+        deck lower     50.0     50.0     60.0     60.0
+      """)
+
+    expect run_command("report old.txt old.csv --threshold 25").stdout
+      .starts_with("No movement was found to be gradually slowing down.\n\n== old ==")
+    expect run_command("report old.txt old.csv --threshold 0").exit_code == 2
+  })
+}
+
+test "the report says what it lacks" with scenarios {
+  with_tool(() => {
+    write_worn_bridge("")
+    windless = run_command("report old.txt old.csv").stdout
+    expect windless.starts_with("No movement was found")
+    expect windless.contains("63.0 s in 2026-04  slower, but the wind isn't known\n")
+    expect windless.contains("deck raise *")
+
+    write_file("cut.csv", morning.replace("2026-03-02T11:21:56Z,harbour,lights,off,", ""))
+    short = run_command("report harbour.txt cut.csv").stdout
+    expect short.starts_with("Too few travels to tell")
+    expect short.contains(
+      "Left out: 1 closure in doubt.\nThe check command lists 1 fault in the log.\n"
+    )
+    expect run_command("report harbour.txt -").stdout.ends_with("No closures to measure.\n")
+  })
+}

@@ -32,8 +32,8 @@ pub table Verdict | text: Str {
 
 pub data Travel { time: Instant, seconds: F64, wind: F64? }
 
-// The travel time at the start and at the end of a period.
-pub data Change { since: Instant, before: F64, after: F64 }
+// The travel time at the start and at the end of a period, and about when each was measured.
+pub data Change { before: F64, before_time: Instant, after: F64, after_time: Instant }
 
 // `compared` has the travels that the verdict rests on, as they would have been in the usual wind.
 pub data Trend { verdict: Verdict, change: Change?, allowance: Allowance?, compared: List<Travel> }
@@ -107,7 +107,13 @@ fn weeks_of(travels: [Travel]) -> List<Week> {
 
 fn judge(weeks: [Week], allowance: Allowance?, threshold: F64) -> (Verdict, Change) {
   (first, last) = (weeks.first_items(compared_weeks), weeks.last_items(compared_weeks))
-  change = Change { since: weeks[0].start, before: level(first), after: level(last) }
+  change = Change {
+    before: level(first),
+    before_time: first[compared_weeks / 2].start,
+    after: level(last),
+    after_time: last[compared_weeks / 2].start,
+  }
+
   least_growth = threshold * change.before
   is_slower = change.growth() > 0.0 and change.growth() >= least_growth
 

@@ -25,6 +25,11 @@ pub fn length(ms: Int) -> Text { clock_time(rounded_seconds(ms)) }
 
 pub fn seconds(amount: F64) -> Text { "{amount.to_fixed(1)} s" }
 
+// Such as "+1.5" or "-0.2". An amount that rounds to nothing is "+0.0".
+pub fn signed(amount: F64) -> Text {
+  "{if amount <= -0.05 { "-" } else { "+" }}{amount.abs().to_fixed(1)}"
+}
+
 // The closed, machinery, operator and boat times. It's their running total that's rounded, so that
 // the three parts still add up to the whole.
 pub fn breakdown_cells(times: Breakdown) -> List<Text> {

@@ -2,6 +2,22 @@
 # Runs the built program, $PROGRAM, on the examples. It starts in an empty folder.
 set -eu
 examples=$(dirname "$0")/../examples
+harbour=$examples/harbour.txt
 
-"$PROGRAM" closures "$examples/harbour.txt" "$examples/morning.csv" | grep -q 'harbour: 3 closures'
+"$PROGRAM" closures "$harbour" "$examples/morning.csv" | grep -q 'harbour: 3 closures'
 "$PROGRAM" --help | grep -q usage
+
+# Five years of a busy bridge, in about a million rows. Just the two worn movements are named.
+python3 "$examples/make_log.py" 1826 24 > years.csv
+"$PROGRAM" check "$harbour" years.csv
+"$PROGRAM" report "$harbour" years.csv > report
+grep -q '^43,824 closures' report
+printf 'centre-lock lock\nnorth-deck raise\n' > expected
+sed '/^==/,$d' report | awk '$1 == "harbour" { print $2, $3 }' | diff expected -
+[ "$(grep -c SLOWING report)" = 2 ]
+
+# A second file that repeats part of the first changes nothing.
+head -n 100000 years.csv | "$PROGRAM" report "$harbour" - years.csv | diff report -
+
+# If the lights are never logged as going off, that's reported, and doesn't take long.
+grep -v lights,off years.csv | "$PROGRAM" report "$harbour" - | grep -q 'Left out: 43,824 closures'

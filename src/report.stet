@@ -1,0 +1,182 @@
+// The text of the `report` command.
+import time
+import ./anatomy { Breakdown }
+import ./bridges { Bridge }
+import ./closures { Closure, History }
+import ./comparison { Comparison }
+import ./numbers
+import ./spans
+import ./trends { Change, Verdict }
+import ./wording
+
+// As many as fit across a terminal.
+const months_shown = 12
+
+// A wind that's exceeded in one travel of twenty.
+const strong_wind_percentile = 95
+
+pub data Study { bridge: Bridge, history: History, comparisons: List<Comparison> }
+
+pub fn text(studies: [Study]) -> Text {
+  ([findings(studies)] + studies.map(study => bridge_section(study))).join("\n")
+}
+
+fn findings(studies: [Study]) -> Text {
+  slowing = finding_rows(studies, [:slowing])
+  watched = finding_rows(studies, [:jumped, :no_wind, :erratic, :wind_unclear])
+
+  var text = if not slowing.is_empty() {
+    "Slowing down\n" + wording.indented_table(slowing, "llrrr")
+  } else if studies.all(study => study.comparisons.all(it => it.trend.verdict is :too_few)) {
+    "Too few travels to tell what's slowing down: that takes {trends.least_weeks} weeks, in {trends.least_months} months.\n"
+  } else {
+    "No movement was found to be gradually slowing down.\n"
+  }
+
+  if not watched.is_empty() {
+    text.add("\nTo watch\n" + wording.indented_table(watched, "llrrrl"))
+  }
+
+  text
+}
+
+// The movements that have one of these verdicts, with the most serious first.
+fn finding_rows(studies: [Study], verdicts: [Verdict]) -> List<List<Text>> {
+  var found = List<(Int, F64, List<Text>)>()
+  for study in studies {
+    for compared in study.comparisons {
+      verdict = compared.trend.verdict
+      rank = verdicts.find(verdict) else continue
+      change = compared.trend.change else panic("only too_few has no change")
+      var row: List<Text> = [
+        study.bridge.name,
+        study.bridge.label(compared.action),
+        growth_text(change),
+        "{wording.seconds(change.before)} in {spans.month_of(change.before_time)}",
+        "{wording.seconds(change.after)} in {spans.month_of(change.after_time)}",
+      ]
+      if verdict is not :slowing { row.push(verdict.text) }
+      found.push((rank, -change.growth() / change.before, row))
+    }
+  }
+
+  found.sort_by(((rank, order, _)) => (rank, order))
+  found.map(((_, _, row)) => row)
+}
+
+fn growth_text(change: Change) -> Text {
+  if change.before <= 0.0 { return "-" }
+  "{wording.signed(100.0 * change.growth() / change.before)}%"
+}
+
+fn bridge_section(study: Study) -> Text {
+  sound = study.history.closures.filter(closure => not closure.is_in_doubt())
+  var text = wording.line("== {study.bridge.name} ==") + overview(study, sound)
+  if sound.is_empty() { return text }
+
+  text.add("\nThe average closure\n" + closure_months(study.bridge, sound))
+  if study.comparisons.is_empty() { return text }
+
+  text.add("\nMovements\n" + movement_table(study))
+  text.add("\nSeconds of full travel, in the usual wind (* without allowing for wind)\n")
+  text + travel_months(
+    study,
+    spans.month_of(sound[0].began()),
+    spans.month_of(sound[sound.size - 1].span.end),
+  )
+}
+
+fn overview(study: Study, sound: [Closure]) -> Text {
+  var text = "No closures to measure.\n"
+  if sound.max_by(closure => closure.span.length_ms()) is some(longest) {
+    lifts = sound.map(closure => anatomy.lifts(study.bridge, closure))
+    days = "{spans.day_of(sound[0].began())} to {spans.day_of(sound[sound.size - 1].began())}"
+    text = "{sound.size.with_noun("closure", "closures")} from {days}: "
+    text.add("{lifts.count(made => made.size > 1).with_commas()} with a second lift, ")
+    text.add("{lifts.count(made => made.has(:partial)).with_commas()} with a partial lift.\n")
+    text.add(
+      "The longest took {wording.length(longest.span.length_ms())}, from {wording.date_time(longest.began())} UTC.\n"
+    )
+  }
+
+  doubtful_count = study.history.closures.size - sound.size
+  if doubtful_count > 0 {
+    text.add("Left out: {doubtful_count.with_noun("closure", "closures")} in doubt.\n")
+  }
+
+  if not study.history.faults.is_empty() {
+    text.add(
+      "The check command lists {study.history.faults.size.with_noun("fault", "faults")} in the log.\n"
+    )
+  }
+
+  text
+}
+
+fn closure_months(bridge: Bridge, closures: [Closure]) -> Text {
+  var rows: List<List<Text>> = [["month", "closures", "closed", "machinery", "operator", "boat"]]
+  for month in closures.chunks_by(closure => spans.month_of(closure.began())) {
+    rows.push(average_row("{spans.month_of(month[0].began())}", bridge, month))
+  }
+
+  rows.push(average_row("all", bridge, closures))
+  wording.indented_table(rows, "lrrrrr")
+}
+
+fn average_row(take title: Text, bridge: Bridge, closures: [Closure]) -> List<Text> {
+  times = closures.map(closure => anatomy.break_down(bridge, closure))
+  average = Breakdown {
+    machinery_ms: times.sum(it => it.machinery_ms) / times.size,
+    operator_ms: times.sum(it => it.operator_ms) / times.size,
+    boat_ms: times.sum(it => it.boat_ms) / times.size,
+  }
+
+  [title, closures.size.with_commas()] + wording.breakdown_cells(average)
+}
+
+fn movement_table(study: Study) -> Text {
+  var rows: List<List<Text>> = [
+    ["", "full", "interrupted", "held the road", "strong wind adds", "verdict"],
+  ]
+  for compared in study.comparisons {
+    rows.push([
+      study.bridge.label(compared.action),
+      compared.full_count.with_commas(),
+      compared.interrupted_count.with_commas(),
+      if compared.full_count == 0 {
+        "-"
+      } else {
+        "{100 * compared.held_count / compared.full_count}%"
+      },
+      wind_text(compared),
+      compared.trend.verdict.text,
+    ])
+  }
+
+  wording.indented_table(rows, "lrrrrl")
+}
+
+fn wind_text(compared: Comparison) -> Text {
+  allowance = compared.trend.allowance else return "-"
+  winds = compared.trend.compared.filter_map(travel => travel.wind)
+  strong = numbers.percentile(winds, strong_wind_percentile)
+  "{wording.signed(allowance.extra_seconds(strong))} s at {strong.to_fixed(0)} m/s"
+}
+
+fn travel_months(study: Study, first: time.YearMonth, last: time.YearMonth) -> Text {
+  all_months = first.through(last)
+  months = all_months.last_items(months_shown)
+  var rows: List<List<Text>> = [[""] + months.map(month => "{month}")]
+  for compared in study.comparisons {
+    by_month = compared.trend.compared.group_by(travel => spans.month_of(travel.time))
+    cells = months.map(month => {
+      travels = by_month.get(month) else return "-"
+      numbers.middle_mean(travels.map(travel => travel.seconds)).to_fixed(1)
+    })
+
+    mark = if compared.trend.allowance is none { " *" } else { "" }
+    rows.push(["{study.bridge.label(compared.action)}{mark}"] + cells)
+  }
+
+  wording.indented_table(rows, "l" + "r".repeat(months.size))
+}
