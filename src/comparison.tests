@@ -1,3 +1,5 @@
+import ./listing
+import ./report
 import ./samples
 
 test "interrupted movements, and closures in doubt, stay out of the comparison" {
@@ -21,4 +23,48 @@ test "interrupted movements, and closures in doubt, stay out of the comparison" 
     Travel { time: 30_000, seconds: 50.0, wind: 4.0 },
     Travel { time: 3_030_000, seconds: 50.0, wind: 4.0 },
   ]
+}
+
+table Line      | text: Str {
+  lights_on     | "lights on"
+  lights_off    | "lights off"
+  gate_lowering | "gate lowering"
+  gate_down     | "gate down"
+  gate_raising  | "gate raising"
+  gate_up       | "gate up"
+  unlocking     | "bolt unlocking"
+  unlocked      | "bolt unlocked"
+  locking       | "bolt locking"
+  locked        | "bolt locked"
+  leaf_raising  | "leaf raising"
+  leaf_up       | "leaf up"
+  leaf_lowering | "leaf lowering"
+  leaf_down     | "leaf down"
+  leaf_stopped  | "leaf stopped"
+}
+
+table Pause    | seconds: Int {
+  same_instant | 0
+  short        | 7
+  long         | 400
+}
+
+test "a log of any events at all gives closures that are apart and can be charted" (
+  lines: List<(Pause, Line)>,
+  has_waits: Bool,
+) {
+  var script = "", now = 0
+  for (pause, line) in lines {
+    now += pause.seconds
+    script.add("{now} {line.text},")
+  }
+
+  bridge = samples.bridge(if has_waits { samples.interlocked } else { samples.parts })
+  history = closures.rebuild(bridge, samples.log(bridge, script), samples.lost_after_ms)
+  found = history.closures
+  for index in 1..found.size { expect found[index - 1].span.end < found[index].span.start }
+
+  comparisons = compare(bridge, found, [], 0.03)
+  expect report.text([report.Study { bridge, history, comparisons }]).contains("== b ==")
+  expect listing.closure_charts(bridge, found).count(" UTC: ") == found.size
 }

@@ -1,4 +1,5 @@
 // Follows one part through its events, to find its movements and the holes in its log.
+import time
 import ./bridges { Action, End }
 import ./logs { Event }
 import ./spans { Instant, Span }
@@ -133,9 +134,12 @@ spec fn is_unbroken(events: [Event], at: Int, movement: Movement) -> Bool {
     and events[at + 1] == Event { time: movement.span.end, signal: :arrive(movement.action.toward) }
 }
 
-// `events` are the part's own, in order of time, and none is after `log_end`. A movement that goes
-// on for longer than `lost_after_ms` is taken to have lost its end.
+// `events` are the part's own. A movement that goes on for longer than `lost_after_ms` is taken to
+// have lost its end.
 pub fn follow(part: Size, events: [Event], log_end: Instant, lost_after_ms: Size) -> Trace {
+  require every at in 1..events.size { events[at - 1].time <= events[at].time }
+  require every event in events { time.min_millis <= event.time <= log_end }
+
   // A movement that was stopped, reversed or resumed is never called a full travel.
   claim every movement in result.movements {
     if movement.outcome is :full {
