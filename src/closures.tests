@@ -60,6 +60,11 @@ test "an outage partway through a closure doesn't swallow the next one" {
     == [true, false]
 }
 
+test "a lock that's left undone doesn't put every later closure in doubt" {
+  lifts = "{lift}, 920 leaf raising, 930 leaf up, 940 leaf lowering, 950 leaf down"
+  expect outline("0 bolt unlocking, 5 bolt unlocked, {lifts}") == "20-50 (2), 920-? (2)"
+}
+
 // The faults of a bridge that has waits, with a ? before those that cast doubt.
 fn faults_of(script: Str) -> Text {
   bridge = samples.bridge(samples.interlocked)

@@ -201,7 +201,8 @@ pub fn follow(part: Size, events: [Event], log_end: Instant, lost_after_ms: Size
   }
 
   if events.last() is some(last) and not pose.rests_at(:road) {
-    span = Span { start: last.time, end: log_end }
+    found.away.push(Span { start: last.time, end: log_end })
+    span = Span { start: log_end, end: log_end }
     found.holes.push(Hole { flaw: :unfinished, time: log_end, span })
   }
 

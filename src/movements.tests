@@ -55,7 +55,7 @@ test outline {
     "full 0-60, full 70-130, reversed 200-291, completed 291-351, overran! 200-291"
   "0 raising, 60 up, 70 lowering, 130 down, 200 raising, 290 lowering, 350 down" =>
     "full 0-60, full 70-130, reversed 200-290, completed 290-350"
-  "950 raising"                                  => "unknown 950-950, no_end! 950-999, unfinished! 950-999"
+  "950 raising"                                  => "unknown 950-950, no_end! 950-999, unfinished! 999-999"
 }
 
 test "a part is away from when it sets out until it's back" {
