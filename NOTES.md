@@ -1,9 +1,14 @@
 # Notes
 
 ## Open questions
-- SPEC.md gives no file formats, so the description and the log have formats of our own.
-- The logs have no events for boats or operators, so their time has to be inferred from the pauses.
-- SPEC.md doesn't say how much slower counts as slowing down.
+- **What do real logs look like?** SPEC.md gives no formats, so README.md defines them, and a
+  controller's export has to be converted.
+- **Whose time is a pause?** The logs have no events for boats or operators, so it's inferred. A deck
+  that's stuck halfway counts as boat time, and waiting for a boat with the decks down counts as
+  operator time.
+- **How much slower matters?** We chose 3%, as an option.
+- **Do temperature or the wind's direction matter?** Only wind speed is allowed for, so hydraulics
+  that stiffen as winter comes can be named as slowing.
 
 ## Rules that must always hold
 1. A second lift before the road reopens belongs to the same closure.
@@ -13,3 +18,33 @@
 4. A part isn't named as slowing because the weather got windier, or because it jammed once.
 5. A part that is clearly getting slower is named, even if calmer weather hides it.
 6. Where the log contradicts itself, I'm told, and that closure stays out of the figures.
+
+## Other rules
+- A row that can't be read, or names an unknown bridge, part or event, stops the run. So does a wind
+  above 150 m/s, which can only be an error code. Other columns are ignored.
+- Times count to the millisecond. The same event of one part at the same time counts once, and a
+  part's other events of one instant keep the order in which they were read.
+- Every part is taken to be set for road traffic when the log begins.
+- A repeated arrival, such as `up` twice, is ignored. `on` or `off` twice, or `stopped` at rest, is a
+  missing line.
+- A reversal that comes after more than 1.5 times the median full travel is taken for a lost
+  arrival. One that comes sooner is believed.
+- A missing line can also put in doubt a neighbouring closure that's within `--lost-after` of it.
+- A wait is met if the other part is at rest at that end, even if it never moved. A part can't wait
+  for itself, and waits can't form a circle.
+- A delay that's cut short is a fault for `check`, but doesn't put its closure in doubt.
+- A lock doesn't close the road. A movement belongs to the closure in which it starts, and a lock's
+  movement that starts while the road is open isn't compared.
+- A pause before a second leaf leaves its seat, or after a leaf is down again, is operator time.
+- Raising a deck after one began to lower is a second lift. A lift is partial if no deck got up.
+- A closure belongs to the day and month in which it began.
+- A travel takes the nearest wind reading within an hour, and isn't compared if there's none. But if
+  over half have none, or the last four weeks have none, or too few weeks are left, all are compared
+  without wind, and the movement can only be listed under "To watch".
+- Wind's effect is a smooth curve, learned from travels of the same month. The usual wind is the
+  median, and a strong wind is one that a twentieth of the travels exceed.
+- A week's or a month's travel time is the mean of the middle half of its travels.
+- The last 13, 26, 52… weeks that have travels are judged, and so is the whole record, each by its
+  first and last four weeks and by how steadily it rises. The most serious verdict is shown. So a
+  repaired part drops off the list in about three weeks, and one that stays slow stays on it.
+- The table of monthly travel times shows the last 12 months.
