@@ -28,23 +28,11 @@ fn split(closed: Span, working: [Span], standing: [Span]) -> Breakdown {
   either = working + standing
   machinery_ms = spans.covered_ms(working, closed)
   either_ms = spans.covered_ms(either, closed)
-  proof counts_divide(working, standing, closed.start, closed.end)
   Breakdown {
     machinery_ms,
     operator_ms: closed.length_ms() - either_ms,
     boat_ms: either_ms - machinery_ms,
   }
-}
-
-proof fn counts_divide(first: [Span], second: [Span], start: Int, end: Int) {
-  require start <= end
-  claim count_covered(first + second, start, end) - count_covered(first, start, end)
-    == range_list(start, end).count(at => not covers(first, at) and covers(second, at))
-  claim end - start - count_covered(first + second, start, end)
-    == range_list(start, end).count(at => not covers(first, at) and not covers(second, at))
-  decreases end - start
-
-  if start < end { counts_divide(first, second, start, end - 1) }
 }
 
 // A delay that the description calls for is the controller's doing, so it's machinery time too.

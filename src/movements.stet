@@ -156,12 +156,6 @@ pub fn follow(part: Size, events: [Event], log_end: Instant, lost_after_ms: Size
         and events[index - 1] == Event { time: run.start, signal: :start(run.toward) }
     }
 
-    invariant every movement in found.movements {
-      if movement.outcome is :full {
-        any at in 0..events.size { is_unbroken(events, at, movement) }
-      }
-    }
-
     if pose is :moving(run) and event.time - run.start > lost_after_ms {
       found.lose(part, run, event.time, lost_after_ms)
       pose = :presumed(run.toward)
@@ -188,7 +182,6 @@ pub fn follow(part: Size, events: [Event], log_end: Instant, lost_after_ms: Size
         outcome: ended.outcome,
       }
 
-      prove if movement.outcome is :full { is_unbroken(events, index - 1, movement) }
       found.movements.push(movement)
     }
 

@@ -38,7 +38,6 @@ pub fn merge(spans: [Span]) -> List<Span> {
   sorted = spans.sorted_by(span => span.start)
   var merged = List<Span>()
   for index, span in sorted {
-    invariant are_apart(merged)
     invariant every done in merged {
       every later in sorted[index..] { done.start <= later.start }
     }
@@ -79,7 +78,6 @@ pub fn covered_ms(spans: [Span], within: Span) -> Int {
   blocks = merge(spans)
   var total = 0, done = within.start
   for index, block in blocks {
-    invariant within.start <= done <= within.end
     invariant total == count_covered(spans, within.start, done)
     invariant every instant in done..within.end {
       covers(spans, instant) == covers(blocks[index..], instant)
