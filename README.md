@@ -60,7 +60,7 @@ a file of its own, with the columns `time,bridge,wind`.
 - **A movement held the road** if it finished last of those running, or if one that held the road
   was waiting for it.
 - **A closure is in doubt,** and left out of the figures, if a line is missing or a movement was
-  out of order. One that hasn't ended after 5 minutes (`--lost-after`) counts as a missing line.
+  out of order. A movement with no end after 5 minutes (`--lost-after`) counts as a missing line.
 - **A movement is slowing** if its full travels, corrected to the usual wind, have steadily grown by
   3% or more (`report --threshold`). That takes travels in 8 different weeks and 3 months. A sudden
   or unsteady change, or one that wind could explain, is listed under "To watch".
