@@ -43,6 +43,8 @@
   without wind, and the movement can only be listed under "To watch".
 - Wind's effect is a smooth curve, learned from travels of the same month. The usual wind is the
   median, and a strong wind is one that a twentieth of the travels exceed.
+- A movement is only called slowing, or suddenly slower, if its logged times also rise among travels
+  whose winds had the same whole number of m/s. Otherwise it can't be told apart from the wind.
 - A week's or a month's travel time is the mean of the middle half of its travels.
 - The last 13, 26, 52… weeks that have travels are judged, and so is the whole record, each by its
   first and last four weeks and by how steadily it rises. The most serious verdict is shown. So a

@@ -83,3 +83,20 @@ Only tested: reading the files, missing lines, waits, what held the road, the wi
 verdicts and the printed text. Closures are compared with a simulated bridge under random orders,
 and verdicts with made-up records of known wear. No real controller's log has been tried. Four
 million rows take about 4 seconds and 400 MB.
+
+### How often the verdicts are wrong
+The tests draw 500 records of 240 days for each case below. The usual wind goes from 3 to 11 m/s or
+back, readings are good to 0.5 m/s, the clock has whole seconds, and one travel in 100 jams.
+
+A sound part is named as slowing in under 1% of each case's records. That's for one movement, and a
+bridge has about ten. A worn part is named at least this often, and in over 97% of records it's
+either named or listed under "To watch":
+
+| Part and wear | Wind adds | 14 travels a week | 2 a week | 1 a week |
+|-|-|-:|-:|-:|
+| 60 s deck, 10% | its square or cube | 99% | 98% | 80% |
+| 60 s deck, 10% | 20 s above 10 m/s | 99% | 49% | 21% |
+| 8 s lock, 20% | nothing | 99% | 88% | 39% |
+
+"To watch" is much less sure than a naming. With two travels a week, it lists the sound lock, and
+the sound deck whose wind effect is abrupt, in about two thirds of records.

@@ -23,18 +23,20 @@ pub fn middle_mean(values: [F64]) -> F64 {
 }
 
 // The Mann-Kendall score: by how many standard deviations later values exceed earlier ones more
-// often than they would by chance.
-pub fn rise_score(values: [F64]) -> F64 {
-  require values.size >= 2
+// often than they would by chance. A value is only compared with those of its own series.
+pub fn rise_score(series: [List<F64>]) -> F64 {
+  var balance = 0, variance = 0.0
+  for values in series {
+    for index, earlier in values {
+      rest = values[index + 1..]
+      balance += rest.count(later => later > earlier) - rest.count(later => later < earlier)
+    }
 
-  var balance = 0
-  for index, earlier in values {
-    rest = values[index + 1..]
-    balance += rest.count(later => later > earlier) - rest.count(later => later < earlier)
+    count = F64(values.size)
+    variance += count * (count - 1.0) * (2.0 * count + 5.0) / 18.0
   }
 
-  count = F64(values.size)
-  F64(balance) / (count * (count - 1.0) * (2.0 * count + 5.0) / 18.0).sqrt()
+  if balance == 0 { 0.0 } else { F64(balance) / variance.sqrt() }
 }
 
 pub fn dot(a: [F64], b: [F64]) -> F64 {
@@ -63,6 +65,8 @@ pub fn solve(take matrix: List<List<F64>>, take right: List<F64>) -> List<F64> {
 expect percentile([9.0, 1.0, 5.0], 50) == 5.0
 expect middle_mean([4.0, 90.0, 5.0]) == 5.0
 expect middle_mean([4.0, 90.0, 5.0, 0.0]) == 4.5
-expect rise_score([1.0, 1.0, 1.0]) == 0.0
-expect rise_score([1.0, 3.0, 2.0, 4.0]).to_fixed(3) == "1.359"  // 4 / sqrt(26 / 3)
+expect rise_score([[1.0, 1.0, 1.0]]) == 0.0
+expect rise_score([[1.0], [2.0]]) == 0.0
+expect rise_score([[5.0, 6.0], [3.0, 4.0], [1.0, 2.0], [0.0, 1.0]]) == 2.0
+expect rise_score([[1.0, 3.0, 2.0, 4.0]]).to_fixed(3) == "1.359"  // 4 / sqrt(26 / 3)
 expect solve([[4.0, 2.0], [2.0, 3.0]], [8.0, 8.0]) == [1.0, 2.0]

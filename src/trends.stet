@@ -19,6 +19,10 @@ const compared_weeks = 4
 // A finding has to stand out from chance by this many standard deviations.
 const sure = 3.0
 
+// It then has to show again among travels in like winds. Fewer can be compared that way, so less
+// is asked of them.
+const sure_in_like_winds = 2.0
+
 // The cases go from the least serious to the most.
 pub table Verdict | text: Str {
   too_few         | "too few travels to tell"
@@ -51,11 +55,11 @@ pub fn assess(travels: [Travel], threshold: F64) -> Trend {
 
   (allowance, compared) = allow_for_wind(travels)
   weeks = weeks_of(compared)
-  var (verdict, change) = judge(weeks, allowance, threshold)
+  var (verdict, change) = judge(weeks, travels, allowance, threshold)
   var length = shortest_period_weeks
   while length < weeks.size {
     // The most serious verdict wins, and of equal ones, that with the larger change.
-    (recent_verdict, recent_change) = judge(weeks.last_items(length), allowance, threshold)
+    (recent_verdict, recent_change) = judge(weeks.last_items(length), travels, allowance, threshold)
     is_larger = recent_verdict is not :steady and recent_change.growth() > change.growth()
     if Int(recent_verdict) > Int(verdict) or (recent_verdict == verdict and is_larger) {
       (verdict, change) = (recent_verdict, recent_change)
@@ -105,7 +109,13 @@ fn weeks_of(travels: [Travel]) -> List<Week> {
   })
 }
 
-fn judge(weeks: [Week], allowance: Allowance?, threshold: F64) -> (Verdict, Change) {
+// `weeks` are the period's, with wind allowed for. `travels` are the whole record's, as logged.
+fn judge(
+  weeks: [Week],
+  travels: [Travel],
+  allowance: Allowance?,
+  threshold: F64,
+) -> (Verdict, Change) {
   (first, last) = (weeks.first_items(compared_weeks), weeks.last_items(compared_weeks))
   change = Change {
     before: level(first),
@@ -126,8 +136,10 @@ fn judge(weeks: [Week], allowance: Allowance?, threshold: F64) -> (Verdict, Chan
     if could_hide_slowing { :wind_unclear } else { :steady }
   } else if change.growth() <= margin {
     :wind_unclear
-  } else if numbers.rise_score(weeks.map(week => week.seconds)) < sure {
+  } else if numbers.rise_score([weeks.map(week => week.seconds)]) < sure {
     :erratic
+  } else if not rises_in_like_winds(travels.filter(travel => travel.time >= weeks[0].start)) {
+    :wind_unclear
   } else if is_one_step(weeks) {
     :jumped
   } else {
@@ -135,6 +147,18 @@ fn judge(weeks: [Week], allowance: Allowance?, threshold: F64) -> (Verdict, Chan
   }
 
   (verdict, change)
+}
+
+// The allowance is only a smooth curve, and what it gets wrong looks like wear as the seasons
+// change. So this uses no curve, and compares logged times whose winds had the same whole m/s.
+fn rises_in_like_winds(travels: [Travel]) -> Bool {
+  bands = travels.group_by(travel => travel.wind?.to_int_clamped(0, Int.max_value()))
+  series = bands.filter_map((band, alike) => {
+    if band is none { return none }
+    weeks_of(alike).map(week => week.seconds)
+  })
+
+  numbers.rise_score(series) >= sure_in_like_winds
 }
 
 fn level(weeks: [Week]) -> F64 { numbers.middle_mean(weeks.map(week => week.seconds)) }
