@@ -35,7 +35,9 @@
 - A delay that's cut short is a fault for `check`, but doesn't put its closure in doubt.
 - A lock doesn't close the road. A movement belongs to the closure in which it starts, and a lock's
   movement that starts while the road is open isn't compared.
-- A pause before a second leaf leaves its seat, or after a leaf is down again, is operator time.
+- A pause before a second leaf leaves its seat, or after a leaf is down again, is operator time,
+  even if the other leaf starts or stops at the same instant.
+- A described delay is machinery time only if the movement that waits for it does start.
 - Raising a deck after one began to lower is a second lift. A lift is partial if no deck got up.
 - A closure belongs to the day and month in which it began.
 - A travel takes the nearest wind reading within an hour, and isn't compared if there's none. But if

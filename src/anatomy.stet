@@ -2,7 +2,7 @@
 import ./bridges { Bridge }
 import ./closures { Closure }
 import ./movements { Movement }
-import ./spans { Span, count_covered, covers }
+import ./spans { Instant, Span, count_covered, covers }
 
 pub data Breakdown { machinery_ms: Int, operator_ms: Int, boat_ms: Int }
 
@@ -37,8 +37,7 @@ fn split(closed: Span, working: [Span], standing: [Span]) -> Breakdown {
 
 // A delay that the description calls for is the controller's doing, so it's machinery time too.
 fn working_spans(closure: Closure) -> List<Span> {
-  closure.steps.map(step => step.movement.span)
-    + closure.steps.filter_map(step => step.release?.delay)
+  closure.steps.map(step => step.movement.span) + closure.steps.flat_map(step => step.delays)
 }
 
 fn deck_movements(bridge: Bridge, closure: Closure) -> List<Movement> {
@@ -52,22 +51,20 @@ fn seats_deck(movement: Movement) -> Bool {
 // The pauses in which the decks stand open, fully or partly. A pause for a second leaf to leave its
 // seat isn't one, and nor is a pause after the first leaf is down again.
 fn standing_open(decks: [Movement]) -> List<Span> {
-  var pauses = List<Span>(), raised = Set<Size>(), last_to_end: Movement? = none
+  var raised = Set<Size>(), departures = Set<Instant>(), seatings = Set<Instant>()
   for movement in decks {
     part = movement.action.part
-    if last_to_end is some(last) and last.span.end < movement.span.start {
-      if raised.has(part) and not seats_deck(last) {
-        pauses.push(Span { start: last.span.end, end: movement.span.start })
-      }
-    }
-
-    if seats_deck(movement) { _ = raised.swap_remove(part) } else { _ = raised.add(part) }
-    if last_to_end is not some(last) or last.span.end <= movement.span.end {
-      last_to_end = movement
+    if not raised.has(part) { _ = departures.add(movement.span.start) }
+    if seats_deck(movement) {
+      _ = raised.swap_remove(part)
+      _ = seatings.add(movement.span.end)
+    } else {
+      _ = raised.add(part)
     }
   }
 
-  pauses
+  spans.gaps(decks.map(movement => movement.span))
+    .filter(pause => not seatings.has(pause.start) and not departures.has(pause.end))
 }
 
 // A lift is partial if no deck got all the way up.
@@ -83,11 +80,13 @@ pub fn lifts(bridge: Bridge, closure: Closure) -> List<Lift> {
 }
 
 // For each step, whether it held the road: it's the last to finish in its spell of machinery time,
-// or one that held the road was waiting for it.
+// or one that held the road was waiting for it. A delay that ran out early held nothing up, so it
+// doesn't join two spells.
 pub fn critical_steps(closure: Closure) -> List<Bool> {
   steps = closure.steps
   var is_critical = List.filled(steps.size, false)
-  for spell in spans.merge(working_spans(closure)) {
+  holding = steps.map(step => step.movement.span) + steps.filter_map(step => step.release?.delay)
+  for spell in spans.merge(holding) {
     first = steps.partition_point(step => step.movement.span.start < spell.start)
     end = steps.partition_point(step => step.movement.span.start <= spell.end)
 

@@ -19,6 +19,15 @@ test "a delay in the description is machinery time" {
   expect seconds(samples.interlocked, script) == (149, 11, 40)
 }
 
+test "so is a delay that ran out while something else was still awaited" {
+  description = "{samples.parts}gate lower after lights on + 10s, bolt unlock"
+  script = [
+    "0 lights on, 8 bolt unlocking, 12 bolt unlocked, 12 gate lowering, 20 gate down",
+    "20 gate raising, 20 bolt locking, 24 bolt locked, 30 gate up, 30 lights off",
+  ]
+  expect seconds(description, script.join(",")) == (30, 0, 0)
+}
+
 fn deck_seconds(script: Str) -> (Int, Int, Int) { seconds(samples.parts, script) }
 
 test deck_seconds {
@@ -29,6 +38,12 @@ test deck_seconds {
   // The pauses between one leaf and the other are the operator's.
   "0 leaf raising, 10 leaf up, 13 other raising, 23 other up, 50 other lowering, 60 other down, 64 leaf lowering, 74 leaf down" =>
     (40, 7, 27)
+
+  // That also goes for a leaf that leaves or reaches its seat just as the other starts or stops.
+  "0 leaf raising, 5 leaf stopped, 20 leaf raising, 20 other raising, 25 leaf up, 30 other up, 30 leaf lowering, 30 other lowering, 40 leaf down, 40 other down" =>
+    (25, 15, 0)
+  "0 leaf raising, 0 other raising, 10 leaf up, 10 other up, 10 leaf lowering, 15 other lowering, 20 leaf down, 20 other stopped, 50 other lowering, 55 other down" =>
+    (25, 30, 0)
 
   // A partial lift has boat time, and so does a deck that's held halfway for a late boat.
   "0 leaf raising, 5 leaf stopped, 30 leaf lowering, 35 leaf down" => (10, 0, 25)

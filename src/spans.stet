@@ -54,6 +54,15 @@ pub fn merge(spans: [Span]) -> List<Span> {
   merged
 }
 
+// The stretches between the spans that none of them reaches into.
+pub fn gaps(spans: [Span]) -> List<Span> {
+  blocks = merge(spans)
+  List.filled_by(max(blocks.size - 1, 0), at => Span {
+    start: blocks[at].end,
+    end: blocks[at + 1].start,
+  })
+}
+
 // How many of the milliseconds in start..end are inside at least one of the spans.
 pub spec fn count_covered(spans: [Span], start: Int, end: Int) -> Int {
   range_list(start, end).count(instant => covers(spans, instant))

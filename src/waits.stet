@@ -7,7 +7,8 @@ import ./spans { Instant, Span }
 // after it, which is empty if the description gives none.
 pub data Release { places_back: Int, delay: Span }
 
-pub data Linked { movement: Movement, release: Release? }
+// `delays` are all the described delays that ran before the movement could start.
+pub data Linked { movement: Movement, release: Release?, delays: List<Span> }
 
 pub type BreachKind = out_of_order | delay_cut_short
 
@@ -34,7 +35,7 @@ pub fn link(bridge: Bridge, movements: [Movement]) -> Sequence {
     time = movement.span.start
 
     // Each entry is an earlier movement, and the time from which it let this one start.
-    var conditions = List<(Size, Instant)>()
+    var conditions = List<(Size, Instant)>(), delays = List<Span>()
     own = by_part[movement.action.part]
     if own.get(own.partition_point(other => other < index) - 1) is some(previous) {
       conditions.push((previous, movements[previous].span.end))
@@ -49,6 +50,9 @@ pub fn link(bridge: Bridge, movements: [Movement]) -> Sequence {
         ready = movements[at].span.end + wait.delay_ms
         if time < ready { breaches.push(Breach { kind: :delay_cut_short, wait, time }) }
         if at < index { conditions.push((at, min(ready, time))) }
+        if wait.delay_ms > 0 {
+          delays.push(Span { start: movements[at].span.end, end: min(ready, time) })
+        }
       }
     }
 
@@ -56,7 +60,7 @@ pub fn link(bridge: Bridge, movements: [Movement]) -> Sequence {
       Release { places_back: index - at, delay: Span { start: movements[at].span.end, end: ready } }
     })
 
-    linked.push(Linked { movement, release })
+    linked.push(Linked { movement, release, delays })
   }
 
   Sequence { linked, breaches }
