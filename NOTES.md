@@ -27,9 +27,13 @@
 - Every part is taken to be set for road traffic when the log begins.
 - A repeated arrival, such as `up` twice, is ignored. `on` or `off` twice, or `stopped` at rest, is a
   missing line.
-- A reversal that comes after more than 1.5 times the median full travel is taken for a lost
-  arrival. One that comes sooner is believed.
+- A reversal is taken for a lost stop or arrival if it comes after more than 1.5 times the median
+  full travel. So it is if the part moved that way for longer than its way back accounts for, at its
+  median speeds, by over a quarter of a full travel plus a second for each movement. Any other
+  reversal is believed.
 - A missing line can also put in doubt a neighbouring closure that's within `--lost-after` of it.
+  `on` or `off` twice puts every closure between them in doubt. A part whose start is missing is
+  taken to have stood where it was until it arrived.
 - A wait is met if the other part is at rest at that end, even if it never moved. A part can't wait
   for itself, and waits can't form a circle.
 - A delay that's cut short is a fault for `check`, but doesn't put its closure in doubt.

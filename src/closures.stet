@@ -29,7 +29,7 @@ pub fn rebuild(bridge: Bridge, log: BridgeLog, lost_after_ms: Size) -> History {
     all_movements.extend(found.movements)
     for hole in found.holes {
       text = "{part.name} {hole.flaw.text}"
-      faults.push(Fault { time: hole.time, text, span: hole.span, casts_doubt: true })
+      faults.push(Fault { time: hole.time, text, span: hole.reach, casts_doubt: true })
     }
 
     // A hole counts as closed road, so that a missing line doesn't break a closure into pieces.

@@ -60,6 +60,15 @@ test "an outage partway through a closure doesn't swallow the next one" {
     == [true, false]
 }
 
+test "a lost line doesn't cut a long closure into pieces that pass for whole ones" {
+  lifts = "{lift}, 2000 leaf raising, 2010 leaf up, 2020 leaf lowering, 2030 leaf down"
+  expect outline("5 gate lowering, 10 gate down, {lifts}, 2900 gate up") == "5-? (6)"
+  expect outline("0 lights on, {lifts}, 5000 lights on, 5009 lights off")
+    == "0-? (3), 2000-? (2), 5000-5009 (2)"
+  expect outline("0 lights on, 9 lights off, {lifts}, 2900 lights off")
+    == "0-9 (2), 20-? (2), 2000-? (2), 2900-? (1)"
+}
+
 test "a lock that's left undone doesn't put every later closure in doubt" {
   lifts = "{lift}, 920 leaf raising, 930 leaf up, 940 leaf lowering, 950 leaf down"
   expect outline("0 bolt unlocking, 5 bolt unlocked, {lifts}") == "20-50 (2), 920-? (2)"

@@ -1,39 +1,10 @@
 // Compares the rebuilt closures with what a toy bridge really did.
-import random
 import ./anatomy
 import ./bridges { Bridge }
-import ./closures { Closure, History }
+import ./closures { Closure }
 import ./comparison
 import ./samples
-import ./toy { Figures, Machine, Speed, Toy }
-
-type Order = drive(Machine, Speed) | drive_all(Speed) | make_way | rest | send_all_home
-
-fn run(orders: [Order], has_waits: Bool) -> Toy {
-  var running = Toy.new(has_waits)
-  for order in orders {
-    match order {
-      :drive(machine, speed) => running.drive(machine, speed)
-      :drive_all(speed) => running.drive_all(speed)
-      :make_way => for _ in 0..7 { running.drive_all(1) }
-      :rest => for _ in 0..3 { running.tick() }
-      :send_all_home => running.send_all_home()
-    }
-
-    running.tick()
-  }
-
-  running.send_all_home()
-  running
-}
-
-fn toy_bridge(has_waits: Bool) -> Bridge {
-  samples.bridge(if has_waits { samples.parts + toy.waits } else { samples.parts })
-}
-
-fn history_of(bridge: Bridge, log: [Text]) -> History {
-  closures.rebuild(bridge, samples.log(bridge, log.join(",")), samples.lost_after_ms)
-}
+import ./toy { Figures, Order }
 
 fn figures_of(bridge: Bridge, closure: Closure) -> Figures {
   times = anatomy.break_down(bridge, closure)
@@ -49,8 +20,9 @@ fn figures_of(bridge: Bridge, closure: Closure) -> Figures {
 }
 
 fn expect_agreement(orders: [Order], has_waits: Bool) {
-  (ran, bridge) = (run(orders, has_waits), toy_bridge(has_waits))
-  history = history_of(bridge, ran.log)
+  (ran, bridge) = (toy.run(orders, has_waits), toy.bridge(has_waits))
+  log = samples.log(bridge, toy.script(ran.log))
+  history = closures.rebuild(bridge, log, samples.lost_after_ms)
   real = ran.closures()
   expect history.faults == []
   expect history.closures.map(closure => figures_of(bridge, closure)) == real
@@ -75,14 +47,5 @@ test "closures, their times and their full travels are the toy's" (
 
 // Generated lists are mostly short, and seldom have two things happen in the same second.
 test "the same goes for long runs" {
-  var rng = random.new(each(0..200))
-  orders = List.filled_by(60, _ => match rng.below(12) {
-    0 => Order.send_all_home
-    1 => :make_way
-    2 | 3 => :rest
-    4 | 5 => :drive_all(rng.below(3) - 1)
-    else => :drive(Machine.all[rng.below(5)], rng.below(3) - 1)
-  })
-
-  expect_agreement(orders, each(false, true))
+  expect_agreement(toy.random_orders(each(0..200), 60), each(false, true))
 }

@@ -2,6 +2,7 @@
 import time
 import ./bridges { Action, End }
 import ./logs { Event }
+import ./reversals
 import ./spans { Instant, Span }
 
 // `arrives` says whether the part is taken to be at the end that it was heading for.
@@ -20,12 +21,17 @@ pub table Flaw | text: Str {
   no_start     | "finished a movement whose start isn't logged"
   no_end       | "began a movement whose end isn't logged"
   no_return    | "set out for where it already was, so a movement isn't logged"
-  overran      | "reversed after far longer than a full travel: it stalled, or its end isn't logged"
+  overran      | "moved for too long before it reversed: it stalled, or a stop or arrival isn't logged"
   unfinished   | "isn't back when the log ends"
 }
 
-// A hole in the log. It showed at `time`, and the missing lines are taken to be within `span`.
-pub data Hole { flaw: Flaw, time: Instant, span: Span }
+// A hole in the log, which showed at `time`. The missing lines are taken to be within `span`, but
+// could be anywhere in `reach`.
+pub data Hole { flaw: Flaw, time: Instant, span: Span, reach: Span }
+
+fn hole_within(flaw: Flaw, time: Instant, span: Span) -> Hole {
+  Hole { flaw, time, span, reach: span }
+}
 
 // `away` has the times when the part wasn't at rest at its road end.
 pub data Trace { movements: List<Movement> = [], holes: List<Hole> = [], away: List<Span> = [] }
@@ -84,15 +90,29 @@ fn step_while_still(pose: Pose, event: Event) -> Step {
   }
 }
 
-// Where the lines that are missing before `now` belong: just before it if the part had been at its
-// road end, and otherwise just after its last event, which may be closures ago.
-fn hole_span(pose: Pose, last_event: Instant?, now: Instant, lost_after_ms: Size) -> Span {
-  last = last_event else return Span { start: now - lost_after_ms, end: now }
-  if pose.rests_at(:road) {
-    return Span { start: max(last, now - lost_after_ms), end: now }
+// The hole that `event` shows. Its lines belong just before that event, unless the part had to get
+// back from the river first. Then they belong just after its last event, which may be closures ago.
+fn hole_before(event: Event, flaw: Flaw, pose: Pose, last: Instant?, lost_after_ms: Size) -> Hole {
+  now = event.time
+  then = last else return hole_within(flaw, now, Span { start: now - lost_after_ms, end: now })
+  is_early = flaw is :no_return and pose.rests_at(:river)
+  span = if is_early {
+    Span { start: then, end: min(now, then + lost_after_ms) }
+  } else {
+    Span { start: max(then, now - lost_after_ms), end: now }
   }
 
-  Span { start: last, end: min(now, last + lost_after_ms) }
+  if event.signal is not :switch(_) { return hole_within(flaw, now, span) }
+
+  // Lights alone can hold the road for any time, so all that's between two like switches may be one
+  // closure. The closure that the other switch begins or ends is whole.
+  reach = if is_early {
+    Span { start: then, end: max(span.end, now - 1) }
+  } else {
+    Span { start: min(span.start, then + 1), end: now }
+  }
+
+  Hole { flaw, time: now, span, reach }
 }
 
 // Records a movement whose end isn't logged. `now` is the part's next event, or the log's end.
@@ -105,18 +125,7 @@ fn Trace.lose(edit self, part: Size, run: Run, now: Instant, lost_after_ms: Size
   })
 
   span = Span { start: run.start, end: min(now, run.start + lost_after_ms) }
-  @holes.push(Hole { flaw: :no_end, time: run.start, span })
-}
-
-// When an arrival is lost, the next movement looks like a reversal. Its length gives it away, since
-// it took over half as long again as the part's median full travel.
-fn overrun_holes(movements: [Movement], toward: End) -> List<Hole> {
-  alike = movements.filter(movement => movement.action.toward == toward)
-  travels = alike.filter(it => it.outcome is :full).map(it => it.span.length_ms()).sorted()
-  usual = travels.get(travels.size / 2) else return []
-  alike
-    .filter(it => it.outcome is :reversed and it.span.length_ms() > usual + usual / 2)
-    .map(it => Hole { flaw: :overran, time: it.span.start, span: it.span })
+  @holes.push(hole_within(:no_end, run.start, span))
 }
 
 // Whether the part is known to be at rest at `end` after its first `count` events.
@@ -169,9 +178,11 @@ pub fn follow(part: Size, events: [Event], log_end: Instant, lost_after_ms: Size
 
     last_event = events.get(index - 1)?.time
     if step.flaw is some(flaw) {
-      span = hole_span(pose, last_event, event.time, lost_after_ms)
-      found.holes.push(Hole { flaw, time: event.time, span })
-    } else if last_event is some(start) and not pose.rests_at(:road) {
+      found.holes.push(hole_before(event, flaw, pose, last_event, lost_after_ms))
+    }
+
+    // A part whose start is lost was still where the log left it, however long it stood there.
+    if last_event is some(start) and not pose.rests_at(:road) and step.flaw != :no_return {
       found.away.push(Span { start, end: event.time })
     }
 
@@ -196,9 +207,12 @@ pub fn follow(part: Size, events: [Event], log_end: Instant, lost_after_ms: Size
   if events.last() is some(last) and not pose.rests_at(:road) {
     found.away.push(Span { start: last.time, end: log_end })
     span = Span { start: log_end, end: log_end }
-    found.holes.push(Hole { flaw: :unfinished, time: log_end, span })
+    found.holes.push(hole_within(:unfinished, log_end, span))
   }
 
-  for toward in End.all { found.holes.append(overrun_holes(found.movements, toward)) }
+  for span in reversals.overruns(found.movements) {
+    found.holes.push(hole_within(:overran, span.start, span))
+  }
+
   found
 }

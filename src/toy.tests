@@ -1,5 +1,8 @@
 // A toy bridge that's run a second at a time, and writes a log. It knows where its parts really
 // are, and shares no code with the program.
+import random
+import ./bridges { Bridge }
+import ./samples
 
 pub table Machine | travel: Int | outward: Str | far: Str   | homeward: Str | home: Str {
   lights          | 0           | "on"         | "on"       | "off"         | "off"
@@ -30,7 +33,7 @@ const interlocks: List<Interlock> = [
 ]
 
 // The same, as the program is told them.
-pub const waits = """
+const waits = """
   gate lower after lights on + 2s
   bolt unlock after gate lower
   leaf raise after bolt unlock + 1s
@@ -51,6 +54,13 @@ data Motor {
 // `work` has the start of each movement that ran in this second, or was kept waiting by a delay.
 data Second { is_closed: Bool, motors: [Motor; 5], work: List<Int> }
 
+pub data Line { time: Int, machine: Machine, word: Text }
+
+// The lines as `samples.log` takes them, where each of the toy's seconds lasts `stretch` seconds.
+pub fn script(lines: [Line], stretch: Int = 1) -> Text {
+  lines.map(line => "{line.time * stretch} {line.machine.name} {line.word}").join(",")
+}
+
 pub data FullTravel { start: Int, machine: Machine, speed: Int, seconds: Int }
 
 // All of these are in seconds.
@@ -62,11 +72,11 @@ pub type Toy {
   has_waits: Bool,
   motors: [Motor; 5] = [Motor {}; 5],
   past: List<Second> = [],
-  pub readonly log: List<Text> = [],
+  pub readonly log: List<Line> = [],
   pub readonly full_travels: List<FullTravel> = [],
 }
 
-pub fn Toy.new(has_waits: Bool) -> Toy { Toy { has_waits } }
+fn Toy.new(has_waits: Bool) -> Toy { Toy { has_waits } }
 
 fn Toy.now(self) -> Int { @past.size }
 
@@ -75,7 +85,7 @@ fn Toy.end_of(self, machine: Machine, speed: Int) -> Int {
   if speed < 0 { 0 } else { max(machine.travel, 1) }
 }
 
-pub fn Toy.rests_at(self, machine: Machine, speed: Int) -> Bool {
+fn Toy.rests_at(self, machine: Machine, speed: Int) -> Bool {
   motor = @motors[Int(machine)]
   motor.speed == 0 and motor.position == @end_of(machine, speed)
 }
@@ -87,7 +97,7 @@ fn Toy.allows(self, interlock: Interlock) -> Bool {
 }
 
 // An order that can't be carried out now is ignored.
-pub fn Toy.drive(edit self, machine: Machine, speed: Speed) {
+fn Toy.drive(edit self, machine: Machine, speed: Speed) {
   if speed == @motors[Int(machine)].speed or (speed != 0 and @rests_at(machine, speed)) { return }
   kept = interlocks.filter(it => @has_waits and it.machine == machine and it.speed == speed)
   if not kept.all(interlock => @allows(interlock)) { return }
@@ -99,7 +109,7 @@ pub fn Toy.drive(edit self, machine: Machine, speed: Speed) {
   }
 
   word = if speed == 0 { "stopped" } else if speed > 0 { machine.outward } else { machine.homeward }
-  @log.push("{now} {machine.name} {word}")
+  @log.push(Line { time: now, machine, word })
 
   position = @motors[Int(machine)].position
   @motors[Int(machine)] = if machine is :lights {
@@ -109,7 +119,7 @@ pub fn Toy.drive(edit self, machine: Machine, speed: Speed) {
   }
 }
 
-pub fn Toy.tick(edit self) {
+fn Toy.tick(edit self) {
   @past.push(Second {
     is_closed: Machine.all.any(machine => machine is not :bolt and not @rests_at(machine, -1)),
     motors: @motors,
@@ -130,18 +140,19 @@ pub fn Toy.tick(edit self) {
       @full_travels.push(FullTravel { start: motor.started, machine, speed: motor.speed, seconds })
     }
 
-    @log.push("{now} {machine.name} {if position == 0 { machine.home } else { machine.far }}")
+    word = if position == 0 { machine.home } else { machine.far }
+    @log.push(Line { time: now, machine, word })
     @motors[Int(machine)] = Motor { position, arrived: now }
   }
 }
 
 // Moves whatever may move that way, for a second.
-pub fn Toy.drive_all(edit self, speed: Speed) {
+fn Toy.drive_all(edit self, speed: Speed) {
   for machine in Machine.all { @drive(machine, speed) }
   @tick()
 }
 
-pub fn Toy.send_all_home(edit self) {
+fn Toy.send_all_home(edit self) {
   while not Machine.all.all(machine => @rests_at(machine, -1)) { @drive_all(-1) }
 }
 
@@ -178,4 +189,40 @@ pub fn Toy.closures(self) -> List<Figures> {
   }
 
   closures
+}
+
+pub type Order = drive(Machine, Speed) | drive_all(Speed) | make_way | rest | send_all_home
+
+pub fn run(orders: [Order], has_waits: Bool) -> Toy {
+  var running = Toy.new(has_waits)
+  for order in orders {
+    match order {
+      :drive(machine, speed) => running.drive(machine, speed)
+      :drive_all(speed) => running.drive_all(speed)
+      :make_way => for _ in 0..7 { running.drive_all(1) }
+      :rest => for _ in 0..3 { running.tick() }
+      :send_all_home => running.send_all_home()
+    }
+
+    running.tick()
+  }
+
+  running.send_all_home()
+  running
+}
+
+pub fn bridge(has_waits: Bool) -> Bridge {
+  samples.bridge(if has_waits { samples.parts + waits } else { samples.parts })
+}
+
+// Orders that are rich in stops and reversals.
+pub fn random_orders(seed: Int, count: Size) -> List<Order> {
+  var rng = random.new(seed)
+  List.filled_by(count, _ => match rng.below(12) {
+    0 => Order.send_all_home
+    1 => :make_way
+    2 | 3 => :rest
+    4 | 5 => :drive_all(rng.below(3) - 1)
+    else => :drive(Machine.all[rng.below(5)], rng.below(3) - 1)
+  })
 }
