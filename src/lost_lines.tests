@@ -35,7 +35,7 @@ test "a lost line puts its closure in doubt, or else changes its figures by litt
 
   // The first lift shows how long each travel takes.
   first_lift: List<Order> = [:make_way, :make_way, :send_all_home]
-  lines = toy.run(first_lift + toy.random_orders(each(0..60), 50), true).log
+  lines = toy.run(first_lift + toy.random_orders(each(0..300), 50), true).log
   bridge = toy.bridge(each(false, true))
   whole = history_of(bridge, lines).closures
   expect not whole.any(closure => closure.is_in_doubt())

@@ -215,14 +215,17 @@ pub fn bridge(has_waits: Bool) -> Bridge {
   samples.bridge(if has_waits { samples.parts + waits } else { samples.parts })
 }
 
-// Orders that are rich in stops and reversals.
+// Orders that are rich in stops and reversals, since one machine often gets several in a row.
 pub fn random_orders(seed: Int, count: Size) -> List<Order> {
-  var rng = random.new(seed)
-  List.filled_by(count, _ => match rng.below(12) {
-    0 => Order.send_all_home
-    1 => :make_way
-    2 | 3 => :rest
-    4 | 5 => :drive_all(rng.below(3) - 1)
-    else => :drive(Machine.all[rng.below(5)], rng.below(3) - 1)
+  var rng = random.new(seed), machine = Machine.leaf
+  List.filled_by(count, _ => {
+    if rng.chance(0.3) { machine = Machine.all[rng.below(5)] }
+    match rng.below(16) {
+      0 => Order.send_all_home
+      1 | 2 => :make_way
+      3 | 4 => :rest
+      5 | 6 => :drive_all(rng.below(3) - 1)
+      else => :drive(machine, rng.below(3) - 1)
+    }
   })
 }
