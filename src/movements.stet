@@ -1,6 +1,9 @@
 // Follows one part through its events, to find its movements and the holes in its log.
 import time
 import ./bridges { Action, End }
+import ./log_rules {
+  bridges_over, fits, has_arrived, is_surely_away, is_travel_at, is_unbroken, points_to, stays_away,
+}
 import ./logs { Event }
 import ./reversals
 import ./spans { Instant, Span }
@@ -28,6 +31,7 @@ pub table Flaw | text: Str {
 // A hole in the log, which showed at `time`. The missing lines are taken to be within `span`, but
 // could be anywhere in `reach`.
 pub data Hole { flaw: Flaw, time: Instant, span: Span, reach: Span }
+  where reach.start <= span.start and span.end <= reach.end
 
 fn hole_within(flaw: Flaw, time: Instant, span: Span) -> Hole {
   Hole { flaw, time, span, reach: span }
@@ -128,19 +132,17 @@ fn Trace.lose(edit self, part: Size, run: Run, now: Instant, lost_after_ms: Size
   @holes.push(hole_within(:no_end, run.start, span))
 }
 
-// Whether the part is known to be at rest at `end` after its first `count` events.
-spec fn has_arrived(events: [Event], count: Int, end: End) -> Bool {
-  if count == 0 { return end is :road }
-  0 < count <= events.size
-    and (events[count - 1].signal == :arrive(end) or events[count - 1].signal == :switch(end))
-}
-
-// Whether the part left one end at events[at], and its very next event was to reach the other.
-spec fn is_unbroken(events: [Event], at: Int, movement: Movement) -> Bool {
-  0 <= at < events.size - 1
-    and has_arrived(events, at, movement.action.toward.opposite())
-    and events[at] == Event { time: movement.span.start, signal: :start(movement.action.toward) }
-    and events[at + 1] == Event { time: movement.span.end, signal: :arrive(movement.action.toward) }
+// Whether this is where the part's first `count` events leave it.
+spec fn Pose.agrees_with(self, events: [Event], count: Int, lost_after_ms: Int) -> Bool {
+  if count == 0 { return self == :at(:road) }
+  last = events.get(count - 1) else return false
+  match self {
+    :at(end) => has_arrived(events, count, end)
+    :presumed(_) => last.signal is :stop and not fits(events, count - 1, lost_after_ms)
+    :between => last.signal is :stop
+    :moving(run) => last == Event { time: run.start, signal: :start(run.toward) }
+      and run.is_from_end == has_arrived(events, count - 1, run.toward.opposite())
+  }
 }
 
 // `events` are the part's own. A movement that goes on for longer than `lost_after_ms` is taken to
@@ -149,20 +151,67 @@ pub fn follow(part: Size, events: [Event], log_end: Instant, lost_after_ms: Size
   require every at in 1..events.size { events[at - 1].time <= events[at].time }
   require every event in events { time.min_millis <= event.time <= log_end }
 
-  // A movement that was stopped, reversed or resumed is never called a full travel.
+  // A movement that was stopped, reversed or resumed is never called a full travel, and any other
+  // is.
+  claim every movement in result.movements { movement.action.part == part }
   claim every movement in result.movements {
     if movement.outcome is :full {
-      any at in 0..events.size { is_unbroken(events, at, movement) }
+      any at in 0..events.size { is_travel_at(movement, events, at) }
     }
+  }
+
+  claim every at in 0..events.size {
+    if is_unbroken(events, at) and fits(events, at + 1, lost_after_ms) {
+      any movement in result.movements { is_travel_at(movement, events, at) }
+    }
+  }
+
+  // The part is away when its lines say so, and at no other time.
+  claim every at in 0..events.size {
+    if is_surely_away(events, at, lost_after_ms) {
+      any span in result.away { bridges_over(span, events, at) }
+    }
+  }
+
+  claim every span in result.away {
+    any at in 0..events.size { stays_away(events, at, span.start, span.end) }
+  }
+
+  // No contradiction goes unnoticed.
+  claim every at in 0..events.size {
+    if not fits(events, at, lost_after_ms) {
+      any hole in result.holes { points_to(hole.reach, events, at) }
+    }
+  }
+
+  // Nor does a part that isn't back when the log ends.
+  claim if not has_arrived(events, events.size, :road) {
+    any hole in result.holes { hole.reach.end >= events[events.size - 1].time }
   }
 
   var found = Trace {}, pose = Pose.at(:road)
   for index, event in events {
-    invariant if pose is :at(end) { has_arrived(events, index, end) }
-    invariant if pose is :moving(run) and run.is_from_end {
-      index > 0
-        and has_arrived(events, index - 1, run.toward.opposite())
-        and events[index - 1] == Event { time: run.start, signal: :start(run.toward) }
+    invariant pose.agrees_with(events, index, lost_after_ms)
+    invariant if pose is :presumed(_) {
+      any hole in found.holes { hole.reach.start <= events[index - 1].time <= hole.reach.end }
+    }
+
+    invariant every at in 0..index - 1 {
+      if is_unbroken(events, at) and fits(events, at + 1, lost_after_ms) {
+        any movement in found.movements { is_travel_at(movement, events, at) }
+      }
+    }
+
+    invariant every at in 0..index - 1 {
+      if is_surely_away(events, at, lost_after_ms) {
+        any span in found.away { bridges_over(span, events, at) }
+      }
+    }
+
+    invariant every at in 0..index {
+      if not fits(events, at, lost_after_ms) {
+        any hole in found.holes { points_to(hole.reach, events, at) }
+      }
     }
 
     if pose is :moving(run) and event.time - run.start > lost_after_ms {

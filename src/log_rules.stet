@@ -1,0 +1,73 @@
+// What one part's lines in the log say, read directly. The claims are stated in these terms, and
+// the program never runs them.
+import ./bridges { End }
+import ./logs { Event, Signal }
+import ./movements { Movement }
+import ./spans { Span }
+
+// Whether the part is known to be at rest at `end` after its first `count` events.
+pub spec fn has_arrived(events: [Event], count: Int, end: End) -> Bool {
+  if count == 0 { return end is :road }
+  0 < count <= events.size
+    and (events[count - 1].signal == :arrive(end) or events[count - 1].signal == :switch(end))
+}
+
+// Whether the part left one end at events[at], and its very next event was to reach the other.
+pub spec fn is_unbroken(events: [Event], at: Int) -> Bool {
+  0 <= at < events.size - 1
+    and events[at].signal is :start(toward)
+    and has_arrived(events, at, toward.opposite())
+    and events[at + 1].signal == :arrive(toward)
+}
+
+// Whether `movement` is the full travel that events[at] begins.
+pub spec fn is_travel_at(movement: Movement, events: [Event], at: Int) -> Bool {
+  is_unbroken(events, at)
+    and movement.outcome is :full
+    and events[at].signal == :start(movement.action.toward)
+    and movement.span.start == events[at].time
+    and movement.span.end == events[at + 1].time
+}
+
+// Whether events[at] can come straight after the event before it. If not, the log contradicts
+// itself.
+pub spec fn fits(events: [Event], at: Int, lost_after_ms: Int) -> Bool {
+  if not (0 <= at < events.size) { return false }
+  before: Signal = if at == 0 { :arrive(:road) } else { events[at - 1].signal }
+  signal = events[at].signal
+  match before {
+    :start(end) => events[at].time - events[at - 1].time <= lost_after_ms
+      and (signal is :stop or signal == :arrive(end) or signal == :start(end.opposite()))
+    :arrive(end) | :switch(end) => signal == :arrive(end)
+      or signal == :start(end.opposite())
+      or signal == :switch(end.opposite())
+    :stop => signal is :start(_) | :switch(_)
+  }
+}
+
+// Whether `span` takes in events[at], or the event before it.
+pub spec fn points_to(span: Span, events: [Event], at: Int) -> Bool {
+  0 <= at < events.size
+    and (span.start <= events[at].time <= span.end
+      or (at > 0 and span.start <= events[at - 1].time <= span.end))
+}
+
+// Whether the part was away from its road end from events[at] to the next, and both lines fit.
+pub spec fn is_surely_away(events: [Event], at: Int, lost_after_ms: Int) -> Bool {
+  not has_arrived(events, at + 1, :road)
+    and fits(events, at, lost_after_ms)
+    and fits(events, at + 1, lost_after_ms)
+}
+
+// Whether `span` takes in all the time from events[at] to the next.
+pub spec fn bridges_over(span: Span, events: [Event], at: Int) -> Bool {
+  0 <= at < events.size - 1 and span.start <= events[at].time and events[at + 1].time <= span.end
+}
+
+// Whether events[at] left the part away from its road end, and no event came until `span` was over.
+pub spec fn stays_away(events: [Event], at: Int, start: Int, end: Int) -> Bool {
+  0 <= at < events.size
+    and not has_arrived(events, at + 1, :road)
+    and events[at].time <= start
+    and (at == events.size - 1 or end <= events[at + 1].time)
+}
