@@ -1,8 +1,13 @@
 // Assembles a bridge's movements into the closures of its road.
 import ./bridges { Bridge }
+import ./log_rules {
+  bridges_over, fits, is_blocked, is_logged_travel, is_surely_away, is_travel_at, is_unbroken,
+  points_to,
+}
 import ./logs { BridgeLog }
 import ./movements { Movement }
-import ./spans { Instant, Span }
+import ./spans { Instant, Span, are_apart }
+import ./survey { Survey }
 import ./waits { Linked }
 
 // Something in the log that an engineer should look at. It concerns the closures that touch `span`,
@@ -19,44 +24,137 @@ pub fn Closure.is_in_doubt(self) -> Bool { @faults.any(fault => fault.casts_doub
 // The span of a closure that's in doubt may begin with a guess, so this gives a time from the log.
 pub fn Closure.began(self) -> Instant { @steps.first()?.movement.span.start else @span.end }
 
+// Whether something that happens at `instant` happens during the closure.
+pub spec fn Closure.includes(self, instant: Int) -> Bool { @span.start <= instant <= @span.end }
+
 pub fn rebuild(bridge: Bridge, log: BridgeLog, lost_after_ms: Size) -> History {
-  log_end = log.events.filter_map(events => events.last()?.time).max()
-    else return History { closures: [], faults: [] }
+  require log.events.size == bridge.parts.size
 
-  var all_movements = List<Movement>(), faults = List<Fault>(), blocked = List<Span>()
-  for index, part in bridge.parts {
-    found = movements.follow(index, log.events[index], log_end, lost_after_ms)
-    all_movements.extend(found.movements)
-    for hole in found.holes {
-      text = "{part.name} {hole.flaw.text}"
-      faults.push(Fault { time: hole.time, text, span: hole.reach, casts_doubt: true })
-    }
+  // The road opens between any two closures.
+  claim are_apart(result.closures.map(closure => closure.span))
 
-    // A hole counts as closed road, so that a missing line doesn't break a closure into pieces.
-    if part.kind.stops_traffic {
-      blocked.extend(found.away)
-      blocked.extend(found.holes.map(hole => hole.span))
+  // A closure doesn't end while a part blocks the road, so a second lift before then is within it.
+  claim every part, events in log.events {
+    every at in 0..events.size {
+      if bridge.parts[part].kind.stops_traffic and is_surely_away(events, at, lost_after_ms) {
+        any closure in result.closures { bridges_over(closure.span, events, at) }
+      }
     }
   }
 
-  all_movements.sort_by(movement => (movement.span.start, movement.span.end))
-  sequence = waits.link(bridge, all_movements)
-  faults.extend(sequence.breaches.map(breach => fault_of(bridge, breach)))
+  // No open road is counted as closed, except by a guess that puts the closure in doubt.
+  claim every closure in result.closures {
+    closure.is_in_doubt()
+      or every instant in closure.span.start..closure.span.end { is_blocked(bridge, log, instant) }
+  }
+
+  // A closure's movements started during it, so none belongs to two.
+  claim every closure in result.closures {
+    every step in closure.steps { closure.includes(step.movement.span.start) }
+  }
+
+  // Its full travels are the unbroken ones that the log has starting then.
+  claim every closure in result.closures {
+    every step in closure.steps {
+      if step.movement.outcome is :full { is_logged_travel(log, step.movement) }
+    }
+  }
+
+  claim every part, events in log.events {
+    every at in 0..events.size {
+      if is_unbroken(events, at) and fits(events, at + 1, lost_after_ms) {
+        every closure in result.closures {
+          if closure.includes(events[at].time) {
+            any step in closure.steps {
+              step.movement.action.part == part and is_travel_at(step.movement, events, at)
+            }
+          }
+        }
+      }
+    }
+  }
+
+  // Each contradiction in a part's lines is reported, and the closures that it touches are in
+  // doubt.
+  claim every events in log.events {
+    every at in 0..events.size {
+      if not fits(events, at, lost_after_ms) {
+        any fault in result.faults { fault.casts_doubt and points_to(fault.span, events, at) }
+      }
+    }
+  }
+
+  claim every closure in result.closures {
+    closure.is_in_doubt()
+      == any fault in result.faults { fault.casts_doubt and closure.span.touches(fault.span) }
+  }
+
+  Survey { made, faults, blocked } = take survey.of_log(bridge, log, lost_after_ms)
+  assemble(bridge, made, faults, blocked)
+}
+
+// Makes a closure of each stretch of `blocked` road, and gives it its movements and faults.
+fn assemble(
+  bridge: Bridge,
+  take made: List<Movement>,
+  take faults: List<Fault>,
+  blocked: [Span],
+) -> History {
+  claim result.closures.map(closure => closure.span) == spans.merge(blocked)
+  claim every closure in result.closures {
+    every step in closure.steps {
+      closure.includes(step.movement.span.start) and (old made).has(step.movement)
+    }
+  }
+
+  claim every closure in result.closures {
+    every movement in old made {
+      if closure.includes(movement.span.start) {
+        any step in closure.steps { step.movement == movement }
+      }
+    }
+  }
+
+  claim every fault in old faults { result.faults.has(fault) }
+  claim every closure in result.closures {
+    closure.is_in_doubt()
+      == any fault in result.faults { fault.casts_doubt and closure.span.touches(fault.span) }
+  }
+
+  made.sort_by(movement => (movement.span.start, movement.span.end))
+  sequence = waits.link(bridge, made)
+  faults.extend(sequence.breaches.map(breach => fault_of_breach(bridge, breach)))
   faults.sort_by_int(fault => fault.time)
 
-  var closures = spans.merge(blocked).map(span => {
-    first = all_movements.partition_point(movement => movement.span.start < span.start)
-    end = all_movements.partition_point(movement => movement.span.start <= span.end)
-    Closure { span, steps: sequence.linked[first..end] }
-  })
-
-  for fault in faults { attach(edit closures, fault) }
+  var closures =
+    spans.merge(blocked).map(span => Closure { span, steps: steps_within(sequence.linked, span) })
+  attach_all(edit closures, faults)
   History { closures, faults }
+}
+
+fn steps_within(linked: [Linked], span: Span) -> List<Linked> {
+  proved require every i in 0..linked.size {
+    every j in i..linked.size {
+      linked[i].movement.span.start <= linked[j].movement.span.start
+    }
+  }
+
+  claim every step in result {
+    span.start <= step.movement.span.start <= span.end and linked.has(step)
+  }
+
+  claim every step in linked {
+    if span.start <= step.movement.span.start <= span.end { result.has(step) }
+  }
+
+  first = linked.partition_point(step => step.movement.span.start < span.start)
+  end = linked.partition_point(step => step.movement.span.start <= span.end)
+  linked[first..end]
 }
 
 // A movement that's out of order casts doubt, since a lost line looks the same as a bypassed
 // interlock.
-fn fault_of(bridge: Bridge, breach: waits.Breach) -> Fault {
+fn fault_of_breach(bridge: Bridge, breach: waits.Breach) -> Fault {
   Fault {
     time: breach.time,
     text: breach.text(bridge),
@@ -65,10 +163,50 @@ fn fault_of(bridge: Bridge, breach: waits.Breach) -> Fault {
   }
 }
 
-fn attach(edit closures: [Closure], fault: Fault) {
-  first = closures.partition_point(closure => closure.span.end < fault.span.start)
-  for edit closure in closures[first..] {
-    if not closure.span.touches(fault.span) { break }
-    closure.faults.push(fault)
+fn attach_all(edit closures: [Closure], faults: [Fault]) {
+  proved require are_apart(closures.map(closure => closure.span))
+  claim every at, closure in closures {
+    closure.span == (old closures)[at].span and closure.steps == (old closures)[at].steps
   }
+
+  claim every at, closure in closures {
+    closure.is_in_doubt()
+      == ((old closures)[at].is_in_doubt()
+        or any fault in faults { fault.casts_doubt and closure.span.touches(fault.span) })
+  }
+
+  for index, fault in faults {
+    invariant every at, closure in closures {
+      closure.span == (old closures)[at].span and closure.steps == (old closures)[at].steps
+    }
+
+    invariant every at, closure in closures {
+      closure.is_in_doubt()
+        == ((old closures)[at].is_in_doubt()
+          or any done in faults[..index] { done.casts_doubt and closure.span.touches(done.span) })
+    }
+
+    attach(edit closures, fault)
+  }
+}
+
+// Gives the fault to each closure that it touches.
+fn attach(edit closures: [Closure], fault: Fault) {
+  proved require every i in 0..closures.size {
+    every j in i + 1..closures.size { closures[i].span.end < closures[j].span.start }
+  }
+
+  claim every at, closure in closures {
+    closure.span == (old closures)[at].span and closure.steps == (old closures)[at].steps
+  }
+
+  claim every at, closure in closures {
+    closure.is_in_doubt()
+      == ((old closures)[at].is_in_doubt()
+        or (fault.casts_doubt and closure.span.touches(fault.span)))
+  }
+
+  first = closures.partition_point(closure => closure.span.end < fault.span.start)
+  end = closures.partition_point(closure => closure.span.start <= fault.span.end)
+  for edit closure in closures[first..end] { closure.faults.push(fault) }
 }

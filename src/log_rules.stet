@@ -1,7 +1,7 @@
-// What one part's lines in the log say, read directly. The claims are stated in these terms, and
+// What the log's lines say, read directly. The claims are stated in these terms, and
 // the program never runs them.
-import ./bridges { End }
-import ./logs { Event, Signal }
+import ./bridges { Bridge, End }
+import ./logs { BridgeLog, Event, Signal }
 import ./movements { Movement }
 import ./spans { Span }
 
@@ -64,10 +64,26 @@ pub spec fn bridges_over(span: Span, events: [Event], at: Int) -> Bool {
   0 <= at < events.size - 1 and span.start <= events[at].time and events[at + 1].time <= span.end
 }
 
-// Whether events[at] left the part away from its road end, and no event came until `span` was over.
+// Whether events[at] left the part away from its road end, and no event came between then and
+// `end`.
 pub spec fn stays_away(events: [Event], at: Int, start: Int, end: Int) -> Bool {
   0 <= at < events.size
     and not has_arrived(events, at + 1, :road)
     and events[at].time <= start
     and (at == events.size - 1 or end <= events[at + 1].time)
+}
+
+// Whether the log has a part that stops traffic away from its road end, in this millisecond.
+pub spec fn is_blocked(bridge: Bridge, log: BridgeLog, instant: Int) -> Bool {
+  any part in 0..min(bridge.parts.size, log.events.size) {
+    bridge.parts[part].kind.stops_traffic and any at in 0..log.events[part].size {
+      stays_away(log.events[part], at, instant, instant + 1)
+    }
+  }
+}
+
+// Whether the log shows that part making this whole travel without a break.
+pub spec fn is_logged_travel(log: BridgeLog, movement: Movement) -> Bool {
+  events = log.events.get(movement.action.part) else return false
+  any at in 0..events.size { is_travel_at(movement, events, at) }
 }

@@ -34,6 +34,9 @@ pub spec fn are_apart(spans: [Span]) -> Bool {
 pub fn merge(spans: [Span]) -> List<Span> {
   claim are_apart(result)
   claim every instant: Int { covers(result, instant) == covers(spans, instant) }
+  claim every span in spans {
+    any block in result { block.start <= span.start and span.end <= block.end }
+  }
 
   sorted = spans.sorted_by(span => span.start)
   var merged = List<Span>()
@@ -43,6 +46,10 @@ pub fn merge(spans: [Span]) -> List<Span> {
     }
 
     invariant every instant: Int { covers(merged, instant) == covers(sorted[..index], instant) }
+
+    invariant every done in sorted[..index] {
+      any block in merged { block.start <= done.start and done.end <= block.end }
+    }
 
     if edit merged.last() is some(last) and span.start <= last.end {
       last.end = max(last.end, span.end)

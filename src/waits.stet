@@ -27,6 +27,9 @@ pub fn Breach.text(self, bridge: Bridge) -> Text {
 
 // `movements` are sorted by their start, and then by their end.
 pub fn link(bridge: Bridge, movements: [Movement]) -> Sequence {
+  claim result.linked.size == movements.size
+  claim every at in 0..movements.size { result.linked[at].movement == movements[at] }
+
   var by_part = bridge.parts.map(_ => List<Size>())
   for index, movement in movements { by_part[movement.action.part].push(index) }
 
