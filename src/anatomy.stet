@@ -2,17 +2,66 @@
 import ./bridges { Bridge }
 import ./closures { Closure }
 import ./movements { Movement }
-import ./spans { Instant, Span, count_covered, covers }
+import ./spans { Instant, Span, covers, is_gap }
 
 pub data Breakdown { machinery_ms: Int, operator_ms: Int, boat_ms: Int }
 
+// Whether one of the closure's movements, or a delay that it had to keep, runs in this millisecond.
+spec fn is_working(closure: Closure, instant: Int) -> Bool {
+  any step in closure.steps {
+    step.movement.span.start <= instant < step.movement.span.end or covers(step.delays, instant)
+  }
+}
+
+spec fn ends_on_seat(movement: Movement) -> Bool {
+  movement.action.toward is :road and movement.outcome is not :stopped | :reversed
+}
+
+// Whether the last of this deck's movements left it off its seat.
+spec fn is_raised(decks: [Movement], part: Int) -> Bool {
+  last = decks.last() else return false
+  if last.action.part == part {
+    not ends_on_seat(last)
+  } else {
+    is_raised(decks[..decks.size - 1], part)
+  }
+}
+
+// Whether no deck moves in `pause`, none reached its seat as it began, and none left it as it
+// ended.
+spec fn is_open_pause(decks: [Movement], pause: Span) -> Bool {
+  is_gap(decks.map(movement => movement.span), pause.start, pause.end)
+    and every at, movement in decks {
+      (movement.span.end != pause.start or not ends_on_seat(movement))
+        and (movement.span.start != pause.end or is_raised(decks[..at], movement.action.part))
+    }
+}
+
+spec fn is_standing_open(decks: [Movement], instant: Int) -> Bool {
+  any pause: Span {
+    pause.start <= instant < pause.end and is_open_pause(decks, pause)
+  }
+}
+
+// A closure that's in doubt has no figures, which every caller has to prove that it respects.
 pub fn break_down(bridge: Bridge, closure: Closure) -> Breakdown {
+  proved require not closure.is_in_doubt()
+
   // Every millisecond for which the road was closed is counted, and counted once.
   claim result.machinery_ms + result.operator_ms + result.boat_ms
     == closure.span.end - closure.span.start
   claim result.machinery_ms >= 0 and result.operator_ms >= 0 and result.boat_ms >= 0
 
-  split(closure.span, working_spans(closure), standing_open(deck_movements(bridge, closure)))
+  // It's the machinery's if anything is working, and otherwise the boat's if the decks stand open.
+  spec instants = range_list(closure.span.start, closure.span.end)
+  claim result.machinery_ms == instants.count(at => is_working(closure, at))
+  claim result.boat_ms == instants.count(
+    at => not is_working(closure, at) and is_standing_open(deck_movements(bridge, closure), at)
+  )
+
+  working = working_spans(closure)
+  standing = standing_open(deck_movements(bridge, closure))
+  split(closure.span, working, standing)
 }
 
 // A millisecond is the machinery's if anything is `working`, or else the boat's if the decks are
@@ -37,10 +86,16 @@ fn split(closed: Span, working: [Span], standing: [Span]) -> Breakdown {
 
 // A delay that the description calls for is the controller's doing, so it's machinery time too.
 fn working_spans(closure: Closure) -> List<Span> {
+  claim every instant: Int { covers(result, instant) == is_working(closure, instant) }
+
   closure.steps.map(step => step.movement.span) + closure.steps.flat_map(step => step.delays)
 }
 
 fn deck_movements(bridge: Bridge, closure: Closure) -> List<Movement> {
+  spec steps =
+    closure.steps.filter(step => bridge.parts.get(step.movement.action.part)?.kind == :deck)
+  claim result == steps.map(step => step.movement)
+
   closure.steps.map(step => step.movement).filter(it => bridge.parts[it.action.part].kind is :deck)
 }
 
@@ -51,8 +106,22 @@ fn seats_deck(movement: Movement) -> Bool {
 // The pauses in which the decks stand open, fully or partly. A pause for a second leaf to leave its
 // seat isn't one, and nor is a pause after the first leaf is down again.
 fn standing_open(decks: [Movement]) -> List<Span> {
+  claim every instant: Int { covers(result, instant) == is_standing_open(decks, instant) }
+
   var raised = Set<Size>(), departures = Set<Instant>(), seatings = Set<Instant>()
-  for movement in decks {
+  for index, movement in decks {
+    invariant every part: Size { raised.has(part) == is_raised(decks[..index], part) }
+    invariant every time: Instant {
+      seatings.has(time)
+        == any at in 0..index { decks[at].span.end == time and ends_on_seat(decks[at]) }
+    }
+
+    invariant every time: Instant {
+      departures.has(time) == any at in 0..index {
+        decks[at].span.start == time and not is_raised(decks[..at], decks[at].action.part)
+      }
+    }
+
     part = movement.action.part
     if not raised.has(part) { _ = departures.add(movement.span.start) }
     if seats_deck(movement) {
@@ -72,6 +141,8 @@ pub type Lift = full | partial
 
 // A new lift begins whenever a deck is raised after one was lowered, even if it never got down.
 pub fn lifts(bridge: Bridge, closure: Closure) -> List<Lift> {
+  proved require not closure.is_in_doubt()
+
   decks = deck_movements(bridge, closure)
   decks.chunks_by(movement => movement.action.toward).filter_map(run => {
     if run[0].action.toward is :road { return none }

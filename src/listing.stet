@@ -27,6 +27,8 @@ pub fn closure_table(bridge: Bridge, closures: [Closure]) -> Text {
 }
 
 fn lifts_text(bridge: Bridge, closure: Closure) -> Text {
+  proved require not closure.is_in_doubt()
+
   lifts = anatomy.lifts(bridge, closure)
   if lifts.is_empty() { "none" } else { lifts.map(lift => "{lift.name}").join(" + ") }
 }

@@ -87,6 +87,8 @@ fn bridge_section(study: Study) -> Text {
 }
 
 fn overview(study: Study, sound: [Closure]) -> Text {
+  proved require every closure in sound { not closure.is_in_doubt() }
+
   var text = "No closures to measure.\n"
   if sound.max_by(closure => closure.span.length_ms()) is some(longest) {
     lifts = sound.map(closure => anatomy.lifts(study.bridge, closure))
@@ -114,6 +116,8 @@ fn overview(study: Study, sound: [Closure]) -> Text {
 }
 
 fn closure_months(bridge: Bridge, closures: [Closure]) -> Text {
+  proved require every closure in closures { not closure.is_in_doubt() }
+
   var rows: List<List<Text>> = [["month", "closures", "closed", "machinery", "operator", "boat"]]
   for month in closures.chunks_by(closure => spans.month_of(closure.began())) {
     rows.push(average_row("{spans.month_of(month[0].began())}", bridge, month))
@@ -124,6 +128,8 @@ fn closure_months(bridge: Bridge, closures: [Closure]) -> Text {
 }
 
 fn average_row(take title: Text, bridge: Bridge, closures: [Closure]) -> List<Text> {
+  proved require every closure in closures { not closure.is_in_doubt() }
+
   times = closures.map(closure => anatomy.break_down(bridge, closure))
   average = Breakdown {
     machinery_ms: times.sum(it => it.machinery_ms) / times.size,

@@ -38,6 +38,10 @@ pub fn merge(spans: [Span]) -> List<Span> {
     any block in result { block.start <= span.start and span.end <= block.end }
   }
 
+  claim every block in result {
+    spans.any(span => span.start == block.start) and spans.any(span => span.end == block.end)
+  }
+
   sorted = spans.sorted_by(span => span.start)
   var merged = List<Span>()
   for index, span in sorted {
@@ -51,6 +55,10 @@ pub fn merge(spans: [Span]) -> List<Span> {
       any block in merged { block.start <= done.start and done.end <= block.end }
     }
 
+    invariant every block in merged {
+      spans.any(span => span.start == block.start) and spans.any(span => span.end == block.end)
+    }
+
     if edit merged.last() is some(last) and span.start <= last.end {
       last.end = max(last.end, span.end)
     } else {
@@ -61,13 +69,43 @@ pub fn merge(spans: [Span]) -> List<Span> {
   merged
 }
 
+// Whether one of the spans ends at `start`, another starts at `end`, and none reaches in between.
+pub spec fn is_gap(spans: [Span], start: Int, end: Int) -> Bool {
+  start < end
+    and (any span in spans { span.end == start })
+    and (any span in spans { span.start == end })
+    and every span in spans { span.end <= start or end <= span.start }
+}
+
 // The stretches between the spans that none of them reaches into.
 pub fn gaps(spans: [Span]) -> List<Span> {
+  claim every gap in result { is_gap(spans, gap.start, gap.end) }
+  claim every gap: Span {
+    if is_gap(spans, gap.start, gap.end) { result.has(gap) }
+  }
+
   blocks = merge(spans)
-  List.filled_by(max(blocks.size - 1, 0), at => Span {
+  found = List.filled_by(max(blocks.size - 1, 0), at => Span {
     start: blocks[at].end,
     end: blocks[at + 1].start,
   })
+
+  prove every gap: Span {
+    if is_gap(spans, gap.start, gap.end) { found.has(gap) }
+  } by {
+    prove every block in blocks { block.end <= gap.start or gap.end <= block.start } by {
+      prove not covers(spans, gap.start)
+      prove not covers(blocks, gap.start)
+    }
+
+    if blocks.find_where(block => block.end == gap.start) is some(at) {
+      prove at + 1 < blocks.size
+      prove blocks[at + 1].start == gap.end
+      prove found[at] == gap
+    }
+  }
+
+  found
 }
 
 // How many of the milliseconds in start..end are inside at least one of the spans.

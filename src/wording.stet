@@ -30,15 +30,23 @@ pub fn signed(amount: F64) -> Text {
   "{if amount <= -0.05 { "-" } else { "+" }}{amount.abs().to_fixed(1)}"
 }
 
-// The closed, machinery, operator and boat times. It's their running total that's rounded, so that
-// the three parts still add up to the whole.
+// The closed, machinery, operator and boat times.
 pub fn breakdown_cells(times: Breakdown) -> List<Text> {
+  whole_seconds(times).map(count => clock_time(count))
+}
+
+// It's the running total that's rounded, so that the three parts still add up to the whole.
+fn whole_seconds(times: Breakdown) -> [Int; 4] {
+  require times.machinery_ms >= 0, times.operator_ms >= 0, times.boat_ms >= 0
+  claim result[0] == result[1] + result[2] + result[3]
+  claim (result[1] * 1000 - times.machinery_ms).abs() < 1000
+    and (result[2] * 1000 - times.operator_ms).abs() < 1000
+    and (result[3] * 1000 - times.boat_ms).abs() < 1000
+
   machinery = rounded_seconds(times.machinery_ms)
   with_operator = rounded_seconds(times.machinery_ms + times.operator_ms)
   closed = rounded_seconds(times.machinery_ms + times.operator_ms + times.boat_ms)
-  [closed, machinery, with_operator - machinery, closed - with_operator].map(
-    count => clock_time(count)
-  )
+  [closed, machinery, with_operator - machinery, closed - with_operator]
 }
 
 // `layout` has an l or an r for each column.
