@@ -23,15 +23,23 @@ pub fn compare(
   readings: [WindReading],
   threshold: F64,
 ) -> List<Comparison> {
-  var made = List<Movement>(), critical = List<Movement>()
-  for closure in closures {
-    if closure.is_in_doubt() { continue }
-    for index, is_critical in anatomy.critical_steps(closure) {
-      made.push(closure.steps[index].movement)
-      if is_critical { critical.push(closure.steps[index].movement) }
+  // Each verdict is drawn from that movement's full travels in sound closures, and from nothing
+  // else.
+  claim every it in result {
+    travels = full_travels(sound_movements(closures), it.action, readings)
+    it.full_count == travels.size and identical(it.trend, trends.assess(travels, threshold))
+  }
+
+  // No movement goes unjudged.
+  claim every index, part in bridge.parts {
+    every toward: End {
+      part.kind is :lights
+        or any it in result { it.action.part == index and it.action.toward == toward }
     }
   }
 
+  made = sound_movements(closures)
+  critical = critical_movements(closures)
   var comparisons = List<Comparison>()
   for index, part in bridge.parts {
     if part.kind is :lights { continue }
@@ -53,10 +61,44 @@ pub fn compare(
   comparisons
 }
 
+// The movements of the closures that aren't in doubt.
+fn sound_movements(closures: [Closure]) -> List<Movement> {
+  claim result == closures.flat_map(closure => {
+    if closure.is_in_doubt() { [] } else { closure.steps.map(step => step.movement) }
+  })
+
+  var made = List<Movement>()
+  for closure in closures {
+    if closure.is_in_doubt() { continue }
+    made.append(closure.steps.map(step => step.movement))
+  }
+
+  made
+}
+
+// Those of them that held the road.
+fn critical_movements(closures: [Closure]) -> List<Movement> {
+  var critical = List<Movement>()
+  for closure in closures {
+    if closure.is_in_doubt() { continue }
+    for index, is_critical in anatomy.critical_steps(closure) {
+      if is_critical { critical.push(closure.steps[index].movement) }
+    }
+  }
+
+  critical
+}
+
 fn full_travels(made: [Movement], action: Action, readings: [WindReading]) -> List<Travel> {
   // Only the full travels of this very movement are compared, and none of them is left out.
   spec alike = made.filter(movement => movement.action == action and movement.outcome is :full)
   claim result.map(travel => travel.time) == alike.map(movement => movement.span.start)
+
+  // Each keeps its logged length, and has the wind of its own start.
+  claim every at, movement in alike {
+    identical(result[at].seconds, F64(movement.span.end - movement.span.start) / 1000.0)
+      and identical(result[at].wind, wind.speed_at(readings, movement.span.start))
+  }
 
   made
     .filter(movement => movement.action == action and movement.outcome is :full)

@@ -49,6 +49,12 @@ pub fn Change.growth(self) -> F64 { @after - @before }
 
 // `travels` are in order of time. `threshold` is the least slowing that matters, such as 0.03.
 pub fn assess(travels: [Travel], threshold: F64) -> Trend {
+  // A part is never named without allowing for wind.
+  claim if result.verdict is :slowing | :jumped { result.allowance is not none }
+
+  // The monthly table has no travel that wasn't given.
+  claim every travel in result.compared { travels.any(given => given.time == travel.time) }
+
   if not is_enough(travels) {
     return Trend { verdict: :too_few, change: none, allowance: none, compared: travels }
   }

@@ -35,6 +35,12 @@ data Row { terms: Terms, seconds: F64, weight: F64 = 1.0 }
 
 // The nearest of the sorted readings, if it's near enough.
 pub fn speed_at(readings: [WindReading], time: Instant) -> F64? {
+  claim if result is some(speed) {
+    any reading in readings {
+      identical(reading.speed, speed) and (reading.time - time).abs() <= 3_600_000
+    }
+  }
+
   next = readings.partition_point(reading => reading.time < time)
   neighbours = readings[max(next - 1, 0)..min(next + 1, readings.size)]
   nearest = try neighbours.min_by(reading => (reading.time - time).abs())
