@@ -43,7 +43,8 @@
   even if the other leaf starts or stops at the same instant.
 - A described delay is machinery time only if the movement that waits for it does start.
 - Raising a deck after one began to lower is a second lift. A lift is partial if no deck got up.
-- A closure belongs to the day and month in which it began.
+- A closure belongs to the day and month in which it began. `--from` and `--to` keep its faults,
+  even those that showed on another day.
 - A travel takes the nearest wind reading within an hour, and isn't compared if there's none. But if
   over half have none, or the last four weeks have none, or too few weeks are left, all are compared
   without wind, and the movement can only be listed under "To watch".

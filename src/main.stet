@@ -4,13 +4,13 @@ import io
 import system
 import time
 import ./bridges { Bridge }
-import ./closures { History }
+import ./closures { Closure, Fault, History }
 import ./comparison
 import ./description
 import ./listing
 import ./logs { BridgeLog, WindReading }
 import ./report { Study }
-import ./spans { Instant }
+import ./spans { Instant, Span }
 
 // Rebuilds drawbridge openings from controller logs, and finds the movements that are slowing down.
 type Command =
@@ -84,6 +84,13 @@ fn Input.includes(self, instant: Instant) -> Bool {
   @to is not some(last) or moment < last.start_of_day() + 24h
 }
 
+// Whether the fault lies among these closures, which are in order.
+fn concerns(fault: Fault, chosen: [Closure]) -> Bool {
+  first = chosen.first() else return false
+  last = chosen[chosen.size - 1]
+  fault.span.touches(Span { start: first.span.start, end: last.span.end })
+}
+
 // Dates select from the finished closures, so that one which spans midnight stays whole.
 fn load(input: Input) -> List<Subject> {
   if input.from is some(first) and input.to is some(last) and first > last {
@@ -102,7 +109,7 @@ fn load(input: Input) -> List<Subject> {
 
     var history = closures.rebuild(bridge, log, input.lost_after.ms())
     history.closures.retain(closure => input.includes(closure.began()))
-    history.faults.retain(fault => input.includes(fault.time))
+    history.faults.retain(fault => input.includes(fault.time) or concerns(fault, history.closures))
     subjects.push(Subject { bridge, history, wind: log.wind })
   }
 

@@ -67,6 +67,18 @@ test "a bridge and days can be chosen, and a closure belongs to the day it began
   })
 }
 
+test "a chosen day's closures keep their faults, even if those showed on another day"
+    with scenarios {
+  with_tool(() => {
+    write_file("city.txt", "bridge a\nlights l\n")
+    rows = ["01T23:00:00Z,a,l,on", "02T08:00:00Z,a,l,on", "02T08:05:00Z,a,l,off"]
+    write_file("log.csv", "time,bridge,part,event\n" + rows.map(row => "2026-03-{row}\n").join(""))
+    expect run_command("closures city.txt log.csv --to 2026-03-01").stdout.contains("in doubt")
+    expect run_command("check city.txt log.csv --to 2026-03-01").exit_code == 1
+    expect run_command("check city.txt log.csv --to 2026-02-28") == printed("a: 0 faults")
+  })
+}
+
 test "bad input is refused, with its file and line" with scenarios {
   with_tool(() => {
     expect run_command("check x morning.csv") == refused("x: no such file or folder")
