@@ -8,9 +8,8 @@ pub data Breakdown { machinery_ms: Int, operator_ms: Int, boat_ms: Int }
 
 // Whether one of the closure's movements, or a delay that it had to keep, runs in this millisecond.
 spec fn is_working(closure: Closure, instant: Int) -> Bool {
-  any step in closure.steps {
-    step.movement.span.start <= instant < step.movement.span.end or covers(step.delays, instant)
-  }
+  covers(closure.delays, instant)
+    or any step in closure.steps { step.movement.span.start <= instant < step.movement.span.end }
 }
 
 spec fn ends_on_seat(movement: Movement) -> Bool {
@@ -88,7 +87,7 @@ fn split(closed: Span, working: [Span], standing: [Span]) -> Breakdown {
 fn working_spans(closure: Closure) -> List<Span> {
   claim every instant: Int { covers(result, instant) == is_working(closure, instant) }
 
-  closure.steps.map(step => step.movement.span) + closure.steps.flat_map(step => step.delays)
+  closure.steps.map(step => step.movement.span) + closure.delays
 }
 
 fn deck_movements(bridge: Bridge, closure: Closure) -> List<Movement> {

@@ -8,14 +8,15 @@ import ./logs { BridgeLog }
 import ./movements { Movement }
 import ./spans { Instant, Span, are_apart }
 import ./survey { Survey }
-import ./waits { Linked }
+import ./waits { Delay, Linked }
 
 // Something in the log that an engineer should look at. It concerns the closures that touch `span`,
 // and if it `casts_doubt`, they're left out of the figures.
 pub data Fault { time: Instant, text: Text, span: Span, casts_doubt: Bool }
 
-// `steps` are the movements that started during the closure, in that order.
-pub data Closure { span: Span, steps: List<Linked>, faults: List<Fault> = [] }
+// `steps` are the movements that started during the closure, in that order, and `delays` are the
+// described delays that they had to keep.
+pub data Closure { span: Span, steps: List<Linked>, delays: List<Span>, faults: List<Fault> = [] }
 
 pub data History { closures: List<Closure>, faults: List<Fault> }
 
@@ -123,11 +124,16 @@ fn assemble(
 
   made.sort_by(movement => (movement.span.start, movement.span.end))
   sequence = waits.link(bridge, made)
+  made = []  // `sequence` has them now, and a long log has millions.
   faults.extend(sequence.breaches.map(breach => fault_of_breach(bridge, breach)))
   faults.sort_by_int(fault => fault.time)
 
-  var closures =
-    spans.merge(blocked).map(span => Closure { span, steps: steps_within(sequence.linked, span) })
+  var closures = spans.merge(blocked).map(span => Closure {
+    span,
+    steps: steps_within(sequence.linked, span),
+    delays: delays_within(sequence.delays, span),
+  })
+
   attach_all(edit closures, faults)
   History { closures, faults }
 }
@@ -150,6 +156,13 @@ fn steps_within(linked: [Linked], span: Span) -> List<Linked> {
   first = linked.partition_point(step => step.movement.span.start < span.start)
   end = linked.partition_point(step => step.movement.span.start <= span.end)
   linked[first..end]
+}
+
+// The delays of the movements that started within `span`.
+fn delays_within(delays: [Delay], span: Span) -> List<Span> {
+  first = delays.partition_point(delay => delay.time < span.start)
+  end = delays.partition_point(delay => delay.time <= span.end)
+  delays[first..end].map(delay => delay.span)
 }
 
 // A movement that's out of order casts doubt, since a lost line looks the same as a bypassed

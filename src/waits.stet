@@ -7,15 +7,17 @@ import ./spans { Instant, Span }
 // after it, which is empty if the description gives none.
 pub data Release { places_back: Int, delay: Span }
 
-// `delays` are all the described delays that ran before the movement could start.
-pub data Linked { movement: Movement, release: Release?, delays: List<Span> }
+pub data Linked { movement: Movement, release: Release? }
+
+// A described delay that ran for `span`, before the movement that started at `time`.
+pub data Delay { span: Span, time: Instant }
 
 pub type BreachKind = out_of_order | delay_cut_short
 
 // A movement that started at `time` without having waited as it should.
 pub data Breach { kind: BreachKind, wait: Wait, time: Instant }
 
-pub data Sequence { linked: List<Linked>, breaches: List<Breach> }
+pub data Sequence { linked: List<Linked>, delays: List<Delay>, breaches: List<Breach> }
 
 pub fn Breach.text(self, bridge: Bridge) -> Text {
   (action, after) = (bridge.label(@wait.action), bridge.label(@wait.after))
@@ -33,12 +35,12 @@ pub fn link(bridge: Bridge, movements: [Movement]) -> Sequence {
   var by_part = bridge.parts.map(_ => List<Size>())
   for index, movement in movements { by_part[movement.action.part].push(index) }
 
-  var linked = List<Linked>(), breaches = List<Breach>()
+  var linked = List<Linked>(), delays = List<Delay>(), breaches = List<Breach>()
   for index, movement in movements {
     time = movement.span.start
 
     // Each entry is an earlier movement, and the time from which it let this one start.
-    var conditions = List<(Size, Instant)>(), delays = List<Span>()
+    var conditions = List<(Size, Instant)>()
     own = by_part[movement.action.part]
     if own.get(own.partition_point(other => other < index) - 1) is some(previous) {
       conditions.push((previous, movements[previous].span.end))
@@ -54,7 +56,8 @@ pub fn link(bridge: Bridge, movements: [Movement]) -> Sequence {
         if time < ready { breaches.push(Breach { kind: :delay_cut_short, wait, time }) }
         if at < index { conditions.push((at, min(ready, time))) }
         if wait.delay_ms > 0 {
-          delays.push(Span { start: movements[at].span.end, end: min(ready, time) })
+          span = Span { start: movements[at].span.end, end: min(ready, time) }
+          delays.push(Delay { span, time })
         }
       }
     }
@@ -63,10 +66,10 @@ pub fn link(bridge: Bridge, movements: [Movement]) -> Sequence {
       Release { places_back: index - at, delay: Span { start: movements[at].span.end, end: ready } }
     })
 
-    linked.push(Linked { movement, release, delays })
+    linked.push(Linked { movement, release })
   }
 
-  Sequence { linked, breaches }
+  Sequence { linked, delays, breaches }
 }
 
 // Of one part's movements, the last that had begun by `time`. Times decide and the order of rows
