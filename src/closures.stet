@@ -91,7 +91,25 @@ pub fn rebuild(bridge: Bridge, log: BridgeLog, lost_after_ms: Size) -> History {
   }
 
   Survey { made, faults, blocked } = take survey.of_log(bridge, log, lost_after_ms)
-  assemble(bridge, made, faults, blocked)
+  history = assemble(bridge, made, faults, blocked)
+
+  // Each of a closure's milliseconds comes from some blocked span, and a guessed one has a fault.
+  prove every closure in history.closures {
+    every instant in closure.span.start..closure.span.end {
+      closure.is_in_doubt() or is_blocked(bridge, log, instant)
+    }
+  } by {
+    prove spans.covers(blocked, instant)
+    if blocked.first_where(span => span.start <= instant < span.end) is some(span) {
+      prove every fault in history.faults {
+        if fault.casts_doubt and fault.span.start <= span.start and span.end <= fault.span.end {
+          closure.span.touches(fault.span) and closure.is_in_doubt()
+        }
+      }
+    }
+  }
+
+  history
 }
 
 // Makes a closure of each stretch of `blocked` road, and gives it its movements and faults.
@@ -102,6 +120,10 @@ fn assemble(
   blocked: [Span],
 ) -> History {
   claim result.closures.map(closure => closure.span) == spans.merge(blocked)
+  claim every closure in result.closures {
+    every instant in closure.span.start..closure.span.end { spans.covers(blocked, instant) }
+  }
+
   claim every closure in result.closures {
     every step in closure.steps {
       closure.includes(step.movement.span.start) and (old made).has(step.movement)
