@@ -98,15 +98,6 @@ pub fn rebuild(bridge: Bridge, log: BridgeLog, lost_after_ms: Size) -> History {
     every instant in closure.span.start..closure.span.end {
       closure.is_in_doubt() or is_blocked(bridge, log, instant)
     }
-  } by {
-    prove spans.covers(blocked, instant)
-    if blocked.first_where(span => span.start <= instant < span.end) is some(span) {
-      prove every fault in history.faults {
-        if fault.casts_doubt and fault.span.start <= span.start and span.end <= fault.span.end {
-          closure.span.touches(fault.span) and closure.is_in_doubt()
-        }
-      }
-    }
   }
 
   history
@@ -210,19 +201,7 @@ fn attach_all(edit closures: [Closure], faults: [Fault]) {
         or any fault in faults { fault.casts_doubt and closure.span.touches(fault.span) })
   }
 
-  for index, fault in faults {
-    invariant every at, closure in closures {
-      closure.span == (old closures)[at].span and closure.steps == (old closures)[at].steps
-    }
-
-    invariant every at, closure in closures {
-      closure.is_in_doubt()
-        == ((old closures)[at].is_in_doubt()
-          or any done in faults[..index] { done.casts_doubt and closure.span.touches(done.span) })
-    }
-
-    attach(edit closures, fault)
-  }
+  for fault in faults { attach(edit closures, fault) }
 }
 
 // Gives the fault to each closure that it touches.

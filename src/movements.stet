@@ -196,24 +196,6 @@ pub fn follow(part: Size, events: [Event], log_end: Instant, lost_after_ms: Size
       any hole in found.holes { hole.reach.start <= events[index - 1].time <= hole.reach.end }
     }
 
-    invariant every at in 0..index - 1 {
-      if is_unbroken(events, at) and fits(events, at + 1, lost_after_ms) {
-        any movement in found.movements { is_travel_at(movement, events, at) }
-      }
-    }
-
-    invariant every at in 0..index - 1 {
-      if is_surely_away(events, at, lost_after_ms) {
-        any span in found.away { bridges_over(span, events, at) }
-      }
-    }
-
-    invariant every at in 0..index {
-      if not fits(events, at, lost_after_ms) {
-        any hole in found.holes { points_to(hole.reach, events, at) }
-      }
-    }
-
     if pose is :moving(run) and event.time - run.start > lost_after_ms {
       found.lose(part, run, event.time, lost_after_ms)
       pose = :presumed(run.toward)

@@ -51,14 +51,6 @@ pub fn merge(spans: [Span]) -> List<Span> {
 
     invariant every instant: Int { covers(merged, instant) == covers(sorted[..index], instant) }
 
-    invariant every done in sorted[..index] {
-      any block in merged { block.start <= done.start and done.end <= block.end }
-    }
-
-    invariant every block in merged {
-      spans.any(span => span.start == block.start) and spans.any(span => span.end == block.end)
-    }
-
     if edit merged.last() is some(last) and span.start <= last.end {
       last.end = max(last.end, span.end)
     } else {
@@ -95,13 +87,6 @@ pub fn gaps(spans: [Span]) -> List<Span> {
   } by {
     prove every block in blocks { block.end <= gap.start or gap.end <= block.start } by {
       prove not covers(spans, gap.start)
-      prove not covers(blocks, gap.start)
-    }
-
-    if blocks.find_where(block => block.end == gap.start) is some(at) {
-      prove at + 1 < blocks.size
-      prove blocks[at + 1].start == gap.end
-      prove found[at] == gap
     }
   }
 

@@ -62,7 +62,6 @@ pub fn of_log(bridge: Bridge, log: BridgeLog, lost_after_ms: Size) -> Survey {
   var all = Survey {}
   log_end = log.events.filter_map(events => events.last()?.time).max() else return all
   for index, part in bridge.parts {
-    invariant all.invents_nothing(bridge, log)
     invariant every done in 0..index {
       all.has_all_of(done, bridge.parts[done].kind.stops_traffic, log.events[done], lost_after_ms)
     }
