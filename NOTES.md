@@ -6,6 +6,11 @@
 - **Whose time is a pause?** The logs have no events for boats or operators, so it's inferred. A deck
   that's stuck halfway counts as boat time, and waiting for a boat with the decks down counts as
   operator time.
+- **Should a slow reversal put its closure in doubt?** It may have stalled, or hide a lost line. We
+  chose doubt beyond a quarter of a full travel, so wind or wear that slows one direction alone by
+  more than that can make `check` report a late reversal in a sound log.
+- **Which is worse, naming a sound part or only listing a worn one?** We took the first to be worse.
+  So with one or two travels a week, a worn part is often only under "To watch".
 - **How much slower matters?** We chose 3%, as an option.
 - **Do temperature or the wind's direction matter?** Only wind speed is allowed for, so hydraulics
   that stiffen as winter comes can be named as slowing.
@@ -38,7 +43,7 @@
   for itself, and waits can't form a circle.
 - A delay that's cut short is a fault for `check`, but doesn't put its closure in doubt.
 - A lock doesn't close the road. A movement belongs to the closure in which it starts, and a lock's
-  movement that starts while the road is open isn't compared.
+  movement that starts while the road is open isn't compared, and isn't machinery time.
 - A pause before a second leaf leaves its seat, or after a leaf is down again, is operator time,
   even if the other leaf starts or stops at the same instant.
 - A described delay is machinery time only if the movement that waits for it does start.

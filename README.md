@@ -59,30 +59,62 @@ a file of its own, with the columns `time,bridge,wind`.
   decks stand open. **Operator time** is the rest.
 - **A movement held the road** if it finished last of those running, or if one that held the road
   was waiting for it.
-- **A closure is in doubt,** and left out of the figures, if a line is missing or a movement was
-  out of order. A movement with no end after 5 minutes (`--lost-after`) counts as a missing line.
+- **A closure is in doubt,** and left out of the figures, if the log shows that a line is missing,
+  or a movement was out of order. A movement with no end after 5 minutes (`--lost-after`) counts as
+  a missing line. Not every missing line shows: see "Lost lines that go unnoticed".
 - **A movement is slowing** if its full travels, corrected to the usual wind, have steadily grown by
-  3% or more (`report --threshold`). That takes travels in 8 different weeks and 3 months. A sudden
-  or unsteady change, or one that wind could explain, is listed under "To watch".
+  3% or more (`report --threshold`), and have also grown among travels in like winds. That takes
+  travels in 8 different weeks and 3 months. A sudden or unsteady change, or one that wind could
+  explain, is listed under "To watch".
 
 NOTES.md has the finer rules.
 
 ## What's proved, and what's tested
-Proved, for any input:
-- A movement is only called a full travel if the part left one end and its very next event was to
-  reach the other. Of the movements gathered for a comparison, just the full travels of that part
-  and direction are picked. That every unbroken travel is called full is only tested.
-- A closure's machinery, operator and boat times are never negative, and add up to its length
-  exactly. A millisecond counts once as machinery time, however many movements cover it. Finding
-  the movements, the delays and the pauses for boats is only tested.
-- The times when parts block the road are joined so that closures cover exactly those times, with
-  open road between any two. So a second lift can't begin a new closure while anything still blocks
-  the road. Finding those times is only tested.
+The proofs begin once the files are read, and hold for any log. They say nothing of a run that
+crashes. That each part's events are in order of time is checked on every run.
 
-Only tested: reading the files, missing lines, waits, what held the road, the wind allowance, the
-verdicts and the printed text. Closures are compared with a simulated bridge under random orders,
-and verdicts with made-up records of known wear. No real controller's log has been tried. Four
-million rows take about 4 seconds and 400 MB.
+**Proved**
+- **A second lift belongs to the same closure.** From a line that leaves lights on, a barrier not up
+  or a deck not down, a closure lasts at least until that part's next line, provided that neither
+  contradicts the line before it. Closures have time between them, and a movement belongs only to
+  the one in which it starts. Unless a closure is in doubt, the log has something blocking the road
+  all through it.
+- **Interrupted movements aren't compared.** A travel is only called full if the part left one end
+  and its very next event was to reach the other. Every such travel that starts in a closure, and
+  takes no longer than `--lost-after`, is called full. Each movement's verdict is drawn from just
+  its full travels in closures that aren't in doubt, with their logged lengths, and with no wind
+  reading from over an hour away.
+- **No time counts twice.** Machinery, operator and boat time add up to a closure's length exactly,
+  and still do when they're rounded to seconds. Machinery time is the milliseconds in which any of
+  the closure's movements or delays runs. Boat time is those of the rest in which the decks stand
+  open between two of their movements. Finding the delays, and the movements that aren't full
+  travels, is only tested.
+- **A contradiction is reported.** If a part's line can't follow its line before (`fits`, in
+  src/log_rules.stet), there's a fault at one of the two, and every closure that the fault touches
+  is in doubt. Such a closure's time is never split, and its lifts aren't counted. That a sound log
+  has no faults is only tested, and so is catching a broken wait, a reversal that took too long, or
+  a closure that the log's end cuts off.
+- No part is called slowing unless an allowance was made for wind. That the allowance is right is
+  only tested.
+
+**Only tested:** reading the files, choosing bridges and days, what held the road, the counts of
+lifts, the verdicts and the printed text. Every closure's times and full travels are compared with
+those of a simulated bridge that has a lock, waits and delays, under random orders. No real
+controller's log has been tried. Four million rows take 2 to 4 seconds and 400 MB.
+
+### Lost lines that go unnoticed
+The tests drop each line in turn from 300 logs of that bridge, which is interlocked and keeps a
+steady speed. The closure is then in doubt, or else has its true length and no false full travel.
+Its split between machinery, operator and boat is right too, unless what's left is a log that a
+sound bridge could have written:
+- A lost `stopped` or arrival, just before the part sets out the other way, looks like a reversal.
+  If the pause was under about a quarter of a full travel, it counts as machinery time. A longer one
+  is caught by the time that the way back takes, if the log has full travels of that part both ways.
+- A lost start between a stop and a reversal looks like a longer pause and a slow way back.
+- A lost start of a reversal, just before a stop, can change the count of lifts.
+
+Several lost lines can hide each other. Without both its `stopped` and the start after it, an
+interrupted movement looks like a full travel that jammed.
 
 ### How often the verdicts are wrong
 The tests draw 500 records of 240 days for each case below. The usual wind goes from 3 to 11 m/s or
