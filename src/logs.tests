@@ -51,3 +51,34 @@ test refusal {
   "{row},b,\"leaf,up,\n"                => "2: a quote isn't closed"
   "time,bridge\n2026-03-01T08:00:00Z,b" => "2: the header has no column named `part`"
 }
+
+// Rows for the leaf, from a script such as "1 raising, 1 stopped", whose times are in seconds.
+fn leaf_file(script: Str) -> Text {
+  header
+    + script.split(',')
+      .filter_map(entry => {
+        [time, word] = entry.words().list() else return none
+        "1970-01-01T00:00:{time.pad_start(2, '0')}Z,b,leaf,{word},\n"
+      })
+      .join("")
+}
+
+fn leaf_signals(scripts: [Str]) -> List<Signal> {
+  files = scripts.map(script => leaf_file(script))
+  read_files(files.map(file => file[..])).events[1].map(event => event.signal)
+}
+
+test "a part that's nudged within one second keeps both its stops" {
+  expect leaf_signals(["0 raising, 30 stopped, 30 raising, 30 stopped"])
+    == [:start(:river), :stop, :start(:river), :stop]
+}
+
+test "a second that's split between two files is put together, if the later file comes first" {
+  expect leaf_signals(["30 lowering, 59 down", "0 raising, 30 stopped"])
+    == [:start(:river), :stop, :start(:road), :arrive(:road)]
+}
+
+test "the order of files doesn't choose between two wind readings of one time" {
+  (calm, windy) = ("{header}1970-01-01T00:00:00Z,b,,,2", "{header}1970-01-01T00:00:00Z,b,,,9")
+  expect read_files([calm, windy]).wind == read_files([windy, calm]).wind
+}
