@@ -82,3 +82,70 @@ test "the order of files doesn't choose between two wind readings of one time" {
   (calm, windy) = ("{header}1970-01-01T00:00:00Z,b,,,2", "{header}1970-01-01T00:00:00Z,b,,,9")
   expect read_files([calm, windy]).wind == read_files([windy, calm]).wind
 }
+
+type Choice = Int where 0 <= it <= 2
+
+table next_word(last: Str, choice: Choice) -> Str {
+  "raising"               | 0 => "up"
+  "raising"               | 1 => "lowering"
+  "lowering"              | 0 => "down"
+  "lowering"              | 1 => "raising"
+  "raising" or "lowering" | _ => "stopped"
+  "up"                    | _ => "lowering"
+  "stopped"               | 0 => "lowering"
+  _                       | _ => "raising"
+}
+
+// What a sound leaf might log. A second has up to three rows, since four could be two written
+// twice.
+fn leaf_rows(moves: [(Bool, Choice)]) -> List<(Int, Text)> {
+  var rows: List<(Int, Text)> = [(0, "raising")]
+  for (is_later, choice) in moves.first_items(50) + [(true, 0)] {
+    (time, last) = rows[rows.size - 1]
+    is_full = time == 0 or rows.count(it => it.0 == time) == 3
+    rows.push((if is_later or is_full { time + 1 } else { time }, next_word(last, choice)))
+  }
+
+  rows
+}
+
+fn script_of(rows: [(Int, Text)]) -> Text { rows.map(((time, word)) => "{time} {word}").join(",") }
+
+fn signals_of(rows: [(Int, Text)]) -> List<Signal> {
+  rows.map(((_, word)) => parse_signal(:deck, word) else panic("not an event"))
+}
+
+test "a log is read as it was written, even if it's given twice" (moves: List<(Bool, Choice)>) {
+  rows = leaf_rows(moves)
+  script = script_of(rows)
+  expect leaf_signals([script]) == signals_of(rows)
+  expect leaf_signals([script, script]) == signals_of(rows)
+  expect leaf_signals(["{script},{script}"]) == signals_of(rows)
+}
+
+test "and however it's cut into files, which overlap and come in any order" (
+  moves: List<(Bool, Choice)>,
+  picks: [u8; 4],
+) {
+  rows = leaf_rows(moves)
+
+  // Nothing could tell an overlap from an event that happened again in the second of the cut.
+  cuts = List.filled_by(rows.size - 1, at => at + 1).filter(at => {
+    second = rows.filter(it => it.0 == rows[at].0)
+    rows[at - 1].0 != rows[at].0 or Set.of(second).size == second.size
+  })
+
+  places = picks.map(pick => cuts[Int(pick) % cuts.size])
+  (halves, extract) = (places[..2].sorted(), places[2..].sorted())
+  files = [
+    script_of(rows[..halves[1]]),
+    script_of(rows[halves[0]..]),
+    script_of(rows[extract[0]..extract[1]]),
+  ]
+  for first in 0..3 {
+    for step in [1, 2] {
+      given = List.filled_by(3, at => files[(first + at * step) % 3][..])
+      expect leaf_signals(given) == signals_of(rows)
+    }
+  }
+}
