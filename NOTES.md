@@ -27,8 +27,10 @@
 ## Other rules
 - A row that can't be read, or names an unknown bridge, part or event, stops the run. So does a wind
   above 150 m/s, which can only be an error code. Other columns are ignored.
-- Times count to the millisecond. The same event of one part at the same time counts once, and a
-  part's other events of one instant keep the order in which they were read.
+- Times count to the millisecond. A part's events of one instant keep their order within a file, so
+  write its rows oldest first. Between files, the one that begins earlier comes first.
+- The same event of one part at the same time counts once if two files have it, if it's written
+  twice in a row, or if all that instant's events are written again. Otherwise it happened twice.
 - Every part is taken to be set for road traffic when the log begins.
 - A repeated arrival, such as `up` twice, is ignored. `on` or `off` twice, or `stopped` at rest, is a
   missing line.

@@ -43,25 +43,77 @@ pub fn BridgeLog.new(bridge: Bridge) -> BridgeLog {
   BridgeLog { events: bridge.parts.map(_ => List<Event>()) }
 }
 
-// Puts everything in order of time, and drops the rows that overlapping files repeat. Events of the
-// same instant stay in the order in which they were read.
-pub fn BridgeLog.tidy(edit self) {
-  for edit events in @events {
-    events.sort_by_int(event => event.time)
-    events = without_repeats(events)
-  }
-
-  @wind.sort_by_int(reading => reading.time)
+// The times of its first and last events.
+fn BridgeLog.period(self) -> (Instant, Instant) {
+  times = @events.flat_map(events => events.map(event => event.time))
+  (times.min() else 0, times.max() else 0)
 }
 
-fn without_repeats(events: [Event]) -> List<Event> {
-  var kept = List<Event>(), instant_start = 0
-  for event in events {
-    if kept.last() is some(last) and last.time != event.time { instant_start = kept.size }
-    if not kept[instant_start..].has(event) { kept.push(event) }
+// Joins what each file has for one bridge, in order of time. Rows that the files share count once.
+pub fn join(bridge: Bridge, take files: List<BridgeLog>) -> BridgeLog {
+  // If an instant is split between files, the one that began earlier has its first events.
+  files.sort_by(file => file.period())
+
+  var log = BridgeLog { events: [], wind: files.flat_map(file => file.wind) }
+  log.wind.sort_by(reading => (reading.time, reading.speed))
+  for part in 0..bridge.parts.size {
+    var rows = List<Row>()
+    for file, it in files {
+      rows.append(it.events[part].map(event => Row { file, event }))
+    }
+
+    log.events.push(in_order(rows))
   }
 
-  kept
+  log
+}
+
+data Row { file: Size, event: Event }
+
+// A coarse clock gives several events one time, and then only their place in a file orders them.
+fn in_order(take rows: List<Row>) -> List<Event> {
+  rows.sort_by_int(row => row.event.time)
+
+  var events = List<Event>()
+  for instant in rows.chunks_by(row => row.event.time) {
+    var known = List<Event>()
+    for of_file in instant.chunks_by(row => row.file) {
+      known = interleave(known, without_copies(of_file.map(row => row.event)))
+    }
+
+    events.append(known)
+  }
+
+  events
+}
+
+// One file may be several exports joined together. But an event that comes again after another, as
+// in `stopped`, `raising`, `stopped`, happened twice.
+fn without_copies(take events: List<Event>) -> List<Event> {
+  for size in 1..=events.size / 2 {
+    if events.size % size == 0 and events[size..] == events[..events.size - size] {
+      events.truncate(size)
+      break
+    }
+  }
+
+  events.dedup()
+  events
+}
+
+// Keeps the order of both, and has what they share once. Otherwise `earlier` goes first.
+fn interleave(earlier: [Event], later: [Event]) -> List<Event> {
+  var joined = List<Event>(), earlier_done = 0, later_done = 0
+  for at, event in later {
+    shared = earlier_done + (earlier[earlier_done..].find(event) else continue)
+    joined.extend(earlier[earlier_done..shared])
+    joined.extend(later[later_done..at + 1])
+    (earlier_done, later_done) = (shared + 1, at + 1)
+  }
+
+  joined.extend(earlier[earlier_done..])
+  joined.extend(later[later_done..])
+  joined
 }
 
 // Reads one file, a line at a time, into `logs`, which has an entry for each bridge of `city`.

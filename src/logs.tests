@@ -4,14 +4,14 @@ const header = "time,bridge,part,event,wind\n"
 
 fn read_files(files: [Str]) -> BridgeLog {
   city = description.parse("bridge b\nlights lights\ndeck leaf") catch _ { panic("it's valid") }
-  var logs = [BridgeLog.new(city[0])]
+  var all = List<BridgeLog>()
   for file in files {
-    var reader = FileReader.new()
+    var reader = FileReader.new(), logs = [BridgeLog.new(city[0])]
     for line in file.lines() { reader.add_line(line, city, edit logs) }
+    all.push(logs[0])
   }
 
-  logs[0].tidy()
-  logs[0]
+  join(city[0], all)
 }
 
 test "files may overlap, come in any order and use any offset" {

@@ -62,9 +62,9 @@ fn read_description(file: cli.File) -> List<Bridge> {
 }
 
 fn read_logs(files: [cli.FileOrDash], city: [Bridge]) -> List<BridgeLog> {
-  var city_logs = city.map(bridge => BridgeLog.new(bridge))
+  var by_bridge = city.map(_ => List<BridgeLog>())
   for file in files {
-    var reader = logs.FileReader.new()
+    var reader = logs.FileReader.new(), city_logs = city.map(bridge => BridgeLog.new(bridge))
     io.reader_or_stdin(file.path())
         .each_line(line => reader.add_line(line, city, edit city_logs)) catch e {
       fail match e {
@@ -72,10 +72,13 @@ fn read_logs(files: [cli.FileOrDash], city: [Bridge]) -> List<BridgeLog> {
         io.Error(reason) => BadInput { message: reason.unquoted() }
       }
     }
+
+    for index, log in take city_logs { by_bridge[index].push(log) }
   }
 
-  for edit log in city_logs { log.tidy() }
-  city_logs
+  var joined = List<BridgeLog>()
+  for index, of_bridge in take by_bridge { joined.push(logs.join(city[index], of_bridge)) }
+  joined
 }
 
 fn Input.includes(self, instant: Instant) -> Bool {

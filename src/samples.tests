@@ -43,8 +43,7 @@ pub fn log(bridge: Bridge, script: Str) -> BridgeLog {
     reader.add_line(line, [bridge], edit city_logs) catch e { panic("{e.message}") }
   }
 
-  city_logs[0].tidy()
-  city_logs[0]
+  logs.join(bridge, city_logs)
 }
 
 // One whole closure of 200 seconds, which begins at `start`.
