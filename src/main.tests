@@ -195,3 +195,13 @@ test "the report says what it lacks" with scenarios {
     expect run_command("report harbour.txt -").stdout.ends_with("No closures to measure.\n")
   })
 }
+
+test "check doesn't pass a file whose events it never read" with scenarios {
+  with_tool(() => {
+    (file, message) = each(
+      (morning.replace("part,event", "Part,Event"), "2: the header has no column named `part`"),
+      ("2026-03-02T07:30:00Z,harbour,lights,on,4.2\n", "1: the header has no column named `time`"),
+    )
+    expect run_command("check harbour.txt -", input: file) == refused("-:{message}")
+  })
+}
