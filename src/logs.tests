@@ -149,3 +149,26 @@ test "and however it's cut into files, which overlap and come in any order" (
     }
   }
 }
+
+test "whatever its header, a file's event is either read or refused" {
+  names = [
+    each("time", "when"),
+    each("bridge", "site"),
+    each("part", "Part", " part", "device"),
+    each("event", "state"),
+    each("wind", "gust"),
+  ]
+  top = each("{names.join(",")}\n", "")
+  log = read_files(["{top}1970-01-01T00:00:00Z,b,leaf,up,{each("", "3")}"]) catch _ { return }
+  expect log.events[1] == [Event { time: 0, signal: :arrive(:river) }]
+}
+
+test "a weather file may have other columns, and a bridge may share its name with a part" {
+  city = description.parse("bridge b\ndeck b") catch _ { panic("it's valid") }
+  var reader = FileReader.new(), logs = [BridgeLog.new(city[0])]
+  for line in ["time,bridge,wind,direction", "1970-01-01T00:00:00Z,b,7,NW"] {
+    reader.add_line(line, city, edit logs)
+  }
+
+  expect logs[0].wind == [WindReading { time: 0, speed: 7.0 }]
+}
