@@ -128,15 +128,15 @@ pub fn FileReader.add_line(edit self, line: [u8], city: [Bridge], edit logs: [Br
   if @rows.is_mid_row() { status = @rows.end() }
   match status {
     :row => @add_row(city, edit logs)
-    :need_input => {}
+    :need_input => if not @rows.names.is_empty() { @require_columns(["time", "bridge"]) }
     :invalid(reason) => fail @bad_row("{reason.message()}")
   }
 }
 
 fn FileReader.add_row(self, city: [Bridge], edit logs: [BridgeLog]) {
-  moment = time.parse(@required_cell("time"))
-    else fail @bad_row("expected a time such as 2026-03-01T08:15:00Z")
-  name = @required_cell("bridge")
+  moment =
+    time.parse(@cell("time")) else fail @bad_row("expected a time such as 2026-03-01T08:15:00Z")
+  name = @cell("bridge")
   index = city.find_where(bridge => bridge.name == name)
     else fail @bad_row("the description has no bridge named `{name}`")
   edit log = logs[index]
@@ -146,17 +146,27 @@ fn FileReader.add_row(self, city: [Bridge], edit logs: [BridgeLog]) {
     log.wind.push(WindReading { time: moment.ms(), speed: @parse_wind(wind) })
   }
 
-  is_weather_row =
-    @rows.names.has("wind") and @cell("part").is_empty() and @cell("event").is_empty()
-  if is_weather_row { return }
+  if @is_weather_row(city[index]) { return }
 
-  (part_name, word) = (@required_cell("part"), @required_cell("event"))
+  @require_columns(["part", "event"])
+  (part_name, word) = (@cell("part"), @cell("event"))
   part =
     city[index].find_part(part_name) else fail @bad_row("{name} has no part named `{part_name}`")
   kind = city[index].parts[part].kind
   signal =
     parse_signal(kind, word) else fail @bad_row("{part_name} ({kind.name}) has no event `{word}`")
   log.events[part].push(Event { time: moment.ms(), signal })
+}
+
+fn FileReader.is_weather_row(self, bridge: Bridge) -> Bool {
+  if not (@rows.names.has("wind") and @cell("part").is_empty() and @cell("event").is_empty()) {
+    return false
+  }
+
+  // If another column names a part, this is an event under the wrong header.
+  @rows.names.has("part") or @rows.names.all(column => {
+    column is "bridge" | "wind" or bridge.find_part(@cell(column)) is none
+  })
 }
 
 fn FileReader.parse_wind(self, written: Str) -> F64 {
@@ -167,8 +177,10 @@ fn FileReader.parse_wind(self, written: Str) -> F64 {
 // A column that the file doesn't have is empty.
 fn FileReader.cell(self, column: Str) -> Str { (@rows.get(column) else "").trim() }
 
-fn FileReader.required_cell(self, column: Str) -> Str {
-  (@rows.get(column) else fail @bad_row("the header has no column named `{column}`")).trim()
+fn FileReader.require_columns(self, columns: [Str]) {
+  for column in columns {
+    if not @rows.names.has(column) { fail @bad_row("the header has no column named `{column}`") }
+  }
 }
 
 fn FileReader.bad_row(self, take message: Text) -> BadRow { BadRow { line: @rows.line, message } }
