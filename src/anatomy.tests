@@ -85,10 +85,33 @@ test "the chain that finishes last holds the road, and not the slowest movement"
     ].join(","),
   )
 
+  expect holders(bridge, closure) == ["a-in lower", "a-out lower", "b-in raise"]
+}
+
+fn holders(bridge: Bridge, closure: Closure) -> List<Text> {
   var names = List<Text>()
   for at, is_critical in critical_steps(closure) {
     if is_critical { names.push(bridge.label(closure.steps[at].movement.action)) }
   }
 
-  expect names == ["a-in lower", "a-out lower", "b-in raise"]
+  names
+}
+
+fn held_by(script: Str) -> Text {
+  bridge = samples.bridge(samples.parts)
+  holders(bridge, only_closure(bridge, script)).join(", ")
+}
+
+test held_by {
+  // Twin leaves finish in the same second.
+  "0 leaf raising, 0 other raising, 9 leaf up, 9 other up, 20 leaf lowering, 20 other lowering, 29 leaf down, 28 other down"        =>
+    "leaf raise, other raise, leaf lower"
+
+  // The lock is still moving when the road reopens.
+  "0 gate lowering, 9 gate down, 10 bolt unlocking, 15 bolt unlocked, 20 gate raising, 20 bolt locking, 29 gate up, 35 bolt locked" =>
+    "gate lower, bolt unlock, gate raise"
+
+  // Each movement starts in the second in which the last one ends.
+  "0 gate lowering, 9 gate down, 9 leaf raising, 20 leaf up, 30 leaf lowering, 40 leaf down, 40 gate raising, 49 gate up"           =>
+    "gate lower, leaf raise, leaf lower, gate raise"
 }
