@@ -1,6 +1,6 @@
 // Compares the rebuilt closures with what a toy bridge really did.
 import ./anatomy
-import ./bridges { Bridge }
+import ./bridges { Action, Bridge, Wait }
 import ./closures { Closure }
 import ./comparison
 import ./samples
@@ -48,4 +48,58 @@ test "closures, their times and their full travels are the toy's" (
 // Generated lists are mostly short, and seldom have two things happen in the same second.
 test "the same goes for long runs" {
   expect_agreement(toy.random_orders(each(0..200), 60), each(false, true))
+}
+
+// The movements that held the road, in an order that doesn't depend on the description's.
+fn holders(bridge: Bridge, script: Str) -> List<(Int, Text)> {
+  history = closures.rebuild(bridge, samples.log(bridge, script), samples.lost_after_ms)
+  var held = List<(Int, Text)>()
+  for closure in history.closures {
+    for at, is_critical in anatomy.critical_steps(closure) {
+      movement = closure.steps[at].movement
+      if is_critical {
+        held.push((movement.span.start, bridge.label(movement.action)))
+      }
+    }
+  }
+
+  held.sorted()
+}
+
+test "what held the road doesn't depend on the order of the description" {
+  has_waits = each(false, true)
+  script = toy.script(toy.run(toy.random_orders(each(0..200), 60), has_waits).log)
+  bridge = toy.bridge(has_waits)
+  reordered = Bridge {
+    ..samples.bridge("bridge b\ndeck other leaf\nlock bolt\nbarrier gate\nlights lights"),
+    waits: bridge.waits.reversed().map(wait => Wait {
+      ..wait,
+      action: Action { ..wait.action, part: 4 - wait.action.part },
+      after: Action { ..wait.after, part: 4 - wait.after.part },
+    }),
+  }
+
+  expect holders(reordered, script) == holders(bridge, script)
+}
+
+test "with no waits, a movement held the road if it finished last, or its part's next one held it" {
+  bridge = toy.bridge(false)
+  script = toy.script(toy.run(toy.random_orders(each(0..200), 60), false).log)
+  history = closures.rebuild(bridge, samples.log(bridge, script), samples.lost_after_ms)
+  for closure in history.closures {
+    is_critical = anatomy.critical_steps(closure)
+    made = closure.steps.map(step => step.movement)
+    in_time = made.filter(movement => movement.span.end <= closure.span.end)
+    for at, movement in made {
+      end = movement.span.end
+      if end > closure.span.end or movement.outcome is :switched {
+        expect not is_critical[at]
+      } else if not in_time.any(other => other.span.start < end < other.span.end) {
+        expect is_critical[at]
+      } else if is_critical[at] {
+        next = made[at + 1..].find_where(other => other.action.part == movement.action.part)
+        expect next is some(places) and is_critical[at + 1 + places]
+      }
+    }
+  }
 }
