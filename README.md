@@ -58,7 +58,7 @@ a file of its own, with the columns `time,bridge,wind`.
 - **Machinery time** is when anything moves, or a described delay runs. **Boat time** is when the
   decks stand open. **Operator time** is the rest.
 - **A movement held the road** if it finished last of those running, or if one that held the road
-  was waiting for it.
+  was waiting for it. Those that tie all count. One that outlasts the closure doesn't.
 - **A closure is in doubt,** and left out of the figures, if the log shows that a line is missing,
   or a movement was out of order. A movement with no end after 5 minutes (`--lost-after`) counts as
   a missing line. Not every missing line shows: see "Lost lines that go unnoticed".

@@ -149,28 +149,42 @@ pub fn lifts(bridge: Bridge, closure: Closure) -> List<Lift> {
   })
 }
 
-// For each step, whether it held the road: it's the last to finish in its spell of machinery time,
-// or one that held the road was waiting for it. A delay that ran out early held nothing up, so it
-// doesn't join two spells.
+// For each step, whether it held the road: nothing else was still running when it, or the delay
+// after it, was over, or else one that held the road was waiting for it. A delay that ran out early
+// held nothing up, and nor did a lock that was still moving when the road reopened.
 pub fn critical_steps(closure: Closure) -> List<Bool> {
   steps = closure.steps
-  var is_critical = List.filled(steps.size, false)
-  holding = steps.map(step => step.movement.span) + steps.filter_map(step => step.release?.delay)
+  holding = steps.flat_map(step => {
+    if step.movement.span.end > closure.span.end { return [] }
+    [step.movement.span] + step.releases.map(release => release.delay)
+  })
+
+  midway = spans.merge(holding.filter_map(span => inside(span)))
+  var holds = List.filled(steps.size, false)
   for spell in spans.merge(holding) {
     first = steps.partition_point(step => step.movement.span.start < spell.start)
     end = steps.partition_point(step => step.movement.span.start <= spell.end)
-
-    // Lights that go off as the last barrier arrives tie with it, and take no time.
-    latest = steps[first..end].find_max_by(
-      step => (step.movement.span.end, step.movement.span.length_ms())
-    ) else continue
-    var at = first + latest
-    while at >= first {
-      is_critical[at] = steps[at].movement.outcome is not :switched
-      release = steps[at].release else break
-      at -= release.places_back
+    for at in reverse first..end {
+      movement = steps[at].movement
+      if movement.span.end > closure.span.end { continue }
+      if movement.outcome is not :switched and ends_last(movement.span, midway) { holds[at] = true }
+      for release in steps[at].releases {
+        is_last_delay = release.delay.length_ms() > 0 and ends_last(release.delay, midway)
+        awaited = at - release.places_back
+        if (holds[at] or is_last_delay) and awaited >= first { holds[awaited] = true }
+      }
     }
   }
 
-  is_critical
+  // Lights take no time, so they only pass the blame on.
+  List.filled_by(steps.size, at => holds[at] and steps[at].movement.outcome is not :switched)
+}
+
+// The instants that are after its start and before its end.
+fn inside(span: Span) -> Span? {
+  if span.length_ms() >= 2 { Span { start: span.start + 1, end: span.end - 1 } } else { none }
+}
+
+fn ends_last(span: Span, midway: [Span]) -> Bool {
+  not spans.touches_any(midway, Span { start: span.end, end: span.end })
 }

@@ -61,6 +61,12 @@ pub fn merge(spans: [Span]) -> List<Span> {
   merged
 }
 
+// `blocks` come from `merge`.
+pub fn touches_any(blocks: [Span], span: Span) -> Bool {
+  blocks.get(blocks.partition_point(block => block.end < span.start)) is some(next)
+    and next.touches(span)
+}
+
 // Whether one of the spans ends at `start`, another starts at `end`, and none reaches in between.
 pub spec fn is_gap(spans: [Span], start: Int, end: Int) -> Bool {
   start < end

@@ -7,7 +7,8 @@ import ./spans { Instant, Span }
 // after it, which is empty if the description gives none.
 pub data Release { places_back: Int, delay: Span }
 
-pub data Linked { movement: Movement, release: Release? }
+// It has several releases if the last things that it waited for were over at the same time.
+pub data Linked { movement: Movement, releases: List<Release> }
 
 // A described delay that ran for `span`, before the movement that started at `time`.
 pub data Delay { span: Span, time: Instant }
@@ -62,11 +63,13 @@ pub fn link(bridge: Bridge, movements: [Movement]) -> Sequence {
       }
     }
 
-    release = conditions.max_by(((_, ready)) => ready).map(((at, ready)) => {
+    last_ready = conditions.map(((_, ready)) => ready).max()
+    releases = conditions.filter_map(((at, ready)) => {
+      if last_ready != ready { return none }
       Release { places_back: index - at, delay: Span { start: movements[at].span.end, end: ready } }
     })
 
-    linked.push(Linked { movement, release })
+    linked.push(Linked { movement, releases })
   }
 
   Sequence { linked, delays, breaches }
