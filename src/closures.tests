@@ -97,3 +97,15 @@ test faults_of {
     "? bolt lock didn't wait for leaf lower"
   "0 leaf raising, 50 leaf up, 60 leaf lowering, 110 leaf down" => "? leaf raise didn't wait for bolt unlock"
 }
+
+test "on a bridge with no lights, a second lift doesn't pass for a closure if a line is lost" {
+  bridge = samples.bridge("bridge b\ndeck leaf")
+
+  // What's missing is `900 leaf lowering`, or `925 leaf stopped`.
+  script = each(
+    "0 leaf raising, 60 leaf up, 930 leaf raising, 960 leaf up",
+    "0 leaf raising, 60 leaf up, 900 leaf lowering, 1300 leaf raising, 1325 leaf up",
+  )
+  log = samples.log(bridge, "{script}, 1400 leaf lowering, 1460 leaf down")
+  expect rebuild(bridge, log, samples.lost_after_ms).closures.all(closure => closure.is_in_doubt())
+}
