@@ -12,6 +12,9 @@ const stretch = 20
 // A quarter of the slowest part's travel.
 const unnoticed_pause_ms = 20_000
 
+// With no lights in the log, the gate alone holds the road for much of a closure.
+const unlit = "bridge b\nbarrier gate\nlock bolt\ndeck leaf other"
+
 fn history_of(bridge: Bridge, lines: [Line]) -> History {
   closures.rebuild(bridge, samples.log(bridge, toy.script(lines, stretch)), samples.lost_after_ms)
 }
@@ -35,8 +38,9 @@ test "a lost line puts its closure in doubt, or else changes its figures by litt
 
   // The first lift shows how long each travel takes.
   first_lift: List<Order> = [:make_way, :make_way, :send_all_home]
-  lines = toy.run(first_lift + toy.random_orders(each(0..300), 50), true).log
-  bridge = toy.bridge(each(false, true))
+  var lines = toy.run(first_lift + toy.random_orders(each(0..300), 50), true).log
+  bridge = each(toy.bridge(false), toy.bridge(true), samples.bridge(unlit))
+  lines.retain(line => bridge.find_part(line.machine.name) is not none)
   whole = history_of(bridge, lines).closures
   expect not whole.any(closure => closure.is_in_doubt())
 
