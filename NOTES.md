@@ -40,8 +40,9 @@
   median speeds, by over a quarter of a full travel plus a second for each movement. Any other
   reversal is believed.
 - A missing line can also put in doubt a neighbouring closure that's within `--lost-after` of it.
-  `on` or `off` twice puts every closure between them in doubt. A part whose start is missing is
-  taken to have stood where it was until it arrived.
+  `on` or `off` twice puts every closure between them in doubt. On a bridge with no lights, a
+  barrier's or a deck's missing line puts in doubt every closure up to that part's next line. A part
+  whose start is missing is taken to have stood where it was until it arrived.
 - A wait is met if the other part is at rest at that end, even if it never moved. A part can't wait
   for itself, and waits can't form a circle.
 - A delay that's cut short is a fault for `check`, but doesn't put its closure in doubt.

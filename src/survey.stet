@@ -1,12 +1,12 @@
 // Follows each of a bridge's parts, and pools what's found.
-import ./bridges { Bridge, Part }
+import ./bridges { Bridge }
 import ./closures { Fault }
 import ./log_rules {
   bridges_over, fits, is_blocked, is_logged_travel, is_surely_away, is_travel_at, is_unbroken,
   points_to,
 }
 import ./logs { BridgeLog, Event }
-import ./movements { Hole, Movement }
+import ./movements { Movement }
 import ./spans { Span }
 
 // What following each part has found. `blocked` has the times when the road is taken to be closed.
@@ -61,6 +61,7 @@ pub fn of_log(bridge: Bridge, log: BridgeLog, lost_after_ms: Size) -> Survey {
 
   var all = Survey {}
   log_end = log.events.filter_map(events => events.last()?.time).max() else return all
+  has_lights = bridge.parts.any(part => part.kind is :lights)
   for index, part in bridge.parts {
     invariant every done in 0..index {
       all.has_all_of(done, bridge.parts[done].kind.stops_traffic, log.events[done], lost_after_ms)
@@ -68,7 +69,24 @@ pub fn of_log(bridge: Bridge, log: BridgeLog, lost_after_ms: Size) -> Survey {
 
     found = movements.follow(index, log.events[index], log_end, lost_after_ms)
     all.made.extend(found.movements)
-    all.faults.append(found.holes.map(hole => fault_of_hole(part, hole)))
+
+    // With no lights to hold a closure together, this part alone may have held the road until its
+    // next line.
+    may_hold_alone = part.kind.stops_traffic and not has_lights
+    all.faults.append(found.holes.map(hole => {
+      reach = if may_hold_alone {
+        until_next_line(hole.reach, log.events[index])
+      } else {
+        hole.reach
+      }
+
+      Fault {
+        time: hole.time,
+        text: "{part.name} {hole.flaw.text}",
+        span: reach,
+        casts_doubt: true,
+      }
+    }))
 
     // A hole counts as closed road, so that a missing line doesn't break a closure into pieces.
     if part.kind.stops_traffic {
@@ -80,11 +98,15 @@ pub fn of_log(bridge: Bridge, log: BridgeLog, lost_after_ms: Size) -> Survey {
   all
 }
 
-fn fault_of_hole(part: Part, hole: Hole) -> Fault {
-  Fault {
-    time: hole.time,
-    text: "{part.name} {hole.flaw.text}",
-    span: hole.reach,
-    casts_doubt: true,
+// Lengthens the span to a line that says where the part is or where it's going, as `stopped`
+// doesn't.
+fn until_next_line(span: Span, events: [Event]) -> Span {
+  claim result.start == span.start and result.end >= span.end
+
+  count = events.partition_point(event => event.time <= span.end)
+  if events.get(count - 1) is some(last) and last.time == span.end and last.signal is not :stop {
+    return span
   }
+
+  Span { start: span.start, end: events.get(count)?.time else span.end }
 }
