@@ -97,3 +97,17 @@ test "travels that take no time at all are steady" {
     wind: 0.0,
   })) == :steady
 }
+
+// The travels from day `first` up to day `end` lose their wind readings.
+fn without_readings(travels: [Travel], first: Int, end: Int) -> List<Travel> {
+  travels.map(it => if first * day_ms <= it.time < end * day_ms {
+    Travel { ..it, wind: none }
+  } else {
+    it
+  })
+}
+
+test "one reading at the end doesn't hide a decline that came while the wind gauge was dead" {
+  travels = record(1, 300, day => max(day - 180.0, 0.0) / 10.0, _ => 5.0)
+  expect verdict_of(without_readings(travels, 180, 299)) == :no_wind
+}
