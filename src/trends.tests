@@ -111,3 +111,18 @@ test "one reading at the end doesn't hide a decline that came while the wind gau
   travels = record(1, 300, day => max(day - 180.0, 0.0) / 10.0, _ => 5.0)
   expect verdict_of(without_readings(travels, 180, 299)) == :no_wind
 }
+
+test "wherever readings are missing, a part that has got 20% slower is never called steady" {
+  (wear_start, wear_days) = (F64(each(30, 120, 200, 270)), each(10.0, 30.0))
+  travels = record(1, 300, day => 12.0 * ((day - wear_start) / wear_days).clamp(0.0, 1.0), _ => 5.0)
+  first = each(0..12) * 25
+  expect verdict_of(without_readings(travels, first, first + each(24, 74, 124, 299))) != :steady
+}
+
+test "nor do missing readings get a sound part named, or listed if the weather stays the same" {
+  (first, days) = (each(0..12) * 25, each(24, 74, 124))
+  windier = record(1, 300, _ => 0.0, day => 3.0 + day / 40.0)
+  expect verdict_of(without_readings(windier, first, first + days)) is not :slowing | :jumped
+  expect verdict_of(without_readings(record(1, 300, _ => 0.0, _ => 5.0), first, first + days))
+    == :steady
+}
