@@ -56,7 +56,8 @@
   even those that showed on another day.
 - A travel takes the nearest wind reading within an hour, and isn't compared if there's none. But if
   over half have none, or the last four weeks have none, or too few weeks are left, all are compared
-  without wind, and the movement can only be listed under "To watch".
+  without wind, and the movement can only be listed under "To watch". So is one that's only slower
+  once the weeks with no readings at all are counted, as they were logged.
 - Wind's effect is a smooth curve, learned from travels of the same month. The usual wind is the
   median, and a strong wind is one that a twentieth of the travels exceed.
 - A movement is only called slowing, or suddenly slower, if its logged times also rise among travels

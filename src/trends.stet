@@ -61,10 +61,30 @@ pub fn assess(travels: [Travel], threshold: F64) -> Trend {
 
   (allowance, compared) = allow_for_wind(travels)
   weeks = weeks_of(compared)
+  var (verdict, change) = judge_periods(weeks, travels, allowance, threshold)
+
+  // The part may have slowed in weeks that have no readings at all.
+  if verdict is :steady and compared.size < travels.size {
+    all_weeks = with_unmeasured(weeks, travels)
+    (rough_verdict, rough_change) = judge_periods(all_weeks, travels, none, threshold)
+    if rough_verdict is :no_wind { (verdict, change) = (rough_verdict, rough_change) }
+  }
+
+  Trend { verdict, change, allowance, compared }
+}
+
+// The most serious verdict wins, and of equal ones, that with the larger change.
+fn judge_periods(
+  weeks: [Week],
+  travels: [Travel],
+  allowance: Allowance?,
+  threshold: F64,
+) -> (Verdict, Change) {
+  claim if result.0 is :slowing | :jumped { allowance is not none }
+
   var (verdict, change) = judge(weeks, travels, allowance, threshold)
   var length = shortest_period_weeks
   while length < weeks.size {
-    // The most serious verdict wins, and of equal ones, that with the larger change.
     (recent_verdict, recent_change) = judge(weeks.last_items(length), travels, allowance, threshold)
     is_larger = recent_verdict is not :steady and recent_change.growth() > change.growth()
     if Int(recent_verdict) > Int(verdict) or (recent_verdict == verdict and is_larger) {
@@ -74,7 +94,7 @@ pub fn assess(travels: [Travel], threshold: F64) -> Trend {
     length *= 2
   }
 
-  Trend { verdict, change, allowance, compared }
+  (verdict, change)
 }
 
 // Weeks begin on Monday, and 1970 began on a Thursday.
@@ -113,6 +133,12 @@ fn weeks_of(travels: [Travel]) -> List<Week> {
     seconds: numbers.middle_mean(week.map(travel => travel.seconds)),
     winds: week.filter_map(travel => travel.wind),
   })
+}
+
+// Adds the weeks in which no travel has a wind reading, as they were logged.
+fn with_unmeasured(measured: [Week], travels: [Travel]) -> List<Week> {
+  unmeasured = weeks_of(travels).filter(week => week.winds.is_empty())
+  (measured + unmeasured).sorted_by(week => week.start)
 }
 
 // `weeks` are the period's, with wind allowed for. `travels` are the whole record's, as logged.
