@@ -28,6 +28,11 @@ test "so is a delay that ran out while something else was still awaited" {
   expect seconds(description, script.join(",")) == (30, 0, 0)
 }
 
+test "so is a lock that began to move just before the road was closed" {
+  script = "0 bolt unlocking, 1 lights on, 20 bolt unlocked, 20 bolt locking, 31 bolt locked, 31 lights off"
+  expect seconds(samples.parts, script) == (30, 0, 0)
+}
+
 fn deck_seconds(script: Str) -> (Int, Int, Int) { seconds(samples.parts, script) }
 
 test deck_seconds {

@@ -205,3 +205,28 @@ test "check doesn't pass a file whose events it never read" with scenarios {
     expect run_command("check harbour.txt -", input: file) == refused("-:{message}")
   })
 }
+
+test "a worn lock is named, even if it only engages once the road has reopened" with scenarios {
+  with_tool(() => {
+    var log = "time,bridge,part,event,wind\n"
+    for day in 0..120 {
+      start = Moment.from_seconds(1_767_261_600) + 24h * day
+      events = [
+        (start, "gate,lowering"),
+        (start + 10s, "gate,down"),
+        (start + 11s, "bolt,unlocking"),
+        (start + 19s, "bolt,unlocked"),
+        (start + 90s, "gate,raising"),
+        (start + 100s, "gate,up"),
+        (start + 101s, "bolt,locking"),
+        (start + 109s + 30ms * day, "bolt,locked"),
+      ]
+      for (at, event) in events { log.add("{at},b,{event},5\n") }
+    }
+
+    write_file("b.txt", "bridge b\nbarrier gate\nlock bolt\n")
+    write_file("b.csv", log)
+    expect run_command("report b.txt b.csv").stdout.starts_with("Slowing down\n  b  bolt lock  +")
+    expect run_command("report b.txt b.csv --to 2026-01-31").stdout.starts_with("Too few travels")
+  })
+}
