@@ -27,12 +27,10 @@ fn expect_agreement(orders: [Order], has_waits: Bool) {
   expect history.faults == []
   expect history.closures.map(closure => figures_of(bridge, closure)) == real
 
-  // A lock's movement that starts while the road is open isn't compared.
-  travels = ran.full_travels.filter(travel => real.any(it => it.start <= travel.start <= it.end()))
   for compared in comparison.compare(bridge, history.closures, [], 0.03) {
     name = bridge.parts[compared.action.part].name
     speed = if compared.action.toward is :river { 1 } else { -1 }
-    alike = travels.filter(travel => travel.machine.name == name and travel.speed == speed)
+    alike = ran.full_travels.filter(travel => travel.machine.name == name and travel.speed == speed)
     expect compared.trend.compared.map(travel => (travel.time, travel.seconds))
       == alike.map(travel => (travel.start * 1000, F64(travel.seconds)))
   }

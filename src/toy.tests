@@ -51,8 +51,8 @@ data Motor {
   is_undisturbed: Bool = false,
 }
 
-// `work` has the start of each movement that ran in this second, or was kept waiting by a delay.
-data Second { is_closed: Bool, motors: [Motor; 5], work: List<Int> }
+// `delayed` has the start of each movement that a delay kept waiting in this second.
+data Second { is_closed: Bool, motors: [Motor; 5], delayed: List<Int> = [] }
 
 pub data Line { time: Int, machine: Machine, word: Text }
 
@@ -105,7 +105,7 @@ fn Toy.drive(edit self, machine: Machine, speed: Speed) {
   now = @now()
   for interlock in kept {
     then = @motors[Int(interlock.after)].arrived else continue
-    for edit second in @past[then..then + interlock.delay] { second.work.push(now) }
+    for edit second in @past[then..then + interlock.delay] { second.delayed.push(now) }
   }
 
   word = if speed == 0 { "stopped" } else if speed > 0 { machine.outward } else { machine.homeward }
@@ -123,7 +123,6 @@ fn Toy.tick(edit self) {
   @past.push(Second {
     is_closed: Machine.all.any(machine => machine is not :bolt and not @rests_at(machine, -1)),
     motors: @motors,
-    work: @motors.filter(motor => motor.speed != 0).map(motor => motor.started),
   })
 
   now = @now()
@@ -175,7 +174,8 @@ pub fn Toy.closures(self) -> List<Figures> {
     end = start + spell.size
     var figures = Figures { start }
     for at in start..end {
-      if @past[at].work.any(began => start <= began <= end) {
+      is_moving = @past[at].motors.any(motor => motor.speed != 0)
+      if is_moving or @past[at].delayed.any(began => start <= began <= end) {
         figures.machinery += 1
       } else if @stands_open(at) {
         figures.boat += 1
