@@ -46,8 +46,9 @@
 - A wait is met if the other part is at rest at that end, even if it never moved. A part can't wait
   for itself, and waits can't form a circle.
 - A delay that's cut short is a fault for `check`, but doesn't put its closure in doubt.
-- A lock doesn't close the road. A movement belongs to the closure in which it starts, and a lock's
-  movement that starts while the road is open isn't compared, and isn't machinery time.
+- A lock doesn't close the road. A movement belongs to the closure in which it starts. A lock's
+  movement that starts while the road is open is in no chart, and never held the road. But it's
+  compared unless a doubt touches it, and is machinery time for as long as it runs into a closure.
 - A pause before a second leaf leaves its seat, or after a leaf is down again, is operator time,
   even if the other leaf starts or stops at the same instant.
 - A described delay is machinery time only if the movement that waits for it does start.

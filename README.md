@@ -82,13 +82,13 @@ crashes. That each part's events are in order of time is checked on every run.
 - **Interrupted movements aren't compared.** A travel is only called full if the part left one end
   and its very next event was to reach the other. Every such travel that starts in a closure, and
   takes no longer than `--lost-after`, is called full. Each movement's verdict is drawn from just
-  its full travels in closures that aren't in doubt, with their logged lengths, and with no wind
-  reading from over an hour away.
+  its full travels that aren't in doubt, with their logged lengths, and with no wind reading from
+  over an hour away. That a lock's travels on an open road are each compared once is only tested.
 - **No time counts twice.** Machinery, operator and boat time add up to a closure's length exactly,
   and still do when they're rounded to seconds. Machinery time is the milliseconds in which any of
-  the closure's movements or delays runs. Boat time is those of the rest in which the decks stand
-  open between two of their movements. Finding the delays, and the movements that aren't full
-  travels, is only tested.
+  the closure's movements or delays runs, or a lock that was already moving. Boat time is those of
+  the rest in which the decks stand open between two of their movements. Finding the delays, that
+  lock, and the movements that aren't full travels, is only tested.
 - **A contradiction is reported.** If a part's line can't follow its line before (`fits`, in
   src/log_rules.stet), there's a fault at one of the two, and every closure that the fault touches
   is in doubt. Such a closure's time is never split, and its lifts aren't counted. That a sound log

@@ -6,9 +6,10 @@ import ./spans { Instant, Span, covers, is_gap }
 
 pub data Breakdown { machinery_ms: Int, operator_ms: Int, boat_ms: Int }
 
-// Whether one of the closure's movements, or a delay that it had to keep, runs in this millisecond.
+// Whether a movement, or a delay that the closure had to keep, runs in this millisecond.
 spec fn is_working(closure: Closure, instant: Int) -> Bool {
   covers(closure.delays, instant)
+    or covers(closure.under_way, instant)
     or any step in closure.steps { step.movement.span.start <= instant < step.movement.span.end }
 }
 
@@ -87,7 +88,7 @@ fn split(closed: Span, working: [Span], standing: [Span]) -> Breakdown {
 fn working_spans(closure: Closure) -> List<Span> {
   claim every instant: Int { covers(result, instant) == is_working(closure, instant) }
 
-  closure.steps.map(step => step.movement.span) + closure.delays
+  closure.steps.map(step => step.movement.span) + closure.delays + closure.under_way
 }
 
 fn deck_movements(bridge: Bridge, closure: Closure) -> List<Movement> {
@@ -186,5 +187,7 @@ fn inside(span: Span) -> Span? {
 }
 
 fn ends_last(span: Span, midway: [Span]) -> Bool {
+  proved require spans.are_apart(midway)
+
   not spans.touches_any(midway, Span { start: span.end, end: span.end })
 }

@@ -15,10 +15,18 @@ import ./waits { Delay, Linked }
 pub data Fault { time: Instant, text: Text, span: Span, casts_doubt: Bool }
 
 // `steps` are the movements that started during the closure, in that order, and `delays` are the
-// described delays that they had to keep.
-pub data Closure { span: Span, steps: List<Linked>, delays: List<Span>, faults: List<Fault> = [] }
+// described delays that they had to keep. `under_way` is the run of a lock that was already moving.
+pub data Closure {
+  span: Span,
+  steps: List<Linked>,
+  delays: List<Span>,
+  under_way: List<Span>,
+  faults: List<Fault> = [],
+}
 
-pub data History { closures: List<Closure>, faults: List<Fault> }
+// `in_traffic` has the movements that started while the road was open, unless they're in doubt.
+// Only a lock can make one.
+pub data History { closures: List<Closure>, in_traffic: List<Movement>, faults: List<Fault> }
 
 pub fn Closure.is_in_doubt(self) -> Bool { @faults.any(fault => fault.casts_doubt) }
 
@@ -75,6 +83,14 @@ pub fn rebuild(bridge: Bridge, log: BridgeLog, lost_after_ms: Size) -> History {
     }
   }
 
+  // A full travel outside the closures is unbroken too, and no doubt touches it.
+  claim every movement in result.in_traffic {
+    (if movement.outcome is :full { is_logged_travel(log, movement) })
+      and every fault in result.faults {
+        not (fault.casts_doubt and fault.span.touches(movement.span))
+      }
+  }
+
   // Each contradiction in a part's lines is reported, and the closures that it touches are in
   // doubt.
   claim every events in log.events {
@@ -129,6 +145,12 @@ fn assemble(
     }
   }
 
+  claim every movement in result.in_traffic {
+    (old made).has(movement) and every fault in result.faults {
+      not (fault.casts_doubt and fault.span.touches(movement.span))
+    }
+  }
+
   claim every fault in old faults { result.faults.has(fault) }
   claim every closure in result.closures {
     closure.is_in_doubt()
@@ -137,18 +159,42 @@ fn assemble(
 
   made.sort_by(movement => (movement.span.start, movement.span.end))
   sequence = waits.link(bridge, made)
+  of_locks = made.filter(movement => not bridge.parts[movement.action.part].kind.stops_traffic)
   made = []  // `sequence` has them now, and a long log has millions.
   faults.extend(sequence.breaches.map(breach => fault_of_breach(bridge, breach)))
   faults.sort_by_int(fault => fault.time)
 
-  var closures = spans.merge(blocked).map(span => Closure {
+  closed = spans.merge(blocked)
+  lock_runs = spans.merge(of_locks.map(movement => movement.span))
+  var closures = closed.map(span => Closure {
     span,
     steps: steps_within(sequence.linked, span),
     delays: delays_within(sequence.delays, span),
+    under_way: running_at(lock_runs, span.start),
   })
 
   attach_all(edit closures, faults)
-  History { closures, faults }
+  History { closures, in_traffic: sound_in_traffic(of_locks, closed, faults), faults }
+}
+
+fn running_at(runs: [Span], instant: Instant) -> List<Span> {
+  first = runs.partition_point(run => run.end <= instant)
+  runs[first..].first_items(1).filter(run => run.start < instant)
+}
+
+fn sound_in_traffic(made: [Movement], closed: [Span], faults: [Fault]) -> List<Movement> {
+  proved require are_apart(closed)
+  claim every movement in result {
+    made.has(movement) and every fault in faults {
+      not (fault.casts_doubt and fault.span.touches(movement.span))
+    }
+  }
+
+  doubted = spans.merge(faults.filter(fault => fault.casts_doubt).map(fault => fault.span))
+  made.filter(movement => {
+    start = Span { start: movement.span.start, end: movement.span.start }
+    not spans.touches_any(closed, start) and not spans.touches_any(doubted, movement.span)
+  })
 }
 
 fn steps_within(linked: [Linked], span: Span) -> List<Linked> {

@@ -1,7 +1,7 @@
 // Gathers like movements: those of one part, in one direction, from end to end.
 import ./anatomy
 import ./bridges { Action, Bridge, End }
-import ./closures { Closure }
+import ./closures { Closure, History }
 import ./logs { WindReading }
 import ./movements { Movement }
 import ./trends { Travel, Trend }
@@ -16,17 +16,17 @@ pub data Comparison {
   trend: Trend,
 }
 
-// One comparison for each movement of each part, apart from the lights. `closures` are in order.
+// One comparison for each movement of each part, apart from the lights.
 pub fn compare(
   bridge: Bridge,
-  closures: [Closure],
+  history: History,
   readings: [WindReading],
   threshold: F64,
 ) -> List<Comparison> {
-  // Each verdict is drawn from that movement's full travels in sound closures, and from nothing
+  // Each verdict is drawn from that movement's full travels that aren't in doubt, and from nothing
   // else.
   claim every it in result {
-    travels = full_travels(sound_movements(closures), it.action, readings)
+    travels = full_travels(by_start(sound_movements(history)), it.action, readings)
     it.full_count == travels.size and identical(it.trend, trends.assess(travels, threshold))
   }
 
@@ -38,8 +38,8 @@ pub fn compare(
     }
   }
 
-  made = sound_movements(closures)
-  critical = critical_movements(closures)
+  made = by_start(sound_movements(history))
+  critical = critical_movements(history.closures)
   var comparisons = List<Comparison>()
   for index, part in bridge.parts {
     if part.kind is :lights { continue }
@@ -61,18 +61,30 @@ pub fn compare(
   comparisons
 }
 
-// The movements of the closures that aren't in doubt.
-fn sound_movements(closures: [Closure]) -> List<Movement> {
-  claim result == closures.flat_map(closure => {
+// The movements that aren't in doubt.
+fn sound_movements(history: History) -> List<Movement> {
+  spec in_closures = history.closures.flat_map(closure => {
     if closure.is_in_doubt() { [] } else { closure.steps.map(step => step.movement) }
   })
 
+  claim result == in_closures + history.in_traffic
+
   var made = List<Movement>()
-  for closure in closures {
+  for closure in history.closures {
     if closure.is_in_doubt() { continue }
     made.append(closure.steps.map(step => step.movement))
   }
 
+  made.extend(history.in_traffic)
+  made
+}
+
+fn by_start(take made: List<Movement>) -> List<Movement> {
+  claim every movement: Movement {
+    result.count(it => it == movement) == (old made).count(it => it == movement)
+  }
+
+  made.sort_by(movement => movement.span.start)
   made
 }
 

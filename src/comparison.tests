@@ -11,7 +11,7 @@ test "interrupted movements, and closures in doubt, stay out of the comparison" 
 
   bridge = samples.bridge(samples.interlocked)
   history = closures.rebuild(bridge, samples.log(bridge, script.join(",")), samples.lost_after_ms)
-  comparisons = compare(bridge, history.closures, [WindReading { time: 0, speed: 4.0 }], 0.03)
+  comparisons = compare(bridge, history, [WindReading { time: 0, speed: 4.0 }], 0.03)
   expect comparisons.map(
     it => "{bridge.label(it.action)} {it.full_count} {it.interrupted_count} {it.held_count}"
   )
@@ -23,6 +23,14 @@ test "interrupted movements, and closures in doubt, stay out of the comparison" 
     Travel { time: 30_000, seconds: 50.0, wind: 4.0 },
     Travel { time: 3_030_000, seconds: 50.0, wind: 4.0 },
   ]
+}
+
+test "a lock's travel on an open road is compared, unless it was out of order" {
+  bridge = samples.bridge(each(samples.parts, samples.interlocked))
+  log = samples.log(bridge, "0 bolt unlocking, 8 bolt unlocked, 20 bolt locking, 28 bolt locked")
+  comparisons = compare(bridge, closures.rebuild(bridge, log, samples.lost_after_ms), [], 0.03)
+  expect comparisons[2..4].map(it => it.full_count)
+    == [if bridge.waits.is_empty() { 1 } else { 0 }, 1]
 }
 
 table Line      | text: Str {
@@ -64,7 +72,7 @@ test "a log of any events at all gives closures that are apart and can be charte
   found = history.closures
   for index in 1..found.size { expect found[index - 1].span.end < found[index].span.start }
 
-  comparisons = compare(bridge, found, [], 0.03)
+  comparisons = compare(bridge, history, [], 0.03)
   expect report.text([report.Study { bridge, history, comparisons }]).contains("== b ==")
   expect listing.closure_charts(bridge, found).count(" UTC: ") == found.size
 }

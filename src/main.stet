@@ -112,6 +112,7 @@ fn load(input: Input) -> List<Subject> {
 
     var history = closures.rebuild(bridge, log, input.lost_after.ms())
     history.closures.retain(closure => input.includes(closure.began()))
+    history.in_traffic.retain(movement => input.includes(movement.span.start))
     history.faults.retain(fault => input.includes(fault.time) or concerns(fault, history.closures))
     subjects.push(Subject { bridge, history, wind: log.wind })
   }
@@ -126,7 +127,7 @@ fn run(command: Command) -> Output {
       studies = load(input).map(it => Study {
         bridge: it.bridge,
         history: it.history,
-        comparisons: comparison.compare(it.bridge, it.history.closures, it.wind, threshold),
+        comparisons: comparison.compare(it.bridge, it.history, it.wind, threshold),
       })
 
       Output { text: report.text(studies) }

@@ -23,11 +23,10 @@ fn expect_agreement(orders: [Order], has_waits: Bool) {
   (ran, bridge) = (toy.run(orders, has_waits), toy.bridge(has_waits))
   log = samples.log(bridge, toy.script(ran.log))
   history = closures.rebuild(bridge, log, samples.lost_after_ms)
-  real = ran.closures()
   expect history.faults == []
-  expect history.closures.map(closure => figures_of(bridge, closure)) == real
+  expect history.closures.map(closure => figures_of(bridge, closure)) == ran.closures()
 
-  for compared in comparison.compare(bridge, history.closures, [], 0.03) {
+  for compared in comparison.compare(bridge, history, [], 0.03) {
     name = bridge.parts[compared.action.part].name
     speed = if compared.action.toward is :river { 1 } else { -1 }
     alike = ran.full_travels.filter(travel => travel.machine.name == name and travel.speed == speed)

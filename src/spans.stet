@@ -61,8 +61,10 @@ pub fn merge(spans: [Span]) -> List<Span> {
   merged
 }
 
-// `blocks` come from `merge`.
 pub fn touches_any(blocks: [Span], span: Span) -> Bool {
+  proved require are_apart(blocks)
+  claim result == any block in blocks { block.touches(span) }
+
   blocks.get(blocks.partition_point(block => block.end < span.start)) is some(next)
     and next.touches(span)
 }
