@@ -3,14 +3,25 @@
 ## Open questions
 - **What do real logs look like?** SPEC.md gives no formats, so README.md defines them, and a
   controller's export has to be converted.
-- **Whose time is a pause?** The logs have no events for boats or operators, so it's inferred. A deck
-  that's stuck halfway counts as boat time, and waiting for a boat with the decks down counts as
-  operator time.
+- **How good are the wind readings?** We take them as right, so rule 4 fails if they're 1.5 m/s or
+  more from the wind at the bridge, as a distant station's may be, and the season gets much windier.
+  README.md has the figures. The alternative is to be told their error, and name fewer worn parts.
+- **Does a dead wind gauge read 0, or repeat itself?** We believe every reading, so a sound deck is
+  then named as winter comes. Such readings have to be left empty. The alternative is to drop any
+  that stay the same for weeks, which would also drop a sheltered bridge's real calm.
+- **How long can a closure be silent?** We set no limit. So if the log fails during one closure, and
+  comes back at the same stage of another or with a repeated `up`, the days between count as one
+  sound closure, and spoil that month's average. With a limit, it would be in doubt.
+- **Whose time is a pause?** The logs have no events for boats or operators, so it's inferred. A
+  deck that's stuck halfway counts as boat time, and waiting for a boat with the decks down counts
+  as operator time. So does the time that one leaf stands open before the other rises, or after it's
+  down, however long. The alternative is to give the boat every pause with a leaf off its seat.
 - **Should a slow reversal put its closure in doubt?** It may have stalled, or hide a lost line. We
   chose doubt beyond a quarter of a full travel, so wind or wear that slows one direction alone by
   more than that can make `check` report a late reversal in a sound log.
 - **Which is worse, naming a sound part or only listing a worn one?** We took the first to be worse.
-  So with one or two travels a week, a worn part is often only under "To watch".
+  So with one or two travels a week, a worn part is often only under "To watch". That list errs
+  the other way, and has many sound parts. A stricter one would leave out more worn parts.
 - **How much slower matters?** We chose 3%, as an option.
 - **Do temperature or the wind's direction matter?** Only wind speed is allowed for, so hydraulics
   that stiffen as winter comes can be named as slowing.
@@ -57,8 +68,8 @@
   even those that showed on another day.
 - A travel takes the nearest wind reading within an hour, and isn't compared if there's none. But if
   over half have none, or the last four weeks have none, or too few weeks are left, all are compared
-  without wind, and the movement can only be listed under "To watch". So is one that's only slower
-  once the weeks with no readings at all are counted, as they were logged.
+  without wind, and the movement can only be listed under "To watch". It's also listed there if it's
+  only slower once the weeks with no readings at all are counted, as they were logged.
 - Wind's effect is a smooth curve, learned from travels of the same month. The usual wind is the
   median, and a strong wind is one that a twentieth of the travels exceed.
 - A movement is only called slowing, or suddenly slower, if its logged times also rise among travels
@@ -67,4 +78,5 @@
 - The last 13, 26, 52… weeks that have travels are judged, and so is the whole record, each by its
   first and last four weeks and by how steadily it rises. The most serious verdict is shown. So a
   repaired part drops off the list in about three weeks, and one that stays slow stays on it.
+- The report's "interrupted" counts each piece, so a travel that's stopped and resumed adds two.
 - The table of monthly travel times shows the last 12 months.

@@ -100,13 +100,13 @@ crashes. That each part's events are in order of time is checked on every run.
 **Only tested:** reading the files, choosing bridges and days, what held the road, the counts of
 lifts, the verdicts and the printed text. Every closure's times and full travels are compared with
 those of a simulated bridge that has a lock, waits and delays, under random orders. No real
-controller's log has been tried. Four million rows take 2 to 4 seconds and 400 MB.
+controller's log has been tried. Four million rows take 3 to 4 seconds and 600 MB.
 
 ### Lost lines that go unnoticed
 The tests drop each line in turn from 300 logs of that bridge, which is interlocked and keeps a
-steady speed. The closure is then in doubt, or else has its true length and no false full travel.
-Its split between machinery, operator and boat is right too, unless what's left is a log that a
-sound bridge could have written:
+steady speed, with and without its lights. The closure is then in doubt, or else has its true length
+and no false full travel. Its split between machinery, operator and boat is right too, unless what's
+left is a log that a sound bridge could have written:
 - A lost `stopped` or arrival, just before the part sets out the other way, looks like a reversal.
   If the pause was under about a quarter of a full travel, it counts as machinery time. A longer one
   is caught by the time that the way back takes, if the log has full travels of that part both ways.
@@ -114,7 +114,12 @@ sound bridge could have written:
 - A lost start of a reversal, just before a stop, can change the count of lifts.
 
 Several lost lines can hide each other. Without both its `stopped` and the start after it, an
-interrupted movement looks like a full travel that jammed.
+interrupted movement looks like a full travel that jammed. An outage from the middle of one closure
+to the middle of another can join the two.
+
+Lights that are logged are taken to stay on all through a closure. If they only flash while the
+barriers move, a barrier's lost line can cut a long closure into pieces that pass for sound. Leave
+such lights out of the description and the logs.
 
 ### How often the verdicts are wrong
 The tests draw 500 records of 240 days for each case below. The usual wind goes from 3 to 11 m/s or
@@ -131,4 +136,17 @@ either named or listed under "To watch":
 | 8 s lock, 20% | nothing | 99% | 88% | 39% |
 
 "To watch" is much less sure than a naming. With two travels a week, it lists the sound lock, and
-the sound deck whose wind effect is abrupt, in about two thirds of records.
+the sound deck whose wind effect is abrupt, in about two thirds of records. A sudden change can also
+pass for a gradual one: with two travels a week, a step of 10% is called slowing in about a quarter
+of records.
+
+**Rough wind readings get sound parts named,** since they make wind's effect look smaller than it
+is. These figures were measured once, on 100 records each of a sound 60 s deck with 14 travels a
+week, where wind adds its square:
+
+| The usual wind goes | Readings good to 1 m/s | 1.5 m/s | 2 m/s | 3 m/s |
+|-|-:|-:|-:|-:|
+| from 3 to 11 m/s | 0% | 29% | 92% | 100% |
+| from 5 to 8 m/s | 0% | 0% | 1% | 16% |
+
+Such readings can also hide wear as the weather calms, and so can having none.
