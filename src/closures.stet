@@ -177,6 +177,7 @@ fn assemble(
   History { closures, in_traffic: sound_in_traffic(of_locks, closed, faults), faults }
 }
 
+// The one of these merged runs that began before `instant` and goes on after it, if there is one.
 fn running_at(runs: [Span], instant: Instant) -> List<Span> {
   first = runs.partition_point(run => run.end <= instant)
   runs[first..].first_items(1).filter(run => run.start < instant)

@@ -1,12 +1,12 @@
 // Follows each of a bridge's parts, and pools what's found.
-import ./bridges { Bridge }
+import ./bridges { Bridge, Part }
 import ./closures { Fault }
 import ./log_rules {
   bridges_over, fits, is_blocked, is_logged_travel, is_surely_away, is_travel_at, is_unbroken,
   points_to,
 }
 import ./logs { BridgeLog, Event }
-import ./movements { Movement }
+import ./movements { Hole, Movement }
 import ./spans { Span }
 
 // What following each part has found. `blocked` has the times when the road is taken to be closed.
@@ -67,25 +67,16 @@ pub fn of_log(bridge: Bridge, log: BridgeLog, lost_after_ms: Size) -> Survey {
       all.has_all_of(done, bridge.parts[done].kind.stops_traffic, log.events[done], lost_after_ms)
     }
 
-    found = movements.follow(index, log.events[index], log_end, lost_after_ms)
+    events = log.events[index]
+    found = movements.follow(index, events, log_end, lost_after_ms)
     all.made.extend(found.movements)
 
     // With no lights to hold a closure together, this part alone may have held the road until its
     // next line.
     may_hold_alone = part.kind.stops_traffic and not has_lights
     all.faults.append(found.holes.map(hole => {
-      reach = if may_hold_alone {
-        until_next_line(hole.reach, log.events[index])
-      } else {
-        hole.reach
-      }
-
-      Fault {
-        time: hole.time,
-        text: "{part.name} {hole.flaw.text}",
-        span: reach,
-        casts_doubt: true,
-      }
+      reach = if may_hold_alone { until_next_line(hole.reach, events) } else { hole.reach }
+      fault_of_hole(part, hole, reach)
     }))
 
     // A hole counts as closed road, so that a missing line doesn't break a closure into pieces.
@@ -96,6 +87,10 @@ pub fn of_log(bridge: Bridge, log: BridgeLog, lost_after_ms: Size) -> Survey {
   }
 
   all
+}
+
+fn fault_of_hole(part: Part, hole: Hole, reach: Span) -> Fault {
+  Fault { time: hole.time, text: "{part.name} {hole.flaw.text}", span: reach, casts_doubt: true }
 }
 
 // Lengthens the span to a line that says where the part is or where it's going, as `stopped`
