@@ -1,0 +1,37 @@
+// Autumn logs of a bridge with one deck, which is lifted at nine in the morning.
+
+pub const description = "bridge mill\ndeck span\n"
+
+// Each lift is its day from 7 September 2026, its wind reading, and the seconds that it took to
+// raise and to lower the deck.
+pub fn log(lifts: Str) -> Text {
+  var rows = "time,bridge,part,event,wind\n"
+  for lift in lifts.split(',') {
+    [day, wind, raise, lower] = lift.words().list() else panic("not a lift")
+    start = Moment.from_seconds(1_788_771_600) + 24h * number(day)
+    up = start + 1s * number(raise)
+    rows.add("{start},mill,span,raising,{wind}\n{up},mill,span,up,\n")
+    rows.add("{up + 2m},mill,span,lowering,\n{up + 2m + 1s * number(lower)},mill,span,down,\n")
+  }
+
+  rows
+}
+
+fn number(word: Str) -> Int { word.to_int() else panic("not a number") }
+
+// Raising is sound and lowering is worn. It gets windier, and the readings are about 2 m/s out.
+pub const rough_readings = """
+  0 2.0 63 50, 1 0.0 60 50, 2 8.4 64 50, 3 0.0 59 50, 4 3.3 64 50, 5 5.7 67 50,
+  7 0.4 63 51, 8 7.3 65 51, 9 2.5 61 51, 10 3.8 58 51, 11 5.3 64 51, 12 5.1 67 51,
+  14 5.7 69 51, 15 1.8 60 51, 16 4.0 60 51, 17 3.3 61 51, 18 8.3 68 51, 19 3.2 62 51,
+  21 4.4 63 52, 22 6.6 66 52, 23 3.9 63 52, 24 4.3 61 52, 25 5.3 60 52, 26 4.3 66 52,
+  28 5.0 63 52, 29 6.5 65 52, 30 3.7 62 52, 31 6.2 63 52, 32 5.9 68 52, 33 6.6 65 52,
+  35 8.4 68 53, 36 3.1 63 53, 37 5.1 67 53, 38 7.4 64 53, 39 12.8 72 53, 40 7.6 67 53,
+  42 9.6 67 54, 43 4.1 65 54, 44 8.1 69 54, 45 5.3 64 54, 46 8.9 70 54, 47 5.7 68 54,
+  49 9.0 70 54, 50 16.6 75 54, 51 11.1 70 54, 52 11.6 73 54, 53 9.0 68 54, 54 11.5 72 54,
+  56 10.2 72 55, 57 14.5 74 55, 58 14.3 76 55, 59 10.3 74 55, 60 15.2 75 55, 61 8.2 72 55,
+  63 12.5 72 55, 64 10.0 74 55, 65 10.2 69 55, 66 12.2 73 55, 67 11.7 73 55, 68 15.1 77 55,
+  70 11.6 69 56, 71 10.5 74 56, 72 14.9 78 56, 73 14.4 78 56, 74 14.1 72 56, 75 7.1 69 56,
+  77 12.5 70 57, 78 14.7 77 57, 79 11.8 72 57, 80 15.6 78 57, 81 17.5 77 57, 82 10.1 77 57,
+  84 15.6 79 57, 85 15.6 79 57, 86 13.3 77 57, 87 12.8 74 57, 88 9.7 74 57, 89 11.0 72 57
+  """
