@@ -5,7 +5,6 @@ import ./trends { Travel, Verdict }
 
 const day_ms = 86_400_000
 const days = 240
-const reading_error = 0.5
 
 // What wind does to a part.
 type Law = no_effect | square | cube | step
@@ -23,10 +22,11 @@ fn Law.extra_seconds(self, wind: F64) -> F64 {
 table Season | first: F64 | last: F64 {
   windier    | 3.0        | 11.0
   calmer     | 11.0       | 3.0
+  mild       | 5.0        | 8.0
 }
 
 // `wear` is the share by which the travel time grows over the whole record.
-data Trial { seconds: F64, law: Law, per_week: Int, wear: F64 = 0.0 }
+data Trial { seconds: F64, law: Law, per_week: Int, wear: F64 = 0.0, reading_error: F64 = 0.5 }
 
 fn Trial.record(self, season: Season, edit rng: random.Rng) -> List<Travel> {
   count = days * @per_week / 7
@@ -40,16 +40,16 @@ fn Trial.record(self, season: Season, edit rng: random.Rng) -> List<Travel> {
     Travel {
       time,
       seconds: (seconds + rng.float()).floor(),
-      wind: max(wind + reading_error * rng.normal(), 0.0),
+      wind: max(wind + @reading_error * rng.normal(), 0.0),
     }
   })
 }
 
-// The verdicts on 500 records, half from each season. They're the same on every run.
+// The verdicts on 500 records, half getting windier and half calmer. They're the same on every run.
 fn Trial.verdicts(self) -> List<Verdict> {
   List.filled_by(500, seed => {
     var rng = random.new(seed)
-    trends.assess(@record(Season.all[seed % 2], edit rng), 0.03).verdict
+    trends.assess(@record(if seed % 2 == 0 { :windier } else { :calmer }, edit rng), 0.03).verdict
   })
 }
 
@@ -101,4 +101,50 @@ test "one jam doesn't get a part named, whenever it comes and however few the tr
 
   travels[each(0..travels.size)].seconds += each(10.0, 200.0)
   expect trends.assess(travels, 0.03).verdict is not :slowing | :jumped
+}
+
+// A 60 s deck, to which wind adds its square. The last columns are in percent of 200 records, and
+// README.md quotes them.
+table Station | season: Season | per_week: Int | reading_error: F64 | sound_named: F64
+    | worn_only_listed: F64 {
+  near          | :windier | 14 | 0.5 | 0.0  | 100.0
+  fair          | :windier | 14 | 1.0 | 0.0  | 96.0
+  rough         | :windier | 14 | 1.5 | 0.0  | 49.0
+  distant       | :windier | 14 | 2.0 | 0.0  | 9.0
+  remote        | :windier | 14 | 3.0 | 10.0 | 0.0
+  quiet_fair    | :windier | 2  | 1.0 | 0.0  | 70.0
+  quiet_distant | :windier | 2  | 2.0 | 3.0  | 22.0
+  quiet_remote  | :windier | 2  | 3.0 | 29.0 | 10.0
+  mild_near     | :mild    | 14 | 0.5 | 0.0  | 3.0
+  mild_distant  | :mild    | 14 | 2.0 | 0.0  | 0.0
+  mild_remote   | :mild    | 14 | 3.0 | 1.0  | 0.0
+}
+
+fn Station.verdicts(self, wear: F64) -> List<Verdict> {
+  trial = Trial {
+    seconds: 60.0,
+    law: :square,
+    per_week: @per_week,
+    wear,
+    reading_error: @reading_error,
+  }
+
+  List.filled_by(200, seed => {
+    var rng = random.new(seed)
+    trends.assess(trial.record(@season, edit rng), 0.03).verdict
+  })
+}
+
+test "on rough readings, a sound deck is seldom named" {
+  set_time_limit(120s)
+  station = each(Station.all)
+  expect percent(station.verdicts(wear: 0.0), :slowing) <= station.sound_named
+}
+
+test "and a worn one is still named, or at least listed" {
+  set_time_limit(120s)
+  station = each(Station.all)
+  verdicts = station.verdicts(wear: 0.1)
+  expect 100.0 - percent(verdicts, :slowing) <= station.worn_only_listed
+  expect not verdicts.has(:steady) and not verdicts.has(:too_few)
 }
