@@ -3,9 +3,6 @@
 ## Open questions
 - **What do real logs look like?** SPEC.md gives no formats, so README.md defines them, and a
   controller's export has to be converted.
-- **How good are the wind readings?** We take them as right, so rule 4 fails if they're 1.5 m/s or
-  more from the wind at the bridge, as a distant station's may be, and the season gets much windier.
-  README.md has the figures. The alternative is to be told their error, and name fewer worn parts.
 - **Does a dead wind gauge read 0, or repeat itself?** We believe every reading, so a sound deck is
   then named as winter comes. Such readings have to be left empty. The alternative is to drop any
   that stay the same for weeks, which would also drop a sheltered bridge's real calm.
@@ -31,9 +28,12 @@
 2. An interrupted movement never enters the comparison of full travel times.
 3. Movements that run together are never added twice to the time that the road was closed:
    machinery, operator and boat time add up to exactly that time.
-4. A part isn't named as slowing because the weather got windier, or because it jammed once.
-5. A part that is clearly getting slower is named, even if calmer weather hides it.
+4. A part isn't named as slowing because the weather got windier, or because it jammed once. Rough
+   readings need `--rough-wind` for that, and README.md gives its limits.
+5. A part that is clearly getting slower is named, even if calmer weather hides it. With
+   `--rough-wind`, one that windier weather could explain is only listed.
 6. Where the log contradicts itself, I'm told, and that closure stays out of the figures.
+7. `--rough-wind` never names a movement that isn't named without it.
 
 ## Other rules
 - A row that can't be read, or names an unknown bridge, part or event, stops the run. So does a wind
@@ -74,6 +74,8 @@
   median, and a strong wind is one that a twentieth of the travels exceed.
 - A movement is only called slowing, or suddenly slower, if its logged times also rise among travels
   whose winds had the same whole number of m/s. Otherwise it can't be told apart from the wind.
+- `--rough-wind` judges each period by itself, and works out both of its ends with twice the
+  allowance. So a movement may be shown with another period's verdict and figures.
 - A week's or a month's travel time is the mean of the middle half of its travels.
 - The last 13, 26, 52… weeks that have travels are judged, and so is the whole record, each by its
   first and last four weeks and by how steadily it rises. The most serious verdict is shown. So a

@@ -66,6 +66,12 @@ a file of its own, with the columns `time,bridge,wind`.
   3% or more (`report --threshold`), and have also grown among travels in like winds. That takes
   travels in 8 different weeks and 3 months. A sudden or unsteady change, or one that wind could
   explain, is listed under "To watch".
+- **Use `report --rough-wind`** if the wind readings can be 1.5 m/s or more from the wind at the
+  bridge, as a distant station's can. A movement is then only called slowing, or suddenly slower, if
+  it also grew by the threshold with twice the allowance for wind. Otherwise it "can't be told apart
+  from the wind". The printed figures still use the ordinary allowance. Without the option, each row
+  that it would take off "Slowing down" says `only if the wind readings are good`. It has a cost:
+  see "With rough wind readings".
 
 NOTES.md has the finer rules.
 
@@ -96,6 +102,9 @@ crashes. That each part's events are in order of time is checked on every run.
   a closure that the log's end cuts off.
 - No part is called slowing unless an allowance was made for wind. That the allowance is right is
   only tested.
+- **`--rough-wind` never makes a verdict more serious,** so it names no movement that isn't named
+  without it. It only changes SLOWING or suddenly slower, and that movement stays on one of the two
+  lists. Which ones it changes, and that the report prints those verdicts, is only tested.
 
 **Only tested:** reading the files, choosing bridges and days, what held the road, the counts of
 lifts, the verdicts and the printed text. Every closure's times and full travels are compared with
@@ -140,13 +149,29 @@ the sound deck whose wind effect is abrupt, in about two thirds of records. A su
 pass for a gradual one: with two travels a week, a step of 10% is called slowing in about a quarter
 of records.
 
-**Rough wind readings get sound parts named,** since they make wind's effect look smaller than it
-is. These figures were measured once, on 100 records each of a sound 60 s deck with 14 travels a
-week, where wind adds its square:
+### With rough wind readings
+Rough readings make wind's effect look smaller than it is, so a sound part seems to slow as the
+season gets windier. Each figure is from 200 records of a 60 s deck, to which wind adds its square.
+The worn deck slows by 10%. The tests keep the last two columns from getting worse.
 
-| The usual wind goes | Readings good to 1 m/s | 1.5 m/s | 2 m/s | 3 m/s |
-|-|-:|-:|-:|-:|
-| from 3 to 11 m/s | 0% | 29% | 92% | 100% |
-| from 5 to 8 m/s | 0% | 0% | 1% | 16% |
+| The usual wind goes | Travels a week | Readings good to | Sound deck named | The same, with `--rough-wind` | Worn deck only listed, with `--rough-wind` |
+|-|-:|-:|-:|-:|-:|
+| from 3 to 11 m/s | 14 | 0.5 m/s | 0% | 0% | 100% |
+| | 14 | 1 m/s | 0% | 0% | 96% |
+| | 14 | 1.5 m/s | 34% | 0% | 49% |
+| | 14 | 2 m/s | 88% | 0% | 9% |
+| | 14 | 3 m/s | 100% | 10% | 0% |
+| | 2 | 1 m/s | 6% | 0% | 70% |
+| | 2 | 2 m/s | 35% | 3% | 22% |
+| | 2 | 3 m/s | 61% | 29% | 10% |
+| from 5 to 8 m/s | 14 | 0.5 m/s | 0% | 0% | 3% |
+| | 14 | 2 m/s | 2% | 0% | 0% |
+| | 14 | 3 m/s | 23% | 1% | 0% |
 
-Such readings can also hide wear as the weather calms, and so can having none.
+So leave the option off if the readings are good: in a season that gets much windier, it moves
+nearly every such worn deck to "To watch". Without it, that deck is named in over 99% of each row's
+records. And readings that are 3 m/s out are too rough even for the option.
+
+Rough readings can also hide wear as the weather calms, and so can having none. The option doesn't
+help there. With the wind falling from 11 to 3 m/s and 14 travels a week, the worn deck was called
+"not slowing" in 3% of records at 2 m/s, and in 59% at 3 m/s.

@@ -120,6 +120,7 @@ table Station | season: Season | per_week: Int | reading_error: F64 | sound_name
   mild_remote   | :mild    | 14 | 3.0 | 1.0  | 0.0
 }
 
+// The verdicts that --rough-wind gives.
 fn Station.verdicts(self, wear: F64) -> List<Verdict> {
   trial = Trial {
     seconds: 60.0,
@@ -131,7 +132,7 @@ fn Station.verdicts(self, wear: F64) -> List<Verdict> {
 
   List.filled_by(200, seed => {
     var rng = random.new(seed)
-    trends.assess(trial.record(@season, edit rng), 0.03).verdict
+    trends.assess(trial.record(@season, edit rng), 0.03).rough_verdict
   })
 }
 

@@ -30,6 +30,7 @@ data Input {
 
 data Judging {
   threshold: Percent = 3.0,  // the least slowing that matters, in percent
+  rough_wind: Bool,          // the wind readings are rough, so allow twice before naming
 }
 
 type Percent = F64 where it > 0.0, "must be more than zero"
@@ -120,17 +121,20 @@ fn load(input: Input) -> List<Subject> {
   subjects
 }
 
+fn study(subject: Subject, judging: Judging) -> Study {
+  threshold = judging.threshold / 100.0
+  var comparisons = comparison.compare(subject.bridge, subject.history, subject.wind, threshold)
+  if judging.rough_wind {
+    for edit compared in comparisons { compared.trend.take_wind_as_rough() }
+  }
+
+  Study { bridge: subject.bridge, history: subject.history, comparisons }
+}
+
 fn run(command: Command) -> Output {
   match command {
     :report(input, judging) => {
-      threshold = judging.threshold / 100.0
-      studies = load(input).map(it => Study {
-        bridge: it.bridge,
-        history: it.history,
-        comparisons: comparison.compare(it.bridge, it.history, it.wind, threshold),
-      })
-
-      Output { text: report.text(studies) }
+      Output { text: report.text(load(input).map(it => study(it, judging))) }
     }
     :closures(input) => {
       sections = load(input).map(it => listing.closure_table(it.bridge, it.history.closures))

@@ -26,7 +26,7 @@ fn findings(studies: [Study]) -> Text {
   watched = finding_rows(studies, [:jumped, :no_wind, :erratic, :wind_unclear])
 
   var text = if not slowing.is_empty() {
-    "Slowing down\n" + wording.indented_table(slowing, "llrrr")
+    "Slowing down\n" + wording.indented_table(slowing, "llrrrl")
   } else if studies.all(study => study.comparisons.all(it => it.trend.verdict is :too_few)) {
     "Too few travels to tell what's slowing down: that takes {trends.least_weeks} weeks, in {trends.least_months} months.\n"
   } else {
@@ -56,6 +56,7 @@ fn finding_rows(studies: [Study], verdicts: [Verdict]) -> List<List<Text>> {
         "{wording.seconds(change.after)} in {spans.month_of(change.after_time)}",
       ]
       if verdict is not :slowing { row.push(verdict.text) }
+      if compared.trend.needs_good_wind() { row.push("only if the wind readings are good") }
       found.push((rank, -change.growth() / change.before, row))
     }
   }

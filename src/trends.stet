@@ -40,58 +40,110 @@ pub data Travel { time: Instant, seconds: F64, wind: F64? }
 pub data Change { before: F64, before_time: Instant, after: F64, after_time: Instant }
 
 // `compared` has the travels that the verdict rests on, as they would have been in the usual wind.
-pub data Trend { verdict: Verdict, change: Change?, allowance: Allowance?, compared: List<Travel> }
+// `rough_verdict` and `rough_change` are what's found if the wind readings are taken to be rough.
+pub data Trend {
+  verdict: Verdict,
+  change: Change?,
+  rough_verdict: Verdict,
+  rough_change: Change?,
+  allowance: Allowance?,
+  compared: List<Travel>,
+}
+
+// What one period shows.
+data Finding { verdict: Verdict, rough_verdict: Verdict, change: Change }
 
 // Each week counts once however busy it was, since the travels of one spell of weather are alike.
 data Week { start: Instant, seconds: F64, winds: List<F64> }
 
 pub fn Change.growth(self) -> F64 { @after - @before }
 
+fn Change.is_slower_by(self, threshold: F64) -> Bool {
+  @growth() > 0.0 and @growth() >= threshold * @before
+}
+
+pub fn Trend.take_wind_as_rough(edit self) { (@verdict, @change) = (@rough_verdict, @rough_change) }
+
+pub fn Trend.needs_good_wind(self) -> Bool {
+  @verdict is :slowing and @rough_verdict is not :slowing
+}
+
 // `travels` are in order of time. `threshold` is the least slowing that matters, such as 0.03.
 pub fn assess(travels: [Travel], threshold: F64) -> Trend {
   // A part is never named without allowing for wind.
   claim if result.verdict is :slowing | :jumped { result.allowance is not none }
 
+  // Taking the readings as rough never makes a verdict more serious. It only changes a naming, and
+  // leaves that movement on a list.
+  claim Int(result.rough_verdict) <= Int(result.verdict)
+  claim result.rough_verdict == result.verdict
+    or (result.verdict is :slowing | :jumped and result.rough_verdict is not :too_few | :steady)
+
   // The monthly table has no travel that wasn't given.
   claim every travel in result.compared { travels.any(given => given.time == travel.time) }
 
   if not is_enough(travels) {
-    return Trend { verdict: :too_few, change: none, allowance: none, compared: travels }
+    return Trend {
+      verdict: :too_few,
+      change: none,
+      rough_verdict: :too_few,
+      rough_change: none,
+      allowance: none,
+      compared: travels,
+    }
   }
 
   (allowance, compared) = allow_for_wind(travels)
   weeks = weeks_of(compared)
-  var (verdict, change) = judge_periods(weeks, travels, allowance, threshold)
+  var findings = judge_periods(weeks, travels, allowance, threshold)
 
   // The part may have slowed in weeks that have no readings at all.
-  if verdict is :steady and compared.size < travels.size {
-    all_weeks = with_unmeasured(weeks, travels)
-    (rough_verdict, rough_change) = judge_periods(all_weeks, travels, none, threshold)
-    if rough_verdict is :no_wind { (verdict, change) = (rough_verdict, rough_change) }
+  if findings.all(it => it.verdict is :steady) and compared.size < travels.size {
+    as_logged = judge_periods(with_unmeasured(weeks, travels), travels, none, threshold)
+    if as_logged.any(it => it.verdict is :no_wind) { findings = as_logged }
   }
 
-  Trend { verdict, change, allowance, compared }
+  (verdict, change) = most_serious(findings.map(it => (it.verdict, it.change)))
+  (rough_verdict, rough_change) = most_serious(findings.map(it => (it.rough_verdict, it.change)))
+  Trend { verdict, change, rough_verdict, rough_change, allowance, compared }
 }
 
-// The most serious verdict wins, and of equal ones, that with the larger change.
 fn judge_periods(
   weeks: [Week],
   travels: [Travel],
   allowance: Allowance?,
   threshold: F64,
-) -> (Verdict, Change) {
-  claim if result.0 is :slowing | :jumped { allowance is not none }
+) -> List<Finding> {
+  claim every it in result {
+    if it.verdict is :slowing | :jumped {
+      allowance is not none
+        and (it.rough_verdict == it.verdict or it.rough_verdict is :wind_unclear)
+    } else {
+      it.rough_verdict == it.verdict
+    }
+  }
 
-  var (verdict, change) = judge(weeks, travels, allowance, threshold)
+  var findings: List<Finding> = [judge(weeks, travels, allowance, threshold)]
   var length = shortest_period_weeks
   while length < weeks.size {
-    (recent_verdict, recent_change) = judge(weeks.last_items(length), travels, allowance, threshold)
-    is_larger = recent_verdict is not :steady and recent_change.growth() > change.growth()
-    if Int(recent_verdict) > Int(verdict) or (recent_verdict == verdict and is_larger) {
-      (verdict, change) = (recent_verdict, recent_change)
-    }
-
+    findings.push(judge(weeks.last_items(length), travels, allowance, threshold))
     length *= 2
+  }
+
+  findings
+}
+
+// Of equal verdicts, that with the larger change wins.
+fn most_serious(found: [(Verdict, Change)]) -> (Verdict, Change) {
+  claim any it in found { it.0 == result.0 }
+  claim every it in found { Int(it.0) <= Int(result.0) }
+
+  var (verdict, change) = found[0]
+  for (other_verdict, other_change) in found {
+    is_larger = other_verdict is not :steady and other_change.growth() > change.growth()
+    if Int(other_verdict) > Int(verdict) or (other_verdict == verdict and is_larger) {
+      (verdict, change) = (other_verdict, other_change)
+    }
   }
 
   (verdict, change)
@@ -118,13 +170,15 @@ fn allow_for_wind(travels: [Travel]) -> (Allowance?, List<Travel>) {
   samples =
     travels.filter_map(it => Sample { time: it.time, seconds: it.seconds, wind: try it.wind })
   allowance = wind.learn(samples)
-  adjusted = samples.map(it => Travel {
-    time: it.time,
-    seconds: it.seconds - allowance.extra_seconds(it.wind),
-    wind: it.wind,
-  })
+  (allowance, in_usual_wind(travels, allowance, times: 1.0))
+}
 
-  (allowance, adjusted)
+// The travels that have a wind reading, with the allowance for it made this many times.
+fn in_usual_wind(travels: [Travel], allowance: Allowance, times: F64) -> List<Travel> {
+  travels.filter_map(it => Travel {
+    ..it,
+    seconds: it.seconds - times * allowance.extra_seconds(try it.wind),
+  })
 }
 
 fn weeks_of(travels: [Travel]) -> List<Week> {
@@ -142,24 +196,17 @@ fn with_unmeasured(measured: [Week], travels: [Travel]) -> List<Week> {
 }
 
 // `weeks` are the period's, with wind allowed for. `travels` are the whole record's, as logged.
-fn judge(
-  weeks: [Week],
-  travels: [Travel],
-  allowance: Allowance?,
-  threshold: F64,
-) -> (Verdict, Change) {
-  (first, last) = (weeks.first_items(compared_weeks), weeks.last_items(compared_weeks))
-  change = Change {
-    before: level(first),
-    before_time: first[compared_weeks / 2].start,
-    after: level(last),
-    after_time: last[compared_weeks / 2].start,
+fn judge(weeks: [Week], travels: [Travel], allowance: Allowance?, threshold: F64) -> Finding {
+  change = change_over(weeks)
+  is_slower = change.is_slower_by(threshold)
+  known = allowance else {
+    verdict: Verdict = if is_slower { :no_wind } else { :steady }
+    return Finding { verdict, rough_verdict: verdict, change }
   }
 
+  of_period = travels[travels.partition_point(travel => travel.time < weeks[0].start)..]
   least_growth = threshold * change.before
-  is_slower = change.growth() > 0.0 and change.growth() >= least_growth
-
-  known = allowance else return (if is_slower { :no_wind } else { :steady }, change)
+  (first, last) = (weeks.first_items(compared_weeks), weeks.last_items(compared_weeks))
   margin =
     sure * known.uncertainty(first.flat_map(week => week.winds), last.flat_map(week => week.winds))
   verdict: Verdict = if not is_slower {
@@ -170,7 +217,7 @@ fn judge(
     :wind_unclear
   } else if numbers.rise_score([weeks.map(week => week.seconds)]) < sure {
     :erratic
-  } else if not rises_in_like_winds(travels.filter(travel => travel.time >= weeks[0].start)) {
+  } else if not rises_in_like_winds(of_period) {
     :wind_unclear
   } else if is_one_step(weeks) {
     :jumped
@@ -178,7 +225,15 @@ fn judge(
     :slowing
   }
 
-  (verdict, change)
+  needs_good_wind =
+    verdict is :slowing | :jumped and not outgrows_rough_wind(of_period, known, threshold)
+  Finding { verdict, rough_verdict: if needs_good_wind { :wind_unclear } else { verdict }, change }
+}
+
+// Rough readings make wind's effect look smaller than it is, and what's left over looks like wear.
+// So this allows for wind twice.
+fn outgrows_rough_wind(travels: [Travel], allowance: Allowance, threshold: F64) -> Bool {
+  change_over(weeks_of(in_usual_wind(travels, allowance, times: 2.0))).is_slower_by(threshold)
 }
 
 // The allowance is only a smooth curve, and what it gets wrong looks like wear as the seasons
@@ -191,6 +246,16 @@ fn rises_in_like_winds(travels: [Travel]) -> Bool {
   })
 
   numbers.rise_score(series) >= sure_in_like_winds
+}
+
+fn change_over(weeks: [Week]) -> Change {
+  (first, last) = (weeks.first_items(compared_weeks), weeks.last_items(compared_weeks))
+  Change {
+    before: level(first),
+    before_time: first[compared_weeks / 2].start,
+    after: level(last),
+    after_time: last[compared_weeks / 2].start,
+  }
 }
 
 fn level(weeks: [Week]) -> F64 { numbers.middle_mean(weeks.map(week => week.seconds)) }

@@ -126,3 +126,35 @@ test "nor do missing readings get a sound part named, or listed if the weather s
   expect verdict_of(without_readings(record(1, 300, _ => 0.0, _ => 5.0), first, first + days))
     == :steady
 }
+
+// Wind adds half a second for each m/s, and rises by about 7 m/s between the first and last weeks.
+// So a second allowance takes about 3.5 s off the growth.
+fn windier_year(wear: fn(Int) -> F64) -> Trend {
+  travels = List.filled_by(350, day => {
+    wind = F64(day) / 46.0 + F64(day * 3 % 7)
+    Travel { time: day * day_ms, seconds: 60.0 + wear(day) + wind / 2.0, wind }
+  })
+
+  assess(travels, 0.03)
+}
+
+fn both_verdicts(trend: Trend) -> (Verdict, Verdict, Bool) {
+  (trend.verdict, trend.rough_verdict, trend.needs_good_wind())
+}
+
+test "on rough readings, a change has to reach the threshold with twice the allowance" {
+  expect both_verdicts(windier_year(day => F64(day) * 0.016)) == (:slowing, :wind_unclear, true)
+  expect both_verdicts(windier_year(day => F64(day) * 0.018)) == (:slowing, :slowing, false)
+  expect both_verdicts(windier_year(day => if day > 100 { 5.0 } else { 0.0 }))
+    == (:jumped, :wind_unclear, false)
+  expect both_verdicts(windier_year(day => if day > 100 { 6.0 } else { 0.0 }))
+    == (:jumped, :jumped, false)
+}
+
+test "that's asked of each period, so a recent decline can be named when the whole record isn't" {
+  trend = windier_year(day => F64(max(day - 170, 0)) * 0.029)
+  expect both_verdicts(trend) == (:slowing, :slowing, false)
+  expect trend.change is some(whole)
+    and trend.rough_change is some(recent)
+    and whole.before_time < recent.before_time
+}
