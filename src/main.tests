@@ -299,3 +299,64 @@ test "without it, the report says which naming needs good readings" with scenari
       """)
   })
 }
+
+test "a stuck wind gauge doesn't get a sound deck named" with scenarios {
+  with_tool(() => {
+    write_file("log.csv", mill.log(mill.stuck_readings))
+    expect run_command("report mill.txt log.csv") == printed("""
+      No movement was found to be gradually slowing down.
+
+      To watch
+        mill  span raise  +10.8%  60.0 s in 2026-09  66.5 s in 2026-11  slower, but the wind isn't known
+
+      == mill ==
+      39 closures from 2026-09-07 to 2026-12-04: 0 with a second lift, 0 with a partial lift.
+      The longest took 3:59, from 2026-12-02 09:00:00 UTC.
+      The check command lists 1 fault in the log.
+
+      The average closure
+        month    closures  closed  machinery  operator  boat
+        2026-09        11    3:50       1:50      0:00  2:00
+        2026-10        13    3:51       1:51      0:00  2:00
+        2026-11        13    3:56       1:56      0:00  2:00
+        2026-12         2    3:59       1:59      0:00  2:00
+        all            39    3:53       1:53      0:00  2:00
+
+      Movements
+                    full  interrupted  held the road  strong wind adds  verdict
+        span raise    39            0           100%                 -  slower, but the wind isn't known
+        span lower    39            0           100%                 -  not slowing
+
+      Seconds of full travel, in the usual wind (* without allowing for wind)
+                      2026-09  2026-10  2026-11  2026-12
+        span raise *     60.0     61.3     65.7     68.5
+        span lower *     50.0     50.0     50.0     50.0
+      """)
+  })
+}
+
+fn found_faults(text: Str) -> CommandResult { CommandResult { ..printed(text), exit_code: 1 } }
+
+// Rows of a weather file, at these hours from the start of 2026.
+fn wind_rows(hours: [Int], speed: Str) -> Text {
+  hours.map(hour => "{Moment.from_seconds(1_767_225_600) + 1h * hour},mill,{speed}\n").join("")
+}
+
+test "check lists each run of one speed at ten times, over seven days" with scenarios {
+  with_tool(() => {
+    rows = [
+      wind_rows([0, 1, 2, 3, 4, 5, 6, 7, 8, 168], "4.5"),
+      wind_rows([192, 240, 288, 336, 384, 432, 480, 528, 576, 576], "0"),  // only nine times
+      wind_rows([720, 721, 722, 723, 724, 725, 726, 727, 728, 887], "6"),  // an hour short
+      wind_rows([960, 1008, 1056, 1104, 1152, 1200], "0.0"),
+      wind_rows([984, 1032, 1080, 1128, 1176, 1224], "0"),
+      wind_rows([1248], "3"),
+    ]
+    write_file("wind.csv", "time,bridge,wind\n" + rows.join(""))
+    expect run_command("check mill.txt wind.csv") == found_faults("""
+      mill: 2 faults
+        2026-01-01 00:00:00  the wind gauge is stuck at 4.5 m/s until 2026-01-08 00:00:00
+        2026-02-10 00:00:00  the wind gauge is stuck at 0.0 m/s until 2026-02-21 00:00:00
+      """)
+  })
+}

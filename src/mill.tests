@@ -35,3 +35,14 @@ pub const rough_readings = """
   77 12.5 70 57, 78 14.7 77 57, 79 11.8 72 57, 80 15.6 78 57, 81 17.5 77 57, 82 10.1 77 57,
   84 15.6 79 57, 85 15.6 79 57, 86 13.3 77 57, 87 12.8 74 57, 88 9.7 74 57, 89 11.0 72 57
   """
+
+// The deck is sound, and it gets windier. The gauge reads 0 from 12 October on.
+pub const stuck_readings = """
+  0 3 59 50, 2 5 61 50, 4 4 60 50, 7 5 61 50, 9 4 60 50, 11 3 59 50,
+  14 4 60 50, 16 3 59 50, 18 5 61 50, 21 3 59 50, 23 5 61 50, 25 4 60 50,
+  28 5 61 50, 30 4 60 50, 32 3 59 50, 35 0 61 50, 37 0 60 50, 39 0 62 50,
+  42 0 61 50, 44 0 63 50, 46 0 62 50, 49 0 64 50, 51 0 63 50, 53 0 62 50,
+  56 0 64 50, 58 0 63 50, 60 0 65 50, 63 0 64 50, 65 0 66 50, 67 0 65 50,
+  70 0 67 50, 72 0 66 50, 74 0 65 50, 77 0 67 50, 79 0 66 50, 81 0 68 50,
+  84 0 67 50, 86 0 69 50, 88 0 68 50
+  """
