@@ -360,3 +360,67 @@ test "check lists each run of one speed at ten times, over seven days" with scen
       """)
   })
 }
+
+// The mill's rough autumn, in which the lifts from `first` up to `end` have this wind reading.
+fn autumn_with(wind: Str, first: Int, end: Int) -> Text {
+  var lifts = mill.rough_readings.split(',').map(lift => lift.words().list())
+  for edit lift in lifts[first..end] { lift[1] = wind }
+  mill.log(lifts.map(lift => lift.join(" ")).join(",")).replace(",empty\n", ",\n")
+}
+
+test "wherever a gauge sticks, and at any speed, it's as if those readings were empty"
+    with scenarios {
+  with_tool(() => {
+    (first, length) = (each(0, 25, 48), each(10, 30))
+    write_file("stuck.csv", autumn_with(each("0", "30"), first, first + length))
+    write_file("empty.csv", autumn_with("empty", first, first + length))
+
+    // The chosen days may have too little of the run to show that it's stuck.
+    for command in [
+      "report",
+      "report --rough-wind",
+      "report --from 2026-09-14",
+      "closures",
+      "steps",
+    ] {
+      stuck = run_command("{command} mill.txt stuck.csv")
+      expect printed_without(stuck, "The check command lists 1 fault in the log.\n")
+        == run_command("{command} mill.txt empty.csv")
+    }
+  })
+}
+
+fn printed_without(ran: CommandResult, line: Str) -> CommandResult {
+  CommandResult { ..ran, stdout: ran.stdout.replace(line, "") }
+}
+
+test "a stuck gauge is a fault on just the days that its run touches" with scenarios {
+  with_tool(() => {
+    // The run is from midnight on 2 January to midnight on the 11th, and a closure reaches into it.
+    write_file(
+      "wind.csv",
+      "time,bridge,wind\n" + wind_rows(List.filled_by(10, day => 24 + day * 24), "2"),
+    )
+    write_file(
+      "log.csv",
+      """
+        time,bridge,part,event
+        2026-01-01T23:59:00Z,mill,span,raising
+        2026-01-02T00:01:00Z,mill,span,lowering
+        2026-01-02T00:03:00Z,mill,span,down
+        """,
+    )
+    (from, to) = (each(1, 2, 5, 11, 12), each(1, 2, 5, 11, 12))
+    if from > to { return }
+
+    days = "--from 2026-01-{from.zero_pad(2)} --to 2026-01-{to.zero_pad(2)}"
+    expect run_command("check mill.txt log.csv wind.csv {days}")
+      == if from <= 11 and to >= 2 {
+        found_faults(
+          "mill: 1 fault\n  2026-01-02 00:00:00  the wind gauge is stuck at 2.0 m/s until 2026-01-11 00:00:00"
+        )
+      } else {
+        printed("mill: 0 faults")
+      }
+  })
+}
