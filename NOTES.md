@@ -3,9 +3,6 @@
 ## Open questions
 - **What do real logs look like?** SPEC.md gives no formats, so README.md defines them, and a
   controller's export has to be converted.
-- **Does a dead wind gauge read 0, or repeat itself?** We believe every reading, so a sound deck is
-  then named as winter comes. Such readings have to be left empty. The alternative is to drop any
-  that stay the same for weeks, which would also drop a sheltered bridge's real calm.
 - **How long can a closure be silent?** We set no limit. So if the log fails during one closure, and
   comes back at the same stage of another or with a repeated `up`, the days between count as one
   sound closure, and spoil that month's average. With a limit, it would be in doubt.
@@ -34,6 +31,7 @@
    `--rough-wind`, one that windier weather could explain is only listed.
 6. Where the log contradicts itself, I'm told, and that closure stays out of the figures.
 7. `--rough-wind` never names a movement that isn't named without it.
+8. No stuck reading enters a verdict or a figure.
 
 ## Other rules
 - A row that can't be read, or names an unknown bridge, part or event, stops the run. So does a wind
@@ -66,6 +64,8 @@
 - Raising a deck after one began to lower is a second lift. A lift is partial if no deck got up.
 - A closure belongs to the day and month in which it began. `--from` and `--to` keep its faults,
   even those that showed on another day.
+- A bridge's wind readings from all files make one series, in order of time and then of speed. So a
+  second source whose readings come in between hides a stuck gauge. `0` and `0.0` are the same speed.
 - A travel takes the nearest wind reading within an hour, and isn't compared if there's none. But if
   over half have none, or the last four weeks have none, or too few weeks are left, all are compared
   without wind, and the movement can only be listed under "To watch". It's also listed there if it's

@@ -17,7 +17,7 @@ Three more commands take the same files:
 
     ./drawbridge closures examples/harbour.txt examples/morning.csv   # a line for each closure
     ./drawbridge steps examples/harbour.txt examples/morning.csv      # a chart of its movements
-    ./drawbridge check examples/harbour.txt examples/morning.csv      # missing lines, broken waits
+    ./drawbridge check examples/harbour.txt examples/morning.csv      # missing lines, broken waits, stuck gauges
 
 Narrow any of them with `--bridge NAME`, `--from DATE` and `--to DATE`. Times and dates are shown in
 UTC. The exit code is 1 if `check` finds a fault, 2 for bad input, and 3 if output was lost.
@@ -66,6 +66,10 @@ a file of its own, with the columns `time,bridge,wind`.
   3% or more (`report --threshold`), and have also grown among travels in like winds. That takes
   travels in 8 different weeks and 3 months. A sudden or unsteady change, or one that wind could
   explain, is listed under "To watch".
+- **A wind gauge is stuck** if a bridge's successive readings have the very same speed at ten or more
+  different times, and the first and last are at least 7 days apart. That's judged on the whole log,
+  whatever days are chosen. The run's readings count as empty, and `check` lists it if it touches the
+  chosen days. It puts no closure in doubt. A long real calm looks the same, and is treated the same.
 - **Use `report --rough-wind`** if the wind readings can be 1.5 m/s or more from the wind at the
   bridge, as a distant station's can. A movement is then only called slowing, or suddenly slower, if
   it also grew by the threshold with twice the allowance for wind. Otherwise it "can't be told apart
@@ -102,6 +106,8 @@ crashes. That each part's events are in order of time is checked on every run.
   a closure that the log's end cuts off.
 - No part is called slowing unless an allowance was made for wind. That the allowance is right is
   only tested.
+- **A stuck gauge's readings are set aside,** and no others are. That the report is given only
+  what's left, and that `check` lists the run, is only tested.
 - **`--rough-wind` never makes a verdict more serious,** so it names no movement that isn't named
   without it. It only changes SLOWING or suddenly slower, and that movement stays on one of the two
   lists. Which ones it changes, and that the report prints those verdicts, is only tested.

@@ -7,6 +7,7 @@ import ./bridges { Bridge }
 import ./closures { Closure, Fault, History }
 import ./comparison
 import ./description
+import ./gauge
 import ./listing
 import ./logs { BridgeLog, WindReading }
 import ./report { Study }
@@ -17,7 +18,7 @@ type Command =
   | report(Input, Judging)  // name the movements that are slowing down
   | closures(Input)         // list each road closure, with what its time went on
   | steps(Input)            // chart the movements of each closure
-  | check(Input)            // list missing log lines, and movements that didn't wait
+  | check(Input)            // list missing log lines, stuck gauges, and movements that didn't wait
 
 data Input {
   description: cli.File,      // the bridges' parts, and which movements wait for which
@@ -82,10 +83,13 @@ fn read_logs(files: [cli.FileOrDash], city: [Bridge]) -> List<BridgeLog> {
   joined
 }
 
+fn Input.touches(self, span: Span) -> Bool {
+  if @from is some(first) and Moment.from_ms(span.end) < first.start_of_day() { return false }
+  @to is not some(last) or Moment.from_ms(span.start) < last.start_of_day() + 24h
+}
+
 fn Input.includes(self, instant: Instant) -> Bool {
-  moment = Moment.from_ms(instant)
-  if @from is some(first) and moment < first.start_of_day() { return false }
-  @to is not some(last) or moment < last.start_of_day() + 24h
+  @touches(Span { start: instant, end: instant })
 }
 
 // Whether the fault lies among these closures, which are in order.
@@ -115,7 +119,12 @@ fn load(input: Input) -> List<Subject> {
     history.closures.retain(closure => input.includes(closure.began()))
     history.in_traffic.retain(movement => input.includes(movement.span.start))
     history.faults.retain(fault => input.includes(fault.time) or concerns(fault, history.closures))
-    subjects.push(Subject { bridge, history, wind: log.wind })
+
+    // A stuck gauge is listed among the faults, but belongs to no closure.
+    readings = gauge.sift(log.wind)
+    history.faults.extend(readings.stuck.filter(fault => input.touches(fault.span)))
+    history.faults.sort_by_int(fault => fault.time)
+    subjects.push(Subject { bridge, history, wind: readings.trusted })
   }
 
   subjects

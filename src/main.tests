@@ -120,9 +120,12 @@ test "steps charts each closure, and marks what held the road" with scenarios {
   })
 }
 
+// About 5 m/s. The very same speed each day would be a stuck gauge's.
+fn steady_wind(day: Int) -> Text { "5.{day % 2}" }
+
 // A bridge of one deck is lifted daily from January to April. Raising it takes 0.12 s longer each
 // day, and lowering it takes 10 s longer from March on.
-fn write_worn_bridge(wind: Str) {
+fn write_worn_bridge(wind_on: fn(Int) -> Text) {
   var log = "time,bridge,part,event,wind\n"
   for day in 0..120 {
     start = Moment.from_seconds(1_767_261_600) + 24h * day
@@ -133,7 +136,7 @@ fn write_worn_bridge(wind: Str) {
       (start + 100s, "lowering"),
       (down, "down"),
     ]
-    for (at, event) in events { log.add("{at},old,deck,{event},{wind}\n") }
+    for (at, event) in events { log.add("{at},old,deck,{event},{wind_on(day)}\n") }
   }
 
   write_file("old.txt", "bridge old\ndeck deck\n")
@@ -142,7 +145,7 @@ fn write_worn_bridge(wind: Str) {
 
 test "the report names what's slowing, and shows the months" with scenarios {
   with_tool(() => {
-    write_worn_bridge("5")
+    write_worn_bridge(steady_wind)
     expect run_command("report old.txt old.csv") == printed("""
       Slowing down
         old  deck raise  +22.9%  51.3 s in 2026-01  63.0 s in 2026-04
@@ -181,7 +184,7 @@ test "the report names what's slowing, and shows the months" with scenarios {
 
 test "the report says what it lacks" with scenarios {
   with_tool(() => {
-    write_worn_bridge("")
+    write_worn_bridge(_ => "")
     windless = run_command("report old.txt old.csv").stdout
     expect windless.starts_with("No movement was found")
     expect windless.contains("63.0 s in 2026-04  slower, but the wind isn't known\n")
@@ -222,7 +225,7 @@ test "a worn lock is named, even if it only engages once the road has reopened" 
         (start + 101s, "bolt,locking"),
         (start + 109s + 30ms * day, "bolt,locked"),
       ]
-      for (at, event) in events { log.add("{at},b,{event},5\n") }
+      for (at, event) in events { log.add("{at},b,{event},{steady_wind(day)}\n") }
     }
 
     write_file("b.txt", "bridge b\nbarrier gate\nlock bolt\n")
