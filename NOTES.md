@@ -3,9 +3,6 @@
 ## Open questions
 - **What do real logs look like?** SPEC.md gives no formats, so README.md defines them, and a
   controller's export has to be converted.
-- **How long can a closure be silent?** We set no limit. So if the log fails during one closure, and
-  comes back at the same stage of another or with a repeated `up`, the days between count as one
-  sound closure, and spoil that month's average. With a limit, it would be in doubt.
 - **Whose time is a pause?** The logs have no events for boats or operators, so it's inferred. A
   deck that's stuck halfway counts as boat time, and waiting for a boat with the decks down counts
   as operator time. So does the time that one leaf stands open before the other rises, or after it's
@@ -32,6 +29,7 @@
 6. Where the log contradicts itself, I'm told, and that closure stays out of the figures.
 7. `--rough-wind` never names a movement that isn't named without it.
 8. No stuck reading enters a verdict or a figure.
+9. A silence never splits a closure, and a closure with one that's too long never enters the figures.
 
 ## Other rules
 - A row that can't be read, or names an unknown bridge, part or event, stops the run. So does a wind
@@ -44,6 +42,8 @@
 - Every part is taken to be set for road traffic when the log begins.
 - A repeated arrival, such as `up` twice, is ignored. `on` or `off` twice, or `stopped` at rest, is a
   missing line.
+- Any part's event breaks a silence, a lock's too. A part's first line doesn't if it only says that
+  it's set for road traffic. Silence while the road is open is no fault.
 - A reversal is taken for a lost stop or arrival if it comes after more than 1.5 times the median
   full travel. So it is if the part moved that way for longer than its way back accounts for, at its
   median speeds, by over a quarter of a full travel plus a second for each movement. Any other

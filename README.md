@@ -62,6 +62,9 @@ a file of its own, with the columns `time,bridge,wind`.
 - **A closure is in doubt,** and left out of the figures, if the log shows that a line is missing,
   or a movement was out of order. A movement with no end after 5 minutes (`--lost-after`) counts as
   a missing line. Not every missing line shows: see "Lost lines that go unnoticed".
+- **So is a closure that falls silent,** when its bridge logs no event during it for more than 2 hours
+  (`--silent-after TIME`, on any command). Wind readings and repeated arrivals don't break a silence.
+  Each silence is a fault, unless its closure is in doubt for another reason.
 - **A movement is slowing** if its full travels, corrected to the usual wind, have steadily grown by
   3% or more (`report --threshold`), and have also grown among travels in like winds. That takes
   travels in 8 different weeks and 3 months. A sudden or unsteady change, or one that wind could
@@ -104,6 +107,9 @@ crashes. That each part's events are in order of time is checked on every run.
   is in doubt. Such a closure's time is never split, and its lifts aren't counted. That a sound log
   has no faults is only tested, and so is catching a broken wait, a reversal that took too long, or
   a closure that the log's end cuts off.
+- **A closure with too long a silence is in doubt,** so it has no figures. A silence never splits a
+  closure, since the first rule above holds for any `--silent-after`. That each silence is listed
+  once, and no closure is doubted for one that it doesn't have, is only tested.
 - No part is called slowing unless an allowance was made for wind. That the allowance is right is
   only tested.
 - **A stuck gauge's readings are set aside,** and no others are. That the report is given only
@@ -130,7 +136,8 @@ left is a log that a sound bridge could have written:
 
 Several lost lines can hide each other. Without both its `stopped` and the start after it, an
 interrupted movement looks like a full travel that jammed. An outage from the middle of one closure
-to the middle of another can join the two.
+to the middle of another can join the two, and they pass for one sound closure if the silence is no
+longer than `--silent-after`.
 
 Lights that are logged are taken to stay on all through a closure. If they only flash while the
 barriers move, a barrier's lost line can cut a long closure into pieces that pass for sound. Leave

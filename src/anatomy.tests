@@ -1,7 +1,7 @@
 import ./samples
 
 fn only_closure(bridge: Bridge, script: Str) -> Closure {
-  history = closures.rebuild(bridge, samples.log(bridge, script), samples.lost_after_ms)
+  history = samples.history(bridge, script)
   [closure] = history.closures else panic("expected one closure")
   closure
 }

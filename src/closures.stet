@@ -1,14 +1,16 @@
 // Assembles a bridge's movements into the closures of its road.
 import ./bridges { Bridge }
 import ./log_rules {
-  bridges_over, fits, is_blocked, is_logged_travel, is_surely_away, is_travel_at, is_unbroken,
-  points_to,
+  bridges_over, fits, is_blocked, is_in_order, is_logged_travel, is_surely_away, is_travel_at,
+  is_unbroken, keeps_logging, points_to,
 }
 import ./logs { BridgeLog }
 import ./movements { Movement }
+import ./silences
 import ./spans { Instant, Span, are_apart }
 import ./survey { Survey }
 import ./waits { Delay, Linked }
+import ./wording
 
 // Something in the log that an engineer should look at. It concerns the closures that touch `span`,
 // and if it `casts_doubt`, they're left out of the figures.
@@ -36,8 +38,16 @@ pub fn Closure.began(self) -> Instant { @steps.first()?.movement.span.start else
 // Whether something that happens at `instant` happens during the closure.
 pub spec fn Closure.includes(self, instant: Int) -> Bool { @span.start <= instant <= @span.end }
 
-pub fn rebuild(bridge: Bridge, log: BridgeLog, lost_after_ms: Size) -> History {
+pub fn rebuild(
+  bridge: Bridge,
+  log: BridgeLog,
+  lost_after_ms: Size,
+  silent_after_ms: Size,
+) -> History {
   require log.events.size == bridge.parts.size
+  require every events in log.events {
+    every at in 1..events.size { events[at - 1].time <= events[at].time }
+  }
 
   // The road opens between any two closures.
   claim are_apart(result.closures.map(closure => closure.span))
@@ -106,8 +116,13 @@ pub fn rebuild(bridge: Bridge, log: BridgeLog, lost_after_ms: Size) -> History {
       == any fault in result.faults { fault.casts_doubt and closure.span.touches(fault.span) }
   }
 
+  // So is a closure that's silent for too long.
+  claim every closure in result.closures {
+    closure.is_in_doubt() or keeps_logging(log, closure.span, silent_after_ms)
+  }
+
   Survey { made, faults, blocked } = take survey.of_log(bridge, log, lost_after_ms)
-  history = assemble(bridge, made, faults, blocked)
+  history = assemble(bridge, log, made, faults, blocked, silent_after_ms)
 
   // Each of a closure's milliseconds comes from some blocked span, and a guessed one has a fault.
   prove every closure in history.closures {
@@ -122,10 +137,13 @@ pub fn rebuild(bridge: Bridge, log: BridgeLog, lost_after_ms: Size) -> History {
 // Makes a closure of each stretch of `blocked` road, and gives it its movements and faults.
 fn assemble(
   bridge: Bridge,
+  log: BridgeLog,
   take made: List<Movement>,
   take faults: List<Fault>,
   blocked: [Span],
+  silent_after_ms: Size,
 ) -> History {
+  proved require is_in_order(log)
   claim result.closures.map(closure => closure.span) == spans.merge(blocked)
   claim every closure in result.closures {
     every instant in closure.span.start..closure.span.end { spans.covers(blocked, instant) }
@@ -157,14 +175,21 @@ fn assemble(
       == any fault in result.faults { fault.casts_doubt and closure.span.touches(fault.span) }
   }
 
+  claim every closure in result.closures {
+    closure.is_in_doubt() or keeps_logging(log, closure.span, silent_after_ms)
+  }
+
   made.sort_by(movement => (movement.span.start, movement.span.end))
   sequence = waits.link(bridge, made)
+  prove every step in sequence.linked { (old made).has(step.movement) }
   of_locks = made.filter(movement => not bridge.parts[movement.action.part].kind.stops_traffic)
   made = []  // `sequence` has them now, and a long log has millions.
   faults.extend(sequence.breaches.map(breach => fault_of_breach(bridge, breach)))
-  faults.sort_by_int(fault => fault.time)
 
   closed = spans.merge(blocked)
+  faults.append(silence_faults(log, closed, faults, silent_after_ms))
+  faults.sort_by_int(fault => fault.time)
+
   lock_runs = spans.merge(of_locks.map(movement => movement.span))
   var closures = closed.map(span => Closure {
     span,
@@ -175,6 +200,64 @@ fn assemble(
 
   attach_all(edit closures, faults)
   History { closures, in_traffic: sound_in_traffic(of_locks, closed, faults), faults }
+}
+
+fn doubted_spans(faults: [Fault]) -> List<Span> {
+  claim are_apart(result)
+  claim every span: Span {
+    (any doubted in result { doubted.touches(span) })
+      == any fault in faults { fault.casts_doubt and fault.span.touches(span) }
+  }
+
+  pieces = faults.filter(fault => fault.casts_doubt).map(fault => fault.span)
+  merged = spans.merge(pieces)
+  prove every span: Span {
+    every block in merged {
+      if block.touches(span) {
+        any piece in pieces { piece.touches(span) }
+      }
+    }
+  } by {
+    prove if span.start < block.end and block.start <= span.end and block.start < span.start {
+      spans.covers(merged, span.start)
+    }
+  }
+
+  merged
+}
+
+// A closure that `others` put in doubt gets none.
+fn silence_faults(log: BridgeLog, closed: [Span], others: [Fault], limit_ms: Size) -> List<Fault> {
+  proved require is_in_order(log)
+  claim every span in closed {
+    keeps_logging(log, span, limit_ms)
+      or (any fault in others { fault.casts_doubt and span.touches(fault.span) })
+      or any fault in result { fault.casts_doubt and span.touches(fault.span) }
+  }
+
+  doubted = doubted_spans(others)
+  var faults = List<Fault>()
+  for index, span in closed {
+    invariant every done in closed[..index] {
+      keeps_logging(log, done, limit_ms)
+        or (any fault in others { fault.casts_doubt and done.touches(fault.span) })
+        or any fault in faults { fault.casts_doubt and done.touches(fault.span) }
+    }
+
+    if spans.touches_any(doubted, span) { continue }
+    faults.append(silences.within(log, span, limit_ms).map(quiet => fault_of_silence(quiet)))
+  }
+
+  faults
+}
+
+fn fault_of_silence(quiet: Span) -> Fault {
+  Fault {
+    time: quiet.start,
+    text: "nothing was logged for {wording.length(quiet.length_ms())}",
+    span: quiet,
+    casts_doubt: true,
+  }
 }
 
 // The one of these merged runs that began before `instant` and goes on after it, if there is one.
@@ -191,7 +274,7 @@ fn sound_in_traffic(made: [Movement], closed: [Span], faults: [Fault]) -> List<M
     }
   }
 
-  doubted = spans.merge(faults.filter(fault => fault.casts_doubt).map(fault => fault.span))
+  doubted = doubted_spans(faults)
   made.filter(movement => {
     start = Span { start: movement.span.start, end: movement.span.start }
     not spans.touches_any(closed, start) and not spans.touches_any(doubted, movement.span)

@@ -2,7 +2,7 @@ import ./samples
 
 fn history_of(script: Str) -> History {
   bridge = samples.bridge(samples.parts)
-  rebuild(bridge, samples.log(bridge, script), samples.lost_after_ms)
+  samples.history(bridge, script)
 }
 
 fn outline(script: Str) -> Text {
@@ -77,7 +77,7 @@ test "a lock that's left undone doesn't put every later closure in doubt" {
 // The faults of a bridge that has waits, with a ? before those that cast doubt.
 fn faults_of(script: Str) -> Text {
   bridge = samples.bridge(samples.interlocked)
-  history = rebuild(bridge, samples.log(bridge, script), samples.lost_after_ms)
+  history = samples.history(bridge, script)
   history.faults
     .map(fault => if fault.casts_doubt { "? {fault.text}" } else { fault.text })
     .join("; ")
@@ -106,6 +106,32 @@ test "on a bridge with no lights, a second lift doesn't pass for a closure if a 
     "0 leaf raising, 60 leaf up, 930 leaf raising, 960 leaf up",
     "0 leaf raising, 60 leaf up, 900 leaf lowering, 1300 leaf raising, 1325 leaf up",
   )
-  log = samples.log(bridge, "{script}, 1400 leaf lowering, 1460 leaf down")
-  expect rebuild(bridge, log, samples.lost_after_ms).closures.all(closure => closure.is_in_doubt())
+  expect samples.history(bridge, "{script}, 1400 leaf lowering, 1460 leaf down").closures
+    .all(closure => closure.is_in_doubt())
+}
+
+fn silent_faults(script: Str) -> Text {
+  history_of(script).faults.map(fault => "{fault.time / 1000} {fault.text}").join("; ")
+}
+
+test silent_faults {
+  "0 lights on, 7200 lights off"                 => ""
+  "0 lights on, 7201 lights off"                 => "0 nothing was logged for 2:00:01"
+
+  // A part that has never moved is already at its road end.
+  "0 lights on, 5000 leaf down, 9000 lights off" => "0 nothing was logged for 2:30:00"
+
+  // A lock that set out before the closure ends a silence when it arrives.
+  "0 bolt unlocking, 1 lights on, 9 bolt unlocked, 7209 bolt locking, 7215 bolt locked, 7220 lights off" => ""
+
+  // Another doubt comes first.
+  "0 lights on, 9000 leaf up, 9010 leaf lowering, 9020 leaf down, 9030 lights off" => "9000 leaf finished a movement whose start isn't logged"
+}
+
+test "a broken wait takes the place of a silence only if it casts doubt" {
+  late_end = plain_with("200 lights off", "9198 lights off")
+  expect faults_of(late_end.replace("30 leaf raising", "29 leaf raising"))
+    == "? leaf raise didn't wait for bolt unlock"
+  expect faults_of(late_end.replace("10 gate lowering", "9 gate lowering"))
+    == "gate lower didn't wait 10s after lights on; ? nothing was logged for 2:30:00"
 }

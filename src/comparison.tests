@@ -10,7 +10,7 @@ test "interrupted movements, and closures in doubt, stay out of the comparison" 
   script = samples.plain_closure(0) + [interrupted, in_doubt] + samples.plain_closure(3000)
 
   bridge = samples.bridge(samples.interlocked)
-  history = closures.rebuild(bridge, samples.log(bridge, script.join(",")), samples.lost_after_ms)
+  history = samples.history(bridge, script.join(","))
   comparisons = compare(bridge, history, [WindReading { time: 0, speed: 4.0 }], 0.03)
   expect comparisons.map(
     it => "{bridge.label(it.action)} {it.full_count} {it.interrupted_count} {it.held_count}"
@@ -27,8 +27,12 @@ test "interrupted movements, and closures in doubt, stay out of the comparison" 
 
 test "a lock's travel on an open road is compared, unless it was out of order" {
   bridge = samples.bridge(each(samples.parts, samples.interlocked))
-  log = samples.log(bridge, "0 bolt unlocking, 8 bolt unlocked, 20 bolt locking, 28 bolt locked")
-  comparisons = compare(bridge, closures.rebuild(bridge, log, samples.lost_after_ms), [], 0.03)
+  comparisons = compare(
+    bridge,
+    samples.history(bridge, "0 bolt unlocking, 8 bolt unlocked, 20 bolt locking, 28 bolt locked"),
+    [],
+    0.03,
+  )
   expect comparisons[2..4].map(it => it.full_count)
     == [if bridge.waits.is_empty() { 1 } else { 0 }, 1]
 }
@@ -68,7 +72,7 @@ test "a log of any events at all gives closures that are apart and can be charte
   }
 
   bridge = samples.bridge(if has_waits { samples.interlocked } else { samples.parts })
-  history = closures.rebuild(bridge, samples.log(bridge, script), samples.lost_after_ms)
+  history = samples.history(bridge, script)
   found = history.closures
   for index in 1..found.size { expect found[index - 1].span.end < found[index].span.start }
 

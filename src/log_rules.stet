@@ -87,3 +87,34 @@ pub spec fn is_logged_travel(log: BridgeLog, movement: Movement) -> Bool {
   events = log.events.get(movement.action.part) else return false
   any at in 0..events.size { is_travel_at(movement, events, at) }
 }
+
+// Whether events[at] is an arrival at the end where the part already was.
+pub spec fn is_repeat(events: [Event], at: Int) -> Bool {
+  0 <= at < events.size
+    and events[at].signal is :arrive(end)
+    and if at == 0 { end is :road } else { events[at - 1].signal == :arrive(end) }
+}
+
+// Whether any part logged something at that time, other than a repeated arrival.
+pub spec fn has_news_at(log: BridgeLog, time: Int) -> Bool {
+  any events in log.events {
+    any at in 0..events.size { events[at].time == time and not is_repeat(events, at) }
+  }
+}
+
+pub spec fn is_silent(log: BridgeLog, span: Span) -> Bool {
+  every time in span.start + 1..span.end { not has_news_at(log, time) }
+}
+
+// Whether no silence within `span` lasts longer than `limit_ms`.
+pub spec fn keeps_logging(log: BridgeLog, span: Span, limit_ms: Int) -> Bool {
+  every quiet: Span {
+    if span.contains(quiet) and is_silent(log, quiet) { quiet.end - quiet.start <= limit_ms }
+  }
+}
+
+pub spec fn is_in_order(log: BridgeLog) -> Bool {
+  every events in log.events {
+    every at in 1..events.size { events[at - 1].time <= events[at].time }
+  }
+}

@@ -16,7 +16,7 @@ const unnoticed_pause_ms = 20_000
 const unlit = "bridge b\nbarrier gate\nlock bolt\ndeck leaf other"
 
 fn history_of(bridge: Bridge, lines: [Line]) -> History {
-  closures.rebuild(bridge, samples.log(bridge, toy.script(lines, stretch)), samples.lost_after_ms)
+  samples.history(bridge, toy.script(lines, stretch))
 }
 
 fn full_travels(closure: Closure) -> List<Movement> {

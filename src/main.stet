@@ -21,12 +21,13 @@ type Command =
   | check(Input)            // list missing log lines, stuck gauges, and movements that didn't wait
 
 data Input {
-  description: cli.File,      // the bridges' parts, and which movements wait for which
-  logs: LogFiles,             // CSV files of events and wind, or - for standard input
-  bridge: Text?,              // only this bridge
-  from: time.Date?,           // only from this day on, in UTC
-  to: time.Date?,             // only up to and including this day
-  lost_after: Patience = 5m,  // a movement that goes on for longer has lost its end
+  description: cli.File,        // the bridges' parts, and which movements wait for which
+  logs: LogFiles,               // CSV files of events and wind, or - for standard input
+  bridge: Text?,                // only this bridge
+  from: time.Date?,             // only from this day on, in UTC
+  to: time.Date?,               // only up to and including this day
+  lost_after: Patience = 5m,    // a movement that goes on for longer has lost its end
+  silent_after: Patience = 2h,  // a closure with no event for longer is in doubt
 }
 
 data Judging {
@@ -47,6 +48,7 @@ Input is cli.Cli {
   bridge as "--bridge NAME"
   from as "--from DATE"
   to as "--to DATE"
+  silent_after as "--silent-after TIME"
 }
 
 // A bridge, with as much of its history as the command line asks for.
@@ -115,7 +117,7 @@ fn load(input: Input) -> List<Subject> {
     bridge = city[index]
     if input.bridge is some(name) and name != bridge.name { continue }
 
-    var history = closures.rebuild(bridge, log, input.lost_after.ms())
+    var history = closures.rebuild(bridge, log, input.lost_after.ms(), input.silent_after.ms())
     history.closures.retain(closure => input.includes(closure.began()))
     history.in_traffic.retain(movement => input.includes(movement.span.start))
     history.faults.retain(fault => input.includes(fault.time) or concerns(fault, history.closures))

@@ -21,8 +21,7 @@ fn figures_of(bridge: Bridge, closure: Closure) -> Figures {
 
 fn expect_agreement(orders: [Order], has_waits: Bool) {
   (ran, bridge) = (toy.run(orders, has_waits), toy.bridge(has_waits))
-  log = samples.log(bridge, toy.script(ran.log))
-  history = closures.rebuild(bridge, log, samples.lost_after_ms)
+  history = samples.history(bridge, toy.script(ran.log))
   expect history.faults == []
   expect history.closures.map(closure => figures_of(bridge, closure)) == ran.closures()
 
@@ -49,7 +48,7 @@ test "the same goes for long runs" {
 
 // The movements that held the road, in an order that doesn't depend on the description's.
 fn holders(bridge: Bridge, script: Str) -> List<(Int, Text)> {
-  history = closures.rebuild(bridge, samples.log(bridge, script), samples.lost_after_ms)
+  history = samples.history(bridge, script)
   var held = List<(Int, Text)>()
   for closure in history.closures {
     for at, is_critical in anatomy.critical_steps(closure) {
@@ -82,7 +81,7 @@ test "what held the road doesn't depend on the order of the description" {
 test "with no waits, a movement held the road if it finished last, or its part's next one held it" {
   bridge = toy.bridge(false)
   script = toy.script(toy.run(toy.random_orders(each(0..200), 60), false).log)
-  history = closures.rebuild(bridge, samples.log(bridge, script), samples.lost_after_ms)
+  history = samples.history(bridge, script)
   for closure in history.closures {
     is_critical = anatomy.critical_steps(closure)
     made = closure.steps.map(step => step.movement)

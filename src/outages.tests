@@ -9,7 +9,7 @@ const hour_ms = 3_600_000
 fn history_of(lines: [Line], has_waits: Bool) -> History {
   bridge = toy.bridge(has_waits)
   log = samples.log(bridge, toy.script(lines, 3600))
-  closures.rebuild(bridge, log, 100 * hour_ms)
+  closures.rebuild(bridge, log, 100 * hour_ms, samples.silent_after_ms)
 }
 
 // Each part that's at rest at an end says so again every hour.

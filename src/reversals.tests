@@ -1,4 +1,3 @@
-import ./closures
 import ./samples
 
 // Raising takes 60 s, and lowering 40 s.
@@ -12,8 +11,7 @@ fn is_doubted(events: Str) -> Bool {
   })
 
   bridge = samples.bridge(samples.parts)
-  log = samples.log(bridge, "{first_lift}, {lines.join(",")}")
-  [first, second] = closures.rebuild(bridge, log, samples.lost_after_ms).closures
+  [first, second] = samples.history(bridge, "{first_lift}, {lines.join(",")}").closures
     else panic("expected two closures")
   expect not first.is_in_doubt()
   second.is_in_doubt()

@@ -1,5 +1,6 @@
 // Small bridges and logs that several modules' tests share.
 import ./bridges { Bridge }
+import ./closures { History }
 import ./description
 import ./logs { BridgeLog }
 import ./spans
@@ -22,7 +23,10 @@ pub const interlocked = """
   """
 
 // Five minutes.
-pub const lost_after_ms = 300_000
+const lost_after_ms = 300_000
+
+// Two hours.
+pub const silent_after_ms = 7_200_000
 
 pub fn bridge(text: Str) -> Bridge {
   city = description.parse(text) catch e { panic("line {e.line}: {e.message}") }
@@ -44,6 +48,10 @@ pub fn log(bridge: Bridge, script: Str) -> BridgeLog {
   }
 
   logs.join(bridge, city_logs)
+}
+
+pub fn history(bridge: Bridge, script: Str) -> History {
+  closures.rebuild(bridge, log(bridge, script), lost_after_ms, silent_after_ms)
 }
 
 // One whole closure of 200 seconds, which begins at `start`.

@@ -18,6 +18,8 @@ pub fn Span.length_ms(self) -> Int { @end - @start }
 
 pub fn Span.touches(self, other: Span) -> Bool { @start <= other.end and other.start <= @end }
 
+pub spec fn Span.contains(self, other: Span) -> Bool { @start <= other.start and other.end <= @end }
+
 // Whether the millisecond that begins at `instant` is inside one of the spans.
 pub spec fn covers(spans: [Span], instant: Int) -> Bool {
   any span in spans { span.start <= instant < span.end }
