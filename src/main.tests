@@ -486,3 +486,40 @@ test "--silent-after sets how long a silence may be" with scenarios {
       == refused("--silent-after: must be more than zero (see --help)")
   })
 }
+
+test "the time that one leaf stands open is the boat's" with scenarios {
+  with_tool(() => {
+    write_file(
+      "log.csv",
+      """
+        time,bridge,part,event,wind
+        2026-03-02T08:00:00Z,quay,lights,on,
+        2026-03-02T08:00:20Z,quay,north,raising,
+        2026-03-02T08:01:20Z,quay,north,up,
+        2026-03-02T08:06:20Z,quay,south,raising,
+        2026-03-02T08:07:20Z,quay,south,up,
+        2026-03-02T08:09:20Z,quay,north,lowering,
+        2026-03-02T08:10:20Z,quay,north,down,
+        2026-03-02T08:14:20Z,quay,south,lowering,
+        2026-03-02T08:15:20Z,quay,south,down,
+        2026-03-02T08:15:30Z,quay,lights,off,
+        2026-03-02T10:00:00Z,quay,lights,on,
+        2026-03-02T10:00:20Z,quay,north,raising,
+        2026-03-02T10:01:20Z,quay,north,up,
+        2026-03-02T10:03:20Z,quay,north,lowering,
+        2026-03-02T10:04:20Z,quay,north,down,
+        2026-03-02T10:05:20Z,quay,south,raising,
+        2026-03-02T10:05:50Z,quay,south,stopped,
+        2026-03-02T10:06:35Z,quay,south,lowering,
+        2026-03-02T10:07:05Z,quay,south,down,
+        2026-03-02T10:07:15Z,quay,lights,off,
+        """,
+    )
+    expect run_command("closures quay.txt log.csv") == printed("""
+      quay: 2 closures
+        began (UTC)          closed  machinery  operator   boat  lifts
+        2026-03-02 08:00:00   15:30       4:00      0:30  11:00  full
+        2026-03-02 10:00:00    7:15       3:00      1:30   2:45  full + partial
+      """)
+  })
+}
