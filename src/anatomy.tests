@@ -40,15 +40,15 @@ test deck_seconds {
   "0 leaf raising, 2 other raising, 10 leaf up, 12 other up, 50 leaf lowering, 50 other lowering, 60 leaf down, 60 other down" =>
     (22, 0, 38)
 
-  // The pauses between one leaf and the other are the operator's.
+  // The pauses between one leaf and the other are the boat's.
   "0 leaf raising, 10 leaf up, 13 other raising, 23 other up, 50 other lowering, 60 other down, 64 leaf lowering, 74 leaf down" =>
-    (40, 7, 27)
+    (40, 0, 34)
 
   // That also goes for a leaf that leaves or reaches its seat just as the other starts or stops.
   "0 leaf raising, 5 leaf stopped, 20 leaf raising, 20 other raising, 25 leaf up, 30 other up, 30 leaf lowering, 30 other lowering, 40 leaf down, 40 other down" =>
-    (25, 15, 0)
+    (25, 0, 15)
   "0 leaf raising, 0 other raising, 10 leaf up, 10 other up, 10 leaf lowering, 15 other lowering, 20 leaf down, 20 other stopped, 50 other lowering, 55 other down" =>
-    (25, 30, 0)
+    (25, 0, 30)
 
   // A partial lift has boat time, and so does a deck that's held halfway for a late boat.
   "0 leaf raising, 5 leaf stopped, 30 leaf lowering, 35 leaf down" => (10, 0, 25)

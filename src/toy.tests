@@ -155,17 +155,7 @@ fn Toy.send_all_home(edit self) {
   while not Machine.all.all(machine => @rests_at(machine, -1)) { @drive_all(-1) }
 }
 
-// In a pause, the decks stand open unless one that moved last, or moves next, is on its seat.
-fn Toy.stands_open(self, at: Int) -> Bool {
-  before = @past[..at].last_where(second => moves_deck(second)) else return false
-  after = @past[at..].first_where(second => moves_deck(second)) else return false
-  decks.all(deck => {
-    is_involved = before.motors[Int(deck)].speed != 0 or after.motors[Int(deck)].speed != 0
-    not is_involved or @past[at].motors[Int(deck)].position > 0
-  })
-}
-
-fn moves_deck(second: Second) -> Bool { decks.any(deck => second.motors[Int(deck)].speed != 0) }
+fn Second.has_deck_off_seat(self) -> Bool { decks.any(deck => @motors[Int(deck)].position > 0) }
 
 // What each closure's time really went on.
 pub fn Toy.closures(self) -> List<Figures> {
@@ -177,7 +167,7 @@ pub fn Toy.closures(self) -> List<Figures> {
       is_moving = @past[at].motors.any(motor => motor.speed != 0)
       if is_moving or @past[at].delayed.any(began => start <= began <= end) {
         figures.machinery += 1
-      } else if @stands_open(at) {
+      } else if @past[at].has_deck_off_seat() {
         figures.boat += 1
       } else {
         figures.operator += 1
