@@ -3,10 +3,6 @@
 ## Open questions
 - **What do real logs look like?** SPEC.md gives no formats, so README.md defines them, and a
   controller's export has to be converted.
-- **Whose time is a pause?** The logs have no events for boats or operators, so it's inferred. A
-  deck that's stuck halfway counts as boat time, and waiting for a boat with the decks down counts
-  as operator time. So does the time that one leaf stands open before the other rises, or after it's
-  down, however long. The alternative is to give the boat every pause with a leaf off its seat.
 - **Should a slow reversal put its closure in doubt?** It may have stalled, or hide a lost line. We
   chose doubt beyond a quarter of a full travel, so wind or wear that slows one direction alone by
   more than that can make `check` report a late reversal in a sound log.
@@ -58,8 +54,8 @@
 - A lock doesn't close the road. A movement belongs to the closure in which it starts. A lock's
   movement that starts while the road is open is in no chart, and never held the road. But it's
   compared unless a doubt touches it, and is machinery time for as long as it runs into a closure.
-- A pause before a second leaf leaves its seat, or after a leaf is down again, is operator time,
-  even if the other leaf starts or stops at the same instant.
+- The logs have no events for boats or operators. So a deck that's stuck halfway counts as boat time,
+  and waiting for a boat with the decks down counts as operator time.
 - A described delay is machinery time only if the movement that waits for it does start.
 - Raising a deck after one began to lower is a second lift. A lift is partial if no deck got up.
 - A closure belongs to the day and month in which it began. `--from` and `--to` keep its faults,

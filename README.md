@@ -55,8 +55,8 @@ a file of its own, with the columns `time,bridge,wind`.
 
 ## Reading the results
 - **A closure** lasts until the lights are off, the barriers are up and the decks are down.
-- **Machinery time** is when anything moves, or a described delay runs. **Boat time** is when the
-  decks stand open. **Operator time** is the rest.
+- **Machinery time** is when anything moves, or a described delay runs. **Boat time** is any other
+  time in which a deck is off its seat, even one leaf of two. **Operator time** is the rest.
 - **A movement held the road** if it finished last of those running, or if one that held the road
   was waiting for it. Those that tie all count. One that outlasts the closure doesn't.
 - **A closure is in doubt,** and left out of the figures, if the log shows that a line is missing,
@@ -100,8 +100,10 @@ crashes. That each part's events are in order of time is checked on every run.
 - **No time counts twice.** Machinery, operator and boat time add up to a closure's length exactly,
   and still do when they're rounded to seconds. Machinery time is the milliseconds in which any of
   the closure's movements or delays runs, or a lock that was already moving. Boat time is those of
-  the rest in which the decks stand open between two of their movements. Finding the delays, that
-  lock, and the movements that aren't full travels, is only tested.
+  the rest in which any deck is off its seat. A deck only counts as off its seat if its last line
+  says so. It always counts from such a line to its next, provided that neither contradicts the line
+  before it. Finding the delays, that lock, and the movements that aren't full travels, is only
+  tested.
 - **A contradiction is reported.** If a part's line can't follow its line before (`fits`, in
   src/log_rules.stet), there's a fault at one of the two, and every closure that the fault touches
   is in doubt. Such a closure's time is never split, and its lifts aren't counted. That a sound log

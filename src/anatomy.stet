@@ -2,7 +2,7 @@
 import ./bridges { Bridge }
 import ./closures { Closure }
 import ./movements { Movement }
-import ./spans { Instant, Span, covers, is_gap }
+import ./spans { Instant, Span, covers }
 
 pub data Breakdown { machinery_ms: Int, operator_ms: Int, boat_ms: Int }
 
@@ -13,38 +13,8 @@ spec fn is_working(closure: Closure, instant: Int) -> Bool {
     or any step in closure.steps { step.movement.span.start <= instant < step.movement.span.end }
 }
 
-spec fn ends_on_seat(movement: Movement) -> Bool {
-  movement.action.toward is :road and movement.outcome is not :stopped | :reversed
-}
-
-// Whether the last of this deck's movements left it off its seat.
-spec fn is_raised(decks: [Movement], part: Int) -> Bool {
-  last = decks.last() else return false
-  if last.action.part == part {
-    not ends_on_seat(last)
-  } else {
-    is_raised(decks[..decks.size - 1], part)
-  }
-}
-
-// Whether no deck moves in `pause`, none reached its seat as it began, and none left it as it
-// ended.
-spec fn is_open_pause(decks: [Movement], pause: Span) -> Bool {
-  is_gap(decks.map(movement => movement.span), pause.start, pause.end)
-    and every at, movement in decks {
-      (movement.span.end != pause.start or not ends_on_seat(movement))
-        and (movement.span.start != pause.end or is_raised(decks[..at], movement.action.part))
-    }
-}
-
-spec fn is_standing_open(decks: [Movement], instant: Int) -> Bool {
-  any pause: Span {
-    pause.start <= instant < pause.end and is_open_pause(decks, pause)
-  }
-}
-
 // A closure that's in doubt has no figures, which every caller has to prove that it respects.
-pub fn break_down(bridge: Bridge, closure: Closure) -> Breakdown {
+pub fn break_down(closure: Closure) -> Breakdown {
   proved require not closure.is_in_doubt()
 
   // Every millisecond for which the road was closed is counted, and counted once.
@@ -52,19 +22,17 @@ pub fn break_down(bridge: Bridge, closure: Closure) -> Breakdown {
     == closure.span.end - closure.span.start
   claim result.machinery_ms >= 0 and result.operator_ms >= 0 and result.boat_ms >= 0
 
-  // It's the machinery's if anything is working, and otherwise the boat's if the decks stand open.
+  // It's the machinery's if anything is working, and otherwise the boat's if a deck is off its
+  // seat.
   spec instants = range_list(closure.span.start, closure.span.end)
   claim result.machinery_ms == instants.count(at => is_working(closure, at))
-  claim result.boat_ms == instants.count(
-    at => not is_working(closure, at) and is_standing_open(deck_movements(bridge, closure), at)
-  )
+  claim result.boat_ms
+    == instants.count(at => not is_working(closure, at) and covers(closure.off_seat, at))
 
-  working = working_spans(closure)
-  standing = standing_open(deck_movements(bridge, closure))
-  split(closure.span, working, standing)
+  split(closure.span, working_spans(closure), closure.off_seat)
 }
 
-// A millisecond is the machinery's if anything is `working`, or else the boat's if the decks are
+// A millisecond is the machinery's if anything is `working`, or else the boat's if a deck is
 // `standing` open, or else the operator's.
 fn split(closed: Span, working: [Span], standing: [Span]) -> Breakdown {
   spec instants = range_list(closed.start, closed.end)
@@ -97,43 +65,6 @@ fn deck_movements(bridge: Bridge, closure: Closure) -> List<Movement> {
   claim result == steps.map(step => step.movement)
 
   closure.steps.map(step => step.movement).filter(it => bridge.parts[it.action.part].kind is :deck)
-}
-
-fn seats_deck(movement: Movement) -> Bool {
-  movement.action.toward is :road and movement.outcome.arrives
-}
-
-// The pauses in which the decks stand open, fully or partly. A pause for a second leaf to leave its
-// seat isn't one, and nor is a pause after the first leaf is down again.
-fn standing_open(decks: [Movement]) -> List<Span> {
-  claim every instant: Int { covers(result, instant) == is_standing_open(decks, instant) }
-
-  var raised = Set<Size>(), departures = Set<Instant>(), seatings = Set<Instant>()
-  for index, movement in decks {
-    invariant every part: Size { raised.has(part) == is_raised(decks[..index], part) }
-    invariant every time: Instant {
-      seatings.has(time)
-        == any at in 0..index { decks[at].span.end == time and ends_on_seat(decks[at]) }
-    }
-
-    invariant every time: Instant {
-      departures.has(time) == any at in 0..index {
-        decks[at].span.start == time and not is_raised(decks[..at], decks[at].action.part)
-      }
-    }
-
-    part = movement.action.part
-    if not raised.has(part) { _ = departures.add(movement.span.start) }
-    if seats_deck(movement) {
-      _ = raised.swap_remove(part)
-      _ = seatings.add(movement.span.end)
-    } else {
-      _ = raised.add(part)
-    }
-  }
-
-  spans.gaps(decks.map(movement => movement.span))
-    .filter(pause => not seatings.has(pause.start) and not departures.has(pause.end))
 }
 
 // A lift is partial if no deck got all the way up.

@@ -9,7 +9,7 @@ fn only_closure(bridge: Bridge, script: Str) -> Closure {
 // Machinery, operator and boat time, in seconds.
 fn seconds(description: Str, script: Str) -> (Int, Int, Int) {
   bridge = samples.bridge(description)
-  times = break_down(bridge, only_closure(bridge, script))
+  times = break_down(only_closure(bridge, script))
   (times.machinery_ms / 1000, times.operator_ms / 1000, times.boat_ms / 1000)
 }
 

@@ -1,8 +1,8 @@
 // Assembles a bridge's movements into the closures of its road.
 import ./bridges { Bridge }
 import ./log_rules {
-  bridges_over, fits, is_blocked, is_in_order, is_logged_travel, is_surely_away, is_travel_at,
-  is_unbroken, keeps_logging, points_to,
+  bridges_over, fits, is_blocked, is_in_order, is_logged_travel, is_off_seat, is_surely_away,
+  is_travel_at, is_unbroken, keeps_logging, points_to,
 }
 import ./logs { BridgeLog }
 import ./movements { Movement }
@@ -18,11 +18,13 @@ pub data Fault { time: Instant, text: Text, span: Span, casts_doubt: Bool }
 
 // `steps` are the movements that started during the closure, in that order, and `delays` are the
 // described delays that they had to keep. `under_way` is the run of a lock that was already moving.
+// `off_seat` has the times when any deck was off its seat.
 pub data Closure {
   span: Span,
   steps: List<Linked>,
   delays: List<Span>,
   under_way: List<Span>,
+  off_seat: List<Span>,
   faults: List<Fault> = [],
 }
 
@@ -65,6 +67,27 @@ pub fn rebuild(
   claim every closure in result.closures {
     closure.is_in_doubt()
       or every instant in closure.span.start..closure.span.end { is_blocked(bridge, log, instant) }
+  }
+
+  // A deck is off its seat when its lines say so, and at no other time.
+  claim every closure in result.closures {
+    every instant in closure.span.start..closure.span.end {
+      if spans.covers(closure.off_seat, instant) { is_off_seat(bridge, log, instant) }
+    }
+  }
+
+  claim every part, events in log.events {
+    every at in 0..events.size {
+      if bridge.parts[part].kind is :deck and is_surely_away(events, at, lost_after_ms) {
+        every closure in result.closures {
+          every instant in closure.span.start..closure.span.end {
+            if events[at].time <= instant < events[at + 1].time {
+              spans.covers(closure.off_seat, instant)
+            }
+          }
+        }
+      }
+    }
   }
 
   // A closure's movements started during it, so none belongs to two.
@@ -121,8 +144,8 @@ pub fn rebuild(
     closure.is_in_doubt() or keeps_logging(log, closure.span, silent_after_ms)
   }
 
-  Survey { made, faults, blocked } = take survey.of_log(bridge, log, lost_after_ms)
-  history = assemble(bridge, log, made, faults, blocked, silent_after_ms)
+  Survey { made, faults, blocked, off_seat } = take survey.of_log(bridge, log, lost_after_ms)
+  history = assemble(bridge, log, made, faults, blocked, off_seat, silent_after_ms)
 
   // Each of a closure's milliseconds comes from some blocked span, and a guessed one has a fault.
   prove every closure in history.closures {
@@ -141,12 +164,19 @@ fn assemble(
   take made: List<Movement>,
   take faults: List<Fault>,
   blocked: [Span],
+  off_seat: [Span],
   silent_after_ms: Size,
 ) -> History {
   proved require is_in_order(log)
   claim result.closures.map(closure => closure.span) == spans.merge(blocked)
   claim every closure in result.closures {
     every instant in closure.span.start..closure.span.end { spans.covers(blocked, instant) }
+  }
+
+  claim every closure in result.closures {
+    every instant in closure.span.start..closure.span.end {
+      spans.covers(closure.off_seat, instant) == spans.covers(off_seat, instant)
+    }
   }
 
   claim every closure in result.closures {
@@ -191,11 +221,13 @@ fn assemble(
   faults.sort_by_int(fault => fault.time)
 
   lock_runs = spans.merge(of_locks.map(movement => movement.span))
+  openings = spans.merge(off_seat)
   var closures = closed.map(span => Closure {
     span,
     steps: steps_within(sequence.linked, span),
     delays: delays_within(sequence.delays, span),
     under_way: running_at(lock_runs, span.start),
+    off_seat: spans.overlapping(openings, span),
   })
 
   attach_all(edit closures, faults)
@@ -322,7 +354,9 @@ fn fault_of_breach(bridge: Bridge, breach: waits.Breach) -> Fault {
 fn attach_all(edit closures: [Closure], faults: [Fault]) {
   proved require are_apart(closures.map(closure => closure.span))
   claim every at, closure in closures {
-    closure.span == (old closures)[at].span and closure.steps == (old closures)[at].steps
+    closure.span == (old closures)[at].span
+      and closure.steps == (old closures)[at].steps
+      and closure.off_seat == (old closures)[at].off_seat
   }
 
   claim every at, closure in closures {
@@ -341,7 +375,9 @@ fn attach(edit closures: [Closure], fault: Fault) {
   }
 
   claim every at, closure in closures {
-    closure.span == (old closures)[at].span and closure.steps == (old closures)[at].steps
+    closure.span == (old closures)[at].span
+      and closure.steps == (old closures)[at].steps
+      and closure.off_seat == (old closures)[at].off_seat
   }
 
   claim every at, closure in closures {

@@ -18,7 +18,7 @@ pub fn closure_table(bridge: Bridge, closures: [Closure]) -> Text {
     if closure.faults.first_where(fault => fault.casts_doubt) is some(fault) {
       rows.push([began, "?", "?", "?", "?", "in doubt: {fault.text}"])
     } else {
-      times = wording.breakdown_cells(anatomy.break_down(bridge, closure))
+      times = wording.breakdown_cells(anatomy.break_down(closure))
       rows.push([began] + times + [lifts_text(bridge, closure)])
     }
   }
@@ -41,8 +41,7 @@ pub fn closure_charts(bridge: Bridge, closures: [Closure]) -> Text {
 
 fn closure_chart(bridge: Bridge, closure: Closure) -> Text {
   began = closure.began()
-  var text =
-    wording.line("{bridge.name}, {wording.date_time(began)} UTC: {summary(bridge, closure)}")
+  var text = wording.line("{bridge.name}, {wording.date_time(began)} UTC: {summary(closure)}")
 
   is_critical = anatomy.critical_steps(closure)
   whole = Span { start: began, end: closure.span.end }
@@ -63,9 +62,9 @@ fn closure_chart(bridge: Bridge, closure: Closure) -> Text {
   text + wording.indented_table(rows, "rlrll") + fault_rows(closure.faults)
 }
 
-fn summary(bridge: Bridge, closure: Closure) -> Text {
+fn summary(closure: Closure) -> Text {
   if closure.is_in_doubt() { return "in doubt" }
-  times = wording.breakdown_cells(anatomy.break_down(bridge, closure))
+  times = wording.breakdown_cells(anatomy.break_down(closure))
   "closed {times[0]} = machinery {times[1]} + operator {times[2]} + boat {times[3]}"
 }
 

@@ -82,6 +82,15 @@ pub spec fn is_blocked(bridge: Bridge, log: BridgeLog, instant: Int) -> Bool {
   }
 }
 
+// Whether the log has a deck off its seat, in this millisecond.
+pub spec fn is_off_seat(bridge: Bridge, log: BridgeLog, instant: Int) -> Bool {
+  any part in 0..min(bridge.parts.size, log.events.size) {
+    bridge.parts[part].kind is :deck and any at in 0..log.events[part].size {
+      stays_away(log.events[part], at, instant, instant + 1)
+    }
+  }
+}
+
 // Whether the log shows that part making this whole travel without a break.
 pub spec fn is_logged_travel(log: BridgeLog, movement: Movement) -> Bool {
   events = log.events.get(movement.action.part) else return false

@@ -60,7 +60,7 @@ test "a lost line puts its closure in doubt, or else changes its figures by litt
         expect full_travels(closure).all(travel => full_travels(real).has(travel))
         if is_untraceable(lines, at) { continue }
 
-        (times, truth) = (anatomy.break_down(bridge, closure), anatomy.break_down(bridge, real))
+        (times, truth) = (anatomy.break_down(closure), anatomy.break_down(real))
         expect (times.machinery_ms - truth.machinery_ms).abs() <= unnoticed_pause_ms
         expect (times.boat_ms - truth.boat_ms).abs() <= unnoticed_pause_ms
       }

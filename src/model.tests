@@ -6,8 +6,8 @@ import ./comparison
 import ./samples
 import ./toy { Figures, Order }
 
-fn figures_of(bridge: Bridge, closure: Closure) -> Figures {
-  times = anatomy.break_down(bridge, closure)
+fn figures_of(closure: Closure) -> Figures {
+  times = anatomy.break_down(closure)
   expect [closure.span.start, times.machinery_ms, times.operator_ms, times.boat_ms].all(
     ms => ms % 1000 == 0
   )
@@ -23,7 +23,7 @@ fn expect_agreement(orders: [Order], has_waits: Bool) {
   (ran, bridge) = (toy.run(orders, has_waits), toy.bridge(has_waits))
   history = samples.history(bridge, toy.script(ran.log))
   expect history.faults == []
-  expect history.closures.map(closure => figures_of(bridge, closure)) == ran.closures()
+  expect history.closures.map(closure => figures_of(closure)) == ran.closures()
 
   for compared in comparison.compare(bridge, history, [], 0.03) {
     name = bridge.parts[compared.action.part].name

@@ -75,7 +75,7 @@ fn bridge_section(study: Study) -> Text {
   var text = wording.line("== {study.bridge.name} ==") + overview(study, sound)
   if sound.is_empty() { return text }
 
-  text.add("\nThe average closure\n" + closure_months(study.bridge, sound))
+  text.add("\nThe average closure\n" + closure_months(sound))
   if study.comparisons.is_empty() { return text }
 
   text.add("\nMovements\n" + movement_table(study))
@@ -116,22 +116,22 @@ fn overview(study: Study, sound: [Closure]) -> Text {
   text
 }
 
-fn closure_months(bridge: Bridge, closures: [Closure]) -> Text {
+fn closure_months(closures: [Closure]) -> Text {
   proved require every closure in closures { not closure.is_in_doubt() }
 
   var rows: List<List<Text>> = [["month", "closures", "closed", "machinery", "operator", "boat"]]
   for month in closures.chunks_by(closure => spans.month_of(closure.began())) {
-    rows.push(average_row("{spans.month_of(month[0].began())}", bridge, month))
+    rows.push(average_row("{spans.month_of(month[0].began())}", month))
   }
 
-  rows.push(average_row("all", bridge, closures))
+  rows.push(average_row("all", closures))
   wording.indented_table(rows, "lrrrrr")
 }
 
-fn average_row(take title: Text, bridge: Bridge, closures: [Closure]) -> List<Text> {
+fn average_row(take title: Text, closures: [Closure]) -> List<Text> {
   proved require every closure in closures { not closure.is_in_doubt() }
 
-  times = closures.map(closure => anatomy.break_down(bridge, closure))
+  times = closures.map(closure => anatomy.break_down(closure))
   average = Breakdown {
     machinery_ms: times.sum(it => it.machinery_ms) / times.size,
     operator_ms: times.sum(it => it.operator_ms) / times.size,

@@ -71,36 +71,14 @@ pub fn touches_any(blocks: [Span], span: Span) -> Bool {
     and next.touches(span)
 }
 
-// Whether one of the spans ends at `start`, another starts at `end`, and none reaches in between.
-pub spec fn is_gap(spans: [Span], start: Int, end: Int) -> Bool {
-  start < end
-    and (any span in spans { span.end == start })
-    and (any span in spans { span.start == end })
-    and every span in spans { span.end <= start or end <= span.start }
-}
+// Those of the blocks that reach into `span`.
+pub fn overlapping(blocks: [Span], span: Span) -> List<Span> {
+  proved require are_apart(blocks)
+  claim every instant in span.start..span.end { covers(result, instant) == covers(blocks, instant) }
 
-// The stretches between the spans that none of them reaches into.
-pub fn gaps(spans: [Span]) -> List<Span> {
-  claim every gap in result { is_gap(spans, gap.start, gap.end) }
-  claim every gap: Span {
-    if is_gap(spans, gap.start, gap.end) { result.has(gap) }
-  }
-
-  blocks = merge(spans)
-  found = List.filled_by(max(blocks.size - 1, 0), at => Span {
-    start: blocks[at].end,
-    end: blocks[at + 1].start,
-  })
-
-  prove every gap: Span {
-    if is_gap(spans, gap.start, gap.end) { found.has(gap) }
-  } by {
-    prove every block in blocks { block.end <= gap.start or gap.end <= block.start } by {
-      prove not covers(spans, gap.start)
-    }
-  }
-
-  found
+  first = blocks.partition_point(block => block.end < span.start)
+  end = blocks.partition_point(block => block.start <= span.end)
+  blocks[first..end]
 }
 
 // How many of the milliseconds in start..end are inside at least one of the spans.

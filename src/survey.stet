@@ -2,15 +2,21 @@
 import ./bridges { Bridge, Part }
 import ./closures { Fault }
 import ./log_rules {
-  bridges_over, fits, is_blocked, is_logged_travel, is_surely_away, is_travel_at, is_unbroken,
-  points_to,
+  bridges_over, fits, is_blocked, is_logged_travel, is_off_seat, is_surely_away, is_travel_at,
+  is_unbroken, points_to,
 }
 import ./logs { BridgeLog, Event }
 import ./movements { Hole, Movement }
 import ./spans { Span }
 
-// What following each part has found. `blocked` has the times when the road is taken to be closed.
-pub data Survey { made: List<Movement> = [], faults: List<Fault> = [], blocked: List<Span> = [] }
+// What following each part has found. `blocked` has the times when the road is taken to be closed,
+// and `off_seat` those when a deck is off its seat.
+pub data Survey {
+  made: List<Movement> = [],
+  faults: List<Fault> = [],
+  blocked: List<Span> = [],
+  off_seat: List<Span> = [],
+}
 
 // Whether it leaves out none of this part's travels, contradictions or times of blocking the road.
 pub spec fn Survey.has_all_of(
@@ -39,6 +45,15 @@ pub spec fn Survey.has_all_of(
     })
 }
 
+// Whether `off_seat` has all the time that this deck's lines have it away.
+pub spec fn has_every_lift(off_seat: [Span], events: [Event], lost_after_ms: Int) -> Bool {
+  every at in 0..events.size {
+    if is_surely_away(events, at, lost_after_ms) {
+      any span in off_seat { bridges_over(span, events, at) }
+    }
+  }
+}
+
 // Whether all that it holds is in the log, apart from guesses that come with a fault.
 pub spec fn Survey.invents_nothing(self, bridge: Bridge, log: BridgeLog) -> Bool {
   (every movement in @made {
@@ -59,6 +74,16 @@ pub fn of_log(bridge: Bridge, log: BridgeLog, lost_after_ms: Size) -> Survey {
     result.has_all_of(index, part.kind.stops_traffic, log.events[index], lost_after_ms)
   }
 
+  claim every span in result.off_seat {
+    every instant in span.start..span.end { is_off_seat(bridge, log, instant) }
+  }
+
+  claim every index, part in bridge.parts {
+    if part.kind is :deck {
+      has_every_lift(result.off_seat, log.events[index], lost_after_ms)
+    }
+  }
+
   var all = Survey {}
   log_end = log.events.filter_map(events => events.last()?.time).max() else return all
   has_lights = bridge.parts.any(part => part.kind is :lights)
@@ -67,9 +92,16 @@ pub fn of_log(bridge: Bridge, log: BridgeLog, lost_after_ms: Size) -> Survey {
       all.has_all_of(done, bridge.parts[done].kind.stops_traffic, log.events[done], lost_after_ms)
     }
 
+    invariant every done in 0..index {
+      if bridge.parts[done].kind is :deck {
+        has_every_lift(all.off_seat, log.events[done], lost_after_ms)
+      }
+    }
+
     events = log.events[index]
     found = movements.follow(index, events, log_end, lost_after_ms)
     all.made.extend(found.movements)
+    if part.kind is :deck { all.off_seat.extend(found.away) }
 
     // With no lights to hold a closure together, this part alone may have held the road until its
     // next line.
