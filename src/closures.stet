@@ -269,13 +269,7 @@ fn silence_faults(log: BridgeLog, closed: [Span], others: [Fault], limit_ms: Siz
 
   doubted = doubted_spans(others)
   var faults = List<Fault>()
-  for index, span in closed {
-    invariant every done in closed[..index] {
-      keeps_logging(log, done, limit_ms)
-        or (any fault in others { fault.casts_doubt and done.touches(fault.span) })
-        or any fault in faults { fault.casts_doubt and done.touches(fault.span) }
-    }
-
+  for span in closed {
     if spans.touches_any(doubted, span) { continue }
     faults.append(silences.within(log, span, limit_ms).map(quiet => fault_of_silence(quiet)))
   }

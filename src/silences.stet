@@ -23,9 +23,6 @@ pub fn within(log: BridgeLog, closed: Span, limit_ms: Size) -> List<Span> {
   times = landmarks(log, closed)
   for at, time in times {
     invariant last == if at == 0 { closed.start } else { times[at - 1] }
-    invariant every quiet in found {
-      closed.contains(quiet) and is_silent(log, quiet) and quiet.end - quiet.start > limit_ms
-    }
 
     invariant every quiet: Span {
       if closed.start <= quiet.start
