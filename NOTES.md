@@ -1,17 +1,11 @@
 # Notes
 
 ## Open questions
-- **What do real logs look like?** SPEC.md gives no formats, so README.md defines them, and a
-  controller's export has to be converted.
-- **Should a slow reversal put its closure in doubt?** It may have stalled, or hide a lost line. We
-  chose doubt beyond a quarter of a full travel, so wind or wear that slows one direction alone by
-  more than that can make `check` report a late reversal in a sound log.
-- **Which is worse, naming a sound part or only listing a worn one?** We took the first to be worse.
-  So with one or two travels a week, a worn part is often only under "To watch". That list errs
-  the other way, and has many sound parts. A stricter one would leave out more worn parts.
-- **How much slower matters?** We chose 3%, as an option.
-- **Do temperature or the wind's direction matter?** Only wind speed is allowed for, so hydraulics
-  that stiffen as winter comes can be named as slowing.
+- **Does temperature matter?** Only wind speed is allowed for, so hydraulics that stiffen as winter
+  comes can be named as slowing.
+- **Can a bridge have two sources of wind readings?** We take all its readings as one gauge's. So if
+  a station's file is given beside a log whose own gauge is stuck, the station's readings break up
+  the run, and the stuck ones are believed. The alternative is to look at each file by itself too.
 
 ## Rules that must always hold
 1. A second lift before the road reopens belongs to the same closure.
@@ -60,8 +54,8 @@
 - Raising a deck after one began to lower is a second lift. A lift is partial if no deck got up.
 - A closure belongs to the day and month in which it began. `--from` and `--to` keep its faults,
   even those that showed on another day.
-- A bridge's wind readings from all files make one series, in order of time and then of speed. So a
-  second source whose readings come in between hides a stuck gauge. `0` and `0.0` are the same speed.
+- A bridge's wind readings from all files make one series, in order of time and then of speed. `0`
+  and `0.0` are the same speed. Taking out a stuck run doesn't join its neighbours into another.
 - A travel takes the nearest wind reading within an hour, and isn't compared if there's none. But if
   over half have none, or the last four weeks have none, or too few weeks are left, all are compared
   without wind, and the movement can only be listed under "To watch". It's also listed there if it's
@@ -78,3 +72,12 @@
   repaired part drops off the list in about three weeks, and one that stays slow stays on it.
 - The report's "interrupted" counts each piece, so a travel that's stopped and resumed adds two.
 - The table of monthly travel times shows the last 12 months.
+
+The owner has settled these:
+- The formats are README.md's, so a controller's export has to be converted.
+- The least slowing that matters is 3% by default.
+- A slow reversal may put its closure in doubt, even in a sound log.
+- Naming a sound part is worse than only listing a worn one.
+- Lights that only flash while the barriers move stay out of the description.
+- The wind's direction isn't allowed for.
+- The rule above for a lock that starts to move while the road is open is right.
