@@ -21,3 +21,11 @@ head -n 100000 years.csv | "$PROGRAM" report "$harbour" - years.csv | diff repor
 
 # If the lights are never logged as going off, that's reported, and doesn't take long.
 grep -v lights,off years.csv | "$PROGRAM" report "$harbour" - | grep -q 'Left out: 43,824 closures'
+
+# The option names no more than the plain report does, and here the wear outgrows the wind.
+"$PROGRAM" report "$harbour" years.csv --rough-wind > rough
+sed '/^$/,$d' rough | awk '$1 == "harbour" { print $2, $3 }' | diff expected -
+
+# A gauge that's stuck for five years is one fault, and a short enough limit doubts every closure.
+sed 's/,on,.*/,on,0/' years.csv | "$PROGRAM" check "$harbour" - | grep -q 'harbour: 1 fault$'
+"$PROGRAM" report "$harbour" years.csv --silent-after 1s | grep -q 'Left out: 43,824 closures'
