@@ -19,7 +19,8 @@
 6. Where the log contradicts itself, I'm told, and that closure stays out of the figures.
 7. `--rough-wind` never names a movement that isn't named without it.
 8. No stuck reading enters a verdict or a figure.
-9. A silence never splits a closure, and a closure with one that's too long never enters the figures.
+9. A silence never splits a closure, and a closure with one that's too long never enters the
+   figures.
 
 ## Other rules
 - A row that can't be read, or names an unknown bridge, part or event, stops the run. So does a wind
@@ -30,8 +31,8 @@
 - The same event of one part at the same time counts once if two files have it, if it's written
   twice in a row, or if all that instant's events are written again. Otherwise it happened twice.
 - Every part is taken to be set for road traffic when the log begins.
-- A repeated arrival, such as `up` twice, is ignored. `on` or `off` twice, or `stopped` at rest, is a
-  missing line.
+- A repeated arrival, such as `up` twice, is ignored. `on` or `off` twice, or `stopped` at rest, is
+  a missing line.
 - Any part's event breaks a silence, a lock's too. A part's first line doesn't if it only says that
   it's set for road traffic. Silence while the road is open is no fault.
 - A reversal is taken for a lost stop or arrival if it comes after more than 1.5 times the median
@@ -48,8 +49,8 @@
 - A lock doesn't close the road. A movement belongs to the closure in which it starts. A lock's
   movement that starts while the road is open is in no chart, and never held the road. But it's
   compared unless a doubt touches it, and is machinery time for as long as it runs into a closure.
-- The logs have no events for boats or operators. So a deck that's stuck halfway counts as boat time,
-  and waiting for a boat with the decks down counts as operator time.
+- The logs have no events for boats or operators. So a deck that's stuck halfway counts as boat
+  time, and waiting for a boat with the decks down counts as operator time.
 - A described delay is machinery time only if the movement that waits for it does start.
 - Raising a deck after one began to lower is a second lift. A lift is partial if no deck got up.
 - A closure belongs to the day and month in which it began. `--from` and `--to` keep its faults,

@@ -17,7 +17,7 @@ Three more commands take the same files:
 
     ./drawbridge closures examples/harbour.txt examples/morning.csv   # a line for each closure
     ./drawbridge steps examples/harbour.txt examples/morning.csv      # a chart of its movements
-    ./drawbridge check examples/harbour.txt examples/morning.csv      # missing lines, broken waits, stuck gauges
+    ./drawbridge check examples/harbour.txt examples/morning.csv      # the faults in the log
 
 Narrow any of them with `--bridge NAME`, `--from DATE` and `--to DATE`. Times and dates are shown in
 UTC. The exit code is 1 if `check` finds a fault, 2 for bad input, and 3 if output was lost.
@@ -62,17 +62,18 @@ a file of its own, with the columns `time,bridge,wind`.
 - **A closure is in doubt,** and left out of the figures, if the log shows that a line is missing,
   or a movement was out of order. A movement with no end after 5 minutes (`--lost-after`) counts as
   a missing line. Not every missing line shows: see "Lost lines that go unnoticed".
-- **So is a closure that falls silent,** when its bridge logs no event during it for more than 2 hours
-  (`--silent-after TIME`, on any command). Wind readings and repeated arrivals don't break a silence.
-  Each silence is a fault, unless its closure is in doubt for another reason.
+- **So is a closure that falls silent,** when its bridge logs no event during it for more than 2
+  hours (`--silent-after TIME`, on any command). Wind readings and repeated arrivals don't break a
+  silence. Each silence is a fault, unless its closure is in doubt for another reason.
 - **A movement is slowing** if its full travels, corrected to the usual wind, have steadily grown by
   3% or more (`report --threshold`), and have also grown among travels in like winds. That takes
   travels in 8 different weeks and 3 months. A sudden or unsteady change, or one that wind could
   explain, is listed under "To watch".
-- **A wind gauge is stuck** if a bridge's successive readings have the very same speed at ten or more
-  different times, and the first and last are at least 7 days apart. That's judged on the whole log,
-  whatever days are chosen. The run's readings count as empty, and `check` lists it if it touches the
-  chosen days. It puts no closure in doubt. A long real calm looks the same, and is treated the same.
+- **A wind gauge is stuck** if a bridge's successive readings have the very same speed at ten or
+  more different times, and the first and last are at least 7 days apart. That's judged on the whole
+  log, whatever days are chosen. The run's readings count as empty, and `check` lists it if it
+  touches the chosen days. It puts no closure in doubt. A long real calm looks the same, and is
+  treated the same.
 - **Use `report --rough-wind`** if the wind readings can be 1.5 m/s or more from the wind at the
   bridge, as a distant station's can. A movement is then only called slowing, or suddenly slower, if
   it also grew by the threshold with twice the allowance for wind. Otherwise it "can't be told apart

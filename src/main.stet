@@ -32,7 +32,7 @@ data Input {
 
 data Judging {
   threshold: Percent = 3.0,  // the least slowing that matters, in percent
-  rough_wind: Bool,          // the wind readings are rough, so allow twice before naming
+  rough_wind: Bool,          // only name what twice the allowance for wind can't explain
 }
 
 type Percent = F64 where it > 0.0, "must be more than zero"
@@ -48,7 +48,6 @@ Input is cli.Cli {
   bridge as "--bridge NAME"
   from as "--from DATE"
   to as "--to DATE"
-  silent_after as "--silent-after TIME"
 }
 
 // A bridge, with as much of its history as the command line asks for.

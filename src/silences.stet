@@ -23,7 +23,6 @@ pub fn within(log: BridgeLog, closed: Span, limit_ms: Size) -> List<Span> {
   times = landmarks(log, closed)
   for at, time in times {
     invariant last == if at == 0 { closed.start } else { times[at - 1] }
-
     invariant every quiet: Span {
       if closed.start <= quiet.start
           and quiet.end <= last
