@@ -1,11 +1,9 @@
 # Notes
 
 ## Open questions
-- **Does temperature matter?** Only wind speed is allowed for, so hydraulics that stiffen as winter
-  comes can be named as slowing.
-- **Can a bridge have two sources of wind readings?** We take all its readings as one gauge's. So if
-  a station's file is given beside a log whose own gauge is stuck, the station's readings break up
-  the run, and the stuck ones are believed. The alternative is to look at each file by itself too.
+- **What of a movement that isn't slower, when the temperature only follows the calendar?** The
+  season could be hiding wear, so we list it too as "can't be told apart from the weather", as we do
+  when the wind only follows the calendar. The alternative is to call it "not slowing".
 
 ## Rules that must always hold
 1. A second lift before the road reopens belongs to the same closure.
@@ -18,9 +16,13 @@
    `--rough-wind`, one that windier weather could explain is only listed.
 6. Where the log contradicts itself, I'm told, and that closure stays out of the figures.
 7. `--rough-wind` never names a movement that isn't named without it.
-8. No stuck reading enters a verdict or a figure.
+8. No stuck reading, of wind or of temperature, enters a verdict or a figure.
 9. A silence never splits a closure, and a closure with one that's too long never enters the
    figures.
+10. On a bridge with temperature readings, no movement is named unless both wind and temperature
+    were allowed for.
+11. Given good readings, a part isn't named because it got colder or warmer, and clear wear is named
+    even if the season hides it.
 
 ## Other rules
 - A row that can't be read, or names an unknown bridge, part or event, stops the run. So does a wind
@@ -55,18 +57,23 @@
 - Raising a deck after one began to lower is a second lift. A lift is partial if no deck got up.
 - A closure belongs to the day and month in which it began. `--from` and `--to` keep its faults,
   even those that showed on another day.
-- A bridge's wind readings from all files make one series, in order of time and then of speed. `0`
-  and `0.0` are the same speed. Taking out a stuck run doesn't join its neighbours into another.
+- A source's readings of wind, or of temperature, make one series, in order of time and then of
+  value. `0` and `0.0` are the same value. Taking out a stuck run doesn't join its neighbours into
+  another. If both sources are stuck, each has its own fault.
 - A travel takes the nearest wind reading within an hour, and isn't compared if there's none. But if
   over half have none, or the last four weeks have none, or too few weeks are left, all are compared
   without wind, and the movement can only be listed under "To watch". It's also listed there if it's
   only slower once the weeks with no readings at all are counted, as they were logged.
-- Wind's effect is a smooth curve, learned from travels of the same month. The usual wind is the
-  median, and a strong wind is one that a twentieth of the travels exceed.
+- Missing temperatures follow the same rules, among the travels that those rules keep. A week that
+  lacks one kind of reading is still corrected for the other when it's counted.
+- The effects of wind and temperature are curves, learned together from travels of the same month.
+  The usual wind and temperature are the medians of the compared travels, and a strong wind is one
+  that a twentieth of them exceed.
 - A movement is only called slowing, or suddenly slower, if its logged times also rise among travels
   whose winds had the same whole number of m/s. Otherwise it can't be told apart from the wind.
+  Where temperature is allowed for, those times are first corrected for it.
 - `--rough-wind` judges each period by itself, and works out both of its ends with twice the
-  allowance. So a movement may be shown with another period's verdict and figures.
+  allowance for wind. So a movement may be shown with another period's verdict and figures.
 - A week's or a month's travel time is the mean of the middle half of its travels.
 - The last 13, 26, 52… weeks that have travels are judged, and so is the whole record, each by its
   first and last four weeks and by how steadily it rises. The most serious verdict is shown. So a
@@ -81,4 +88,6 @@ The owner has settled these:
 - Naming a sound part is worse than only listing a worn one.
 - Lights that only flash while the barriers move stay out of the description.
 - The wind's direction isn't allowed for.
+- A bridge has two sources of readings: the files with a `part` column, and all the others. Sticking
+  is judged in each by itself, and what's left is pooled.
 - The rule above for a lock that starts to move while the road is open is right.
