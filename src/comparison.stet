@@ -2,7 +2,7 @@
 import ./anatomy
 import ./bridges { Action, Bridge, End }
 import ./closures { Closure, History }
-import ./logs { WindReading }
+import ./logs { Reading }
 import ./movements { Movement }
 import ./trends { Travel, Trend }
 import ./wind
@@ -20,7 +20,7 @@ pub data Comparison {
 pub fn compare(
   bridge: Bridge,
   history: History,
-  readings: [WindReading],
+  readings: [Reading],
   threshold: F64,
 ) -> List<Comparison> {
   // Each verdict is drawn from that movement's full travels that aren't in doubt, and from nothing
@@ -101,7 +101,7 @@ fn critical_movements(closures: [Closure]) -> List<Movement> {
   critical
 }
 
-fn full_travels(made: [Movement], action: Action, readings: [WindReading]) -> List<Travel> {
+fn full_travels(made: [Movement], action: Action, readings: [Reading]) -> List<Travel> {
   // Only the full travels of this very movement are compared, and none of them is left out.
   spec alike = made.filter(movement => movement.action == action and movement.outcome is :full)
   claim result.map(travel => travel.time) == alike.map(movement => movement.span.start)

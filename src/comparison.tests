@@ -11,7 +11,7 @@ test "interrupted movements, and closures in doubt, stay out of the comparison" 
 
   bridge = samples.bridge(samples.interlocked)
   history = samples.history(bridge, script.join(","))
-  comparisons = compare(bridge, history, [WindReading { time: 0, speed: 4.0 }], 0.03)
+  comparisons = compare(bridge, history, [Reading { time: 0, value: 4.0 }], 0.03)
   expect comparisons.map(
     it => "{bridge.label(it.action)} {it.full_count} {it.interrupted_count} {it.held_count}"
   )

@@ -1,6 +1,6 @@
 // Sets aside the readings of a wind gauge that's stuck.
 import ./closures { Fault }
-import ./logs { WindReading }
+import ./logs { Reading, Sources }
 import ./spans { Span }
 import ./wording
 
@@ -9,17 +9,17 @@ const least_times = 10
 const least_ms = 7 * 86_400_000
 
 // `stuck` has a fault for each run of readings that's missing from `trusted`.
-pub data Readings { trusted: List<WindReading> = [], stuck: List<Fault> = [] }
+pub data Readings { trusted: List<Reading> = [], stuck: List<Fault> = [] }
 
 // Whether readings[first..=last] have one speed, and their neighbours have others.
-spec fn is_run(readings: [WindReading], first: Int, last: Int) -> Bool {
+spec fn is_run(readings: [Reading], first: Int, last: Int) -> Bool {
   0 <= first <= last < readings.size
-    and (every at in first..last { readings[at].speed == readings[at + 1].speed })
-    and (first == 0 or readings[first - 1].speed != readings[first].speed)
-    and (last == readings.size - 1 or readings[last].speed != readings[last + 1].speed)
+    and (every at in first..last { readings[at].value == readings[at + 1].value })
+    and (first == 0 or readings[first - 1].value != readings[first].value)
+    and (last == readings.size - 1 or readings[last].value != readings[last + 1].value)
 }
 
-spec fn is_stuck_at(readings: [WindReading], at: Int) -> Bool {
+spec fn is_stuck_at(readings: [Reading], at: Int) -> Bool {
   any first in 0..at + 1 {
     any last in at..readings.size {
       is_run(readings, first, last)
@@ -29,26 +29,47 @@ spec fn is_stuck_at(readings: [WindReading], at: Int) -> Bool {
   }
 }
 
-// `readings` are all of a bridge's, in order of time.
-pub fn sift(readings: [WindReading]) -> Readings {
-  // No stuck reading is trusted, and every other is.
+spec fn is_sound_in(readings: [Reading], reading: Reading) -> Bool {
+  any at in 0..readings.size {
+    identical(readings[at], reading) and not is_stuck_at(readings, at)
+  }
+}
+
+spec fn keeps_sound(trusted: [Reading], readings: [Reading]) -> Bool {
+  every at in 0..readings.size {
+    is_stuck_at(readings, at) or any reading in trusted { identical(readings[at], reading) }
+  }
+}
+
+// Each source is judged by itself, or a sound one would break up the other's run.
+pub fn pool(sources: Sources) -> Readings {
+  // No reading that's stuck in its own source is trusted, and every other is.
   claim every reading in result.trusted {
-    any at in 0..readings.size {
-      identical(readings[at], reading) and not is_stuck_at(readings, at)
-    }
+    is_sound_in(sources.own, reading) or is_sound_in(sources.station, reading)
   }
 
-  claim every at in 0..readings.size {
-    is_stuck_at(readings, at) or any reading in result.trusted { identical(readings[at], reading) }
+  claim keeps_sound(result.trusted, sources.own) and keeps_sound(result.trusted, sources.station)
+
+  (own, station) = (sift(sources.own), sift(sources.station))
+  Readings {
+    trusted: logs.in_series(own.trusted + station.trusted),
+    stuck: own.stuck + station.stuck,
   }
+}
+
+// `readings` are all of one source's, in order of time.
+fn sift(readings: [Reading]) -> Readings {
+  // No stuck reading is trusted, and every other is.
+  claim every reading in result.trusted { is_sound_in(readings, reading) }
+  claim keeps_sound(result.trusted, readings)
 
   var sifted = Readings {}, first = 0
   for last, reading in readings {
     invariant first <= last and (first == last or last < readings.size)
-    invariant every at in first..last { readings[at].speed == readings[at + 1].speed }
+    invariant every at in first..last { readings[at].value == readings[at + 1].value }
     invariant first == 0
       or first == readings.size
-      or readings[first - 1].speed != readings[first].speed
+      or readings[first - 1].value != readings[first].value
     invariant every kept in sifted.trusted {
       any at in 0..first {
         identical(readings[at], kept) and not is_stuck_at(readings, at)
@@ -59,7 +80,7 @@ pub fn sift(readings: [WindReading]) -> Readings {
       is_stuck_at(readings, at) or any kept in sifted.trusted { identical(readings[at], kept) }
     }
 
-    if readings.get(last + 1) is some(next) and next.speed == reading.speed { continue }
+    if readings.get(last + 1) is some(next) and next.value == reading.value { continue }
     run = readings[first..last + 1]
     if is_stuck(run) { sifted.stuck.push(fault_of(run)) } else { sifted.trusted.extend(run) }
     first = last + 1
@@ -68,16 +89,16 @@ pub fn sift(readings: [WindReading]) -> Readings {
   sifted
 }
 
-fn is_stuck(run: [WindReading]) -> Bool {
+fn is_stuck(run: [Reading]) -> Bool {
   run[run.size - 1].time - run[0].time >= least_ms
     and run.chunks_by(reading => reading.time).size >= least_times
 }
 
-fn fault_of(run: [WindReading]) -> Fault {
+fn fault_of(run: [Reading]) -> Fault {
   (first, last) = (run[0], run[run.size - 1])
   Fault {
     time: first.time,
-    text: "the wind gauge is stuck at {first.speed.to_fixed(1)} m/s until {wording.date_time(last.time)}",
+    text: "the wind gauge is stuck at {first.value.to_fixed(1)} m/s until {wording.date_time(last.time)}",
     span: Span { start: first.time, end: last.time },
     casts_doubt: false,
   }

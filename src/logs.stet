@@ -9,11 +9,15 @@ pub type Signal = start(End) | arrive(End) | stop | switch(End)
 
 pub data Event { time: Instant, signal: Signal }
 
-// `speed` is in metres a second.
-pub data WindReading { time: Instant, speed: F64 }
+// `value` is in metres a second.
+pub data Reading { time: Instant, value: F64 }
+
+// A bridge's `own` readings are from the files that have a `part` column, and a `station`'s are
+// from all the others.
+pub data Sources { own: List<Reading> = [], station: List<Reading> = [] }
 
 // What was logged at one bridge. `events` has a list for each of its parts.
-pub data BridgeLog { events: List<List<Event>>, wind: List<WindReading> = [] }
+pub data BridgeLog { events: List<List<Event>>, wind: Sources = Sources {} }
 
 pub data BadRow { line: Int, message: Text }
 
@@ -54,8 +58,7 @@ pub fn join(bridge: Bridge, take files: List<BridgeLog>) -> BridgeLog {
   // If an instant is split between files, the one that began earlier has its first events.
   files.sort_by(file => file.period())
 
-  var log = BridgeLog { events: [], wind: files.flat_map(file => file.wind) }
-  log.wind.sort_by(reading => (reading.time, reading.speed))
+  var log = BridgeLog { events: [], wind: join_sources(files.map(file => file.wind)) }
   for part in 0..bridge.parts.size {
     var rows = List<Row>()
     for file, it in files {
@@ -66,6 +69,19 @@ pub fn join(bridge: Bridge, take files: List<BridgeLog>) -> BridgeLog {
   }
 
   log
+}
+
+fn join_sources(files: [Sources]) -> Sources {
+  Sources {
+    own: in_series(files.flat_map(file => file.own)),
+    station: in_series(files.flat_map(file => file.station)),
+  }
+}
+
+// Readings of one time go by value, so that the order of the files doesn't choose between them.
+pub fn in_series(take readings: List<Reading>) -> List<Reading> {
+  readings.sort_by(reading => (reading.time, reading.value))
+  readings
 }
 
 data Row { file: Size, event: Event }
@@ -143,7 +159,7 @@ fn FileReader.add_row(self, city: [Bridge], edit logs: [BridgeLog]) {
 
   wind = @cell("wind")
   if not wind.is_empty() {
-    log.wind.push(WindReading { time: moment.ms(), speed: @parse_wind(wind) })
+    @add_reading(edit log.wind, Reading { time: moment.ms(), value: @parse_wind(wind) })
   }
 
   if @is_weather_row(city[index]) { return }
@@ -156,6 +172,10 @@ fn FileReader.add_row(self, city: [Bridge], edit logs: [BridgeLog]) {
   signal =
     parse_signal(kind, word) else fail @bad_row("{part_name} ({kind.name}) has no event `{word}`")
   log.events[part].push(Event { time: moment.ms(), signal })
+}
+
+fn FileReader.add_reading(self, edit sources: Sources, reading: Reading) {
+  if @rows.names.has("part") { sources.own.push(reading) } else { sources.station.push(reading) }
 }
 
 fn FileReader.is_weather_row(self, bridge: Bridge) -> Bool {

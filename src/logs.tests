@@ -29,7 +29,11 @@ test "wind comes beside an event, or in a file of its own" {
     "{header}1970-01-01T00:00:02Z,b,lights,on,3.5",
     "wind,bridge,time\n7,b,1970-01-01T00:00:01Z\n,b,1970-01-01T00:00:03Z",
   ])
-  expect log.wind.map(reading => (reading.time, reading.speed)) == [(1000, 7.0), (2000, 3.5)]
+  expect log.wind == Sources {
+    own: [Reading { time: 2000, value: 3.5 }],
+    station: [Reading { time: 1000, value: 7.0 }],
+  }
+
   expect log.events[0] == [Event { time: 2000, signal: :switch(:river) }]
 }
 
@@ -170,5 +174,5 @@ test "a weather file may have other columns, and a bridge may share its name wit
     reader.add_line(line, city, edit logs)
   }
 
-  expect logs[0].wind == [WindReading { time: 0, speed: 7.0 }]
+  expect logs[0].wind.station == [Reading { time: 0, value: 7.0 }]
 }

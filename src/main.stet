@@ -9,7 +9,7 @@ import ./comparison
 import ./description
 import ./gauge
 import ./listing
-import ./logs { BridgeLog, WindReading }
+import ./logs { BridgeLog, Reading }
 import ./report { Study }
 import ./spans { Instant, Span }
 
@@ -51,7 +51,7 @@ Input is cli.Cli {
 }
 
 // A bridge, with as much of its history as the command line asks for.
-data Subject { bridge: Bridge, history: History, wind: List<WindReading> }
+data Subject { bridge: Bridge, history: History, wind: List<Reading> }
 
 data Output { text: Text, exit_code: u8 = 0 }
 
@@ -122,7 +122,7 @@ fn load(input: Input) -> List<Subject> {
     history.faults.retain(fault => input.includes(fault.time) or concerns(fault, history.closures))
 
     // A stuck gauge is listed among the faults, but belongs to no closure.
-    readings = gauge.sift(log.wind)
+    readings = gauge.pool(log.wind)
     history.faults.extend(readings.stuck.filter(fault => input.touches(fault.span)))
     history.faults.sort_by_int(fault => fault.time)
     subjects.push(Subject { bridge, history, wind: readings.trusted })

@@ -370,6 +370,22 @@ test "check lists each run of one speed at ten times, over seven days" with scen
   })
 }
 
+test "a station's file doesn't hide a stuck gauge, and a source may span several files"
+    with scenarios {
+  with_tool(() => {
+    hours = List.filled_by(10, day => day * 24)
+    for name, part in [hours[..5], hours[5..]] {
+      write_file("{name}.csv", "time,bridge,wind,part,event\n" + wind_rows(part, "0,,"))
+    }
+
+    write_file("station.csv", "time,bridge,wind\n" + wind_rows([12, 108, 204], "4"))
+    expect run_command("check mill.txt 1.csv station.csv 0.csv") == found_faults("""
+      mill: 1 fault
+        2026-01-01 00:00:00  the wind gauge is stuck at 0.0 m/s until 2026-01-10 00:00:00
+      """)
+  })
+}
+
 // The mill's rough autumn, in which the lifts from `first` up to `end` have this wind reading.
 fn autumn_with(wind: Str, first: Int, end: Int) -> Text {
   var lifts = mill.rough_readings.split(',').map(lift => lift.words().list())

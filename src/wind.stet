@@ -2,7 +2,7 @@
 //
 // Only travels of the same month are compared, and a steady drift within the month is fitted too.
 // So wear over the months can't pass for wind, and a windy season can't pass for wear.
-import ./logs { WindReading }
+import ./logs { Reading }
 import ./numbers
 import ./spans { Instant }
 
@@ -34,17 +34,17 @@ pub type Allowance {
 data Row { terms: Terms, seconds: F64, weight: F64 = 1.0 }
 
 // The nearest of the sorted readings, if it's near enough.
-pub fn speed_at(readings: [WindReading], time: Instant) -> F64? {
+pub fn speed_at(readings: [Reading], time: Instant) -> F64? {
   claim if result is some(speed) {
     any reading in readings {
-      identical(reading.speed, speed) and (reading.time - time).abs() <= 3_600_000
+      identical(reading.value, speed) and (reading.time - time).abs() <= 3_600_000
     }
   }
 
   next = readings.partition_point(reading => reading.time < time)
   neighbours = readings[max(next - 1, 0)..min(next + 1, readings.size)]
   nearest = try neighbours.min_by(reading => (reading.time - time).abs())
-  if (nearest.time - time).abs() <= reading_reach_ms { nearest.speed } else { none }
+  if (nearest.time - time).abs() <= reading_reach_ms { nearest.value } else { none }
 }
 
 fn terms_of(days: F64, wind: F64, usual_wind: F64) -> Terms {

@@ -1,7 +1,7 @@
 const day_ms = 86_400_000
 
 fn speed(time: Int) -> F64? {
-  speed_at([WindReading { time: 0, speed: 1.0 }, WindReading { time: 1000, speed: 2.0 }], time)
+  speed_at([Reading { time: 0, value: 1.0 }, Reading { time: 1000, value: 2.0 }], time)
 }
 
 test "the nearest reading within an hour gives the wind" {
