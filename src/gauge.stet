@@ -1,17 +1,17 @@
-// Sets aside the readings of a wind gauge that's stuck.
+// Sets aside the readings of a wind gauge or a thermometer that's stuck.
 import ./closures { Fault }
-import ./logs { Reading, Sources }
+import ./logs { Measure, Reading, Sources }
 import ./spans { Span }
 import ./wording
 
-// A gauge is stuck if it gives one speed at this many different times, over at least this long.
+// A gauge is stuck if it gives one value at this many different times, over at least this long.
 const least_times = 10
 const least_ms = 7 * 86_400_000
 
 // `stuck` has a fault for each run of readings that's missing from `trusted`.
 pub data Readings { trusted: List<Reading> = [], stuck: List<Fault> = [] }
 
-// Whether readings[first..=last] have one speed, and their neighbours have others.
+// Whether readings[first..=last] have one value, and their neighbours have others.
 spec fn is_run(readings: [Reading], first: Int, last: Int) -> Bool {
   0 <= first <= last < readings.size
     and (every at in first..last { readings[at].value == readings[at + 1].value })
@@ -42,7 +42,7 @@ spec fn keeps_sound(trusted: [Reading], readings: [Reading]) -> Bool {
 }
 
 // Each source is judged by itself, or a sound one would break up the other's run.
-pub fn pool(sources: Sources) -> Readings {
+pub fn pool(sources: Sources, measure: Measure) -> Readings {
   // No reading that's stuck in its own source is trusted, and every other is.
   claim every reading in result.trusted {
     is_sound_in(sources.own, reading) or is_sound_in(sources.station, reading)
@@ -50,7 +50,7 @@ pub fn pool(sources: Sources) -> Readings {
 
   claim keeps_sound(result.trusted, sources.own) and keeps_sound(result.trusted, sources.station)
 
-  (own, station) = (sift(sources.own), sift(sources.station))
+  (own, station) = (sift(sources.own, measure), sift(sources.station, measure))
   Readings {
     trusted: logs.in_series(own.trusted + station.trusted),
     stuck: own.stuck + station.stuck,
@@ -58,7 +58,7 @@ pub fn pool(sources: Sources) -> Readings {
 }
 
 // `readings` are all of one source's, in order of time.
-fn sift(readings: [Reading]) -> Readings {
+fn sift(readings: [Reading], measure: Measure) -> Readings {
   // No stuck reading is trusted, and every other is.
   claim every reading in result.trusted { is_sound_in(readings, reading) }
   claim keeps_sound(result.trusted, readings)
@@ -82,7 +82,12 @@ fn sift(readings: [Reading]) -> Readings {
 
     if readings.get(last + 1) is some(next) and next.value == reading.value { continue }
     run = readings[first..last + 1]
-    if is_stuck(run) { sifted.stuck.push(fault_of(run)) } else { sifted.trusted.extend(run) }
+    if is_stuck(run) {
+      sifted.stuck.push(fault_of(run, measure))
+    } else {
+      sifted.trusted.extend(run)
+    }
+
     first = last + 1
   }
 
@@ -94,11 +99,12 @@ fn is_stuck(run: [Reading]) -> Bool {
     and run.chunks_by(reading => reading.time).size >= least_times
 }
 
-fn fault_of(run: [Reading]) -> Fault {
+fn fault_of(run: [Reading], measure: Measure) -> Fault {
   (first, last) = (run[0], run[run.size - 1])
+  value = "{wording.rounded(first.value, 1)} {measure.unit}"
   Fault {
     time: first.time,
-    text: "the wind gauge is stuck at {first.value.to_fixed(1)} m/s until {wording.date_time(last.time)}",
+    text: "the {measure.instrument} is stuck at {value} until {wording.date_time(last.time)}",
     span: Span { start: first.time, end: last.time },
     casts_doubt: false,
   }

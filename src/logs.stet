@@ -9,7 +9,7 @@ pub type Signal = start(End) | arrive(End) | stop | switch(End)
 
 pub data Event { time: Instant, signal: Signal }
 
-// `value` is in metres a second.
+// A wind speed in metres a second, or a temperature in degrees Celsius.
 pub data Reading { time: Instant, value: F64 }
 
 // A bridge's `own` readings are from the files that have a `part` column, and a `station`'s are
@@ -17,12 +17,20 @@ pub data Reading { time: Instant, value: F64 }
 pub data Sources { own: List<Reading> = [], station: List<Reading> = [] }
 
 // What was logged at one bridge. `events` has a list for each of its parts.
-pub data BridgeLog { events: List<List<Event>>, wind: Sources = Sources {} }
+pub data BridgeLog {
+  events: List<List<Event>>,
+  wind: Sources = Sources {},
+  temperature: Sources = Sources {},
+}
 
 pub data BadRow { line: Int, message: Text }
 
-// No wind on record comes near this, so a higher reading is an instrument's error code.
-const max_wind_speed = 150.0
+// Each is read from the column of its name. No weather on record comes near these limits, so a
+// reading beyond them is an instrument's error code.
+pub table Measure | least: F64 | most: F64 | noun: Str     | unit: Str | instrument: Str {
+  wind            | 0.0        | 150.0     | "wind speed"  | "m/s"     | "wind gauge"
+  temperature     | -90.0      | 120.0     | "temperature" | "°C"      | "thermometer"
+}
 
 table parse_signal(kind: Kind, word: Str) -> Signal? {
   :lights                    | "on"        => :switch(:river)
@@ -58,7 +66,12 @@ pub fn join(bridge: Bridge, take files: List<BridgeLog>) -> BridgeLog {
   // If an instant is split between files, the one that began earlier has its first events.
   files.sort_by(file => file.period())
 
-  var log = BridgeLog { events: [], wind: join_sources(files.map(file => file.wind)) }
+  var log = BridgeLog {
+    events: [],
+    wind: join_sources(files.map(file => file.wind)),
+    temperature: join_sources(files.map(file => file.temperature)),
+  }
+
   for part in 0..bridge.parts.size {
     var rows = List<Row>()
     for file, it in files {
@@ -157,11 +170,8 @@ fn FileReader.add_row(self, city: [Bridge], edit logs: [BridgeLog]) {
     else fail @bad_row("the description has no bridge named `{name}`")
   edit log = logs[index]
 
-  wind = @cell("wind")
-  if not wind.is_empty() {
-    @add_reading(edit log.wind, Reading { time: moment.ms(), value: @parse_wind(wind) })
-  }
-
+  @add_reading(:wind, moment.ms(), edit log.wind)
+  @add_reading(:temperature, moment.ms(), edit log.temperature)
   if @is_weather_row(city[index]) { return }
 
   @require_columns(["part", "event"])
@@ -174,24 +184,27 @@ fn FileReader.add_row(self, city: [Bridge], edit logs: [BridgeLog]) {
   log.events[part].push(Event { time: moment.ms(), signal })
 }
 
-fn FileReader.add_reading(self, edit sources: Sources, reading: Reading) {
+fn FileReader.add_reading(self, measure: Measure, time: Instant, edit sources: Sources) {
+  written = @cell(measure.name)
+  if written.is_empty() { return }
+
+  reading = Reading { time, value: @parse_value(measure, written) }
   if @rows.names.has("part") { sources.own.push(reading) } else { sources.station.push(reading) }
 }
 
 fn FileReader.is_weather_row(self, bridge: Bridge) -> Bool {
-  if not (@rows.names.has("wind") and @cell("part").is_empty() and @cell("event").is_empty()) {
-    return false
-  }
+  has_weather = @rows.names.has("wind") or @rows.names.has("temperature")
+  if not (has_weather and @cell("part").is_empty() and @cell("event").is_empty()) { return false }
 
   // If another column names a part, this is an event under the wrong header.
   @rows.names.has("part") or @rows.names.all(column => {
-    column is "bridge" | "wind" or bridge.find_part(@cell(column)) is none
+    column is "bridge" | "wind" | "temperature" or bridge.find_part(@cell(column)) is none
   })
 }
 
-fn FileReader.parse_wind(self, written: Str) -> F64 {
-  if written.to_float() is some(speed) and 0.0 <= speed <= max_wind_speed { return speed }
-  fail @bad_row("expected a wind speed from 0 to {max_wind_speed} m/s")
+fn FileReader.parse_value(self, measure: Measure, written: Str) -> F64 {
+  if written.to_float() is some(value) and measure.least <= value <= measure.most { return value }
+  fail @bad_row("expected a {measure.noun} from {measure.least} to {measure.most} {measure.unit}")
 }
 
 // A column that the file doesn't have is empty.

@@ -37,6 +37,18 @@ test "wind comes beside an event, or in a file of its own" {
   expect log.events[0] == [Event { time: 2000, signal: :switch(:river) }]
 }
 
+test "so does temperature, with or without wind" {
+  log = read_files([
+    "time,bridge,part,event,temperature\n1970-01-01T00:00:02Z,b,lights,on,-3.5",
+    "time,bridge,part,event,temperature\n1970-01-01T00:00:01Z,b,,,0",
+    "time,bridge,temperature\n1970-01-01T00:00:04Z,b,120\n1970-01-01T00:00:05Z,b,",
+    "time,bridge,wind,temperature\n1970-01-01T00:00:03Z,b,7,-90",
+  ])
+  expect log.temperature.own.map(it => (it.time, it.value)) == [(1000, 0.0), (2000, -3.5)]
+  expect log.temperature.station.map(it => (it.time, it.value)) == [(3000, -90.0), (4000, 120.0)]
+  expect log.wind == Sources { station: [Reading { time: 3000, value: 7.0 }] }
+}
+
 fn refusal(file: Str) -> Text {
   _ = read_files([file]) catch e { return "{e.line}: {e.message}" }
   "accepted"
@@ -54,6 +66,12 @@ test refusal {
   "{row},b,leaf,up,NaN"                 => "2: expected a wind speed from 0 to 150 m/s"
   "{row},b,\"leaf,up,\n"                => "2: a quote isn't closed"
   "time,bridge\n2026-03-01T08:00:00Z,b" => "2: the header has no column named `part`"
+}
+
+test "a temperature has to be a number from -90 to 120" {
+  written = each("-90.1", "120.1", "NaN", "inf", "4 C")
+  expect refusal("time,bridge,temperature\n2026-03-01T08:00:00Z,b,{written}")
+    == "2: expected a temperature from -90 to 120 °C"
 }
 
 // Rows for the leaf, from a script such as "1 raising, 1 stopped", whose times are in seconds.
@@ -160,7 +178,7 @@ test "whatever its header, a file's event is either read or refused" {
     each("bridge", "site"),
     each("part", "Part", " part", "device"),
     each("event", "state"),
-    each("wind", "gust"),
+    each("wind", "temperature", "gust"),
   ]
   top = each("{names.join(",")}\n", "")
   log = read_files(["{top}1970-01-01T00:00:00Z,b,leaf,up,{each("", "3")}"]) catch _ { return }

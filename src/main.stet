@@ -22,7 +22,7 @@ type Command =
 
 data Input {
   description: cli.File,        // the bridges' parts, and which movements wait for which
-  logs: LogFiles,               // CSV files of events and wind, or - for standard input
+  logs: LogFiles,               // CSV files of events and weather, or - for standard input
   bridge: Text?,                // only this bridge
   from: time.Date?,             // only from this day on, in UTC
   to: time.Date?,               // only up to and including this day
@@ -122,10 +122,12 @@ fn load(input: Input) -> List<Subject> {
     history.faults.retain(fault => input.includes(fault.time) or concerns(fault, history.closures))
 
     // A stuck gauge is listed among the faults, but belongs to no closure.
-    readings = gauge.pool(log.wind)
-    history.faults.extend(readings.stuck.filter(fault => input.touches(fault.span)))
+    (wind, temperature) = (gauge.pool(log.wind, :wind), gauge.pool(log.temperature, :temperature))
+    history.faults.extend(
+      (wind.stuck + temperature.stuck).filter(fault => input.touches(fault.span))
+    )
     history.faults.sort_by_int(fault => fault.time)
-    subjects.push(Subject { bridge, history, wind: readings.trusted })
+    subjects.push(Subject { bridge, history, wind: wind.trusted })
   }
 
   subjects

@@ -347,19 +347,19 @@ test "a stuck wind gauge doesn't get a sound deck named" with scenarios {
 fn found_faults(text: Str) -> CommandResult { CommandResult { ..printed(text), exit_code: 1 } }
 
 // Rows of a weather file, at these hours from the start of 2026.
-fn wind_rows(hours: [Int], speed: Str) -> Text {
-  hours.map(hour => "{Moment.from_seconds(1_767_225_600) + 1h * hour},mill,{speed}\n").join("")
+fn weather_rows(hours: [Int], value: Str) -> Text {
+  hours.map(hour => "{Moment.from_seconds(1_767_225_600) + 1h * hour},mill,{value}\n").join("")
 }
 
 test "check lists each run of one speed at ten times, over seven days" with scenarios {
   with_tool(() => {
     rows = [
-      wind_rows([0, 1, 2, 3, 4, 5, 6, 7, 8, 168], "4.5"),
-      wind_rows([192, 240, 288, 336, 384, 432, 480, 528, 576, 576], "0"),  // only nine times
-      wind_rows([720, 721, 722, 723, 724, 725, 726, 727, 728, 887], "6"),  // an hour short
-      wind_rows([960, 1008, 1056, 1104, 1152, 1200], "0.0"),
-      wind_rows([984, 1032, 1080, 1128, 1176, 1224], "0"),
-      wind_rows([1248], "3"),
+      weather_rows([0, 1, 2, 3, 4, 5, 6, 7, 8, 168], "4.5"),
+      weather_rows([192, 240, 288, 336, 384, 432, 480, 528, 576, 576], "0"),  // only nine times
+      weather_rows([720, 721, 722, 723, 724, 725, 726, 727, 728, 887], "6"),  // an hour short
+      weather_rows([960, 1008, 1056, 1104, 1152, 1200], "0.0"),
+      weather_rows([984, 1032, 1080, 1128, 1176, 1224], "0"),
+      weather_rows([1248], "3"),
     ]
     write_file("wind.csv", "time,bridge,wind\n" + rows.join(""))
     expect run_command("check mill.txt wind.csv") == found_faults("""
@@ -375,14 +375,86 @@ test "a station's file doesn't hide a stuck gauge, and a source may span several
   with_tool(() => {
     hours = List.filled_by(10, day => day * 24)
     for name, part in [hours[..5], hours[5..]] {
-      write_file("{name}.csv", "time,bridge,wind,part,event\n" + wind_rows(part, "0,,"))
+      write_file("{name}.csv", "time,bridge,wind,part,event\n" + weather_rows(part, "0,,"))
     }
 
-    write_file("station.csv", "time,bridge,wind\n" + wind_rows([12, 108, 204], "4"))
+    write_file("station.csv", "time,bridge,wind\n" + weather_rows([12, 108, 204], "4"))
     expect run_command("check mill.txt 1.csv station.csv 0.csv") == found_faults("""
       mill: 1 fault
         2026-01-01 00:00:00  the wind gauge is stuck at 0.0 m/s until 2026-01-10 00:00:00
       """)
+  })
+}
+
+test "check lists a stuck thermometer too, and its readings don't break a silence" with scenarios {
+  with_tool(() => {
+    write_file(
+      "log.csv",
+      """
+        time,bridge,part,event,wind,temperature
+        2026-01-05T08:00:00Z,mill,,,0,0
+        2026-01-06T08:00:00Z,mill,,,0,1
+        2026-01-07T08:00:00Z,mill,,,0,-3.5
+        2026-01-08T08:00:00Z,mill,,,0,-3.5
+        2026-01-09T08:00:00Z,mill,,,0,-3.5
+        2026-01-10T08:00:00Z,mill,,,0,-3.5
+        2026-01-11T08:00:00Z,mill,,,0,-3.5
+        2026-01-12T08:00:00Z,mill,,,0,-3.5
+        2026-01-13T08:00:00Z,mill,,,0,-3.5
+        2026-01-14T08:00:00Z,mill,,,0,-3.5
+        2026-01-15T08:00:00Z,mill,,,13,-3.5
+        2026-01-16T08:00:00Z,mill,,,14,-3.5
+        2026-01-20T08:00:00Z,mill,span,raising,,
+        2026-01-20T08:01:00Z,mill,span,up,,
+        2026-01-20T09:31:00Z,mill,,,,2
+        2026-01-20T11:01:00Z,mill,span,lowering,,
+        2026-01-20T11:01:50Z,mill,span,down,,
+        """,
+    )
+    write_file(
+      "station.csv",
+      """
+        time,bridge,wind,temperature
+        2026-01-05T20:00:00Z,mill,4,-1
+        2026-01-06T20:00:00Z,mill,5,-2
+        2026-01-07T20:00:00Z,mill,6,-3
+        2026-01-08T20:00:00Z,mill,4,-4
+        2026-01-09T20:00:00Z,mill,5,-1
+        2026-01-10T20:00:00Z,mill,6,-2
+        2026-01-11T20:00:00Z,mill,4,-3
+        2026-01-12T20:00:00Z,mill,5,-4
+        2026-01-13T20:00:00Z,mill,6,-1
+        2026-01-14T20:00:00Z,mill,4,-2
+        2026-01-15T20:00:00Z,mill,5,-3
+        2026-01-16T20:00:00Z,mill,6,-4
+        """,
+    )
+    expect run_command("check mill.txt log.csv station.csv") == found_faults("""
+      mill: 3 faults
+        2026-01-05 08:00:00  the wind gauge is stuck at 0.0 m/s until 2026-01-14 08:00:00
+        2026-01-07 08:00:00  the thermometer is stuck at -3.5 °C until 2026-01-16 08:00:00
+        2026-01-20 08:01:00  nothing was logged for 3:00:00
+      """)
+  })
+}
+
+test "a thermometer that's stuck at zero shows no minus sign" with scenarios {
+  with_tool(() => {
+    rows = weather_rows(List.filled_by(10, day => day * 24), each("0", "-0.0", "-0.04"))
+    expect run_command("check mill.txt -", input: "time,bridge,temperature\n{rows}").stdout
+      .ends_with("the thermometer is stuck at 0.0 °C until 2026-01-10 00:00:00\n")
+  })
+}
+
+test "a thermometer's error code stops the run" with scenarios {
+  with_tool(() => {
+    rows = weather_rows([104], "-90") + weather_rows([105], "") + weather_rows([106], "120")
+    write_file("air.csv", "time,bridge,temperature\n{rows}")
+    expect run_command("check mill.txt air.csv") == printed("mill: 0 faults")
+
+    write_file("air.csv", "time,bridge,temperature\n{rows}{weather_rows([107], "-127")}")
+    expect run_command("check mill.txt air.csv")
+      == refused("air.csv:5: expected a temperature from -90 to 120 °C")
   })
 }
 
@@ -424,7 +496,7 @@ test "a stuck gauge is a fault on just the days that its run touches" with scena
     // The run is from midnight on 2 January to midnight on the 11th, and a closure reaches into it.
     write_file(
       "wind.csv",
-      "time,bridge,wind\n" + wind_rows(List.filled_by(10, day => 24 + day * 24), "2"),
+      "time,bridge,wind\n" + weather_rows(List.filled_by(10, day => 24 + day * 24), "2"),
     )
     write_file(
       "log.csv",

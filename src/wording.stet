@@ -30,6 +30,12 @@ pub fn signed(amount: F64) -> Text {
   "{if amount <= -0.05 { "-" } else { "+" }}{amount.abs().to_fixed(1)}"
 }
 
+// Such as "-3.5". An amount that rounds to nothing has no sign.
+pub fn rounded(amount: F64, places: Int) -> Text {
+  size = amount.abs().to_fixed(places)
+  if amount < 0.0 and size.to_float() != 0.0 { "-{size}" } else { size }
+}
+
 // The closed, machinery, operator and boat times.
 pub fn breakdown_cells(times: Breakdown) -> List<Text> {
   whole_seconds(times).map(count => clock_time(count))
@@ -63,6 +69,13 @@ test length {
   0         => "0:00"
   59_500    => "1:00"
   3_723_000 => "1:02:03"
+}
+
+test rounded {
+  -3.5, 1  => "-3.5"
+  -0.04, 1 => "0.0"
+  -0.4, 0  => "0"
+  -0.6, 0  => "-1"
 }
 
 expect breakdown_cells(Breakdown { machinery_ms: 1400, operator_ms: 1400, boat_ms: 1400 })
