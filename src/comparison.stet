@@ -5,7 +5,7 @@ import ./closures { Closure, History }
 import ./logs { Reading }
 import ./movements { Movement }
 import ./trends { Travel, Trend }
-import ./wind
+import ./weather
 
 // `held_count` is how many of the full travels held the road.
 pub data Comparison {
@@ -109,7 +109,7 @@ fn full_travels(made: [Movement], action: Action, readings: [Reading]) -> List<T
   // Each keeps its logged length, and has the wind of its own start.
   claim every at, movement in alike {
     identical(result[at].seconds, F64(movement.span.end - movement.span.start) / 1000.0)
-      and identical(result[at].wind, wind.speed_at(readings, movement.span.start))
+      and identical(result[at].wind, weather.value_at(readings, movement.span.start))
   }
 
   made
@@ -117,6 +117,6 @@ fn full_travels(made: [Movement], action: Action, readings: [Reading]) -> List<T
     .map(movement => Travel {
       time: movement.span.start,
       seconds: F64(movement.span.length_ms()) / 1000.0,
-      wind: wind.speed_at(readings, movement.span.start),
+      wind: weather.value_at(readings, movement.span.start),
     })
 }

@@ -7,6 +7,7 @@ import ./comparison { Comparison }
 import ./numbers
 import ./spans
 import ./trends { Change, Verdict }
+import ./weather { Weather }
 import ./wording
 
 // As many as fit across a terminal.
@@ -167,7 +168,7 @@ fn wind_text(compared: Comparison) -> Text {
   allowance = compared.trend.allowance else return "-"
   winds = compared.trend.compared.filter_map(travel => travel.wind)
   strong = numbers.percentile(winds, strong_wind_percentile)
-  "{wording.signed(allowance.extra_seconds(strong))} s at {strong.to_fixed(0)} m/s"
+  "{wording.signed(allowance.extra_seconds(Weather { wind: strong }))} s at {strong.to_fixed(0)} m/s"
 }
 
 fn travel_months(study: Study, first: time.YearMonth, last: time.YearMonth) -> Text {

@@ -1,7 +1,7 @@
 // Decides whether one movement's full travels are getting slower.
 import ./numbers
 import ./spans { Instant }
-import ./wind { Allowance, Sample }
+import ./weather { Allowance, Sample, Weather }
 
 const week_ms = 7 * 86_400_000
 
@@ -54,7 +54,7 @@ pub data Trend {
 data Finding { verdict: Verdict, rough_verdict: Verdict, change: Change }
 
 // Each week counts once however busy it was, since the travels of one spell of weather are alike.
-data Week { start: Instant, seconds: F64, winds: List<F64> }
+data Week { start: Instant, seconds: F64, weather: List<Weather> }
 
 pub fn Change.growth(self) -> F64 { @after - @before }
 
@@ -167,9 +167,14 @@ fn allow_for_wind(travels: [Travel]) -> (Allowance?, List<Travel>) {
       <= compared_weeks * week_ms
   if not is_usable { return (none, travels) }
 
-  samples =
-    travels.filter_map(it => Sample { time: it.time, seconds: it.seconds, wind: try it.wind })
-  allowance = wind.learn(samples)
+  samples = measured.map(it => Sample {
+    time: it.time,
+    seconds: it.seconds,
+    weather: Weather { wind: it.wind },
+  })
+
+  usual = Weather { wind: numbers.percentile(measured.filter_map(it => it.wind), 50) }
+  allowance = weather.learn(samples, usual)
   (allowance, in_usual_wind(travels, allowance, times: 1.0))
 }
 
@@ -177,7 +182,7 @@ fn allow_for_wind(travels: [Travel]) -> (Allowance?, List<Travel>) {
 fn in_usual_wind(travels: [Travel], allowance: Allowance, times: F64) -> List<Travel> {
   travels.filter_map(it => Travel {
     ..it,
-    seconds: it.seconds - times * allowance.extra_seconds(try it.wind),
+    seconds: it.seconds - times * allowance.extra_seconds(Weather { wind: try it.wind }),
   })
 }
 
@@ -185,13 +190,13 @@ fn weeks_of(travels: [Travel]) -> List<Week> {
   travels.chunks_by(travel => week_number(travel.time)).map(week => Week {
     start: week[0].time,
     seconds: numbers.middle_mean(week.map(travel => travel.seconds)),
-    winds: week.filter_map(travel => travel.wind),
+    weather: week.filter_map(travel => Weather { wind: try travel.wind }),
   })
 }
 
 // Adds the weeks in which no travel has a wind reading, as they were logged.
 fn with_unmeasured(measured: [Week], travels: [Travel]) -> List<Week> {
-  unmeasured = weeks_of(travels).filter(week => week.winds.is_empty())
+  unmeasured = weeks_of(travels).filter(week => week.weather.is_empty())
   (measured + unmeasured).sorted_by(week => week.start)
 }
 
@@ -207,8 +212,8 @@ fn judge(weeks: [Week], travels: [Travel], allowance: Allowance?, threshold: F64
   of_period = travels[travels.partition_point(travel => travel.time < weeks[0].start)..]
   least_growth = threshold * change.before
   (first, last) = (weeks.first_items(compared_weeks), weeks.last_items(compared_weeks))
-  margin =
-    sure * known.uncertainty(first.flat_map(week => week.winds), last.flat_map(week => week.winds))
+  margin = sure
+    * known.uncertainty(first.flat_map(week => week.weather), last.flat_map(week => week.weather))
   verdict: Verdict = if not is_slower {
     // The allowance may be so unsure that a change of twice the threshold would look like this.
     could_hide_slowing = margin > least_growth and change.growth() + margin > 2.0 * least_growth

@@ -1,7 +1,8 @@
-// Learns what wind does to one movement's travel time.
+// Learns what wind and temperature do to one movement's travel time.
 //
 // Only travels of the same month are compared, and a steady drift within the month is fitted too.
-// So wear over the months can't pass for wind, and a windy season can't pass for wear.
+// So wear over the months can't pass for weather, and a season can't pass for wear. Both effects
+// are fitted at once, so that neither is counted twice when cold and wind come together.
 import ./logs { Reading }
 import ./numbers
 import ./spans { Instant }
@@ -14,18 +15,22 @@ const reading_reach_ms = 3_600_000
 const refits = 8
 const full_weight_limit = 1.345
 
-// Keeps the equations solvable when the wind never varies. The uncertainty is then huge.
+// Keeps the equations solvable when the weather never varies. The uncertainty is then huge.
 const ridge = 1e-6
 
-// The terms of the fit are the drift, the wind and the wind's square.
-const term_count = 3
+// The terms of the fit are the drift, and then the wind and the temperature, each with its square.
+const term_count = 5
 type Terms = [F64; term_count]
 
-// A full travel, and the wind at the time in metres a second.
-pub data Sample { time: Instant, seconds: F64, wind: F64 }
+// In metres a second and degrees Celsius.
+pub data Weather { wind: F64? = none, temperature: F64? = none }
 
+// A full travel, and the weather at the time.
+pub data Sample { time: Instant, seconds: F64, weather: Weather }
+
+// It allows for just what `usual` has.
 pub type Allowance {
-  pub readonly usual_wind: F64,
+  pub readonly usual: Weather,
   effects: List<F64>,            // seconds for each unit of a term
   information: List<List<F64>>,  // the fit's normal matrix
   scatter: F64,                  // the standard deviation of what the fit leaves unexplained
@@ -34,10 +39,10 @@ pub type Allowance {
 data Row { terms: Terms, seconds: F64, weight: F64 = 1.0 }
 
 // The nearest of the sorted readings, if it's near enough.
-pub fn speed_at(readings: [Reading], time: Instant) -> F64? {
-  claim if result is some(speed) {
+pub fn value_at(readings: [Reading], time: Instant) -> F64? {
+  claim if result is some(value) {
     any reading in readings {
-      identical(reading.value, speed) and (reading.time - time).abs() <= 3_600_000
+      identical(reading.value, value) and (reading.time - time).abs() <= 3_600_000
     }
   }
 
@@ -47,26 +52,36 @@ pub fn speed_at(readings: [Reading], time: Instant) -> F64? {
   if (nearest.time - time).abs() <= reading_reach_ms { nearest.value } else { none }
 }
 
-fn terms_of(days: F64, wind: F64, usual_wind: F64) -> Terms {
-  extra = (wind - usual_wind) / 10.0
-  [days / 30.0, extra, extra * extra]
+fn terms_of(days: F64, weather: Weather, usual: Weather) -> Terms {
+  (windier, warmer) =
+    (excess(weather.wind, usual.wind), excess(weather.temperature, usual.temperature))
+  [days / 30.0, windier, windier * windier, warmer, warmer * warmer]
 }
 
-// `samples` are in order of time.
-pub fn learn(samples: [Sample]) -> Allowance {
-  require not samples.is_empty()
+// Nothing is allowed for a reading that's missing, or that has no usual value.
+fn excess(reading: F64?, usual: F64?) -> F64 {
+  (some(value), some(median)) = (reading, usual) else return 0.0
+  (value - median) / 10.0
+}
 
-  usual_wind = numbers.percentile(samples.map(sample => sample.wind), 50)
+// How many of the terms are in use.
+fn Weather.term_count(self) -> Int { 1 + 2 * [@wind, @temperature].count(it => it is not none) }
+
+// `samples` are in order of time, and each has the readings that `usual` has.
+pub fn learn(samples: [Sample], usual: Weather) -> Allowance {
+  require not samples.is_empty()
+  claim identical(result.usual, usual)
+
   var months = samples.chunks_by(sample => spans.month_of(sample.time)).map(month => {
     month.map(sample => Row {
-      terms: terms_of(spans.days_between(month[0].time, sample.time), sample.wind, usual_wind),
+      terms: terms_of(spans.days_between(month[0].time, sample.time), sample.weather, usual),
       seconds: sample.seconds,
     })
   })
 
   // No machine repeats itself exactly, even if a coarse clock makes it look that way.
   least_scatter = max(0.002 * numbers.middle_mean(samples.map(sample => sample.seconds)), 0.001)
-  var allowance = fit(edit months, usual_wind, least_scatter)
+  var allowance = fit(edit months, usual, least_scatter)
   for _ in 0..refits {
     limit = full_weight_limit * allowance.scatter
     for edit month in months {
@@ -75,14 +90,14 @@ pub fn learn(samples: [Sample]) -> Allowance {
       }
     }
 
-    allowance = fit(edit months, usual_wind, least_scatter)
+    allowance = fit(edit months, usual, least_scatter)
   }
 
   allowance
 }
 
 // Weighted least squares, with a level of its own for each month.
-fn fit(edit months: [List<Row>], usual_wind: F64, least_scatter: F64) -> Allowance {
+fn fit(edit months: [List<Row>], usual: Weather, least_scatter: F64) -> Allowance {
   var information = List.filled(term_count, List.filled(term_count, 0.0))
   var right = List.filled(term_count, 0.0)
   for term in 0..term_count { information[term][term] = ridge }
@@ -98,10 +113,10 @@ fn fit(edit months: [List<Row>], usual_wind: F64, least_scatter: F64) -> Allowan
 
   effects = numbers.solve(information, right)
   Allowance {
-    usual_wind,
+    usual,
     effects,
     information,
-    scatter: max(scatter_of(months, effects), least_scatter),
+    scatter: max(scatter_of(months, effects, usual.term_count()), least_scatter),
   }
 }
 
@@ -120,23 +135,23 @@ fn miss(row: Row, effects: [F64]) -> F64 { (row.seconds - numbers.dot(row.terms,
 
 // Estimated from the median miss. Each thing that's fitted can remove one miss altogether, so that
 // many of the smallest are passed over.
-fn scatter_of(months: [List<Row>], effects: [F64]) -> F64 {
+fn scatter_of(months: [List<Row>], effects: [F64], terms_used: Int) -> F64 {
   misses = months.flat_map(month => month.map(row => miss(row, effects))).sorted()
-  fitted = min(months.size + term_count, misses.size - 1)
+  fitted = min(months.size + terms_used, misses.size - 1)
   1.4826 * numbers.percentile(misses[fitted..], 50)
 }
 
-// How much longer the movement takes in this wind than in the usual one.
-pub fn Allowance.extra_seconds(self, wind: F64) -> F64 {
-  numbers.dot(terms_of(0.0, wind, @usual_wind), @effects)
+// How much longer the movement takes in this weather than in the usual one.
+pub fn Allowance.extra_seconds(self, weather: Weather) -> F64 {
+  numbers.dot(terms_of(0.0, weather, @usual), @effects)
 }
 
-// The standard error, in seconds, of allowing for the change from one set of winds to another.
-pub fn Allowance.uncertainty(self, before: [F64], after: [F64]) -> F64 {
+// The standard error, in seconds, of allowing for the change from one spell of weather to another.
+pub fn Allowance.uncertainty(self, before: [Weather], after: [Weather]) -> F64 {
   change = List.filled_by(term_count, term => @mean_term(after, term) - @mean_term(before, term))
   @scatter * numbers.dot(change, numbers.solve(@information, change)).abs().sqrt()
 }
 
-fn Allowance.mean_term(self, winds: [F64], term: Size) -> F64 {
-  numbers.mean(winds.map(wind => terms_of(0.0, wind, @usual_wind)[term]))
+fn Allowance.mean_term(self, spell: [Weather], term: Size) -> F64 {
+  numbers.mean(spell.map(weather => terms_of(0.0, weather, @usual)[term]))
 }
