@@ -2,7 +2,7 @@
 import ./anatomy
 import ./bridges { Action, Bridge, End }
 import ./closures { Closure, History }
-import ./logs { Reading }
+import ./gauge { Readings }
 import ./movements { Movement }
 import ./trends { Travel, Trend }
 import ./weather
@@ -20,14 +20,16 @@ pub data Comparison {
 pub fn compare(
   bridge: Bridge,
   history: History,
-  readings: [Reading],
+  wind: Readings,
+  temperature: Readings,
   threshold: F64,
 ) -> List<Comparison> {
   // Each verdict is drawn from that movement's full travels that aren't in doubt, and from nothing
   // else.
   claim every it in result {
-    travels = full_travels(by_start(sound_movements(history)), it.action, readings)
-    it.full_count == travels.size and identical(it.trend, trends.assess(travels, threshold))
+    travels = full_travels(by_start(sound_movements(history)), it.action, wind, temperature)
+    it.full_count == travels.size
+      and identical(it.trend, trends.assess(travels, threshold, temperature.has_any()))
   }
 
   // No movement goes unjudged.
@@ -45,7 +47,7 @@ pub fn compare(
     if part.kind is :lights { continue }
     for toward in [End.river, :road] {
       action = Action { part: index, toward }
-      travels = full_travels(made, action, readings)
+      travels = full_travels(made, action, wind, temperature)
       comparisons.push(Comparison {
         action,
         full_count: travels.size,
@@ -53,7 +55,7 @@ pub fn compare(
         held_count: critical.count(
           movement => movement.action == action and movement.outcome is :full
         ),
-        trend: trends.assess(travels, threshold),
+        trend: trends.assess(travels, threshold, temperature.has_any()),
       })
     }
   }
@@ -101,15 +103,24 @@ fn critical_movements(closures: [Closure]) -> List<Movement> {
   critical
 }
 
-fn full_travels(made: [Movement], action: Action, readings: [Reading]) -> List<Travel> {
+fn full_travels(
+  made: [Movement],
+  action: Action,
+  wind: Readings,
+  temperature: Readings,
+) -> List<Travel> {
   // Only the full travels of this very movement are compared, and none of them is left out.
   spec alike = made.filter(movement => movement.action == action and movement.outcome is :full)
   claim result.map(travel => travel.time) == alike.map(movement => movement.span.start)
 
-  // Each keeps its logged length, and has the wind of its own start.
+  // Each keeps its logged length, and has the weather of its own start, from trusted readings.
   claim every at, movement in alike {
     identical(result[at].seconds, F64(movement.span.end - movement.span.start) / 1000.0)
-      and identical(result[at].wind, weather.value_at(readings, movement.span.start))
+      and identical(result[at].wind, weather.value_at(wind.trusted, movement.span.start))
+      and identical(
+        result[at].temperature,
+        weather.value_at(temperature.trusted, movement.span.start),
+      )
   }
 
   made
@@ -117,6 +128,7 @@ fn full_travels(made: [Movement], action: Action, readings: [Reading]) -> List<T
     .map(movement => Travel {
       time: movement.span.start,
       seconds: F64(movement.span.length_ms()) / 1000.0,
-      wind: weather.value_at(readings, movement.span.start),
+      wind: weather.value_at(wind.trusted, movement.span.start),
+      temperature: weather.value_at(temperature.trusted, movement.span.start),
     })
 }

@@ -1,4 +1,5 @@
 import ./listing
+import ./logs { Reading }
 import ./report
 import ./samples
 
@@ -11,7 +12,13 @@ test "interrupted movements, and closures in doubt, stay out of the comparison" 
 
   bridge = samples.bridge(samples.interlocked)
   history = samples.history(bridge, script.join(","))
-  comparisons = compare(bridge, history, [Reading { time: 0, value: 4.0 }], 0.03)
+  comparisons = compare(
+    bridge,
+    history,
+    Readings { trusted: [Reading { time: 0, value: 4.0 }] },
+    Readings { trusted: [Reading { time: 3_700_000, value: -2.0 }] },
+    0.03,
+  )
   expect comparisons.map(
     it => "{bridge.label(it.action)} {it.full_count} {it.interrupted_count} {it.held_count}"
   )
@@ -21,7 +28,7 @@ test "interrupted movements, and closures in doubt, stay out of the comparison" 
     ]
   expect comparisons[4].trend.compared == [
     Travel { time: 30_000, seconds: 50.0, wind: 4.0 },
-    Travel { time: 3_030_000, seconds: 50.0, wind: 4.0 },
+    Travel { time: 3_030_000, seconds: 50.0, wind: 4.0, temperature: -2.0 },
   ]
 }
 
@@ -30,7 +37,8 @@ test "a lock's travel on an open road is compared, unless it was out of order" {
   comparisons = compare(
     bridge,
     samples.history(bridge, "0 bolt unlocking, 8 bolt unlocked, 20 bolt locking, 28 bolt locked"),
-    [],
+    Readings {},
+    Readings {},
     0.03,
   )
   expect comparisons[2..4].map(it => it.full_count)
@@ -76,7 +84,8 @@ test "a log of any events at all gives closures that are apart and can be charte
   found = history.closures
   for index in 1..found.size { expect found[index - 1].span.end < found[index].span.start }
 
-  comparisons = compare(bridge, history, [], 0.03)
-  expect report.text([report.Study { bridge, history, comparisons }]).contains("== b ==")
+  comparisons = compare(bridge, history, Readings {}, Readings {}, 0.03)
+  expect report.text([report.Study { bridge, history, comparisons, has_thermometer: false }])
+    .contains("== b ==")
   expect listing.closure_charts(bridge, found).count(" UTC: ") == found.size
 }

@@ -11,6 +11,9 @@ const least_ms = 7 * 86_400_000
 // `stuck` has a fault for each run of readings that's missing from `trusted`.
 pub data Readings { trusted: List<Reading> = [], stuck: List<Fault> = [] }
 
+// Whether there's any reading at all, stuck or not.
+pub fn Readings.has_any(self) -> Bool { not (@trusted.is_empty() and @stuck.is_empty()) }
+
 // Whether readings[first..=last] have one value, and their neighbours have others.
 spec fn is_run(readings: [Reading], first: Int, last: Int) -> Bool {
   0 <= first <= last < readings.size

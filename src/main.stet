@@ -7,9 +7,9 @@ import ./bridges { Bridge }
 import ./closures { Closure, Fault, History }
 import ./comparison
 import ./description
-import ./gauge
+import ./gauge { Readings }
 import ./listing
-import ./logs { BridgeLog, Reading }
+import ./logs { BridgeLog }
 import ./report { Study }
 import ./spans { Instant, Span }
 
@@ -51,7 +51,7 @@ Input is cli.Cli {
 }
 
 // A bridge, with as much of its history as the command line asks for.
-data Subject { bridge: Bridge, history: History, wind: List<Reading> }
+data Subject { bridge: Bridge, history: History, wind: Readings, temperature: Readings }
 
 data Output { text: Text, exit_code: u8 = 0 }
 
@@ -127,7 +127,7 @@ fn load(input: Input) -> List<Subject> {
       (wind.stuck + temperature.stuck).filter(fault => input.touches(fault.span))
     )
     history.faults.sort_by_int(fault => fault.time)
-    subjects.push(Subject { bridge, history, wind: wind.trusted })
+    subjects.push(Subject { bridge, history, wind, temperature })
   }
 
   subjects
@@ -135,12 +135,19 @@ fn load(input: Input) -> List<Subject> {
 
 fn study(subject: Subject, judging: Judging) -> Study {
   threshold = judging.threshold / 100.0
-  var comparisons = comparison.compare(subject.bridge, subject.history, subject.wind, threshold)
+  var comparisons = comparison.compare(
+    subject.bridge, subject.history, subject.wind, subject.temperature, threshold,
+  )
   if judging.rough_wind {
     for edit compared in comparisons { compared.trend.take_wind_as_rough() }
   }
 
-  Study { bridge: subject.bridge, history: subject.history, comparisons }
+  Study {
+    bridge: subject.bridge,
+    history: subject.history,
+    comparisons,
+    has_thermometer: subject.temperature.has_any(),
+  }
 }
 
 fn run(command: Command) -> Output {

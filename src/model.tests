@@ -3,6 +3,7 @@ import ./anatomy
 import ./bridges { Action, Bridge, Wait }
 import ./closures { Closure }
 import ./comparison
+import ./gauge { Readings }
 import ./samples
 import ./toy { Figures, Order }
 
@@ -25,7 +26,7 @@ fn expect_agreement(orders: [Order], has_waits: Bool) {
   expect history.faults == []
   expect history.closures.map(closure => figures_of(closure)) == ran.closures()
 
-  for compared in comparison.compare(bridge, history, [], 0.03) {
+  for compared in comparison.compare(bridge, history, Readings {}, Readings {}, 0.03) {
     name = bridge.parts[compared.action.part].name
     speed = if compared.action.toward is :river { 1 } else { -1 }
     alike = ran.full_travels.filter(travel => travel.machine.name == name and travel.speed == speed)

@@ -16,7 +16,12 @@ const months_shown = 12
 // A wind that's exceeded in one travel of twenty.
 const strong_wind_percentile = 95
 
-pub data Study { bridge: Bridge, history: History, comparisons: List<Comparison> }
+pub data Study {
+  bridge: Bridge,
+  history: History,
+  comparisons: List<Comparison>,
+  has_thermometer: Bool,
+}
 
 pub fn text(studies: [Study]) -> Text {
   ([findings(studies)] + studies.map(study => bridge_section(study))).join("\n")
@@ -24,7 +29,7 @@ pub fn text(studies: [Study]) -> Text {
 
 fn findings(studies: [Study]) -> Text {
   slowing = finding_rows(studies, [:slowing])
-  watched = finding_rows(studies, [:jumped, :no_wind, :erratic, :wind_unclear])
+  watched = finding_rows(studies, [:jumped, :no_wind, :no_temperature, :erratic, :unclear])
 
   var text = if not slowing.is_empty() {
     "Slowing down\n" + wording.indented_table(slowing, "llrrrl")
@@ -56,7 +61,7 @@ fn finding_rows(studies: [Study], verdicts: [Verdict]) -> List<List<Text>> {
         "{wording.seconds(change.before)} in {spans.month_of(change.before_time)}",
         "{wording.seconds(change.after)} in {spans.month_of(change.after_time)}",
       ]
-      if verdict is not :slowing { row.push(verdict.text) }
+      if verdict is not :slowing { row.push(compared.trend.verdict_text()) }
       if compared.trend.needs_good_wind() { row.push("only if the wind readings are good") }
       found.push((rank, -change.growth() / change.before, row))
     }
@@ -157,7 +162,7 @@ fn movement_table(study: Study) -> Text {
         "{100 * compared.held_count / compared.full_count}%"
       },
       wind_text(compared),
-      compared.trend.verdict.text,
+      compared.trend.verdict_text(),
     ])
   }
 
@@ -165,7 +170,8 @@ fn movement_table(study: Study) -> Text {
 }
 
 fn wind_text(compared: Comparison) -> Text {
-  allowance = compared.trend.allowance else return "-"
+  allowance = compared.trend.allowance
+  if not allowance.is_for_wind() { return "-" }
   winds = compared.trend.compared.filter_map(travel => travel.wind)
   strong = numbers.percentile(winds, strong_wind_percentile)
   "{wording.signed(allowance.extra_seconds(Weather { wind: strong }))} s at {strong.to_fixed(0)} m/s"
@@ -182,7 +188,7 @@ fn travel_months(study: Study, first: time.YearMonth, last: time.YearMonth) -> T
       numbers.middle_mean(travels.map(travel => travel.seconds)).to_fixed(1)
     })
 
-    mark = if compared.trend.allowance is none { " *" } else { "" }
+    mark = if compared.trend.allowance.is_for_wind() { "" } else { " *" }
     rows.push(["{study.bridge.label(compared.action)}{mark}"] + cells)
   }
 

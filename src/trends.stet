@@ -27,26 +27,28 @@ const sure_in_like_winds = 2.0
 pub table Verdict | text: Str {
   too_few         | "too few travels to tell"
   steady          | "not slowing"
-  wind_unclear    | "can't be told apart from the wind"
+  unclear         | "can't be told apart from the wind"
   erratic         | "slower, but not steadily"
+  no_temperature  | "slower, but the temperature isn't known"
   no_wind         | "slower, but the wind isn't known"
   jumped          | "suddenly slower"
   slowing         | "SLOWING"
 }
 
-pub data Travel { time: Instant, seconds: F64, wind: F64? }
+pub data Travel { time: Instant, seconds: F64, wind: F64?, temperature: F64? = none }
 
 // The travel time at the start and at the end of a period, and about when each was measured.
 pub data Change { before: F64, before_time: Instant, after: F64, after_time: Instant }
 
-// `compared` has the travels that the verdict rests on, as they would have been in the usual wind.
-// `rough_verdict` and `rough_change` are what's found if the wind readings are taken to be rough.
+// `compared` has the travels that the verdict rests on, as they would have been in the usual
+// weather. `rough_verdict` and `rough_change` are what's found if the wind readings are taken to be
+// rough.
 pub data Trend {
   verdict: Verdict,
   change: Change?,
   rough_verdict: Verdict,
   rough_change: Change?,
-  allowance: Allowance?,
+  allowance: Allowance,
   compared: List<Travel>,
 }
 
@@ -56,10 +58,20 @@ data Finding { verdict: Verdict, rough_verdict: Verdict, change: Change }
 // Each week counts once however busy it was, since the travels of one spell of weather are alike.
 data Week { start: Instant, seconds: F64, weather: List<Weather> }
 
+fn Travel.weather(self) -> Weather { Weather { wind: @wind, temperature: @temperature } }
+
 pub fn Change.growth(self) -> F64 { @after - @before }
 
 fn Change.is_slower_by(self, threshold: F64) -> Bool {
   @growth() > 0.0 and @growth() >= threshold * @before
+}
+
+pub fn Trend.verdict_text(self) -> Str {
+  if @verdict is :unclear and @allowance.is_for_temperature() {
+    "can't be told apart from the weather"
+  } else {
+    @verdict.text
+  }
 }
 
 pub fn Trend.take_wind_as_rough(edit self) { (@verdict, @change) = (@rough_verdict, @rough_change) }
@@ -69,15 +81,19 @@ pub fn Trend.needs_good_wind(self) -> Bool {
 }
 
 // `travels` are in order of time. `threshold` is the least slowing that matters, such as 0.03.
-pub fn assess(travels: [Travel], threshold: F64) -> Trend {
-  // A part is never named without allowing for wind.
-  claim if result.verdict is :slowing | :jumped { result.allowance is not none }
+// `has_thermometer` says whether the bridge has any temperature reading, even if no travel does.
+pub fn assess(travels: [Travel], threshold: F64, has_thermometer: Bool = false) -> Trend {
+  // A part is never named without allowing for wind, and for temperature if its bridge reads that.
+  claim if result.verdict is :slowing | :jumped {
+    result.allowance.is_for_wind() and result.allowance.is_for_temperature() == has_thermometer
+  }
 
-  // Taking the readings as rough never makes a verdict more serious. It only changes a naming, and
-  // leaves that movement on a list.
+  // Taking the readings as rough never makes a verdict more serious. It only changes a naming, or
+  // what would be one if the temperature were known, and leaves that movement on a list.
   claim Int(result.rough_verdict) <= Int(result.verdict)
   claim result.rough_verdict == result.verdict
-    or (result.verdict is :slowing | :jumped and result.rough_verdict is not :too_few | :steady)
+    or (result.verdict is :slowing | :jumped | :no_temperature
+      and result.rough_verdict is not :too_few | :steady)
 
   // The monthly table has no travel that wasn't given.
   claim every travel in result.compared { travels.any(given => given.time == travel.time) }
@@ -88,39 +104,63 @@ pub fn assess(travels: [Travel], threshold: F64) -> Trend {
       change: none,
       rough_verdict: :too_few,
       rough_change: none,
-      allowance: none,
+      allowance: weather.no_allowance(),
       compared: travels,
     }
   }
 
-  (allowance, compared) = allow_for_wind(travels)
+  with_wind = if_usable(travels, travels.filter(it => it.wind is not none))
+  kept = with_wind else travels
+  with_temperature = if has_thermometer {
+    if_usable(kept, kept.filter(it => it.temperature is not none))
+  } else {
+    none
+  }
+
+  chosen = with_temperature else kept
+  allowance =
+    learn(chosen, for_wind: with_wind is not none, for_temperature: with_temperature is not none)
+  compared = corrected(chosen, allowance, wind_times: 1.0)
   weeks = weeks_of(compared)
-  var findings = judge_periods(weeks, travels, allowance, threshold)
+  var findings = judge_periods(weeks, chosen, allowance, threshold)
 
   // The part may have slowed in weeks that have no readings at all.
-  if findings.all(it => it.verdict is :steady) and compared.size < travels.size {
-    as_logged = judge_periods(with_unmeasured(weeks, travels), travels, none, threshold)
+  if findings.all(it => it.verdict is :steady) and kept.size < travels.size {
+    all_weeks = with_unmeasured(weeks, corrected(travels, allowance, wind_times: 1.0))
+    as_logged = judge_periods(all_weeks, travels, weather.no_allowance(), threshold)
     if as_logged.any(it => it.verdict is :no_wind) { findings = as_logged }
   }
 
-  (verdict, change) = most_serious(findings.map(it => (it.verdict, it.change)))
-  (rough_verdict, rough_change) = most_serious(findings.map(it => (it.rough_verdict, it.change)))
+  var (verdict, change) = most_serious(findings.map(it => (it.verdict, it.change)))
+  var (rough_verdict, rough_change) =
+    most_serious(findings.map(it => (it.rough_verdict, it.change)))
+  if has_thermometer and not allowance.is_for_temperature() {
+    (verdict, rough_verdict) = (without_temperature(verdict), without_temperature(rough_verdict))
+  }
+
   Trend { verdict, change, rough_verdict, rough_change, allowance, compared }
+}
+
+fn without_temperature(verdict: Verdict) -> Verdict {
+  if verdict is :slowing | :jumped { :no_temperature } else { verdict }
 }
 
 fn judge_periods(
   weeks: [Week],
   travels: [Travel],
-  allowance: Allowance?,
+  allowance: Allowance,
   threshold: F64,
 ) -> List<Finding> {
   claim every it in result {
     if it.verdict is :slowing | :jumped {
-      allowance is not none
-        and (it.rough_verdict == it.verdict or it.rough_verdict is :wind_unclear)
+      allowance.is_for_wind() and (it.rough_verdict == it.verdict or it.rough_verdict is :unclear)
     } else {
       it.rough_verdict == it.verdict
     }
+  }
+
+  claim if allowance.is_for_wind() {
+    every it in result { it.verdict is not :no_wind }
   }
 
   var findings: List<Finding> = [judge(weeks, travels, allowance, threshold)]
@@ -159,30 +199,37 @@ fn is_enough(travels: [Travel]) -> Bool {
 
 // If the readings miss much of the record, or its latest weeks, leaving out the travels that have
 // none could hide a decline. Then all are compared as they are.
-fn allow_for_wind(travels: [Travel]) -> (Allowance?, List<Travel>) {
-  measured = travels.filter(travel => travel.wind is not none)
+fn if_usable(travels: [Travel], take measured: List<Travel>) -> List<Travel>? {
   is_usable = is_enough(measured)
     and measured.size * 2 >= travels.size
     and travels[travels.size - 1].time - measured[measured.size - 1].time
       <= compared_weeks * week_ms
-  if not is_usable { return (none, travels) }
-
-  samples = measured.map(it => Sample {
-    time: it.time,
-    seconds: it.seconds,
-    weather: Weather { wind: it.wind },
-  })
-
-  usual = Weather { wind: numbers.percentile(measured.filter_map(it => it.wind), 50) }
-  allowance = weather.learn(samples, usual)
-  (allowance, in_usual_wind(travels, allowance, times: 1.0))
+  if is_usable { measured } else { none }
 }
 
-// The travels that have a wind reading, with the allowance for it made this many times.
-fn in_usual_wind(travels: [Travel], allowance: Allowance, times: F64) -> List<Travel> {
-  travels.filter_map(it => Travel {
+fn learn(travels: [Travel], for_wind: Bool, for_temperature: Bool) -> Allowance {
+  var usual = Weather {}
+  if for_wind {
+    usual.wind = numbers.percentile(travels.filter_map(it => it.wind), 50)
+  }
+
+  if for_temperature {
+    usual.temperature = numbers.percentile(travels.filter_map(it => it.temperature), 50)
+  }
+
+  weather.learn(
+    travels.map(it => Sample { time: it.time, seconds: it.seconds, weather: it.weather() }),
+    usual,
+  )
+}
+
+// Makes the allowance for temperature once, and that for wind this many times.
+fn corrected(travels: [Travel], allowance: Allowance, wind_times: F64) -> List<Travel> {
+  travels.map(it => Travel {
     ..it,
-    seconds: it.seconds - times * allowance.extra_seconds(Weather { wind: try it.wind }),
+    seconds: it.seconds
+      - wind_times * allowance.extra_seconds(Weather { wind: it.wind })
+      - allowance.extra_seconds(Weather { temperature: it.temperature }),
   })
 }
 
@@ -190,40 +237,40 @@ fn weeks_of(travels: [Travel]) -> List<Week> {
   travels.chunks_by(travel => week_number(travel.time)).map(week => Week {
     start: week[0].time,
     seconds: numbers.middle_mean(week.map(travel => travel.seconds)),
-    weather: week.filter_map(travel => Weather { wind: try travel.wind }),
+    weather: week.map(travel => travel.weather()),
   })
 }
 
-// Adds the weeks in which no travel has a wind reading, as they were logged.
+// Adds the weeks in which none of the travels was compared.
 fn with_unmeasured(measured: [Week], travels: [Travel]) -> List<Week> {
-  unmeasured = weeks_of(travels).filter(week => week.weather.is_empty())
+  known = Set.of(measured.map(week => week_number(week.start)))
+  unmeasured = weeks_of(travels).filter(week => not known.has(week_number(week.start)))
   (measured + unmeasured).sorted_by(week => week.start)
 }
 
-// `weeks` are the period's, with wind allowed for. `travels` are the whole record's, as logged.
-fn judge(weeks: [Week], travels: [Travel], allowance: Allowance?, threshold: F64) -> Finding {
+// `weeks` are the period's, with the allowance made. `travels` are the whole record's, as logged,
+// and have the readings that it needs.
+fn judge(weeks: [Week], travels: [Travel], allowance: Allowance, threshold: F64) -> Finding {
   change = change_over(weeks)
-  is_slower = change.is_slower_by(threshold)
-  known = allowance else {
-    verdict: Verdict = if is_slower { :no_wind } else { :steady }
-    return Finding { verdict, rough_verdict: verdict, change }
-  }
-
   of_period = travels[travels.partition_point(travel => travel.time < weeks[0].start)..]
   least_growth = threshold * change.before
   (first, last) = (weeks.first_items(compared_weeks), weeks.last_items(compared_weeks))
-  margin = sure
-    * known.uncertainty(first.flat_map(week => week.weather), last.flat_map(week => week.weather))
-  verdict: Verdict = if not is_slower {
+  margin = sure * allowance.uncertainty(
+    first.flat_map(week => week.weather),
+    last.flat_map(week => week.weather),
+  )
+  verdict: Verdict = if not change.is_slower_by(threshold) {
     // The allowance may be so unsure that a change of twice the threshold would look like this.
     could_hide_slowing = margin > least_growth and change.growth() + margin > 2.0 * least_growth
-    if could_hide_slowing { :wind_unclear } else { :steady }
+    if could_hide_slowing { :unclear } else { :steady }
   } else if change.growth() <= margin {
-    :wind_unclear
+    :unclear
+  } else if not allowance.is_for_wind() {
+    :no_wind
   } else if numbers.rise_score([weeks.map(week => week.seconds)]) < sure {
     :erratic
-  } else if not rises_in_like_winds(of_period) {
-    :wind_unclear
+  } else if not rises_in_like_winds(corrected(of_period, allowance, wind_times: 0.0)) {
+    :unclear
   } else if is_one_step(weeks) {
     :jumped
   } else {
@@ -231,18 +278,18 @@ fn judge(weeks: [Week], travels: [Travel], allowance: Allowance?, threshold: F64
   }
 
   needs_good_wind =
-    verdict is :slowing | :jumped and not outgrows_rough_wind(of_period, known, threshold)
-  Finding { verdict, rough_verdict: if needs_good_wind { :wind_unclear } else { verdict }, change }
+    verdict is :slowing | :jumped and not outgrows_rough_wind(of_period, allowance, threshold)
+  Finding { verdict, rough_verdict: if needs_good_wind { :unclear } else { verdict }, change }
 }
 
 // Rough readings make wind's effect look smaller than it is, and what's left over looks like wear.
 // So this allows for wind twice.
 fn outgrows_rough_wind(travels: [Travel], allowance: Allowance, threshold: F64) -> Bool {
-  change_over(weeks_of(in_usual_wind(travels, allowance, times: 2.0))).is_slower_by(threshold)
+  change_over(weeks_of(corrected(travels, allowance, wind_times: 2.0))).is_slower_by(threshold)
 }
 
 // The allowance is only a smooth curve, and what it gets wrong looks like wear as the seasons
-// change. So this uses no curve, and compares logged times whose winds had the same whole m/s.
+// change. So this uses no curve for wind, and compares times whose winds had the same whole m/s.
 fn rises_in_like_winds(travels: [Travel]) -> Bool {
   bands = travels.group_by(travel => travel.wind?.to_int_clamped(0, Int.max_value()))
   series = bands.filter_map((band, alike) => {

@@ -78,7 +78,7 @@ test "when wind and time go in step, neither is blamed" {
     wind: 10.0 + F64(day) * wind_rate,
   })
 
-  expect verdict_of(travels) == :wind_unclear
+  expect verdict_of(travels) == :unclear
 }
 
 test "a motor that drops to a low speed above some wind isn't taken for a worn one" {
@@ -143,10 +143,10 @@ fn both_verdicts(trend: Trend) -> (Verdict, Verdict, Bool) {
 }
 
 test "on rough readings, a change has to reach the threshold with twice the allowance" {
-  expect both_verdicts(windier_year(day => F64(day) * 0.016)) == (:slowing, :wind_unclear, true)
+  expect both_verdicts(windier_year(day => F64(day) * 0.016)) == (:slowing, :unclear, true)
   expect both_verdicts(windier_year(day => F64(day) * 0.018)) == (:slowing, :slowing, false)
   expect both_verdicts(windier_year(day => if day > 100 { 5.0 } else { 0.0 }))
-    == (:jumped, :wind_unclear, false)
+    == (:jumped, :unclear, false)
   expect both_verdicts(windier_year(day => if day > 100 { 6.0 } else { 0.0 }))
     == (:jumped, :jumped, false)
 }
@@ -157,4 +157,52 @@ test "that's asked of each period, so a recent decline can be named when the who
   expect trend.change is some(whole)
     and trend.rough_change is some(recent)
     and whole.before_time < recent.before_time
+}
+
+// Adds a temperature that goes from `first` to `last` over 300 days, with a few degrees of scatter.
+// Each degree of cold adds 0.3 s.
+fn with_season(take travels: List<Travel>, first: F64, last: F64) -> List<Travel> {
+  var rng = random.new(99)
+  for edit travel in travels {
+    degrees = first + (last - first) * F64(travel.time) / F64(300 * day_ms) + 3.0 * rng.normal()
+    travel.temperature = degrees
+    travel.seconds += 0.3 * (10.0 - degrees)
+  }
+
+  travels
+}
+
+fn seasonal_verdict(travels: [Travel]) -> Verdict {
+  assess(travels, 0.03, has_thermometer: true).verdict
+}
+
+test "cold doesn't pass for wear, nor does warming hide it, whatever the wind does" {
+  (seed, wind_rate) = (u64(each(0..4)), each(-0.02, 0.0, 0.02))
+  autumn = with_season(record(seed, 300, _ => 0.0, day => 7.0 + wind_rate * day), 20.0, 0.0)
+  expect (verdict_of(autumn), seasonal_verdict(autumn)) == (:slowing, :steady)
+
+  spring =
+    with_season(record(seed, 300, day => day / 60.0, day => 7.0 + wind_rate * day), 0.0, 20.0)
+  expect (verdict_of(spring), seasonal_verdict(spring)) == (:steady, :slowing)
+}
+
+test "with no temperatures, only a naming changes" {
+  expect seasonal_verdict(record(1, 300, day => day / 60.0, _ => 5.0)) == :no_temperature
+  expect seasonal_verdict(record(1, 300, day => if day > 150.0 { 6.0 } else { 0.0 }, _ => 5.0))
+    == :no_temperature
+  expect seasonal_verdict(record(1, 300, day => if day > 283.0 { 6.0 } else { 0.0 }, _ => 5.0))
+    == :erratic
+  expect seasonal_verdict(record(1, 300, _ => 0.0, _ => 5.0)) == :steady
+  expect seasonal_verdict(without_readings(record(1, 300, day => day / 60.0, _ => 5.0), 0, 300))
+    == :no_wind
+}
+
+test "with no winds, temperature is still allowed for" {
+  (first, last) = each((20.0, 0.0), (0.0, 20.0))
+  windless = without_readings(with_season(record(1, 300, _ => 0.0, _ => 3.0), first, last), 0, 300)
+  expect seasonal_verdict(windless) == :steady
+  expect seasonal_verdict(windless.map(it => Travel {
+    ..it,
+    seconds: it.seconds + F64(it.time / day_ms) / 60.0,
+  })) == :no_wind
 }

@@ -67,10 +67,31 @@ fn excess(reading: F64?, usual: F64?) -> F64 {
 // How many of the terms are in use.
 fn Weather.term_count(self) -> Int { 1 + 2 * [@wind, @temperature].count(it => it is not none) }
 
+pub fn no_allowance() -> Allowance {
+  Allowance {
+    usual: Weather {},
+    effects: List.filled(term_count, 0.0),
+    information: no_information(),
+    scatter: 0.0,
+  }
+}
+
+fn no_information() -> List<List<F64>> {
+  var information = List.filled(term_count, List.filled(term_count, 0.0))
+  for term in 0..term_count { information[term][term] = ridge }
+  information
+}
+
+pub fn Allowance.is_for_wind(self) -> Bool { @usual.wind is not none }
+pub fn Allowance.is_for_temperature(self) -> Bool { @usual.temperature is not none }
+
 // `samples` are in order of time, and each has the readings that `usual` has.
 pub fn learn(samples: [Sample], usual: Weather) -> Allowance {
   require not samples.is_empty()
-  claim identical(result.usual, usual)
+  claim result.is_for_wind() == (usual.wind is not none)
+  claim result.is_for_temperature() == (usual.temperature is not none)
+
+  if usual.wind is none and usual.temperature is none { return no_allowance() }
 
   var months = samples.chunks_by(sample => spans.month_of(sample.time)).map(month => {
     month.map(sample => Row {
@@ -98,9 +119,7 @@ pub fn learn(samples: [Sample], usual: Weather) -> Allowance {
 
 // Weighted least squares, with a level of its own for each month.
 fn fit(edit months: [List<Row>], usual: Weather, least_scatter: F64) -> Allowance {
-  var information = List.filled(term_count, List.filled(term_count, 0.0))
-  var right = List.filled(term_count, 0.0)
-  for term in 0..term_count { information[term][term] = ridge }
+  var information = no_information(), right = List.filled(term_count, 0.0)
   for edit month in months {
     centre(edit month)
     for row in month {
