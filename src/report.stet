@@ -16,6 +16,9 @@ const months_shown = 12
 // A wind that's exceeded in one travel of twenty.
 const strong_wind_percentile = 95
 
+// A temperature that one travel in twenty is below.
+const cold_percentile = 5
+
 pub data Study {
   bridge: Bridge,
   history: History,
@@ -85,7 +88,14 @@ fn bridge_section(study: Study) -> Text {
   if study.comparisons.is_empty() { return text }
 
   text.add("\nMovements\n" + movement_table(study))
-  text.add("\nSeconds of full travel, in the usual wind (* without allowing for wind)\n")
+  text.add(
+    if study.has_thermometer {
+      "\nSeconds of full travel, in the usual weather (* without allowing for wind, + without allowing for temperature)\n"
+    } else {
+      "\nSeconds of full travel, in the usual wind (* without allowing for wind)\n"
+    }
+  )
+
   text + travel_months(
     study,
     spans.month_of(sound[0].began()),
@@ -149,7 +159,7 @@ fn average_row(take title: Text, closures: [Closure]) -> List<Text> {
 
 fn movement_table(study: Study) -> Text {
   var rows: List<List<Text>> = [
-    ["", "full", "interrupted", "held the road", "strong wind adds", "verdict"],
+    ["", "full", "interrupted", "held the road", "strong wind adds", "cold adds", "verdict"],
   ]
   for compared in study.comparisons {
     rows.push([
@@ -162,11 +172,15 @@ fn movement_table(study: Study) -> Text {
         "{100 * compared.held_count / compared.full_count}%"
       },
       wind_text(compared),
+      cold_text(compared),
       compared.trend.verdict_text(),
     ])
   }
 
-  wording.indented_table(rows, "lrrrrl")
+  if study.has_thermometer { return wording.indented_table(rows, "lrrrrrl") }
+
+  cold_column = 5
+  wording.indented_table(rows.map(row => row[..cold_column] + row[cold_column + 1..]), "lrrrrl")
 }
 
 fn wind_text(compared: Comparison) -> Text {
@@ -175,6 +189,15 @@ fn wind_text(compared: Comparison) -> Text {
   winds = compared.trend.compared.filter_map(travel => travel.wind)
   strong = numbers.percentile(winds, strong_wind_percentile)
   "{wording.signed(allowance.extra_seconds(Weather { wind: strong }))} s at {strong.to_fixed(0)} m/s"
+}
+
+fn cold_text(compared: Comparison) -> Text {
+  allowance = compared.trend.allowance
+  if not allowance.is_for_temperature() { return "-" }
+  temperatures = compared.trend.compared.filter_map(travel => travel.temperature)
+  cold = numbers.percentile(temperatures, cold_percentile)
+  extra = allowance.extra_seconds(Weather { temperature: cold })
+  "{wording.signed(extra)} s at {wording.rounded(cold, 0)} °C"
 }
 
 fn travel_months(study: Study, first: time.YearMonth, last: time.YearMonth) -> Text {
@@ -188,7 +211,11 @@ fn travel_months(study: Study, first: time.YearMonth, last: time.YearMonth) -> T
       numbers.middle_mean(travels.map(travel => travel.seconds)).to_fixed(1)
     })
 
-    mark = if compared.trend.allowance.is_for_wind() { "" } else { " *" }
+    allowance = compared.trend.allowance
+    var marks = ""
+    if not allowance.is_for_wind() { marks.add("*") }
+    if study.has_thermometer and not allowance.is_for_temperature() { marks.add("+") }
+    mark = if marks.is_empty() { "" } else { " {marks}" }
     rows.push(["{study.bridge.label(compared.action)}{mark}"] + cells)
   }
 
