@@ -121,14 +121,19 @@ pub fn assess(travels: [Travel], threshold: F64, has_thermometer: Bool = false) 
   allowance =
     learn(chosen, for_wind: with_wind is not none, for_temperature: with_temperature is not none)
   compared = corrected(chosen, allowance, wind_times: 1.0)
-  weeks = weeks_of(compared)
+  var weeks = weeks_of(compared)
   var findings = judge_periods(weeks, chosen, allowance, threshold)
 
-  // The part may have slowed in weeks that have no readings at all.
+  // The part may have slowed in weeks that have no temperatures at all, or in those with no winds.
+  if findings.all(it => it.verdict is :steady) and chosen.size < kept.size {
+    weeks = with_unmeasured(weeks, kept, allowance)
+    lacking: Verdict = if allowance.is_for_wind() { :no_temperature } else { :no_wind }
+    findings = if_slower(weeks, lacking, threshold) else findings
+  }
+
   if findings.all(it => it.verdict is :steady) and kept.size < travels.size {
-    all_weeks = with_unmeasured(weeks, corrected(travels, allowance, wind_times: 1.0))
-    as_logged = judge_periods(all_weeks, travels, weather.no_allowance(), threshold)
-    if as_logged.any(it => it.verdict is :no_wind) { findings = as_logged }
+    weeks = with_unmeasured(weeks, travels, allowance)
+    findings = if_slower(weeks, :no_wind, threshold) else findings
   }
 
   var (verdict, change) = most_serious(findings.map(it => (it.verdict, it.change)))
@@ -171,6 +176,18 @@ fn judge_periods(
   }
 
   findings
+}
+
+// Gives this verdict to each period that's slower, and is none if there's no such period.
+fn if_slower(weeks: [Week], verdict: Verdict, threshold: F64) -> List<Finding>? {
+  claim if result is some(findings) {
+    every it in findings { it.verdict == verdict and it.rough_verdict == verdict }
+  }
+
+  slower = judge_periods(weeks, [], weather.no_allowance(), threshold)
+    .filter(it => it.verdict is not :steady)
+  if slower.is_empty() { return none }
+  slower.map(it => Finding { verdict, rough_verdict: verdict, change: it.change })
 }
 
 // Of equal verdicts, that with the larger change wins.
@@ -241,10 +258,11 @@ fn weeks_of(travels: [Travel]) -> List<Week> {
   })
 }
 
-// Adds the weeks in which none of the travels was compared.
-fn with_unmeasured(measured: [Week], travels: [Travel]) -> List<Week> {
+// Adds the weeks in which none of the travels was compared, corrected for what readings they have.
+fn with_unmeasured(measured: [Week], travels: [Travel], allowance: Allowance) -> List<Week> {
   known = Set.of(measured.map(week => week_number(week.start)))
-  unmeasured = weeks_of(travels).filter(week => not known.has(week_number(week.start)))
+  unmeasured = weeks_of(corrected(travels, allowance, wind_times: 1.0))
+    .filter(week => not known.has(week_number(week.start)))
   (measured + unmeasured).sorted_by(week => week.start)
 }
 

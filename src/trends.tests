@@ -206,3 +206,54 @@ test "with no winds, temperature is still allowed for" {
     seconds: it.seconds + F64(it.time / day_ms) / 60.0,
   })) == :no_wind
 }
+
+fn without_temperatures(take travels: List<Travel>, first: Int, end: Int) -> List<Travel> {
+  for edit travel in travels {
+    if first * day_ms <= travel.time < end * day_ms { travel.temperature = none }
+  }
+
+  travels
+}
+
+test "temperature is allowed for if half of the travels that have a wind have one too" {
+  worn =
+    without_readings(with_season(record(1, 300, day => day / 30.0, _ => 5.0), 20.0, 0.0), 0, 100)
+  half = assess(without_temperatures(worn, 0, 200), 0.03, has_thermometer: true)
+  expect (half.verdict, half.compared.size) == (:slowing, 200)
+
+  fewer = assess(without_temperatures(worn, 0, 201), 0.03, has_thermometer: true)
+  expect (fewer.verdict, fewer.compared.size) == (:no_temperature, 400)
+}
+
+test "and if one of the last four weeks' travels has" {
+  worn = with_season(record(1, 300, day => day / 30.0, _ => 5.0), 20.0, 0.0)
+  expect seasonal_verdict(without_temperatures(worn, 272, 300)) == :slowing
+  expect seasonal_verdict(without_temperatures(worn, 271, 300)) == :no_temperature
+}
+
+test "one reading at the end doesn't hide a decline that came while the thermometer was dead" {
+  worn = with_season(record(1, 300, day => max(day - 180.0, 0.0) / 10.0, _ => 5.0), 10.0, 10.0)
+  patchy = without_temperatures(worn, 180, 299)
+  expect seasonal_verdict(patchy) == :no_temperature
+  expect seasonal_verdict(without_readings(patchy, 50, 70)) == :no_temperature
+  expect seasonal_verdict(without_readings(patchy, 180, 299)) == :no_wind
+  expect seasonal_verdict(without_readings(patchy, 0, 300)) == :no_wind
+}
+
+test "weeks that lack one kind of reading are still corrected for the other" {
+  colder = with_season(record(1, 300, _ => 0.0, _ => 5.0), 20.0, 0.0)
+  expect seasonal_verdict(without_readings(colder, 200, 299)) == :steady
+
+  windier = with_season(record(1, 300, _ => 0.0, day => 3.0 + day / 40.0), 10.0, 10.0)
+  expect seasonal_verdict(without_temperatures(windier, 200, 299)) == :steady
+}
+
+test "wherever temperatures are missing, cold gets no part named, and 20% of wear isn't passed over" {
+  first = each(0..12) * 25
+  end = first + each(24, 74, 124, 299)
+  sound = with_season(record(1, 300, _ => 0.0, _ => 5.0), 20.0, 0.0)
+  expect seasonal_verdict(without_temperatures(sound, first, end)) is not :slowing | :jumped
+
+  worn = with_season(record(1, 300, day => day / 25.0, _ => 5.0), 0.0, 20.0)
+  expect seasonal_verdict(without_temperatures(worn, first, end)) != :steady
+}
