@@ -69,6 +69,8 @@
 - The effects of wind and temperature are curves, learned together from travels of the same month.
   The usual wind and temperature are the medians of the compared travels, and a strong wind is one
   that a twentieth of them exceed.
+- The temperature only follows the calendar if it varies by over 1.5 °C, but by under 0.75 °C about
+  each month's straight line (both are standard deviations). Then no allowance is made for it.
 - A movement is only called slowing, or suddenly slower, if its logged times also rise among travels
   whose winds had the same whole number of m/s. Otherwise it can't be told apart from the wind.
   Where temperature is allowed for, those times are first corrected for it.

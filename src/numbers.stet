@@ -47,6 +47,20 @@ pub fn dot(a: [F64], b: [F64]) -> F64 {
   total
 }
 
+fn deviations(values: [F64]) -> List<F64> {
+  centre = mean(values)
+  values.map(value => value - centre)
+}
+
+// The sum of the squared distances from the mean.
+pub fn spread(values: [F64]) -> F64 { deviations(values).sum(deviation => deviation * deviation) }
+
+// As much of their spread as the best straight line over `places` leaves unexplained.
+pub fn line_misses(places: [F64], values: [F64]) -> F64 {
+  (across, up) = (deviations(places), deviations(values))
+  spread(up) - dot(across, up).powi(2) / spread(across)
+}
+
 // Solves `matrix` x = `right`. The matrix is symmetric and positive definite, so it needs no
 // pivots.
 pub fn solve(take matrix: List<List<F64>>, take right: List<F64>) -> List<F64> {
@@ -70,3 +84,4 @@ expect rise_score([[1.0], [2.0]]) == 0.0
 expect rise_score([[5.0, 6.0], [3.0, 4.0], [1.0, 2.0], [0.0, 1.0]]) == 2.0
 expect rise_score([[1.0, 3.0, 2.0, 4.0]]).to_fixed(3) == "1.359"  // 4 / sqrt(26 / 3)
 expect solve([[4.0, 2.0], [2.0, 3.0]], [8.0, 8.0]) == [1.0, 2.0]
+expect line_misses([0.0, 1.0, 2.0], [0.0, 4.0, 2.0]) == 6.0

@@ -330,3 +330,23 @@ test "a cold that rounds to zero shows no minus sign" with scenarios {
     expect report(made).contains("+3.6 s at 0 °C")
   })
 }
+
+test "if the temperature only follows the calendar, neither it nor wear is blamed" with scenarios {
+  with_tool(() => {
+    // The readings are rounded to whole degrees, or else to tenths.
+    (per_degree, degrees_a_day) = (each(1.0, 10.0), each(-0.22, 0.22))
+    var made = lifts(september, cooling, (day, wind, _) => (60_000 + 62 * day + 400 * wind, 50_000))
+    for edit lift in made {
+      degrees = 10.0 + degrees_a_day * (lift.start - september).float_seconds() / 86_400.0
+      lift.readings.temperature = (degrees * per_degree).round() / per_degree
+    }
+
+    expect report(made, each("", "--rough-wind")).starts_with("""
+      No movement was found to be gradually slowing down.
+
+      To watch
+        mill  span raise  +6.3%  62.0 s in 2026-09  65.9 s in 2026-11  can't be told apart from the weather
+        mill  span lower  +0.0%  50.0 s in 2026-09  50.0 s in 2026-11  can't be told apart from the weather
+      """)
+  })
+}

@@ -1,4 +1,5 @@
 // Decides whether one movement's full travels are getting slower.
+import ./logs { Reading }
 import ./numbers
 import ./spans { Instant }
 import ./weather { Allowance, Sample, Weather }
@@ -43,6 +44,7 @@ pub data Change { before: F64, before_time: Instant, after: F64, after_time: Ins
 // `compared` has the travels that the verdict rests on, as they would have been in the usual
 // weather. `rough_verdict` and `rough_change` are what's found if the wind readings are taken to be
 // rough.
+// `has_temperatures` says whether enough of the travels have one.
 pub data Trend {
   verdict: Verdict,
   change: Change?,
@@ -50,6 +52,7 @@ pub data Trend {
   rough_change: Change?,
   allowance: Allowance,
   compared: List<Travel>,
+  has_temperatures: Bool,
 }
 
 // What one period shows.
@@ -67,7 +70,7 @@ fn Change.is_slower_by(self, threshold: F64) -> Bool {
 }
 
 pub fn Trend.verdict_text(self) -> Str {
-  if @verdict is :unclear and @allowance.is_for_temperature() {
+  if @verdict is :unclear and @has_temperatures {
     "can't be told apart from the weather"
   } else {
     @verdict.text
@@ -106,20 +109,23 @@ pub fn assess(travels: [Travel], threshold: F64, has_thermometer: Bool = false) 
       rough_change: none,
       allowance: weather.no_allowance(),
       compared: travels,
+      has_temperatures: false,
     }
   }
 
-  with_wind = if_usable(travels, travels.filter(it => it.wind is not none))
-  kept = with_wind else travels
-  with_temperature = if has_thermometer {
-    if_usable(kept, kept.filter(it => it.temperature is not none))
-  } else {
-    none
-  }
+  with_wind = travels.filter(it => it.wind is not none)
+  for_wind = is_usable(travels, with_wind)
+  kept = if for_wind { with_wind } else { travels }
+  with_temperature = kept.filter(it => has_thermometer and it.temperature is not none)
+  has_temperatures = is_usable(kept, with_temperature)
+  for_temperature = has_temperatures
+    and not weather.follows_calendar(with_temperature.filter_map(it => Reading {
+      time: it.time,
+      value: try it.temperature,
+    }))
 
-  chosen = with_temperature else kept
-  allowance =
-    learn(chosen, for_wind: with_wind is not none, for_temperature: with_temperature is not none)
+  chosen = if for_temperature { with_temperature } else { kept }
+  allowance = learn(chosen, for_wind, for_temperature)
   compared = corrected(chosen, allowance, wind_times: 1.0)
   var weeks = weeks_of(compared)
   var findings = judge_periods(weeks, chosen, allowance, threshold)
@@ -139,11 +145,14 @@ pub fn assess(travels: [Travel], threshold: F64, has_thermometer: Bool = false) 
   var (verdict, change) = most_serious(findings.map(it => (it.verdict, it.change)))
   var (rough_verdict, rough_change) =
     most_serious(findings.map(it => (it.rough_verdict, it.change)))
-  if has_thermometer and not allowance.is_for_temperature() {
+  if has_temperatures and not for_temperature {
+    // The season could have caused any change, or hidden one.
+    (verdict, rough_verdict, rough_change) = (:unclear, :unclear, change)
+  } else if has_thermometer and not has_temperatures {
     (verdict, rough_verdict) = (without_temperature(verdict), without_temperature(rough_verdict))
   }
 
-  Trend { verdict, change, rough_verdict, rough_change, allowance, compared }
+  Trend { verdict, change, rough_verdict, rough_change, allowance, compared, has_temperatures }
 }
 
 fn without_temperature(verdict: Verdict) -> Verdict {
@@ -216,12 +225,11 @@ fn is_enough(travels: [Travel]) -> Bool {
 
 // If the readings miss much of the record, or its latest weeks, leaving out the travels that have
 // none could hide a decline. Then all are compared as they are.
-fn if_usable(travels: [Travel], take measured: List<Travel>) -> List<Travel>? {
-  is_usable = is_enough(measured)
+fn is_usable(travels: [Travel], measured: [Travel]) -> Bool {
+  is_enough(measured)
     and measured.size * 2 >= travels.size
     and travels[travels.size - 1].time - measured[measured.size - 1].time
       <= compared_weeks * week_ms
-  if is_usable { measured } else { none }
 }
 
 fn learn(travels: [Travel], for_wind: Bool, for_temperature: Bool) -> Allowance {
@@ -332,19 +340,14 @@ fn level(weeks: [Week]) -> F64 { numbers.middle_mean(weeks.map(week => week.seco
 
 // Whether two flat levels leave less than half as much unexplained as a straight line does.
 fn is_one_step(weeks: [Week]) -> Bool {
-  days = deviations(weeks.map(week => spans.days_between(weeks[0].start, week.start)))
-  seconds = deviations(weeks.map(week => week.seconds))
-  line_misses = spread(seconds) - numbers.dot(days, seconds).powi(2) / spread(days)
+  seconds = weeks.map(week => week.seconds)
+  days = weeks.map(week => spans.days_between(weeks[0].start, week.start))
+  line_misses = numbers.line_misses(days, seconds)
   for at in 1..weeks.size {
-    if spread(seconds[..at]) + spread(seconds[at..]) < line_misses / 2.0 { return true }
+    if numbers.spread(seconds[..at]) + numbers.spread(seconds[at..]) < line_misses / 2.0 {
+      return true
+    }
   }
 
   false
 }
-
-fn deviations(values: [F64]) -> List<F64> {
-  mean = numbers.mean(values)
-  values.map(value => value - mean)
-}
-
-fn spread(values: [F64]) -> F64 { deviations(values).sum(deviation => deviation * deviation) }

@@ -18,6 +18,9 @@ const full_weight_limit = 1.345
 // Keeps the equations solvable when the weather never varies. The uncertainty is then huge.
 const ridge = 1e-6
 
+// A good thermometer's errors and rounding can scatter its readings by up to this many degrees.
+const reading_scatter = 0.75
+
 // The terms of the fit are the drift, and then the wind and the temperature, each with its square.
 const term_count = 5
 type Terms = [F64; term_count]
@@ -50,6 +53,22 @@ pub fn value_at(readings: [Reading], time: Instant) -> F64? {
   neighbours = readings[max(next - 1, 0)..min(next + 1, readings.size)]
   nearest = try neighbours.min_by(reading => (reading.time - time).abs())
   if (nearest.time - time).abs() <= reading_reach_ms { nearest.value } else { none }
+}
+
+// Whether the temperature changes with the season, and yet hardly leaves a straight line in any
+// month. A fit would then learn from nothing but the readings' errors.
+pub fn follows_calendar(readings: [Reading]) -> Bool {
+  var misses = 0.0, free_count = 0
+  for month in readings.chunks_by(reading => spans.month_of(reading.time)) {
+    days = month.map(reading => spans.days_between(month[0].time, reading.time))
+    if month.size <= 2 or numbers.spread(days) == 0.0 { continue }
+    misses += numbers.line_misses(days, month.map(reading => reading.value))
+    free_count += month.size - 2
+  }
+
+  misses < reading_scatter.powi(2) * F64(free_count)
+    and numbers.spread(readings.map(reading => reading.value))
+      > (2.0 * reading_scatter).powi(2) * F64(readings.size)
 }
 
 fn terms_of(days: F64, weather: Weather, usual: Weather) -> Terms {

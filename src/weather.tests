@@ -73,3 +73,15 @@ test "cold and wind that come together are each counted once" {
 test "heat may slow a part as well as cold" {
   expect autumn(degrees => (degrees - 10.0).powi(2) / 25.0).adds(none, each(0.0, 20.0)) == "4.00"
 }
+
+fn daily(degrees: fn(F64) -> F64) -> List<Reading> {
+  List.filled_by(180, day => Reading { time: day * day_ms, value: degrees(F64(day)) })
+}
+
+test "a temperature follows the calendar if it has a season, and no weather of its own" {
+  expect follows_calendar(daily(day => 20.0 - day / 9.0))
+  expect follows_calendar(daily(day => (10.0 + 10.0 * (day / 58.0).cos()).round()))
+  expect not follows_calendar(daily(day => 20.0 - day / 9.0 + 1.5 * day.sin()))
+  expect not follows_calendar(daily(day => 20.0 + 0.1 * day.sin()))
+  expect not follows_calendar([])
+}
