@@ -257,3 +257,14 @@ test "wherever temperatures are missing, cold gets no part named, and 20% of wea
   worn = with_season(record(1, 300, day => day / 25.0, _ => 5.0), 0.0, 20.0)
   expect seasonal_verdict(without_temperatures(worn, first, end)) != :steady
 }
+
+test "a part that slows abruptly below 5 °C isn't named for it, and its wear still is" {
+  (seed, (first, last)) = (u64(each(0..4)), each((20.0, 0.0), (0.0, 20.0)))
+  (wear_a_day, verdict) = each((0.0, Verdict.steady), (0.015, :slowing))
+  var travels = with_season(record(seed, 300, day => wear_a_day * day, _ => 5.0), first, last)
+  for edit travel in travels {
+    if travel.temperature is some(degrees) and degrees < 5.0 { travel.seconds += 12.0 }
+  }
+
+  expect seasonal_verdict(travels) == verdict
+}

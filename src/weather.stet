@@ -21,8 +21,17 @@ const ridge = 1e-6
 // A good thermometer's errors and rounding can scatter its readings by up to this many degrees.
 const reading_scatter = 0.75
 
-// The terms of the fit are the drift, and then the wind and the temperature, each with its square.
-const term_count = 5
+// A part may slow abruptly beyond some temperature, as when a valve opens. So the curve gets a step
+// wherever one stands out from chance by this many standard deviations, with travels enough on each
+// side that a jam can't pass for one.
+const most_steps = 2
+const sure_of_step = 4.0
+const least_beside_step = 5
+
+// The terms of the fit are the drift, then the wind and the temperature, each with its square, and
+// then the steps.
+const first_step_term = 5
+const term_count = first_step_term + most_steps
 type Terms = [F64; term_count]
 
 // In metres a second and degrees Celsius.
@@ -34,12 +43,13 @@ pub data Sample { time: Instant, seconds: F64, weather: Weather }
 // It allows for just what `usual` has.
 pub type Allowance {
   pub readonly usual: Weather,
+  steps: List<F64>,              // the temperatures below which each step applies
   effects: List<F64>,            // seconds for each unit of a term
   information: List<List<F64>>,  // the fit's normal matrix
   scatter: F64,                  // the standard deviation of what the fit leaves unexplained
 }
 
-data Row { terms: Terms, seconds: F64, weight: F64 = 1.0 }
+data Row { terms: Terms, seconds: F64, temperature: F64?, weight: F64 = 1.0 }
 
 // The nearest of the sorted readings, if it's near enough.
 pub fn value_at(readings: [Reading], time: Instant) -> F64? {
@@ -71,10 +81,20 @@ pub fn follows_calendar(readings: [Reading]) -> Bool {
       > (2.0 * reading_scatter).powi(2) * F64(readings.size)
 }
 
-fn terms_of(days: F64, weather: Weather, usual: Weather) -> Terms {
+fn terms_of(days: F64, weather: Weather, usual: Weather, steps: [F64]) -> Terms {
   (windier, warmer) =
     (excess(weather.wind, usual.wind), excess(weather.temperature, usual.temperature))
-  [days / 30.0, windier, windier * windier, warmer, warmer * warmer]
+  var terms = [days / 30.0, windier, windier * windier, warmer, warmer * warmer, 0.0, 0.0]
+  for index, step in steps {
+    degrees = weather.temperature else usual.temperature
+    terms[first_step_term + index] = below(degrees, step) - below(usual.temperature, step)
+  }
+
+  terms
+}
+
+fn below(temperature: F64?, step: F64) -> F64 {
+  if temperature is some(degrees) and degrees < step { 1.0 } else { 0.0 }
 }
 
 // Nothing is allowed for a reading that's missing, or that has no usual value.
@@ -89,6 +109,7 @@ fn Weather.term_count(self) -> Int { 1 + 2 * [@wind, @temperature].count(it => i
 pub fn no_allowance() -> Allowance {
   Allowance {
     usual: Weather {},
+    steps: [],
     effects: List.filled(term_count, 0.0),
     information: no_information(),
     scatter: 0.0,
@@ -112,16 +133,27 @@ pub fn learn(samples: [Sample], usual: Weather) -> Allowance {
 
   if usual.wind is none and usual.temperature is none { return no_allowance() }
 
+  var steps = List<F64>()
+  loop {
+    (allowance, months) = fit_robustly(samples, usual, steps)
+    if steps.size == most_steps or usual.temperature is none { return allowance }
+    steps.push(missing_step(months, allowance) else return allowance)
+  }
+}
+
+// Also returns the rows, as they were last weighted and centred.
+fn fit_robustly(samples: [Sample], usual: Weather, steps: [F64]) -> (Allowance, List<List<Row>>) {
   var months = samples.chunks_by(sample => spans.month_of(sample.time)).map(month => {
     month.map(sample => Row {
-      terms: terms_of(spans.days_between(month[0].time, sample.time), sample.weather, usual),
+      terms: terms_of(spans.days_between(month[0].time, sample.time), sample.weather, usual, steps),
       seconds: sample.seconds,
+      temperature: sample.weather.temperature,
     })
   })
 
   // No machine repeats itself exactly, even if a coarse clock makes it look that way.
   least_scatter = max(0.002 * numbers.middle_mean(samples.map(sample => sample.seconds)), 0.001)
-  var allowance = fit(edit months, usual, least_scatter)
+  var allowance = fit(edit months, usual, steps, least_scatter)
   for _ in 0..refits {
     limit = full_weight_limit * allowance.scatter
     for edit month in months {
@@ -130,14 +162,51 @@ pub fn learn(samples: [Sample], usual: Weather) -> Allowance {
       }
     }
 
-    allowance = fit(edit months, usual, least_scatter)
+    allowance = fit(edit months, usual, steps, least_scatter)
   }
 
-  allowance
+  (allowance, months)
+}
+
+// The whole degree at which one more step would explain the most, if it's sure to be there.
+fn missing_step(months: [List<Row>], allowance: Allowance) -> F64? {
+  degrees = months.flat_map(month => month.filter_map(row => row.temperature)).sorted()
+  if degrees.size < 2 * least_beside_step { return none }
+
+  var best: F64? = none, best_gain = (sure_of_step * allowance.scatter).powi(2)
+  var step = degrees[least_beside_step - 1].floor() + 1.0
+  while step <= degrees[degrees.size - least_beside_step] {
+    gain = step_gain(months, allowance, step)
+    if gain > best_gain { (best, best_gain) = (step, gain) }
+    step += 1.0
+  }
+
+  best
+}
+
+// How much this step would take off the fit's weighted sum of squared misses.
+fn step_gain(months: [List<Row>], allowance: Allowance, step: F64) -> F64 {
+  var missed = 0.0, spread = 0.0, overlap: Terms = [0.0; term_count]
+  for month in months {
+    var weight = 0.0, weight_below = 0.0
+    for row in month {
+      weight += row.weight
+      if below(row.temperature, step) == 0.0 { continue }
+      weight_below += row.weight
+      missed += row.weight * (row.seconds - numbers.dot(row.terms, allowance.effects))
+      for i, term in row.terms { overlap[i] += row.weight * term }
+    }
+
+    spread += weight_below * (1.0 - weight_below / weight)
+  }
+
+  // Only the part of the step that the other terms can't imitate is new.
+  imitated = numbers.dot(overlap, numbers.solve(allowance.information, overlap))
+  missed * missed / max(spread - imitated, ridge)
 }
 
 // Weighted least squares, with a level of its own for each month.
-fn fit(edit months: [List<Row>], usual: Weather, least_scatter: F64) -> Allowance {
+fn fit(edit months: [List<Row>], usual: Weather, steps: [F64], least_scatter: F64) -> Allowance {
   var information = no_information(), right = List.filled(term_count, 0.0)
   for edit month in months {
     centre(edit month)
@@ -152,9 +221,10 @@ fn fit(edit months: [List<Row>], usual: Weather, least_scatter: F64) -> Allowanc
   effects = numbers.solve(information, right)
   Allowance {
     usual,
+    steps,
     effects,
     information,
-    scatter: max(scatter_of(months, effects, usual.term_count()), least_scatter),
+    scatter: max(scatter_of(months, effects, usual.term_count() + steps.size), least_scatter),
   }
 }
 
@@ -181,7 +251,7 @@ fn scatter_of(months: [List<Row>], effects: [F64], terms_used: Int) -> F64 {
 
 // How much longer the movement takes in this weather than in the usual one.
 pub fn Allowance.extra_seconds(self, weather: Weather) -> F64 {
-  numbers.dot(terms_of(0.0, weather, @usual), @effects)
+  numbers.dot(terms_of(0.0, weather, @usual, @steps), @effects)
 }
 
 // The standard error, in seconds, of allowing for the change from one spell of weather to another.
@@ -191,5 +261,5 @@ pub fn Allowance.uncertainty(self, before: [Weather], after: [Weather]) -> F64 {
 }
 
 fn Allowance.mean_term(self, spell: [Weather], term: Size) -> F64 {
-  numbers.mean(spell.map(weather => terms_of(0.0, weather, @usual)[term]))
+  numbers.mean(spell.map(weather => terms_of(0.0, weather, @usual, @steps)[term]))
 }

@@ -74,6 +74,19 @@ test "heat may slow a part as well as cold" {
   expect autumn(degrees => (degrees - 10.0).powi(2) / 25.0).adds(none, each(0.0, 20.0)) == "4.00"
 }
 
+test "a part may slow abruptly in the cold, and again in the heat" {
+  allowance =
+    autumn(degrees => if degrees < 4.5 { 6.0 } else if degrees > 14.5 { 3.0 } else { 0.0 })
+  expect allowance.adds(none, each(0.0, 4.0)) == "6.00"
+  expect allowance.extra_seconds(Weather { temperature: each(5.0, 14.0) }).abs() < 0.01
+  expect allowance.adds(none, 15.0) == "3.00"
+  expect allowance.adds(15.0, none) == "10.00"
+}
+
+test "a smooth effect gets no step" {
+  expect autumn(degrees => (degrees - 14.0).powi(2) / 25.0).steps == []
+}
+
 fn daily(degrees: fn(F64) -> F64) -> List<Reading> {
   List.filled_by(180, day => Reading { time: day * day_ms, value: degrees(F64(day)) })
 }
