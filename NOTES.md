@@ -74,7 +74,8 @@
   each month's straight line (both are standard deviations). Then no allowance is made for it.
 - A movement is only called slowing, or suddenly slower, if its logged times also rise among travels
   whose winds had the same whole number of m/s. Otherwise it can't be told apart from the wind.
-  Where temperature is allowed for, those times are first corrected for it.
+  Where temperature is allowed for, those times are first corrected for it. The times must then also
+  rise in like temperatures (bands of 2 °C), corrected only for wind.
 - `--rough-wind` judges each period by itself, and works out both of its ends with twice the
   allowance for wind. So a movement may be shown with another period's verdict and figures.
 - A week's or a month's travel time is the mean of the middle half of its travels.

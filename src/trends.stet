@@ -20,9 +20,13 @@ const compared_weeks = 4
 // A finding has to stand out from chance by this many standard deviations.
 const sure = 3.0
 
-// It then has to show again among travels in like winds. Fewer can be compared that way, so less
+// It then has to show again among travels in like weather. Fewer can be compared that way, so less
 // is asked of them.
-const sure_in_like_winds = 2.0
+const sure_in_like_weather = 2.0
+
+// Like winds are in one band of this many m/s, and like temperatures in one of this many degrees.
+const wind_band = 1.0
+const temperature_band = 2.0
 
 // The cases go from the least serious to the most.
 pub table Verdict | text: Str {
@@ -126,7 +130,7 @@ pub fn assess(travels: [Travel], threshold: F64, has_thermometer: Bool = false) 
 
   chosen = if for_temperature { with_temperature } else { kept }
   allowance = learn(chosen, for_wind, for_temperature)
-  compared = corrected(chosen, allowance, wind_times: 1.0)
+  compared = corrected(chosen, allowance)
   var weeks = weeks_of(compared)
   var findings = judge_periods(weeks, chosen, allowance, threshold)
 
@@ -248,13 +252,18 @@ fn learn(travels: [Travel], for_wind: Bool, for_temperature: Bool) -> Allowance 
   )
 }
 
-// Makes the allowance for temperature once, and that for wind this many times.
-fn corrected(travels: [Travel], allowance: Allowance, wind_times: F64) -> List<Travel> {
+// Makes each allowance this many times.
+fn corrected(
+  travels: [Travel],
+  allowance: Allowance,
+  wind_times: F64 = 1.0,
+  temperature_times: F64 = 1.0,
+) -> List<Travel> {
   travels.map(it => Travel {
     ..it,
     seconds: it.seconds
       - wind_times * allowance.extra_seconds(Weather { wind: it.wind })
-      - allowance.extra_seconds(Weather { temperature: it.temperature }),
+      - temperature_times * allowance.extra_seconds(Weather { temperature: it.temperature }),
   })
 }
 
@@ -269,8 +278,8 @@ fn weeks_of(travels: [Travel]) -> List<Week> {
 // Adds the weeks in which none of the travels was compared, corrected for what readings they have.
 fn with_unmeasured(measured: [Week], travels: [Travel], allowance: Allowance) -> List<Week> {
   known = Set.of(measured.map(week => week_number(week.start)))
-  unmeasured = weeks_of(corrected(travels, allowance, wind_times: 1.0))
-    .filter(week => not known.has(week_number(week.start)))
+  unmeasured =
+    weeks_of(corrected(travels, allowance)).filter(week => not known.has(week_number(week.start)))
   (measured + unmeasured).sorted_by(week => week.start)
 }
 
@@ -295,7 +304,7 @@ fn judge(weeks: [Week], travels: [Travel], allowance: Allowance, threshold: F64)
     :no_wind
   } else if numbers.rise_score([weeks.map(week => week.seconds)]) < sure {
     :erratic
-  } else if not rises_in_like_winds(corrected(of_period, allowance, wind_times: 0.0)) {
+  } else if not rises_in_like_weather(of_period, allowance) {
     :unclear
   } else if is_one_step(weeks) {
     :jumped
@@ -314,16 +323,23 @@ fn outgrows_rough_wind(travels: [Travel], allowance: Allowance, threshold: F64) 
   change_over(weeks_of(corrected(travels, allowance, wind_times: 2.0))).is_slower_by(threshold)
 }
 
-// The allowance is only a smooth curve, and what it gets wrong looks like wear as the seasons
-// change. So this uses no curve for wind, and compares times whose winds had the same whole m/s.
-fn rises_in_like_winds(travels: [Travel]) -> Bool {
-  bands = travels.group_by(travel => travel.wind?.to_int_clamped(0, Int.max_value()))
-  series = bands.filter_map((band, alike) => {
-    if band is none { return none }
-    weeks_of(alike).map(week => week.seconds)
-  })
+// What a curve gets wrong looks like wear as the seasons change. So this does without each curve in
+// turn, and compares travels that had about the same reading, corrected only for the other.
+fn rises_in_like_weather(travels: [Travel], allowance: Allowance) -> Bool {
+  rises_in_bands(corrected(travels, allowance, wind_times: 0.0), it => it.wind, wind_band)
+    and (not allowance.is_for_temperature()
+      or rises_in_bands(
+        corrected(travels, allowance, temperature_times: 0.0),
+        it => it.temperature,
+        temperature_band,
+      ))
+}
 
-  numbers.rise_score(series) >= sure_in_like_winds
+fn rises_in_bands(travels: [Travel], reading: fn(Travel) -> F64?, width: F64) -> Bool {
+  bands =
+    travels.group_by(travel => reading(travel).map(value => (value / width).floor())?.to_int())
+  series = bands.map((_, alike) => weeks_of(alike).map(week => week.seconds))
+  numbers.rise_score(series) >= sure_in_like_weather
 }
 
 fn change_over(weeks: [Week]) -> Change {

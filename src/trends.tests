@@ -268,3 +268,21 @@ test "a part that slows abruptly below 5 °C isn't named for it, and its wear st
 
   expect seasonal_verdict(travels) == verdict
 }
+
+// Each degree adds 0.3 s within a month. But each month is 10 °C colder than the last, and takes a
+// second longer than that accounts for. No two months share a temperature, so nothing says whether
+// the curve is wrong or the part is worn.
+test "a part is only named if it's also slower in like temperatures" {
+  travels = List.filled_by(118, day => {
+    month = F64([31, 59, 90].count(first => day >= first))
+    degrees = 30.0 - 10.0 * month + F64(day * 3 % 7)
+    Travel {
+      time: day * day_ms,
+      seconds: 70.0 - 0.3 * degrees + month,
+      wind: F64(day % 2),
+      temperature: degrees,
+    }
+  })
+
+  expect seasonal_verdict(travels) == :unclear
+}
