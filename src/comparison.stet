@@ -32,6 +32,13 @@ pub fn compare(
       and identical(it.trend, trends.assess(travels, threshold, temperature.has_any()))
   }
 
+  // On a bridge with temperature readings, nothing is named unless both were allowed for.
+  claim every it in result {
+    if temperature.has_any() and it.trend.verdict is :slowing | :jumped {
+      it.trend.allowance.is_for_wind() and it.trend.allowance.is_for_temperature()
+    }
+  }
+
   // No movement goes unjudged.
   claim every index, part in bridge.parts {
     every toward: End {

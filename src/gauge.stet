@@ -53,6 +53,9 @@ pub fn pool(sources: Sources, measure: Measure) -> Readings {
 
   claim keeps_sound(result.trusted, sources.own) and keeps_sound(result.trusted, sources.station)
 
+  // A stuck thermometer still counts as one.
+  claim result.has_any() == (sources.own.size + sources.station.size > 0)
+
   (own, station) = (sift(sources.own, measure), sift(sources.station, measure))
   Readings {
     trusted: logs.in_series(own.trusted + station.trusted),
@@ -65,9 +68,11 @@ fn sift(readings: [Reading], measure: Measure) -> Readings {
   // No stuck reading is trusted, and every other is.
   claim every reading in result.trusted { is_sound_in(readings, reading) }
   claim keeps_sound(result.trusted, readings)
+  claim result.has_any() == (readings.size > 0)
 
   var sifted = Readings {}, first = 0
   for last, reading in readings {
+    invariant sifted.has_any() == (first > 0)
     invariant first <= last and (first == last or last < readings.size)
     invariant every at in first..last { readings[at].value == readings[at + 1].value }
     invariant first == 0
