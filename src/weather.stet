@@ -30,6 +30,7 @@ const least_beside_step = 5
 
 // The terms of the fit are the drift, then the wind and the temperature, each with its square, and
 // then the steps.
+const first_temperature_term = 3
 const first_step_term = 5
 const term_count = first_step_term + most_steps
 type Terms = [F64; term_count]
@@ -49,7 +50,8 @@ pub type Allowance {
   scatter: F64,                  // the standard deviation of what the fit leaves unexplained
 }
 
-data Row { terms: Terms, seconds: F64, temperature: F64?, weight: F64 = 1.0 }
+// It has only the first n terms, since a long record is fitted faster without those that are zero.
+data Row<n> { terms: [F64; n], seconds: F64, temperature: F64?, weight: F64 = 1.0 }
 
 // The nearest of the sorted readings, if it's near enough.
 pub fn value_at(readings: [Reading], time: Instant) -> F64? {
@@ -103,23 +105,11 @@ fn excess(reading: F64?, usual: F64?) -> F64 {
   (value - median) / 10.0
 }
 
-// How many of the terms are in use.
+// How many of the terms before the steps are in use.
 fn Weather.term_count(self) -> Int { 1 + 2 * [@wind, @temperature].count(it => it is not none) }
 
 pub fn no_allowance() -> Allowance {
-  Allowance {
-    usual: Weather {},
-    steps: [],
-    effects: List.filled(term_count, 0.0),
-    information: no_information(),
-    scatter: 0.0,
-  }
-}
-
-fn no_information() -> List<List<F64>> {
-  var information = List.filled(term_count, List.filled(term_count, 0.0))
-  for term in 0..term_count { information[term][term] = ridge }
-  information
+  Allowance { usual: Weather {}, steps: [], effects: [], information: [], scatter: 0.0 }
 }
 
 pub fn Allowance.is_for_wind(self) -> Bool { @usual.wind is not none }
@@ -132,22 +122,35 @@ pub fn learn(samples: [Sample], usual: Weather) -> Allowance {
   claim result.is_for_temperature() == (usual.temperature is not none)
 
   if usual.wind is none and usual.temperature is none { return no_allowance() }
+  if usual.temperature is none {
+    return fit_robustly<first_temperature_term>(samples, usual, []).0
+  }
 
   var steps = List<F64>()
   loop {
-    (allowance, months) = fit_robustly(samples, usual, steps)
-    if steps.size == most_steps or usual.temperature is none { return allowance }
+    (allowance, months) = fit_robustly<term_count>(samples, usual, steps)
+    if steps.size == most_steps { return allowance }
     steps.push(missing_step(months, allowance) else return allowance)
   }
 }
 
 // Also returns the rows, as they were last weighted and centred.
-fn fit_robustly(samples: [Sample], usual: Weather, steps: [F64]) -> (Allowance, List<List<Row>>) {
+fn fit_robustly<n>(
+  samples: [Sample],
+  usual: Weather,
+  steps: [F64],
+) -> (Allowance, List<List<Row<n>>>) {
   var months = samples.chunks_by(sample => spans.month_of(sample.time)).map(month => {
-    month.map(sample => Row {
-      terms: terms_of(spans.days_between(month[0].time, sample.time), sample.weather, usual, steps),
-      seconds: sample.seconds,
-      temperature: sample.weather.temperature,
+    month.map(sample => {
+      terms = terms_of(spans.days_between(month[0].time, sample.time), sample.weather, usual, steps)
+      var row = Row<n> {
+        terms: [0.0; n],
+        seconds: sample.seconds,
+        temperature: sample.weather.temperature,
+      }
+
+      for term in 0..n { row.terms[term] = terms[term] }
+      row
     })
   })
 
@@ -169,7 +172,7 @@ fn fit_robustly(samples: [Sample], usual: Weather, steps: [F64]) -> (Allowance, 
 }
 
 // The whole degree at which one more step would explain the most, if it's sure to be there.
-fn missing_step(months: [List<Row>], allowance: Allowance) -> F64? {
+fn missing_step(months: [List<Row<term_count>>], allowance: Allowance) -> F64? {
   degrees = months.flat_map(month => month.filter_map(row => row.temperature)).sorted()
   if degrees.size < 2 * least_beside_step { return none }
 
@@ -185,7 +188,7 @@ fn missing_step(months: [List<Row>], allowance: Allowance) -> F64? {
 }
 
 // How much this step would take off the fit's weighted sum of squared misses.
-fn step_gain(months: [List<Row>], allowance: Allowance, step: F64) -> F64 {
+fn step_gain(months: [List<Row<term_count>>], allowance: Allowance, step: F64) -> F64 {
   var missed = 0.0, spread = 0.0, overlap: Terms = [0.0; term_count]
   for month in months {
     var weight = 0.0, weight_below = 0.0
@@ -206,8 +209,15 @@ fn step_gain(months: [List<Row>], allowance: Allowance, step: F64) -> F64 {
 }
 
 // Weighted least squares, with a level of its own for each month.
-fn fit(edit months: [List<Row>], usual: Weather, steps: [F64], least_scatter: F64) -> Allowance {
-  var information = no_information(), right = List.filled(term_count, 0.0)
+fn fit<n>(
+  edit months: [List<Row<n>>],
+  usual: Weather,
+  steps: [F64],
+  least_scatter: F64,
+) -> Allowance {
+  var information = List.filled(n, List.filled(n, 0.0))
+  var right = List.filled(n, 0.0)
+  for term in 0..n { information[term][term] = ridge }
   for edit month in months {
     centre(edit month)
     for row in month {
@@ -229,21 +239,23 @@ fn fit(edit months: [List<Row>], usual: Weather, steps: [F64], least_scatter: F6
 }
 
 // Makes each row relative to the month's weighted mean.
-fn centre(edit month: [Row]) {
+fn centre<n>(edit month: [Row<n>]) {
   weight = month.sum(row => row.weight)
   seconds = month.sum(row => row.weight * row.seconds) / weight
   for edit row in month { row.seconds -= seconds }
-  for term in 0..term_count {
+  for term in 0..n {
     mean = month.sum(row => row.weight * row.terms[term]) / weight
     for edit row in month { row.terms[term] -= mean }
   }
 }
 
-fn miss(row: Row, effects: [F64]) -> F64 { (row.seconds - numbers.dot(row.terms, effects)).abs() }
+fn miss<n>(row: Row<n>, effects: [F64]) -> F64 {
+  (row.seconds - numbers.dot(row.terms, effects)).abs()
+}
 
 // Estimated from the median miss. Each thing that's fitted can remove one miss altogether, so that
 // many of the smallest are passed over.
-fn scatter_of(months: [List<Row>], effects: [F64], terms_used: Int) -> F64 {
+fn scatter_of<n>(months: [List<Row<n>>], effects: [F64], terms_used: Int) -> F64 {
   misses = months.flat_map(month => month.map(row => miss(row, effects))).sorted()
   fitted = min(months.size + terms_used, misses.size - 1)
   1.4826 * numbers.percentile(misses[fitted..], 50)
@@ -251,12 +263,12 @@ fn scatter_of(months: [List<Row>], effects: [F64], terms_used: Int) -> F64 {
 
 // How much longer the movement takes in this weather than in the usual one.
 pub fn Allowance.extra_seconds(self, weather: Weather) -> F64 {
-  numbers.dot(terms_of(0.0, weather, @usual, @steps), @effects)
+  numbers.dot(terms_of(0.0, weather, @usual, @steps)[..@effects.size], @effects)
 }
 
 // The standard error, in seconds, of allowing for the change from one spell of weather to another.
 pub fn Allowance.uncertainty(self, before: [Weather], after: [Weather]) -> F64 {
-  change = List.filled_by(term_count, term => @mean_term(after, term) - @mean_term(before, term))
+  change = List.filled_by(@effects.size, term => @mean_term(after, term) - @mean_term(before, term))
   @scatter * numbers.dot(change, numbers.solve(@information, change)).abs().sqrt()
 }
 
