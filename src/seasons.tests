@@ -350,3 +350,24 @@ test "if the temperature only follows the calendar, neither it nor wear is blame
       """)
   })
 }
+
+test "each bridge goes by its own readings, and a lack of temperatures ranks below one of winds"
+    with scenarios {
+  with_tool(() => {
+    var no_temperatures = autumn(), neither = autumn()
+    for edit lift in no_temperatures { lift.readings.temperature = none }
+    for edit lift in neither { lift.readings = Weather {} }
+    write_file("city.txt", "bridge mill\ndeck span\nbridge quay\ndeck span\n")
+    write_file("mill.csv", log(no_temperatures) + "{march},mill,,,,4\n")
+    write_file("quay.csv", log(neither).replace("mill", "quay"))
+
+    text = run_command("report city.txt mill.csv quay.csv").stdout
+    expect text.lines()[3..7].map(line => "{line[2..6]} {line.cut_last(',').1 else ""}") == [
+      "quay  but the wind isn't known",
+      "quay  but the wind isn't known",
+      "mill  but the temperature isn't known",
+      "mill  but the temperature isn't known",
+    ]
+    expect text.count("cold adds") == 1 and text.count("in the usual wind (") == 1
+  })
+}

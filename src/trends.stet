@@ -95,6 +95,9 @@ pub fn assess(travels: [Travel], threshold: F64, has_thermometer: Bool = false) 
     result.allowance.is_for_wind() and result.allowance.is_for_temperature() == has_thermometer
   }
 
+  // A bridge with no thermometer is judged without temperature.
+  claim has_thermometer or not (result.has_temperatures or result.verdict is :no_temperature)
+
   // Taking the readings as rough never makes a verdict more serious. It only changes a naming, or
   // what would be one if the temperature were known, and leaves that movement on a list.
   claim Int(result.rough_verdict) <= Int(result.verdict)
@@ -177,8 +180,8 @@ fn judge_periods(
     }
   }
 
-  claim if allowance.is_for_wind() {
-    every it in result { it.verdict is not :no_wind }
+  claim every it in result {
+    it.verdict is not :no_temperature and not (allowance.is_for_wind() and it.verdict is :no_wind)
   }
 
   var findings: List<Finding> = [judge(weeks, travels, allowance, threshold)]

@@ -286,3 +286,22 @@ test "a part is only named if it's also slower in like temperatures" {
 
   expect seasonal_verdict(travels) == :unclear
 }
+
+test "odd weather gives a verdict with real figures, and no sound part is named" (
+  picks: [u8; 12],
+  gap: u8,
+) {
+  travels = List.filled_by(40, at => {
+    pick = Int(picks[at * at % 12]) + at / 10
+    Travel {
+      time: at / 2 * (5 + Int(gap)) * day_ms,
+      seconds: if at == Int(picks[0]) { 200.0 } else { 60.0 },
+      wind: [0.0, 150.0, 4.0, none][pick % 4],
+      temperature: [-90.0, 120.0, -0.0, 0.0, none][pick % 5],
+    }
+  })
+
+  trend = assess(travels, 0.03, has_thermometer: true)
+  expect trend.verdict is not :slowing | :jumped
+  expect trend.compared.all(it => it.seconds.is_finite())
+}
