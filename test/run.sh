@@ -29,3 +29,12 @@ sed '/^$/,$d' rough | awk '$1 == "harbour" { print $2, $3 }' | diff expected -
 # A gauge that's stuck for five years is one fault, and a short enough limit doubts every closure.
 sed 's/,on,.*/,on,0/' years.csv | "$PROGRAM" check "$harbour" - | grep -q 'harbour: 1 fault$'
 "$PROGRAM" report "$harbour" years.csv --silent-after 1s | grep -q 'Left out: 43,824 closures'
+
+# With temperatures, a log that runs from summer to winter still has just those two named.
+python3 "$examples/make_log.py" 1826 24 cold > seasons.csv
+"$PROGRAM" report "$harbour" seasons.csv --from 2026-07-01 > report
+sed '/^==/,$d' report | awk '$1 == "harbour" { print $2, $3 }' | diff expected -
+
+# Without them, cold passes for wear.
+cut -d, -f1-5 seasons.csv | "$PROGRAM" report "$harbour" - > report
+[ "$(grep -c SLOWING report)" -gt 2 ]
