@@ -1,7 +1,8 @@
 # drawbridge
 
 Rebuilds drawbridge openings from controller logs, splits each road closure into machinery, operator
-and boat time, and names the movements that are gradually getting slower, allowing for wind.
+and boat time, and names the movements that are gradually getting slower, allowing for wind and
+temperature.
 
     stet build -o drawbridge
     python3 examples/make_log.py > half-year.csv
@@ -46,12 +47,15 @@ controller has to keep, and `#` begins a comment. examples/harbour.txt is a whol
 
 ## The logs
 Give one or more CSV files, or `-` for standard input. They may overlap and be in any order. Times
-are RFC 3339, with any offset. `wind` is in m/s, and may be empty or left out. It can also come in
-a file of its own, with the columns `time,bridge,wind`.
+are RFC 3339, with any offset. `wind` is in m/s, and `temperature` is in °C, from -90 to 120. Each
+may be empty or left out. They can also come in a file of their own, with the columns `time,bridge`
+and either or both of them. A travel takes the nearest reading within an hour.
 
-    time,bridge,part,event,wind
-    2026-03-02T07:30:00Z,harbour,lights,on,4.2
-    2026-03-02T07:30:10Z,harbour,north-barrier,lowering,
+    time,bridge,part,event,wind,temperature
+    2026-03-02T07:30:00Z,harbour,lights,on,4.2,-1.5
+    2026-03-02T07:30:10Z,harbour,north-barrier,lowering,,
+
+**Without temperature readings, cold can still pass for wear,** and warming can hide it.
 
 ## Reading the results
 - **A closure** lasts until the lights are off, the barriers are up and the decks are down.
@@ -63,23 +67,30 @@ a file of its own, with the columns `time,bridge,wind`.
   or a movement was out of order. A movement with no end after 5 minutes (`--lost-after`) counts as
   a missing line. Not every missing line shows: see "Lost lines that go unnoticed".
 - **So is a closure that falls silent,** when its bridge logs no event during it for more than 2
-  hours (`--silent-after TIME`, on any command). Wind readings and repeated arrivals don't break a
-  silence. Each silence is a fault, unless its closure is in doubt for another reason.
+  hours (`--silent-after TIME`, on any command). Weather readings and repeated arrivals don't break
+  a silence. Each silence is a fault, unless its closure is in doubt for another reason.
 - **A movement is slowing** if its full travels, corrected to the usual wind, have steadily grown by
   3% or more (`report --threshold`), and have also grown among travels in like winds. That takes
   travels in 8 different weeks and 3 months. A sudden or unsteady change, or one that wind could
   explain, is listed under "To watch".
-- **A wind gauge is stuck** if a bridge's successive readings have the very same speed at ten or
-  more different times, and the first and last are at least 7 days apart. That's judged on the whole
-  log, whatever days are chosen. The run's readings count as empty, and `check` lists it if it
-  touches the chosen days. It puts no closure in doubt. A long real calm looks the same, and is
+- **On a bridge with any temperature reading,** even a stuck one or one outside the chosen days, the
+  travels are corrected to the usual wind and temperature together, and have to grow in like
+  temperatures too. `cold adds` is how much longer a movement takes than usual, at the temperature
+  that a twentieth of its travels are below. If too many temperatures are missing, its row of monthly
+  times is marked `+`, and at worst it's "slower, but the temperature isn't known". If the
+  temperature only follows the calendar, it "can't be told apart from the weather".
+- **A wind gauge or a thermometer is stuck** if a source's successive readings have the very same
+  value at ten or more different times, and the first and last are at least 7 days apart. A bridge
+  has two sources: the files with a `part` column, and all the others. Each is judged by itself, on
+  the whole log, whatever days are chosen. The run's readings count as empty, and `check` lists it if
+  it touches the chosen days. It puts no closure in doubt. A long real calm looks the same, and is
   treated the same.
 - **Use `report --rough-wind`** if the wind readings can be 1.5 m/s or more from the wind at the
   bridge, as a distant station's can. A movement is then only called slowing, or suddenly slower, if
   it also grew by the threshold with twice the allowance for wind. Otherwise it "can't be told apart
-  from the wind". The printed figures still use the ordinary allowance. Without the option, each row
-  that it would take off "Slowing down" says `only if the wind readings are good`. It has a cost:
-  see "With rough wind readings".
+  from the wind", or from the weather. Temperature is still allowed for once, and the printed figures
+  still use the ordinary allowance. Without the option, each row that it would take off "Slowing
+  down" says `only if the wind readings are good`. It has a cost: see "With rough wind readings".
 
 NOTES.md has the finer rules.
 
@@ -96,8 +107,9 @@ crashes. That each part's events are in order of time is checked on every run.
 - **Interrupted movements aren't compared.** A travel is only called full if the part left one end
   and its very next event was to reach the other. Every such travel that starts in a closure, and
   takes no longer than `--lost-after`, is called full. Each movement's verdict is drawn from just
-  its full travels that aren't in doubt, with their logged lengths, and with no wind reading from
-  over an hour away. That a lock's travels on an open road are each compared once is only tested.
+  its full travels that aren't in doubt, with their logged lengths, and with no weather reading
+  from over an hour away. That a lock's travels on an open road are each compared once is only
+  tested.
 - **No time counts twice.** Machinery, operator and boat time add up to a closure's length exactly,
   and still do when they're rounded to seconds. Machinery time is the milliseconds in which any of
   the closure's movements or delays runs, or a lock that was already moving. Boat time is those of
@@ -113,18 +125,21 @@ crashes. That each part's events are in order of time is checked on every run.
 - **A closure with too long a silence is in doubt,** so it has no figures. A silence never splits a
   closure, since the first rule above holds for any `--silent-after`. That each silence is listed
   once, and no closure is doubted for one that it doesn't have, is only tested.
-- No part is called slowing unless an allowance was made for wind. That the allowance is right is
-  only tested.
-- **A stuck gauge's readings are set aside,** and no others are. That the report is given only
-  what's left, and that `check` lists the run, is only tested.
+- **No part is called slowing, or suddenly slower, unless an allowance was made for wind,** and for
+  temperature too if its bridge has any temperature reading, stuck or not. That the allowance is
+  right, so that cold doesn't pass for wear and warming doesn't hide it, is only tested.
+- **A stuck gauge's or thermometer's readings are set aside,** and no others are. Each source is
+  judged by itself, and a travel only gets a reading that's left. Sorting the files into sources,
+  handing each bridge's readings to the comparison, and that `check` lists the run, are only tested.
 - **`--rough-wind` never makes a verdict more serious,** so it names no movement that isn't named
-  without it. It only changes SLOWING or suddenly slower, and that movement stays on one of the two
-  lists. Which ones it changes, and that the report prints those verdicts, is only tested.
+  without it. It only changes SLOWING, suddenly slower or "slower, but the temperature isn't known",
+  and that movement stays on one of the two lists. Which ones it changes, and that the report prints
+  those verdicts, is only tested.
 
 **Only tested:** reading the files, choosing bridges and days, what held the road, the counts of
 lifts, the verdicts and the printed text. Every closure's times and full travels are compared with
 those of a simulated bridge that has a lock, waits and delays, under random orders. No real
-controller's log has been tried. Four million rows take 3 to 4 seconds and 600 MB.
+controller's log has been tried. Four million rows take 3 to 5 seconds and 600 MB.
 
 ### Lost lines that go unnoticed
 The tests drop each line in turn from 300 logs of that bridge, which is interlocked and keeps a
@@ -149,6 +164,7 @@ such lights out of the description and the logs.
 ### How often the verdicts are wrong
 The tests draw 500 records of 240 days for each case below. The usual wind goes from 3 to 11 m/s or
 back, readings are good to 0.5 m/s, the clock has whole seconds, and one travel in 100 jams.
+Temperature plays no part in them.
 
 A sound part is named as slowing in under 1% of each case's records. That's for one movement, and a
 bridge has about ten. A worn part is named at least this often, and in over 97% of records it's
@@ -164,6 +180,38 @@ either named or listed under "To watch":
 the sound deck whose wind effect is abrupt, in about two thirds of records. A sudden change can also
 pass for a gradual one: with two travels a week, a step of 10% is called slowing in about a quarter
 of records.
+
+### As the temperature changes
+Each figure is from 200 half-year records of a 60 s deck, and is rounded up. The usual temperature
+goes from 20 °C to 0 °C in autumn, and back in spring. Spells of a few days are about 3 °C warmer or
+colder, and cold brings wind. The deck runs about 6% slower at 0 °C than at 20 °C: in a straight
+line, on a curve that steepens with the cold, or all at once below 5 °C. A reading's error is random,
+with the standard deviation that's shown. The tests keep these figures from getting worse.
+
+"Sound named" is how often a sound deck is called slowing or suddenly slower. "Worn missed" is how
+often a deck that wears by 6% isn't called slowing, and in brackets, how often it isn't even listed.
+
+| Effect | Travels a week | Readings out by | Autumn: sound named | Autumn: worn missed | Spring: sound named | Spring: worn missed |
+|-|-:|-:|-:|-:|-:|-:|
+| Straight | 14 | 0.5 °C | 0% | 0% (0%) | 0% | 1% (1%) |
+| | 14 | 1 °C | 0% | 0% (0%) | 0% | 4% (4%) |
+| | 14 | 2 °C | 10% | 0% (0%) | 0% | 44% (44%) |
+| | 14 | 3 °C | 49% | 0% (0%) | 0% | 89% (89%) |
+| | 4 | 0.5 °C | 2% | 25% (3%) | 1% | 39% (10%) |
+| Curved | 14 | 0.5 °C | 0% | 7% (6%) | 1% | 1% (1%) |
+| | 14 | 1 °C | 0% | 3% (3%) | 0% | 1% (1%) |
+| | 14 | 2 °C | 7% | 0% (0%) | 0% | 21% (20%) |
+| | 14 | 3 °C | 34% | 0% (0%) | 0% | 73% (71%) |
+| | 4 | 0.5 °C | 1% | 36% (7%) | 1% | 38% (3%) |
+| Abrupt | 14 | 0.5 °C | 0% | 1% (1%) | 0% | 3% (2%) |
+| | 14 | 1 °C | 0% | 1% (1%) | 0% | 8% (7%) |
+| | 14 | 2 °C | 12% | 0% (0%) | 0% | 47% (47%) |
+| | 14 | 3 °C | 49% | 1% (0%) | 0% | 84% (84%) |
+| | 4 | 0.5 °C | 3% | 28% (1%) | 0% | 51% (12%) |
+
+So the readings need to be good to about 1 °C, and better where the weather varies less from day to
+day. Rougher ones make the effect look smaller than it is, and what's left passes for wear in autumn,
+and hides it in spring. `--rough-wind` doesn't allow for that.
 
 ### With rough wind readings
 Rough readings make wind's effect look smaller than it is, so a sound part seems to slow as the
