@@ -76,21 +76,22 @@ and either or both of them. A travel takes the nearest reading within an hour.
 - **On a bridge with any temperature reading,** even a stuck one or one outside the chosen days, the
   travels are corrected to the usual wind and temperature together, and have to grow in like
   temperatures too. `cold adds` is how much longer a movement takes than usual, at the temperature
-  that a twentieth of its travels are below. If too many temperatures are missing, its row of monthly
-  times is marked `+`, and at worst it's "slower, but the temperature isn't known". If the
+  that a twentieth of its travels are below. If too many temperatures are missing, its row of
+  monthly times is marked `+`, and at worst it's "slower, but the temperature isn't known". If the
   temperature only follows the calendar, it "can't be told apart from the weather".
 - **A wind gauge or a thermometer is stuck** if a source's successive readings have the very same
   value at ten or more different times, and the first and last are at least 7 days apart. A bridge
   has two sources: the files with a `part` column, and all the others. Each is judged by itself, on
-  the whole log, whatever days are chosen. The run's readings count as empty, and `check` lists it if
-  it touches the chosen days. It puts no closure in doubt. A long real calm looks the same, and is
-  treated the same.
+  the whole log, whatever days are chosen. The run's readings count as empty, and `check` lists it
+  if it touches the chosen days. It puts no closure in doubt. A long real calm looks the same, and
+  is treated the same.
 - **Use `report --rough-wind`** if the wind readings can be 1.5 m/s or more from the wind at the
   bridge, as a distant station's can. A movement is then only called slowing, or suddenly slower, if
   it also grew by the threshold with twice the allowance for wind. Otherwise it "can't be told apart
-  from the wind", or from the weather. Temperature is still allowed for once, and the printed figures
-  still use the ordinary allowance. Without the option, each row that it would take off "Slowing
-  down" says `only if the wind readings are good`. It has a cost: see "With rough wind readings".
+  from the wind", or from the weather. Temperature is still allowed for once, and the printed
+  figures still use the ordinary allowance. Without the option, each row that it would take off
+  "Slowing down" says `only if the wind readings are good`. It has a cost: see "With rough wind
+  readings".
 
 NOTES.md has the finer rules.
 
@@ -210,8 +211,8 @@ often a deck that wears by 6% isn't called slowing, and in brackets, how often i
 | | 4 | 0.5 °C | 3% | 28% (1%) | 0% | 51% (12%) |
 
 So the readings need to be good to about 1 °C, and better where the weather varies less from day to
-day. Rougher ones make the effect look smaller than it is, and what's left passes for wear in autumn,
-and hides it in spring. `--rough-wind` doesn't allow for that.
+day. Rougher ones make the effect look smaller than it is, and what's left passes for wear in
+autumn, and hides it in spring. `--rough-wind` doesn't allow for that.
 
 ### With rough wind readings
 Rough readings make wind's effect look smaller than it is, so a sound part seems to slow as the

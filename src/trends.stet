@@ -47,8 +47,7 @@ pub data Change { before: F64, before_time: Instant, after: F64, after_time: Ins
 
 // `compared` has the travels that the verdict rests on, as they would have been in the usual
 // weather. `rough_verdict` and `rough_change` are what's found if the wind readings are taken to be
-// rough.
-// `has_temperatures` says whether enough of the travels have one.
+// rough. `has_temperatures` says whether enough of the travels have one.
 pub data Trend {
   verdict: Verdict,
   change: Change?,
