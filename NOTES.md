@@ -1,15 +1,18 @@
 # Notes
 
 ## Open questions
-- **What of a movement that isn't slower, when the temperature only follows the calendar?** The
-  season could be hiding wear, so we list it too as "can't be told apart from the weather", as we do
-  when the wind only follows the calendar. The alternative is to call it "not slowing".
+- **With `--by-kind`, whose is the time in which different kinds run together?** It can only count
+  once (rule 3). We give it to the one that held the road, since speeding up the other would save
+  nothing. If both did, or neither, it goes to the first of decks, barriers, locks and delays. So a
+  lock that always moves while the barriers do can show `0:00`. The alternatives are to share such
+  time equally, or always to go by that order.
 
 ## Rules that must always hold
 1. A second lift before the road reopens belongs to the same closure.
 2. An interrupted movement never enters the comparison of full travel times.
 3. Movements that run together are never added twice to the time that the road was closed:
-   machinery, operator and boat time add up to exactly that time.
+   machinery, operator and boat time add up to exactly that time. The four columns of `--by-kind`
+   add up to exactly the machinery time.
 4. A part isn't named as slowing because the weather got windier, or because it jammed once. Rough
    readings need `--rough-wind` for that, and README.md gives its limits.
 5. A part that is clearly getting slower is named, even if calmer weather hides it. With
@@ -23,6 +26,7 @@
     were allowed for.
 11. Given good readings, a part isn't named because it got colder or warmer, and clear wear is named
     even if the season hides it.
+12. `--by-kind` changes no verdict, and no figure outside its four columns.
 
 ## Other rules
 - A row that can't be read, or names an unknown bridge, part or event, stops the run. So does a wind
@@ -54,6 +58,10 @@
 - The logs have no events for boats or operators. So a deck that's stuck halfway counts as boat
   time, and waiting for a boat with the decks down counts as operator time.
 - A described delay is machinery time only if the movement that waits for it does start.
+- A delay held the road if it ran out last of all that was running, or if it was the last thing that
+  a movement which held the road was waiting for.
+- Times are rounded as running totals from left to right, so that each row adds up. So the same time
+  can be shown a second longer in one row than in another.
 - Raising a deck after one began to lower is a second lift. A lift is partial if no deck got up.
 - A closure belongs to the day and month in which it began. `--from` and `--to` keep its faults,
   even those that showed on another day.
@@ -95,3 +103,5 @@ The owner has settled these:
 - A bridge has two sources of readings: the files with a `part` column, and all the others. Sticking
   is judged in each by itself, and what's left is pooled.
 - The rule above for a lock that starts to move while the road is open is right.
+- When the temperature only follows the calendar, even a movement that isn't slower is listed as
+  "can't be told apart from the weather", since the season could be hiding wear.
