@@ -81,10 +81,13 @@ pub fn lifts(bridge: Bridge, closure: Closure) -> List<Lift> {
   })
 }
 
-// For each step, whether it held the road: nothing else was still running when it, or the delay
-// after it, was over, or else one that held the road was waiting for it. A delay that ran out early
-// held nothing up, and nor did a lock that was still moving when the road reopened.
-pub fn critical_steps(closure: Closure) -> List<Bool> {
+// `steps` says of each step whether it held the road, and `delays` are the delays that did.
+pub data CriticalPath { steps: List<Bool>, delays: List<Span> }
+
+// A step held the road if nothing else was still running when it, or the delay after it, was over,
+// or else if one that held the road was waiting for it. A delay that ran out early held nothing up,
+// and nor did a lock that was still moving when the road reopened.
+pub fn critical_path(closure: Closure) -> CriticalPath {
   steps = closure.steps
   holding = steps.flat_map(step => {
     if step.movement.span.end > closure.span.end { return [] }
@@ -92,7 +95,7 @@ pub fn critical_steps(closure: Closure) -> List<Bool> {
   })
 
   midway = spans.merge(holding.filter_map(span => inside(span)))
-  var holds = List.filled(steps.size, false)
+  var holds = List.filled(steps.size, false), delays = List<Span>()
   for spell in spans.merge(holding) {
     first = steps.partition_point(step => step.movement.span.start < spell.start)
     end = steps.partition_point(step => step.movement.span.start <= spell.end)
@@ -101,15 +104,21 @@ pub fn critical_steps(closure: Closure) -> List<Bool> {
       if movement.span.end > closure.span.end { continue }
       if movement.outcome is not :switched and ends_last(movement.span, midway) { holds[at] = true }
       for release in steps[at].releases {
-        is_last_delay = release.delay.length_ms() > 0 and ends_last(release.delay, midway)
+        has_delay = release.delay.length_ms() > 0
+        if not (holds[at] or (has_delay and ends_last(release.delay, midway))) { continue }
+        if has_delay { delays.push(release.delay) }
         awaited = at - release.places_back
-        if (holds[at] or is_last_delay) and awaited >= first { holds[awaited] = true }
+        if awaited >= first { holds[awaited] = true }
       }
     }
   }
 
   // Lights take no time, so they only pass the blame on.
-  List.filled_by(steps.size, at => holds[at] and steps[at].movement.outcome is not :switched)
+  for at, step in steps {
+    if step.movement.outcome is :switched { holds[at] = false }
+  }
+
+  CriticalPath { steps: holds, delays }
 }
 
 // The instants that are after its start and before its end.

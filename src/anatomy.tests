@@ -95,7 +95,7 @@ test "the chain that finishes last holds the road, and not the slowest movement"
 
 fn holders(bridge: Bridge, closure: Closure) -> List<Text> {
   var names = List<Text>()
-  for at, is_critical in critical_steps(closure) {
+  for at, is_critical in critical_path(closure).steps {
     if is_critical { names.push(bridge.label(closure.steps[at].movement.action)) }
   }
 
@@ -119,4 +119,28 @@ test held_by {
   // Each movement starts in the second in which the last one ends.
   "0 gate lowering, 9 gate down, 9 leaf raising, 20 leaf up, 30 leaf lowering, 40 leaf down, 40 gate raising, 49 gate up"           =>
     "gate lower, leaf raise, leaf lower, gate raise"
+}
+
+// The start and end of each delay that held the road, in seconds.
+fn holding_delays(waits: Str, script: Str) -> List<(Int, Int)> {
+  closure = only_closure(samples.bridge(samples.parts + waits), script)
+  critical_path(closure).delays.map(span => (span.start / 1000, span.end / 1000))
+}
+
+test "a delay holds the road if it was the last thing that a movement waited for" {
+  waits = "gate lower after lights on + 10s, bolt unlock"
+  start = "0 lights on, 0 bolt unlocking"
+  rest = "12 gate lowering, 20 gate down, 20 gate raising, 20 bolt locking, 24 bolt locked, 30 gate up, 30 lights off"
+  expect holding_delays(waits, "{start}, 8 bolt unlocked, {rest}") == [(0, 10)]
+  expect holding_delays(waits, "{start}, 12 bolt unlocked, {rest}") == []
+}
+
+test "but not if that movement held nothing up" {
+  script = "0 lights on, 0 leaf raising, 10 gate lowering, 15 gate down, 15 gate raising, 20 gate up, 30 leaf up, 30 leaf lowering, 60 leaf down, 60 lights off"
+  expect holding_delays("gate lower after lights on + 10s", script) == []
+}
+
+test "a delay before the lights go off holds the road too" {
+  script = "0 lights on, 0 gate lowering, 5 gate down, 5 gate raising, 10 gate up, 13 lights off"
+  expect holding_delays("lights off after gate raise + 3s", script) == [(10, 13)]
 }

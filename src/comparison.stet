@@ -102,7 +102,7 @@ fn critical_movements(closures: [Closure]) -> List<Movement> {
   var critical = List<Movement>()
   for closure in closures {
     if closure.is_in_doubt() { continue }
-    for index, is_critical in anatomy.critical_steps(closure) {
+    for index, is_critical in anatomy.critical_path(closure).steps {
       if is_critical { critical.push(closure.steps[index].movement) }
     }
   }

@@ -43,7 +43,7 @@ fn closure_chart(bridge: Bridge, closure: Closure) -> Text {
   began = closure.began()
   var text = wording.line("{bridge.name}, {wording.date_time(began)} UTC: {summary(closure)}")
 
-  is_critical = anatomy.critical_steps(closure)
+  is_critical = anatomy.critical_path(closure).steps
   whole = Span { start: began, end: closure.span.end }
   var rows: List<List<Text>> = [["start", "movement", "took", "# held the road", ""]]
   for index, step in closure.steps {

@@ -52,7 +52,7 @@ fn holders(bridge: Bridge, script: Str) -> List<(Int, Text)> {
   history = samples.history(bridge, script)
   var held = List<(Int, Text)>()
   for closure in history.closures {
-    for at, is_critical in anatomy.critical_steps(closure) {
+    for at, is_critical in anatomy.critical_path(closure).steps {
       movement = closure.steps[at].movement
       if is_critical {
         held.push((movement.span.start, bridge.label(movement.action)))
@@ -84,7 +84,7 @@ test "with no waits, a movement held the road if it finished last, or its part's
   script = toy.script(toy.run(toy.random_orders(each(0..200), 60), false).log)
   history = samples.history(bridge, script)
   for closure in history.closures {
-    is_critical = anatomy.critical_steps(closure)
+    is_critical = anatomy.critical_path(closure).steps
     made = closure.steps.map(step => step.movement)
     in_time = made.filter(movement => movement.span.end <= closure.span.end)
     for at, movement in made {
