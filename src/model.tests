@@ -4,6 +4,7 @@ import ./bridges { Action, Bridge, Wait }
 import ./closures { Closure }
 import ./comparison
 import ./gauge { Readings }
+import ./kinds
 import ./samples
 import ./toy { Figures, Order }
 
@@ -45,6 +46,43 @@ test "closures, their times and their full travels are the toy's" (
 // Generated lists are mostly short, and seldom have two things happen in the same second.
 test "the same goes for long runs" {
   expect_agreement(toy.random_orders(each(0..200), 60), each(false, true))
+}
+
+// Which of the delays, barriers, locks and decks gets this millisecond, given those that really
+// ran.
+fn column_for(bridge: Bridge, closure: Closure, instant: Int, running: [Bool; 4]) -> Int? {
+  critical = anatomy.critical_path(closure)
+  var held = [critical.delays.any(span => span.start <= instant < span.end), false, false, false]
+  for at, step in closure.steps {
+    if critical.steps[at] and step.movement.span.start <= instant < step.movement.span.end {
+      match bridge.parts[step.movement.action.part].kind {
+        :barrier => held[1] = true
+        :lock => held[2] = true
+        :deck => held[3] = true
+        :lights => panic("lights take no time")
+      }
+    }
+  }
+
+  order = [3, 1, 2, 0].filter(column => running[column])
+  order.first_where(column => held[column]) else order.first()
+}
+
+test "each second of machinery time goes to one kind of work that the toy was doing" {
+  has_waits = each(false, true)
+  (ran, bridge) = (toy.run(toy.random_orders(each(0..200), 60), has_waits), toy.bridge(has_waits))
+  history = samples.history(bridge, toy.script(ran.log))
+  for index, figures in ran.closures() {
+    closure = history.closures[index]
+    var expected = [0; 4]
+    for second, running in ran.work_during(figures) {
+      column = column_for(bridge, closure, (figures.start + second) * 1000, running) else continue
+      expected[column] += 1000
+    }
+
+    expect kinds.shares(bridge, closure) == expected
+    expect expected.sum() == figures.machinery * 1000
+  }
 }
 
 // The movements that held the road, in an order that doesn't depend on the description's.

@@ -181,6 +181,16 @@ pub fn Toy.closures(self) -> List<Figures> {
   closures
 }
 
+// For each second of the closure, whether a delay, the gate, the bolt and a deck were running.
+pub fn Toy.work_during(self, closure: Figures) -> List<[Bool; 4]> {
+  @past[closure.start..closure.end()].map(second => [
+    second.delayed.any(began => closure.start <= began <= closure.end()),
+    second.motors[Int(Machine.gate)].speed != 0,
+    second.motors[Int(Machine.bolt)].speed != 0,
+    decks.any(deck => second.motors[Int(deck)].speed != 0),
+  ])
+}
+
 pub type Order = drive(Machine, Speed) | drive_all(Speed) | make_way | rest | send_all_home
 
 pub fn run(orders: [Order], has_waits: Bool) -> Toy {
