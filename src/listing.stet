@@ -2,28 +2,34 @@
 import ./anatomy
 import ./bridges { Bridge }
 import ./closures { Closure, Fault }
+import ./kinds
 import ./spans { Span }
 import ./wording
 
 const chart_width = 40
 
 // A line for each closure.
-pub fn closure_table(bridge: Bridge, closures: [Closure]) -> Text {
+pub fn closure_table(bridge: Bridge, closures: [Closure], by_kind: Bool = false) -> Text {
   title = wording.line("{bridge.name}: {closures.size.with_noun("closure", "closures")}")
   if closures.is_empty() { return title }
 
-  var rows: List<List<Text>> = [["began (UTC)", "closed", "machinery", "operator", "boat", "lifts"]]
+  headings = wording.time_headings(by_kind)
+  var rows: List<List<Text>> = [["began (UTC)"] + headings + ["lifts"]]
   for closure in closures {
     began = wording.date_time(closure.began())
     if closure.faults.first_where(fault => fault.casts_doubt) is some(fault) {
-      rows.push([began, "?", "?", "?", "?", "in doubt: {fault.text}"])
+      rows.push([began] + List.filled(headings.size, "?") + ["in doubt: {fault.text}"])
     } else {
-      times = wording.breakdown_cells(anatomy.break_down(closure))
+      var times = wording.breakdown_cells(anatomy.break_down(closure))
+      if by_kind {
+        times = wording.with_kinds(times, [kinds.shares(bridge, closure)])
+      }
+
       rows.push([began] + times + [lifts_text(bridge, closure)])
     }
   }
 
-  title + wording.indented_table(rows, "lrrrrl")
+  title + wording.indented_table(rows, "l{"r".repeat(headings.size)}l")
 }
 
 fn lifts_text(bridge: Bridge, closure: Closure) -> Text {

@@ -16,9 +16,9 @@ import ./spans { Instant, Span }
 // Rebuilds drawbridge openings from controller logs, and finds the movements that are slowing down.
 type Command =
   | report(Input, Judging)  // name the movements that are slowing down
-  | closures(Input)         // list each road closure, with what its time went on
-  | steps(Input)            // chart the movements of each closure
-  | check(Input)            // list missing log lines, stuck gauges, and movements that didn't wait
+  | closures(Input, Columns)  // list each road closure, with what its time went on
+  | steps(Input)  // chart the movements of each closure
+  | check(Input)  // list missing log lines, stuck gauges, and movements that didn't wait
 
 data Input {
   description: cli.File,        // the bridges' parts, and which movements wait for which
@@ -35,11 +35,16 @@ data Judging {
   rough_wind: Bool,          // only name what twice the allowance for wind can't explain
 }
 
+data Columns {
+  by_kind: Bool,  // split machinery time into delays, barriers, locks and decks
+}
+
 type Percent = F64 where it > 0.0, "must be more than zero"
 type LogFiles = List<cli.FileOrDash> where it.size > 0
 type Patience = Duration where it >= 1ms, "must be more than zero"
 
 Command is cli.Cli
+Columns is cli.Cli
 Judging is cli.Cli { threshold as "--threshold PERCENT" }
 
 Input is cli.Cli {
@@ -155,8 +160,9 @@ fn run(command: Command) -> Output {
     :report(input, judging) => {
       Output { text: report.text(load(input).map(it => study(it, judging))) }
     }
-    :closures(input) => {
-      sections = load(input).map(it => listing.closure_table(it.bridge, it.history.closures))
+    :closures(input, columns) => {
+      sections = load(input)
+        .map(it => listing.closure_table(it.bridge, it.history.closures, columns.by_kind))
       Output { text: sections.join("\n") }
     }
     :steps(input) => {

@@ -1,8 +1,10 @@
 // How times and tables are written.
+import arrays
 import printf
 import time
 import unicode
 import ./anatomy { Breakdown }
+import ./kinds { Shares, Work }
 import ./spans { Instant }
 
 // Such as "2026-03-02 07:30:00", in UTC.
@@ -36,6 +38,18 @@ pub fn rounded(amount: F64, places: Int) -> Text {
   if amount < 0.0 and size.to_float() != 0.0 { "-{size}" } else { size }
 }
 
+// The headings over `breakdown_cells`, or over `with_kinds` of them.
+pub fn time_headings(by_kind: Bool) -> List<Text> {
+  headings: List<Text> = ["closed", "machinery", "operator", "boat"]
+  if by_kind {
+    in_place_of_machinery(headings, Work.all.map(work => "{work.name}"))
+  } else {
+    headings
+  }
+}
+
+fn in_place_of_machinery(row: [Text], cells: [Text]) -> List<Text> { row[..1] + cells + row[2..] }
+
 // The closed, machinery, operator and boat times.
 pub fn breakdown_cells(times: Breakdown) -> List<Text> {
   whole_seconds(times).map(count => clock_time(count))
@@ -53,6 +67,24 @@ fn whole_seconds(times: Breakdown) -> [Int; 4] {
   with_operator = rounded_seconds(times.machinery_ms + times.operator_ms)
   closed = rounded_seconds(times.machinery_ms + times.operator_ms + times.boat_ms)
   [closed, machinery, with_operator - machinery, closed - with_operator]
+}
+
+// `row` is from `breakdown_cells`. Its machinery time gives way to the average of these shares.
+pub fn with_kinds(row: [Text], shares: [Shares]) -> List<Text> {
+  totals = arrays.map(Work.all, work => shares.sum(it => it[Int(work)]))
+  in_place_of_machinery(row, average_seconds(totals, shares.size).map(count => clock_time(count)))
+}
+
+// Here too it's the running total that's rounded, so that the four add up to the machinery time.
+fn average_seconds(totals: Shares, count: Int) -> [Int; 4] {
+  require count > 0, totals.all(ms => ms >= 0)
+
+  [delays, barriers, locks, decks] = totals
+  first = rounded_seconds(delays / count)
+  second = rounded_seconds((delays + barriers) / count)
+  third = rounded_seconds((delays + barriers + locks) / count)
+  fourth = rounded_seconds((delays + barriers + locks + decks) / count)
+  [first, second - first, third - second, fourth - third]
 }
 
 // `layout` has an l or an r for each column.
@@ -80,3 +112,11 @@ test rounded {
 
 expect breakdown_cells(Breakdown { machinery_ms: 1400, operator_ms: 1400, boat_ms: 1400 })
   == ["0:04", "0:01", "0:02", "0:01"]
+
+test average_seconds {
+  [1400, 1400, 1400, 1400], 1 => [1, 2, 1, 2]
+  [500, 0, 499, 0], 1         => [1, 0, 0, 0]
+
+  // Rounding each average down to a millisecond first would lose the second.
+  [749, 749, 1, 1], 3         => [0, 0, 0, 1]
+}

@@ -1,0 +1,150 @@
+// These tests run the real main with --by-kind.
+import server/scenarios { CommandResult, run_command, write_file }
+import ./main
+
+const quay = """
+  bridge quay
+  lights lamp
+  barrier gate
+  lock bolt
+  deck span
+
+  gate lower after lamp on + 10s
+  bolt unlock after gate lower
+  span raise after bolt unlock + 2s
+  bolt lock after span lower
+  gate raise after bolt lock
+  lamp off after gate raise
+  """
+
+const plain = """
+  07:30:00 lamp on, 07:30:10 gate lowering, 07:30:22 gate down, 07:30:25 bolt unlocking,
+  07:30:33 bolt unlocked, 07:30:40 span raising, 07:31:40 span up, 07:33:20 span lowering,
+  07:34:22 span down, 07:34:25 bolt locking, 07:34:34 bolt locked, 07:34:40 gate raising,
+  07:34:51 gate up, 07:34:51 lamp off
+  """
+
+const second_lift = """
+  09:00:00 lamp on, 09:00:15 gate lowering, 09:00:27 gate down, 09:00:27 bolt unlocking,
+  09:00:35 bolt unlocked, 09:00:37 span raising, 09:01:37 span up, 09:03:00 span lowering,
+  09:03:25 span raising, 09:03:51 span up, 09:05:30 span lowering, 09:06:30 span down,
+  09:06:34 bolt locking, 09:06:42 bolt locked, 09:06:44 gate raising, 09:06:55 gate up,
+  09:06:57 lamp off
+  """
+
+const partial_lift = """
+  11:00:00 lamp on, 11:00:10 gate lowering, 11:00:23 gate down, 11:00:25 bolt unlocking,
+  11:00:33 bolt unlocked, 11:00:35 span raising, 11:01:05 span stopped, 11:01:55 span lowering,
+  11:02:27 span down, 11:02:30 bolt locking, 11:02:39 bolt locked, 11:02:41 gate raising,
+  11:02:53 gate up, 11:02:53 lamp off
+  """
+
+const no_lift = """
+  13:00:00 lamp on, 13:00:10 gate lowering, 13:00:22 gate down, 13:00:50 gate raising,
+  13:01:01 gate up, 13:01:02 lamp off
+  """
+
+fn with_lost_lines() -> Text {
+  plain.replace("07:31:40 span up,", "").replace("07:33:20 span lowering,", "")
+}
+
+// Rows of a log, from events such as "07:30:00 lamp on, 07:30:10 gate lowering".
+fn rows(day: Str, events: Str, bridge: Str = "quay") -> Text {
+  events.split(',')
+    .map(entry => {
+      [time, part, event] = entry.words().list() else panic("not an event")
+      "2026-{day}T{time}Z,{bridge},{part},{event}\n"
+    })
+    .join("")
+}
+
+fn with_tool(description: Str, log: Str, scene: fn()) {
+  files = [("bridges.txt", description), ("log.csv", "time,bridge,part,event\n{log}")]
+  scenarios.run(main.main, autostart: false, files: files.map(x => (x.0, x.1.bytes)), scene)
+}
+
+fn run(command: Str) -> CommandResult { run_command("{command} bridges.txt log.csv") }
+
+fn printed(text: Str) -> CommandResult { CommandResult { stdout: "{text}\n" } }
+
+test "four columns replace the machinery's, but only with the option" with scenarios {
+  with_tool(quay, rows("03-02", plain), () => {
+    expect run("closures --by-kind") == printed("""
+      quay: 1 closure
+        began (UTC)          closed  delays  barriers  locks  decks  operator  boat  lifts
+        2026-03-02 07:30:00    4:51    0:12      0:23   0:17   2:02      0:17  1:40  full
+      """)
+    expect run("closures") == printed("""
+      quay: 1 closure
+        began (UTC)          closed  machinery  operator  boat  lifts
+        2026-03-02 07:30:00    4:51       2:54      0:17  1:40  full
+      """)
+  })
+}
+
+test "second lifts and interrupted movements count too" with scenarios {
+  with_tool(quay, rows("03-02", "{second_lift},{partial_lift},{no_lift}"), () => {
+    expect run("closures --by-kind") == printed("""
+      quay: 3 closures
+        began (UTC)          closed  delays  barriers  locks  decks  operator  boat  lifts
+        2026-03-02 09:00:00    6:57    0:12      0:23   0:16   2:51      0:13  3:02  full + full
+        2026-03-02 11:00:00    2:53    0:12      0:25   0:17   1:02      0:07  0:50  partial
+        2026-03-02 13:00:00    1:02    0:10      0:23   0:00   0:00      0:29  0:00  none
+      """)
+  })
+}
+
+test "a closure in doubt has a question mark in each column" with scenarios {
+  later = """
+    15:00:00 lamp on, 15:00:10 gate lowering, 15:00:22 gate down, 15:00:25 bolt unlocking,
+    15:00:33 bolt unlocked, 15:00:40 span raising, 15:01:40 span up, 15:03:20 span lowering,
+    15:04:22 span down, 15:04:25 bolt locking, 15:04:34 bolt locked, 15:04:40 gate raising,
+    15:04:51 gate up, 15:04:51 lamp off
+    """
+  with_tool(quay, rows("03-02", "{with_lost_lines()},{later}"), () => {
+    expect run("closures --by-kind") == printed("""
+      quay: 2 closures
+        began (UTC)          closed  delays  barriers  locks  decks  operator  boat  lifts
+        2026-03-02 07:30:00       ?       ?         ?      ?      ?         ?     ?  in doubt: span finished a movement whose start isn't logged
+        2026-03-02 15:00:00    4:51    0:12      0:23   0:17   2:02      0:17  1:40  full
+      """)
+  })
+}
+
+test "a lock only counts while the road is closed" with scenarios {
+  events = """
+    07:29:57 bolt unlocking, 07:30:00 lamp on, 07:30:05 bolt unlocked, 07:30:10 span raising,
+    07:31:10 span up, 07:32:10 span lowering, 07:33:10 span down, 07:33:14 bolt locking,
+    07:33:16 lamp off, 07:33:22 bolt locked
+    """
+  with_tool("bridge quay\nlights lamp\nlock bolt\ndeck span\n", rows("03-02", events), () => {
+    expect run("closures --by-kind") == printed("""
+      quay: 1 closure
+        began (UTC)          closed  delays  barriers  locks  decks  operator  boat  lifts
+        2026-03-02 07:30:00    3:16    0:00      0:00   0:07   2:00      0:09  1:00  full
+      """)
+  })
+}
+
+test "days can be chosen, and a bridge has all four columns whatever its parts" with scenarios {
+  lift = "08:00:00 span raising, 08:01:00 span up, 08:02:30 span lowering, 08:03:35 span down"
+  log = rows("03-02", plain) + rows("03-03", lift, "mill")
+  with_tool("{quay}\n\nbridge mill\ndeck span\n", log, () => {
+    expect run("closures --by-kind --from 2026-03-03") == printed("""
+      quay: 0 closures
+
+      mill: 1 closure
+        began (UTC)          closed  delays  barriers  locks  decks  operator  boat  lifts
+        2026-03-03 08:00:00    3:35    0:00      0:00   0:00   2:05      0:00  1:30  full
+      """)
+  })
+}
+
+test "steps and check refuse the option" with scenarios {
+  with_tool(quay, rows("03-02", plain), () => {
+    expect run("{each("steps", "check")} --by-kind") == CommandResult {
+      exit_code: 2,
+      stderr: "drawbridge: unknown option --by-kind (see --help)\n",
+    }
+  })
+}
