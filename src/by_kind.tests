@@ -1,6 +1,9 @@
 // These tests run the real main with --by-kind.
 import server/scenarios { CommandResult, run_command, write_file }
 import ./main
+import ./mill
+import ./samples
+import ./toy
 
 const quay = """
   bridge quay
@@ -146,5 +149,120 @@ test "steps and check refuse the option" with scenarios {
       exit_code: 2,
       stderr: "drawbridge: unknown option --by-kind (see --help)\n",
     }
+  })
+}
+
+test "the report averages each kind, without the closures in doubt" with scenarios {
+  partial = """
+    07:30:00 lamp on, 07:30:10 gate lowering, 07:30:23 gate down, 07:30:25 bolt unlocking,
+    07:30:33 bolt unlocked, 07:30:35 span raising, 07:31:05 span stopped, 07:31:55 span lowering,
+    07:32:27 span down, 07:32:30 bolt locking, 07:32:39 bolt locked, 07:32:41 gate raising,
+    07:32:53 gate up, 07:32:53 lamp off
+    """
+  slower = """
+    07:30:00 lamp on, 07:30:10 gate lowering, 07:30:22 gate down, 07:30:25 bolt unlocking,
+    07:30:33 bolt unlocked, 07:30:40 span raising, 07:31:42 span up, 07:33:25 span lowering,
+    07:34:28 span down, 07:34:31 bolt locking, 07:34:43 bolt locked, 07:34:47 gate raising,
+    07:34:59 gate up, 07:34:59 lamp off
+    """
+  log = rows("03-02", plain)
+    + rows("03-09", partial)
+    + rows("04-01", slower)
+    + rows("04-02", with_lost_lines())
+  with_tool(quay, log, () => {
+    expect run("report --by-kind") == printed("""
+      Too few travels to tell what's slowing down: that takes 8 weeks, in 3 months.
+
+      == quay ==
+      3 closures from 2026-03-02 to 2026-04-01: 0 with a second lift, 1 with a partial lift.
+      The longest took 4:59, from 2026-04-01 07:30:00 UTC.
+      Left out: 1 closure in doubt.
+      The check command lists 1 fault in the log.
+
+      The average closure
+        month    closures  closed  delays  barriers  locks  decks  operator  boat
+        2026-03         2    3:52    0:12      0:24   0:17   1:32      0:12  1:15
+        2026-04         1    4:59    0:12      0:24   0:20   2:05      0:15  1:43
+        all             3    4:14    0:12      0:24   0:18   1:43      0:13  1:24
+
+      Movements
+                     full  interrupted  held the road  strong wind adds  verdict
+        gate lower      3            0           100%                 -  too few travels to tell
+        gate raise      3            0           100%                 -  too few travels to tell
+        bolt unlock     3            0           100%                 -  too few travels to tell
+        bolt lock       3            0           100%                 -  too few travels to tell
+        span raise      2            1           100%                 -  too few travels to tell
+        span lower      2            1           100%                 -  too few travels to tell
+
+      Seconds of full travel, in the usual wind (* without allowing for wind)
+                       2026-03  2026-04
+        gate lower *      12.5     12.0
+        gate raise *      11.5     12.0
+        bolt unlock *      8.0      8.0
+        bolt lock *        9.0     12.0
+        span raise *      60.0     62.0
+        span lower *      62.0     63.0
+      """)
+  })
+}
+
+fn seconds_in(cell: Str) -> Int {
+  (minutes, some(seconds)) = cell.cut(':') else panic("not a time")
+  (minutes.to_int() else panic("not minutes")) * 60 + (seconds.to_int() else panic("not seconds"))
+}
+
+// The words of each line, with the four columns of every table added up into one.
+fn added_up(text: Str) -> List<List<Text>> {
+  var is_in_table = false
+  text.lines().map(line => {
+    words = line.words().map(word => "{word}")
+    if words.is_empty() { is_in_table = false }
+    if words.has("delays") {
+      is_in_table = true
+      return words[..3] + ["machinery"] + words[7..]
+    }
+
+    if not is_in_table { return words }
+    if words[3] == "?" { return words[..4] + words[7..] }
+    total = words[3..7].sum(cell => seconds_in(cell))
+    words[..3] + ["{total / 60}:{(total % 60).zero_pad(2)}"] + words[7..]
+  })
+}
+
+fn expect_only_machinery_is_split(command: Str) {
+  (split, whole) = (run("{command} --by-kind"), run(command))
+  expect split.exit_code == 0 and split.stdout.contains("delays")
+  expect added_up(split.stdout) == added_up(whole.stdout)
+}
+
+test "with any other option, no verdict changes and no other figure" with scenarios {
+  with_tool(mill.description, "", () => {
+    write_file("log.csv", mill.log(mill.rough_readings))
+    expect_only_machinery_is_split(
+      each(
+        "report",
+        "report --rough-wind",
+        "report --threshold 8 --bridge mill",
+        "report --from 2026-09-14 --to 2026-11-30",
+        "{each("report", "closures")} --lost-after 70s --silent-after 3m",
+      )
+    )
+  })
+}
+
+test "the four add up to the machinery time, though they overlap and aren't whole seconds"
+    with scenarios {
+  // `second` is how long one of the toy's seconds lasts.
+  (seed, second) = (each(0..5), each(1337ms, 2500ms))
+  var log = ""
+  for run_number in 0..4 {
+    start = Moment.from_seconds(1_767_225_600) + 24h * 20 * run_number
+    for line in toy.run(toy.random_orders(seed * 4 + run_number, 60), true).log {
+      log.add("{start + second * line.time},b,{line.machine.name},{line.word}\n")
+    }
+  }
+
+  with_tool(samples.parts + toy.waits, log, () => {
+    expect_only_machinery_is_split(each("report", "closures"))
   })
 }

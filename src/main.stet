@@ -15,7 +15,7 @@ import ./spans { Instant, Span }
 
 // Rebuilds drawbridge openings from controller logs, and finds the movements that are slowing down.
 type Command =
-  | report(Input, Judging)  // name the movements that are slowing down
+  | report(Input, Judging, Columns)  // name the movements that are slowing down
   | closures(Input, Columns)  // list each road closure, with what its time went on
   | steps(Input)  // chart the movements of each closure
   | check(Input)  // list missing log lines, stuck gauges, and movements that didn't wait
@@ -157,8 +157,8 @@ fn study(subject: Subject, judging: Judging) -> Study {
 
 fn run(command: Command) -> Output {
   match command {
-    :report(input, judging) => {
-      Output { text: report.text(load(input).map(it => study(it, judging))) }
+    :report(input, judging, columns) => {
+      Output { text: report.text(load(input).map(it => study(it, judging)), columns.by_kind) }
     }
     :closures(input, columns) => {
       sections = load(input)

@@ -4,6 +4,7 @@ import ./anatomy { Breakdown }
 import ./bridges { Bridge }
 import ./closures { Closure, History }
 import ./comparison { Comparison }
+import ./kinds
 import ./numbers
 import ./spans
 import ./trends { Change, Verdict }
@@ -26,8 +27,8 @@ pub data Study {
   has_thermometer: Bool,
 }
 
-pub fn text(studies: [Study]) -> Text {
-  ([findings(studies)] + studies.map(study => bridge_section(study))).join("\n")
+pub fn text(studies: [Study], by_kind: Bool = false) -> Text {
+  ([findings(studies)] + studies.map(study => bridge_section(study, by_kind))).join("\n")
 }
 
 fn findings(studies: [Study]) -> Text {
@@ -79,12 +80,12 @@ fn growth_text(change: Change) -> Text {
   "{wording.signed(100.0 * change.growth() / change.before)}%"
 }
 
-fn bridge_section(study: Study) -> Text {
+fn bridge_section(study: Study, by_kind: Bool) -> Text {
   sound = study.history.closures.filter(closure => not closure.is_in_doubt())
   var text = wording.line("== {study.bridge.name} ==") + overview(study, sound)
   if sound.is_empty() { return text }
 
-  text.add("\nThe average closure\n" + closure_months(sound))
+  text.add("\nThe average closure\n" + closure_months(study.bridge, sound, by_kind))
   if study.comparisons.is_empty() { return text }
 
   text.add("\nMovements\n" + movement_table(study))
@@ -132,19 +133,20 @@ fn overview(study: Study, sound: [Closure]) -> Text {
   text
 }
 
-fn closure_months(closures: [Closure]) -> Text {
+fn closure_months(bridge: Bridge, closures: [Closure], by_kind: Bool) -> Text {
   proved require every closure in closures { not closure.is_in_doubt() }
 
-  var rows: List<List<Text>> = [["month", "closures", "closed", "machinery", "operator", "boat"]]
+  headings = wording.time_headings(by_kind)
+  var rows: List<List<Text>> = [["month", "closures"] + headings]
   for month in closures.chunks_by(closure => spans.month_of(closure.began())) {
-    rows.push(average_row("{spans.month_of(month[0].began())}", month))
+    rows.push(average_row("{spans.month_of(month[0].began())}", bridge, month, by_kind))
   }
 
-  rows.push(average_row("all", closures))
-  wording.indented_table(rows, "lrrrrr")
+  rows.push(average_row("all", bridge, closures, by_kind))
+  wording.indented_table(rows, "lr" + "r".repeat(headings.size))
 }
 
-fn average_row(take title: Text, closures: [Closure]) -> List<Text> {
+fn average_row(take title: Text, bridge: Bridge, closures: [Closure], by_kind: Bool) -> List<Text> {
   proved require every closure in closures { not closure.is_in_doubt() }
 
   times = closures.map(closure => anatomy.break_down(closure))
@@ -154,7 +156,12 @@ fn average_row(take title: Text, closures: [Closure]) -> List<Text> {
     boat_ms: times.sum(it => it.boat_ms) / times.size,
   }
 
-  [title, closures.size.with_commas()] + wording.breakdown_cells(average)
+  var cells = wording.breakdown_cells(average)
+  if by_kind {
+    cells = wording.with_kinds(cells, closures.map(it => kinds.shares(bridge, it)))
+  }
+
+  [title, closures.size.with_commas()] + cells
 }
 
 fn movement_table(study: Study) -> Text {

@@ -33,7 +33,7 @@ const interlocks: List<Interlock> = [
 ]
 
 // The same, as the program is told them.
-const waits = """
+pub const waits = """
   gate lower after lights on + 2s
   bolt unlock after gate lower
   leaf raise after bolt unlock + 1s
