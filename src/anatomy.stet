@@ -7,7 +7,7 @@ import ./spans { Instant, Span, covers }
 pub data Breakdown { machinery_ms: Int, operator_ms: Int, boat_ms: Int }
 
 // Whether a movement, or a delay that the closure had to keep, runs in this millisecond.
-spec fn is_working(closure: Closure, instant: Int) -> Bool {
+pub spec fn is_working(closure: Closure, instant: Int) -> Bool {
   covers(closure.delays, instant)
     or covers(closure.under_way, instant)
     or any step in closure.steps { step.movement.span.start <= instant < step.movement.span.end }

@@ -34,24 +34,66 @@ fn rank(work: Work, held_road: Bool) -> Int {
   work.precedence + if held_road { 0 } else { 4 }
 }
 
+spec fn is_moving(bridge: Bridge, closure: Closure, kind: Kind, instant: Int) -> Bool {
+  any step in closure.steps {
+    step.movement.span.start <= instant < step.movement.span.end
+      and bridge.parts.get(step.movement.action.part)?.kind == kind
+  }
+}
+
 // Whether work of this kind goes on in this millisecond.
 spec fn is_running(bridge: Bridge, closure: Closure, work: Work, instant: Int) -> Bool {
-  (work is :delays and covers(closure.delays, instant))
-    or (work is :locks and covers(closure.under_way, instant))
-    or any step in closure.steps {
-      step.movement.span.start <= instant < step.movement.span.end
-        and bridge.parts.get(step.movement.action.part) is some(part)
-        and work_of(part.kind) == work
-    }
+  match work {
+    :delays => covers(closure.delays, instant) or is_moving(bridge, closure, :lights, instant)
+    :barriers => is_moving(bridge, closure, :barrier, instant)
+    :locks => covers(closure.under_way, instant) or is_moving(bridge, closure, :lock, instant)
+    :decks => is_moving(bridge, closure, :deck, instant)
+  }
+}
+
+spec fn has_work(stints: [Stint], work: Work, instant: Int) -> Bool {
+  any stint in stints {
+    stint.work == work and stint.span.start <= instant < stint.span.end
+  }
+}
+
+// Whether a stint whose rank is below `limit` runs in this millisecond.
+spec fn is_taken(stints: [Stint], limit: Int, instant: Int) -> Bool {
+  any stint in stints {
+    rank(stint.work, stint.held_road) < limit and stint.span.start <= instant < stint.span.end
+  }
 }
 
 pub fn shares(bridge: Bridge, closure: Closure) -> Shares {
   proved require not closure.is_in_doubt()
 
+  // All the machinery time is counted, and none of it twice.
+  claim result[0] + result[1] + result[2] + result[3] == anatomy.break_down(closure).machinery_ms
+
+  // No kind is blamed for time in which it wasn't running, and each gets all that it had to itself.
+  spec instants = range_list(closure.span.start, closure.span.end)
+  claim every work: Work {
+    result[Int(work)] <= instants.count(at => is_running(bridge, closure, work, at))
+  }
+
+  claim every work: Work {
+    result[Int(work)] >= instants.count(at => every other: Work {
+      is_running(bridge, closure, other, at) == (other == work)
+    })
+  }
+
   share_out(stints_of(bridge, closure), closure.span)
 }
 
 fn stints_of(bridge: Bridge, closure: Closure) -> List<Stint> {
+  claim every instant: Int {
+    is_taken(result, rank_count, instant) == anatomy.is_working(closure, instant)
+  }
+
+  claim every work: Work, instant: Int {
+    has_work(result, work, instant) == is_running(bridge, closure, work, instant)
+  }
+
   critical = anatomy.critical_path(closure)
   critical_delays = Set.of(critical.delays)
   moves = List.filled_by(closure.steps.size, at => {
@@ -69,16 +111,38 @@ fn stints_of(bridge: Bridge, closure: Closure) -> List<Stint> {
     + closure.under_way.map(span => Stint { span, work: :locks, held_road: false })
 }
 
-// Each rank gets the time that it adds to the ranks before it.
+// Whether the lowest rank that runs in this millisecond is one of this work's.
+spec fn goes_to(stints: [Stint], work: Work, instant: Int) -> Bool {
+  (held, spare) = (rank(work, true), rank(work, false))
+  (is_taken(stints, held + 1, instant) and not is_taken(stints, held, instant))
+    or (is_taken(stints, spare + 1, instant) and not is_taken(stints, spare, instant))
+}
+
+// Each of the work's two ranks gets the time that it adds to the ranks before it.
+fn share_of(stints: [Stint], work: Work, closed: Span) -> Int {
+  claim result == range_list(closed.start, closed.end).count(at => goes_to(stints, work, at))
+
+  (held, spare) = (rank(work, true), rank(work, false))
+  time_before(stints, held + 1, closed)
+    - time_before(stints, held, closed)
+    + time_before(stints, spare + 1, closed)
+    - time_before(stints, spare, closed)
+}
+
 fn share_out(stints: [Stint], closed: Span) -> Shares {
-  before = List.filled_by(rank_count + 1, limit => time_before(stints, limit, closed))
-  arrays.map(Work.all, work => {
-    (held, spare) = (rank(work, true), rank(work, false))
-    before[held + 1] - before[held] + before[spare + 1] - before[spare]
-  })
+  spec instants = range_list(closed.start, closed.end)
+  claim result[0] + result[1] + result[2] + result[3]
+    == instants.count(at => is_taken(stints, rank_count, at))
+  claim every work: Work {
+    result[Int(work)] == instants.count(at => goes_to(stints, work, at))
+  }
+
+  arrays.map(Work.all, work => share_of(stints, work, closed))
 }
 
 fn time_before(stints: [Stint], limit: Int, closed: Span) -> Int {
+  claim result == range_list(closed.start, closed.end).count(at => is_taken(stints, limit, at))
+
   ahead = stints.filter(stint => rank(stint.work, stint.held_road) < limit)
   spans.covered_ms(ahead.map(stint => stint.span), closed)
 }

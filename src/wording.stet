@@ -78,13 +78,26 @@ pub fn with_kinds(row: [Text], shares: [Shares]) -> List<Text> {
 // Here too it's the running total that's rounded, so that the four add up to the machinery time.
 fn average_seconds(totals: Shares, count: Int) -> [Int; 4] {
   require count > 0, totals.all(ms => ms >= 0)
+  claim result.sum() == rounded_seconds(totals.sum() / count)
+  claim every at in 0..4 {
+    (result[at] * 1000 * count - totals[at]).abs() < 1000 * count
+  }
+
+  claim every at in 0..4 { result[at] >= 0 }
 
   [delays, barriers, locks, decks] = totals
-  first = rounded_seconds(delays / count)
-  second = rounded_seconds((delays + barriers) / count)
-  third = rounded_seconds((delays + barriers + locks) / count)
-  fourth = rounded_seconds((delays + barriers + locks + decks) / count)
+  first = rounded_mean(delays, count)
+  second = rounded_mean(delays + barriers, count)
+  third = rounded_mean(delays + barriers + locks, count)
+  fourth = rounded_mean(delays + barriers + locks + decks, count)
   [first, second - first, third - second, fourth - third]
+}
+
+fn rounded_mean(total_ms: Int, count: Int) -> Int {
+  require total_ms >= 0, count > 0
+  claim -500 * count <= total_ms - result * 1000 * count < 500 * count
+
+  rounded_seconds(total_ms / count)
 }
 
 // `layout` has an l or an r for each column.
