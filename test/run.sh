@@ -38,3 +38,14 @@ sed '/^==/,$d' report | awk '$1 == "harbour" { print $2, $3 }' | diff expected -
 # Without them, cold passes for wear.
 cut -d, -f1-5 seasons.csv | "$PROGRAM" report "$harbour" - > report
 [ "$(grep -c SLOWING report)" -gt 2 ]
+
+# --by-kind changes nothing in the report but the average closure.
+"$PROGRAM" report "$harbour" years.csv | sed '/^The average/,/^$/d' > expected
+"$PROGRAM" report "$harbour" years.csv --by-kind > report
+grep -Eq '^  all +43,824 +[0-9:]+ +0:10 ' report
+sed '/^The average/,/^$/d' report | diff expected -
+
+# It doesn't take long even if the lights stay on for all five years, which makes one closure.
+{ head -n 2 years.csv; sed 1d years.csv | grep -v lights; tail -n 1 years.csv; } |
+  "$PROGRAM" closures "$harbour" - --by-kind > closures
+grep -Eq '^  2026-01-01 [0-9:]+ +[0-9:]+ +0:10 ' closures
