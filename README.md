@@ -23,6 +23,13 @@ Three more commands take the same files:
 Narrow any of them with `--bridge NAME`, `--from DATE` and `--to DATE`. Times and dates are shown in
 UTC. The exit code is 1 if `check` finds a fault, 2 for bad input, and 3 if output was lost.
 
+Add `--by-kind` to `closures` or `report` to see what the machinery time goes on. In the table of
+closures, and in "The average closure", four columns then replace `machinery`:
+
+    harbour: 3 closures
+      began (UTC)          closed  delays  barriers  locks  decks  operator  boat  lifts
+      2026-03-02 07:30:00    4:46    0:10      0:25   0:16   2:08      0:13  1:34  full
+
 ## The description
 For each bridge, list its parts by kind, and then what waits for what. `+ 10s` is a delay that the
 controller has to keep, and `#` begins a comment. examples/harbour.txt is a whole one.
@@ -63,6 +70,13 @@ and either or both of them. A travel takes the nearest reading within an hour.
   time in which a deck is off its seat, even one leaf of two. **Operator time** is the rest.
 - **A movement held the road** if it finished last of those running, or if one that held the road
   was waiting for it. Those that tie all count. One that outlasts the closure doesn't.
+- **With `--by-kind`,** `delays` is the time that went on the description's delays. `barriers`,
+  `locks` and `decks` are the time that went on moving those parts either way, with interrupted
+  movements and second lifts. A lock only counts while the road is closed. The four add up to the
+  machinery time, so **time in which different kinds run together counts once, for the one that held
+  the road.** If both did, or neither, it goes to the first of decks, barriers, locks and delays. A
+  lock that moves while a slower barrier does can therefore show `0:00`. And a faster part may save
+  less than its column, since whatever ran beside it may then hold the road.
 - **A closure is in doubt,** and left out of the figures, if the log shows that a line is missing,
   or a movement was out of order. A movement with no end after 5 minutes (`--lost-after`) counts as
   a missing line. Not every missing line shows: see "Lost lines that go unnoticed".
@@ -118,6 +132,11 @@ crashes. That each part's events are in order of time is checked on every run.
   says so. It always counts from such a line to its next, provided that neither contradicts the line
   before it. Finding the delays, that lock, and the movements that aren't full travels, is only
   tested.
+- **Nor does it with `--by-kind`.** A closure's four times add up to its machinery time exactly. Each
+  kind gets all the time in which it ran alone, and no more than the time in which it ran. Rounded
+  to seconds, each time or average is within a second of its exact value, and the four add up to
+  their rounded total. Which kind gets the time that's shared is only tested. So is that the tables
+  print these times, and that the option changes nothing else.
 - **A contradiction is reported.** If a part's line can't follow its line before (`fits`, in
   src/log_rules.stet), there's a fault at one of the two, and every closure that the fault touches
   is in doubt. Such a closure's time is never split, and its lifts aren't counted. That a sound log

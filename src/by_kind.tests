@@ -143,6 +143,13 @@ test "days can be chosen, and a bridge has all four columns whatever its parts" 
   })
 }
 
+test "the help explains the option" with scenarios {
+  with_tool(quay, "", () => {
+    expect run_command("{each("closures", "report")} --help").stdout
+      .contains("--by-kind            split machinery into delays, barriers, locks and decks")
+  })
+}
+
 test "steps and check refuse the option" with scenarios {
   with_tool(quay, rows("03-02", plain), () => {
     expect run("{each("steps", "check")} --by-kind") == CommandResult {

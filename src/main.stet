@@ -36,7 +36,7 @@ data Judging {
 }
 
 data Columns {
-  by_kind: Bool,  // split machinery time into delays, barriers, locks and decks
+  by_kind: Bool,  // split machinery into delays, barriers, locks and decks; overlaps count once
 }
 
 type Percent = F64 where it > 0.0, "must be more than zero"
