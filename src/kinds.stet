@@ -1,5 +1,4 @@
 // Divides a closure's machinery time between the delays and each kind of part.
-import arrays
 import ./anatomy
 import ./bridges { Bridge, Kind }
 import ./closures { Closure }
@@ -137,7 +136,12 @@ fn share_out(stints: [Stint], closed: Span) -> Shares {
     result[Int(work)] == instants.count(at => goes_to(stints, work, at))
   }
 
-  arrays.map(Work.all, work => share_of(stints, work, closed))
+  [
+    share_of(stints, :delays, closed),
+    share_of(stints, :barriers, closed),
+    share_of(stints, :locks, closed),
+    share_of(stints, :decks, closed),
+  ]
 }
 
 fn time_before(stints: [Stint], limit: Int, closed: Span) -> Int {

@@ -1,11 +1,10 @@
-import arrays
 import ./samples
 
 // The seconds that went on delays, barriers, locks and decks, in each closure.
-fn seconds(waits: Str, script: Str) -> List<Shares> {
+fn seconds(waits: Str, script: Str) -> List<List<Int>> {
   bridge = samples.bridge(samples.parts + waits)
   samples.history(bridge, script).closures
-    .map(closure => { arrays.map(shares(bridge, closure), ms => ms / 1000) })
+    .map(closure => { shares(bridge, closure).map(ms => ms / 1000) })
 }
 
 test "work that's done by itself all counts" {

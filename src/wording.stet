@@ -1,5 +1,4 @@
 // How times and tables are written.
-import arrays
 import printf
 import time
 import unicode
@@ -71,7 +70,8 @@ fn whole_seconds(times: Breakdown) -> [Int; 4] {
 
 // `row` is from `breakdown_cells`. Its machinery time gives way to the average of these shares.
 pub fn with_kinds(row: [Text], shares: [Shares]) -> List<Text> {
-  totals = arrays.map(Work.all, work => shares.sum(it => it[Int(work)]))
+  var totals: Shares = [0; 4]
+  for at, edit total in totals { total = shares.sum(it => it[at]) }
   in_place_of_machinery(row, average_seconds(totals, shares.size).map(count => clock_time(count)))
 }
 
