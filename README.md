@@ -114,47 +114,51 @@ The proofs begin once the files are read, and hold for any log. They say nothing
 crashes. That each part's events are in order of time is checked on every run.
 
 **Proved**
-- **A second lift belongs to the same closure.** From a line that leaves lights on, a barrier not up
-  or a deck not down, a closure lasts at least until that part's next line, provided that neither
-  contradicts the line before it. Closures have time between them, and a movement belongs only to
-  the one in which it starts. Unless a closure is in doubt, the log has something blocking the road
-  all through it.
+- **A second lift belongs to the same closure.** Once a line leaves lights on, a barrier not up or a
+  deck not down, the closure lasts at least until that part's next line. Closures have time between
+  them, and a movement belongs only to the one in which it starts. Unless a closure is in doubt, the
+  log has something blocking the road all through it.
 - **Interrupted movements aren't compared.** A travel is only called full if the part left one end
-  and its very next event was to reach the other. Every such travel that starts in a closure, and
-  takes no longer than `--lost-after`, is called full. Each movement's verdict is drawn from just
-  its full travels that aren't in doubt, with their logged lengths, and with no weather reading
-  from over an hour away. That a lock's travels on an open road are each compared once is only
+  and its very next event was to reach the other. Every such travel that starts in a closure is
+  called full. Each movement's verdict is drawn from just its full travels that aren't in doubt,
+  with their logged lengths. That a lock's travels on an open road are each compared once is only
   tested.
 - **No time counts twice.** Machinery, operator and boat time add up to a closure's length exactly,
-  and still do when they're rounded to seconds. Machinery time is the milliseconds in which any of
-  the closure's movements or delays runs, or a lock that was already moving. Boat time is those of
-  the rest in which any deck is off its seat. A deck only counts as off its seat if its last line
-  says so. It always counts from such a line to its next, provided that neither contradicts the line
-  before it. Finding the delays, that lock, and the movements that aren't full travels, is only
-  tested.
-- **Nor does it with `--by-kind`.** A closure's four times add up to its machinery time exactly. Each
-  kind gets all the time in which it ran alone, and no more than the time in which it ran. Rounded
-  to seconds, each time or average is within a second of its exact value, and the four add up to
-  their rounded total. Which kind gets the time that's shared is only tested. So is that the tables
-  print these times, and that the option changes nothing else.
-- **A contradiction is reported.** If a part's line can't follow its line before (`fits`, in
-  src/log_rules.stet), there's a fault at one of the two, and every closure that the fault touches
-  is in doubt. Such a closure's time is never split, and its lifts aren't counted. That a sound log
-  has no faults is only tested, and so is catching a broken wait, a reversal that took too long, or
-  a closure that the log's end cuts off.
-- **A closure with too long a silence is in doubt,** so it has no figures. A silence never splits a
-  closure, since the first rule above holds for any `--silent-after`. That each silence is listed
-  once, and no closure is doubted for one that it doesn't have, is only tested.
-- **No part is called slowing, or suddenly slower, unless an allowance was made for wind,** and for
-  temperature too if its bridge has any temperature reading, stuck or not. That the allowance is
-  right, so that cold doesn't pass for wear and warming doesn't hide it, is only tested.
+  and still add up when they're rounded to seconds. Machinery time is when any of the closure's
+  movements or delays runs, or a lock that was already moving. Boat time is any other time in which
+  a deck's last line has it off its seat. Finding the delays, that lock, and the movements that
+  aren't full travels, is only tested.
+- **The four times of `--by-kind` add up to the machinery time** exactly. Each kind gets all the
+  time in which it ran alone, and no more than the time in which it ran. Rounded to seconds, each
+  time or average is within a second of its exact value, and the four still add up. Which kind gets
+  the time that's shared, and that the option changes nothing else, are only tested.
+- **A contradiction is reported.** If a part's line contradicts its line before, there's a fault at
+  one of the two, and every closure that the fault touches is in doubt. Such a closure's time is
+  never split, and its lifts aren't counted. That a sound log has no faults is only tested, and so
+  is catching a broken wait, a reversal that took too long, or a closure that the log's end cuts
+  off.
+- **A closure with too long a silence is in doubt,** so it has no figures. The silence doesn't split
+  it, as long as some part's last line has it blocking the road. That each silence is listed once,
+  and no closure is doubted for one that it doesn't have, is only tested.
 - **A stuck gauge's or thermometer's readings are set aside,** and no others are. Each source is
-  judged by itself, and a travel only gets a reading that's left. Sorting the files into sources,
-  handing each bridge's readings to the comparison, and that `check` lists the run, are only tested.
+  judged by itself. A travel never gets a stuck reading, or one from over an hour away. That it does
+  get the nearest good one is only tested. So are sorting the readings by bridge, source and time,
+  and that `check` lists the stuck ones.
 - **`--rough-wind` never makes a verdict more serious,** so it names no movement that isn't named
   without it. It only changes SLOWING, suddenly slower or "slower, but the temperature isn't known",
   and that movement stays on one of the two lists. Which ones it changes, and that the report prints
   those verdicts, is only tested.
+
+Next to a line that contradicts the one before it, the proofs don't promise that a closure stays
+whole, that a travel is called full, or that all boat time is counted. A line contradicts the one
+before if it can't follow it (`fits`, in src/log_rules.stet), or if it ends a movement that took
+longer than `--lost-after`. So a silence in the middle of a movement can split a closure.
+
+**Partly proved: no part is called slowing, or suddenly slower, without allowing for wind,** and for
+temperature too if its bridge has any temperature reading, stuck or not. What's proved is that a
+movement is never named if it's marked as lacking either allowance (`*` or `+` in the monthly
+table). That the other movements' times really are corrected, and by the right amount, so that
+weather neither passes for wear nor hides it, is only tested.
 
 **Only tested:** reading the files, choosing bridges and days, what held the road, the counts of
 lifts, the verdicts and the printed text. Every closure's times and full travels are compared with
