@@ -216,6 +216,37 @@ test "check doesn't pass a file whose events it never read" with scenarios {
   })
 }
 
+// One lift, with the same further cells on each row.
+fn one_lift(columns: Str, cells: Str) -> Text {
+  """
+    time,bridge,part,event,{columns}
+    2026-03-02T07:30:00Z,mill,span,raising,{cells}
+    2026-03-02T07:31:00Z,mill,span,up,{cells}
+    2026-03-02T07:33:00Z,mill,span,lowering,{cells}
+    2026-03-02T07:34:00Z,mill,span,down,{cells}
+    """
+}
+
+test "a column headed Temperature is refused, and not ignored" with scenarios {
+  with_tool(() => {
+    write_file("log.csv", one_lift("wind,Temperature", "4.2,-1.5"))
+    expect run_command("report mill.txt log.csv")
+      == refused("log.csv:1: the column `Temperature` has to be named `temperature`")
+  })
+}
+
+test "beside the right names, other columns are ignored" with scenarios {
+  with_tool(() => {
+    columns = "wind_direction,wind,temp_sensor,temperature,attempt"
+    write_file("log.csv", one_lift(columns, "NW,4.2,ok,-1.5,1"))
+    expect run_command("closures mill.txt log.csv") == printed("""
+      mill: 1 closure
+        began (UTC)          closed  machinery  operator  boat  lifts
+        2026-03-02 07:30:00    4:00       2:00      0:00  2:00  full
+      """)
+  })
+}
+
 test "a worn lock is named, even if it only engages once the road has reopened" with scenarios {
   with_tool(() => {
     var log = "time,bridge,part,event,wind\n"
