@@ -185,6 +185,29 @@ test "whatever its header, a file's event is either read or refused" {
   expect log.events[1] == [Event { time: 0, signal: :arrive(:river) }]
 }
 
+test "however a column of readings is headed, they're either read or refused" {
+  measure = each(Measure.all)
+  word = each(measure.name, measure.name[..4])
+  spelling = each(word.upper_ascii(), word[..1].upper_ascii() + word[1..], word.lower_ascii())
+  column = "{each("", " ", "  ")}{spelling}{each("", " ", "_1", " (roof)")}"
+  other = if measure is :wind { "temperature" } else { "wind" }
+  (columns, cells) = each(("part,event", "leaf,up"), (other, "5"), ("part,event,{other}", ",,5"))
+  file = "time,bridge,{columns},{column}\n1970-01-01T00:00:00Z,b,{cells},7"
+
+  if column == measure.name {
+    log = read_files([file])
+    sources = if measure is :wind { log.wind } else { log.temperature }
+    expect sources.own + sources.station == [Reading { time: 0, value: 7.0 }]
+  } else {
+    expect refusal(file) == "1: the column `{column}` has to be named `{measure.name}`"
+  }
+}
+
+test "a column that only has such a word further on is ignored" {
+  column = each("attempt", "headwind", "air temperature", "tem", "win")
+  expect refusal("time,bridge,part,event,{column}\n1970-01-01T00:00:00Z,b,leaf,up,7") == "accepted"
+}
+
 test "a weather file may have other columns, and a bridge may share its name with a part" {
   city = description.parse("bridge b\ndeck b") catch _ { panic("it's valid") }
   var reader = FileReader.new(), logs = [BridgeLog.new(city[0])]
