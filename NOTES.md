@@ -30,8 +30,8 @@
 
 ## Other rules
 - A row that can't be read, or names an unknown bridge, part or event, stops the run. So does a wind
-  above 150 m/s, which can only be an error code. Other columns are ignored, unless one names a part
-  in a file that has no `part` column. That's an event under the wrong header, and stops the run.
+  above 150 m/s, which can only be an error code. So does another column that names a part, in a
+  file that has no `part` column, since that's an event under the wrong header.
 - Times count to the millisecond. A part's events of one instant keep their order within a file, so
   write its rows oldest first. Between files, the one that begins earlier comes first.
 - The same event of one part at the same time counts once if two files have it, if it's written

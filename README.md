@@ -62,6 +62,10 @@ and either or both of them. A travel takes the nearest reading within an hour.
     2026-03-02T07:30:00Z,harbour,lights,on,4.2,-1.5
     2026-03-02T07:30:10Z,harbour,north-barrier,lowering,,
 
+Other columns are ignored. But so that a misspelt one isn't, a file with no `temperature` column is
+refused if it has one whose name begins with `temp`, ignoring capitals and leading spaces. So is a
+file with no `wind` column, if it has one that begins with `wind`.
+
 **Without temperature readings, cold can still pass for wear,** and warming can hide it.
 
 ## Reading the results

@@ -27,9 +27,9 @@ pub data BadRow { line: Int, message: Text }
 
 // Each is read from the column of its name. No weather on record comes near these limits, so a
 // reading beyond them is an instrument's error code.
-pub table Measure | least: F64 | most: F64 | noun: Str     | unit: Str | instrument: Str {
-  wind            | 0.0        | 150.0     | "wind speed"  | "m/s"     | "wind gauge"
-  temperature     | -90.0      | 120.0     | "temperature" | "°C"      | "thermometer"
+pub table Measure | least: F64 | most: F64 | noun: Str     | unit: Str | instrument: Str | stem: Str {
+  wind            | 0.0        | 150.0     | "wind speed"  | "m/s"     | "wind gauge"    | "wind"
+  temperature     | -90.0      | 120.0     | "temperature" | "°C"      | "thermometer"   | "temp"
 }
 
 table parse_signal(kind: Kind, word: Str) -> Signal? {
@@ -157,8 +157,22 @@ pub fn FileReader.add_line(edit self, line: [u8], city: [Bridge], edit logs: [Br
   if @rows.is_mid_row() { status = @rows.end() }
   match status {
     :row => @add_row(city, edit logs)
-    :need_input => if not @rows.names.is_empty() { @require_columns(["time", "bridge"]) }
+    :need_input => if not @rows.names.is_empty() { @check_header() }
     :invalid(reason) => fail @bad_row("{reason.message()}")
+  }
+}
+
+fn FileReader.check_header(self) {
+  @require_columns(["time", "bridge"])
+
+  // If a misspelt column were ignored, the weather in it could pass for wear.
+  for measure in Measure.all {
+    if @rows.names.has(measure.name) { continue }
+    for column in @rows.names {
+      if column.trim_start().lower_ascii().starts_with(measure.stem) {
+        fail @bad_row("the column `{column}` has to be named `{measure.name}`")
+      }
+    }
   }
 }
 
