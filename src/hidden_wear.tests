@@ -1,0 +1,92 @@
+// Runs the report on records whose wear is easy to miss, or to see where there's none.
+import server/scenarios { CommandResult, run_command, write_file }
+import ./main
+
+// Noon on 5 January 2026, and the days from then to the first Monday of each month.
+const first_monday = Moment.from_seconds(1_767_614_400)
+const mondays = [0, 28, 56, 91, 119, 147, 182, 210, 245, 273]
+
+// Its events, in the order in which a closure has them, and when it starts back.
+table Part | kind: Str | events: Str                | pause: Duration {
+  span     | "deck"    | "raising up lowering down" | 3m
+  gate     | "barrier" | "lowering down raising up" | 2m
+}
+
+// `hours` count from noon on Monday. `out_ms` and `back_ms` are the lengths of the two travels.
+data Lift { hours: Int, out_ms: Int, back_ms: Int, wind: Int?, temperature: Int? = none }
+
+fn cell(reading: Int?) -> Text { reading.map(value => "{value}") else "" }
+
+// The log has four weeks of each month. `lifts` gives a week's, from the month and the week in it.
+fn report(part: Part, months: Int, lifts: fn(Int, Int) -> List<Lift>) -> Text {
+  var log = "time,bridge,part,event,wind,temperature\n"
+  for week in 0..4 * months {
+    for lift in lifts(week / 4, week % 4) {
+      start = first_monday + 24h * (mondays[week / 4] + week % 4 * 7) + 1h * lift.hours
+      back = start + part.pause
+      times = [start, start + 1ms * lift.out_ms, back, back + 1ms * lift.back_ms]
+      for index, event in part.events.words().list() {
+        readings = if index == 0 { "{cell(lift.wind)},{cell(lift.temperature)}" } else { "," }
+        log.add("{times[index]},mill,{part.name},{event},{readings}\n")
+      }
+    }
+  }
+
+  write_file("mill.txt", "bridge mill\n{part.kind} {part.name}\n")
+  write_file("log.csv", log)
+  ran = run_command("report mill.txt log.csv")
+  expect ran == CommandResult { stdout: ran.stdout }
+  ran.stdout.trim_end()
+}
+
+fn with_tool(scene: fn()) { scenarios.run(main.main, autostart: false, scene) }
+
+// One of ten whole seconds that average so many tenths.
+fn rounded_ms(tenths: Int, turn: Int) -> Int {
+  (seconds, fraction) = (tenths / 10, tenths % 10)
+  is_longer = if fraction >= 8 { turn >= 10 - fraction } else { turn < fraction }
+  1000 * (if is_longer { seconds + 1 } else { seconds })
+}
+
+test "on a whole-second clock, short times agree with the averages, and ignore a jam"
+    with scenarios {
+  with_tool(() => {
+    text = report(:gate, 5, (month, week) => List.filled_by(10, at => {
+      turn = (at + [0, 3, 5, 8][week]) % 10
+      Lift {
+        hours: 6 * at,
+        out_ms: if (month, week, at) == (2, 1, 4) { 34_000 } else { rounded_ms(38 + month, turn) },
+        back_ms: rounded_ms([84, 84, 85, 86, 86][month], turn),
+        wind: 4 + at % 2 * 2,
+      }
+    }))
+
+    expect text == """
+      Slowing down
+        mill  gate lower  +10.5%  3.8 s in 2026-01  4.2 s in 2026-05
+
+      == mill ==
+      200 closures from 2026-01-05 to 2026-05-27: 0 with a second lift, 0 with a partial lift.
+      The longest took 2:09, from 2026-01-05 12:00:00 UTC.
+
+      The average closure
+        month    closures  closed  machinery  operator  boat
+        2026-01        40    2:08       0:12      1:56  0:00
+        2026-02        40    2:08       0:12      1:56  0:00
+        2026-03        40    2:09       0:13      1:56  0:00
+        2026-04        40    2:09       0:13      1:56  0:00
+        2026-05        40    2:09       0:13      1:56  0:00
+        all           200    2:09       0:13      1:56  0:00
+
+      Movements
+                    full  interrupted  held the road  strong wind adds  verdict
+        gate lower   200            0           100%   +0.0 s at 6 m/s  SLOWING
+        gate raise   200            0           100%   +0.0 s at 6 m/s  not slowing
+
+      Seconds of full travel, in the usual wind (* without allowing for wind)
+                    2026-01  2026-02  2026-03  2026-04  2026-05
+        gate lower      3.8      3.9      4.0      4.1      4.2
+        gate raise      8.4      8.4      8.5      8.6      8.6
+      """
+  })
+}
