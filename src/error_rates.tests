@@ -92,6 +92,14 @@ test "a worn part is named if it has travels enough, and is nearly always listed
   expect percent(verdicts, :steady) + percent(verdicts, :too_few) < 3.0
 }
 
+// README.md quotes these too.
+test "a busy 4 s lock is named if it wears by 10%, and seldom if it's sound" {
+  set_time_limit(120s)
+  lock = Trial { seconds: 4.0, law: :no_effect, per_week: 42 }
+  expect percent(Trial { ..lock, wear: 0.1 }.verdicts(), :slowing) >= 99.0
+  expect percent(lock.verdicts(), :slowing) < 1.0
+}
+
 test "one jam doesn't get a part named, whenever it comes and however few the travels" {
   var travels = List.filled_by(each(10, 13, 30), week => Travel {
     time: week * 7 * day_ms,

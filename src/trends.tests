@@ -305,3 +305,39 @@ test "odd weather gives a verdict with real figures, and no sound part is named"
   expect trend.verdict is not :slowing | :jumped
   expect trend.compared.all(it => it.seconds.is_finite())
 }
+
+// Thirty weeks of a short movement, as a whole-second clock logs it. `seconds` gives the true time,
+// from the share of the record that has passed and the wind, which calms.
+fn in_whole_seconds(seconds: fn(F64, F64) -> F64) -> List<Travel> {
+  count = 30 * 42
+  List.filled_by(count, index => {
+    age = F64(index) / F64(count)
+    wind = 8.0 - 6.0 * age + F64(index % 7)
+    jam = if index % 50 == 0 { 20.0 } else { 0.0 }
+
+    // The starts are spread evenly over the clock's second.
+    start = F64(index * 618 % 1000) / 1000.0
+    Travel {
+      time: 4 * day_ms + index * day_ms / 6,
+      seconds: (start + seconds(age, wind) + jam).floor(),
+      wind,
+    }
+  })
+}
+
+test "a whole-second clock changes neither whether a short movement is named, nor its figures" {
+  when_new = each(2.0, 3.0, 8.0, 29.0) + each(0.0, 0.2, 0.4, 0.6, 0.8)
+  (wear, wind_share) = (each(0.0, 0.015, 0.1), each(0.0, 0.01))
+  trend = assess(
+    in_whole_seconds((age, wind) => when_new * (1.0 + wear * age + wind_share * (wind - 8.0))),
+    0.03,
+  )
+  expect (trend.verdict is :slowing) == (wear > 0.03) and trend.verdict is not :jumped
+
+  // The middle of the first four weeks is a fifteenth of the way through.
+  change = trend.change else panic("there are travels enough")
+  expect (change.before - when_new * (1.0 + wear / 15.0)).abs() < 0.05
+  if change.after <= 30.0 {
+    expect (change.after - when_new * (1.0 + wear * 14.0 / 15.0)).abs() < 0.05
+  }
+}
