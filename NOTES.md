@@ -86,7 +86,9 @@
   rise in like temperatures (bands of 2 °C), corrected only for wind.
 - `--rough-wind` judges each period by itself, and works out both of its ends with twice the
   allowance for wind. So a movement may be shown with another period's verdict and figures.
-- A week's or a month's travel time is the mean of the middle half of its travels.
+- A week's or a month's travel time is the mean of the middle half of its travels. But if all were
+  logged in whole seconds, and half or more took at most 30 s, it's the mean of all but the jams:
+  those that are 1.5 s or more beyond that middle half.
 - The last 13, 26, 52… weeks that have travels are judged, and so is the whole record, each by its
   first and last four weeks and by how steadily it rises. The most serious verdict is shown. So a
   repaired part drops off the list in about three weeks, and one that stays slow stays on it.

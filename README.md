@@ -204,6 +204,10 @@ either named or listed under "To watch":
 | 60 s deck, 10% | 20 s above 10 m/s | 99% | 49% | 21% |
 | 8 s lock, 20% | nothing | 99% | 88% | 39% |
 
+On a whole-second clock, a short movement's times are averaged without its jams, so a fraction of a
+second shows once there are travels enough. With 42 a week, a 4 s lock that wears by 10% is named in
+at least 99% of records, and a sound one in under 1%.
+
 "To watch" is much less sure than a naming. With two travels a week, it lists the sound lock, and
 the sound deck whose wind effect is abrupt, in about two thirds of records. A sudden change can also
 pass for a gradual one: with two travels a week, a step of 10% is called slowing in about a quarter

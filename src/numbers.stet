@@ -13,13 +13,16 @@ pub fn percentile(values: [F64], percent: Int) -> F64 {
   values.sorted()[(values.size - 1) * percent / 100]
 }
 
-// The mean of the middle half. Like a median it ignores a jam, but it also moves smoothly when a
-// controller only logs whole seconds.
-pub fn middle_mean(values: [F64]) -> F64 {
+// The mean of the middle half, and of any others that are less than `reach` beyond it. Like a
+// median it ignores a jam.
+pub fn middle_mean(values: [F64], reach: F64 = 0.0) -> F64 {
   require not values.is_empty()
 
-  trimmed = (values.size + 1) / 4
-  mean(values.sorted()[trimmed..values.size - trimmed])
+  (sorted, trimmed) = (values.sorted(), (values.size + 1) / 4)
+  (low, high) = (sorted[trimmed] - reach, sorted[values.size - 1 - trimmed] + reach)
+  first = sorted[..trimmed].count(value => value <= low)
+  end = values.size - sorted.last_items(trimmed).count(value => value >= high)
+  mean(sorted[first..end])
 }
 
 // The Mann-Kendall score: by how many standard deviations later values exceed earlier ones more
@@ -79,6 +82,7 @@ pub fn solve(take matrix: List<List<F64>>, take right: List<F64>) -> List<F64> {
 expect percentile([9.0, 1.0, 5.0], 50) == 5.0
 expect middle_mean([4.0, 90.0, 5.0]) == 5.0
 expect middle_mean([4.0, 90.0, 5.0, 0.0]) == 4.5
+expect middle_mean([4.0, 90.0, 4.0, 4.0, 4.0, 3.0], reach: 1.5) == 3.8
 expect rise_score([[1.0, 1.0, 1.0]]) == 0.0
 expect rise_score([[1.0], [2.0]]) == 0.0
 expect rise_score([[5.0, 6.0], [3.0, 4.0], [1.0, 2.0], [0.0, 1.0]]) == 2.0

@@ -215,7 +215,7 @@ fn travel_months(study: Study, first: time.YearMonth, last: time.YearMonth) -> T
     by_month = compared.trend.compared.group_by(travel => spans.month_of(travel.time))
     cells = months.map(month => {
       travels = by_month.get(month) else return "-"
-      numbers.middle_mean(travels.map(travel => travel.seconds)).to_fixed(1)
+      trends.typical_seconds(travels).to_fixed(1)
     })
 
     allowance = compared.trend.allowance

@@ -1,4 +1,5 @@
 // Decides whether one movement's full travels are getting slower.
+import ./clock
 import ./logs { Reading }
 import ./numbers
 import ./spans { Instant }
@@ -40,14 +41,21 @@ pub table Verdict | text: Str {
   slowing         | "SLOWING"
 }
 
-pub data Travel { time: Instant, seconds: F64, wind: F64?, temperature: F64? = none }
+// `seconds` is as logged, and `allowed` is how much of that has been put down to the weather.
+pub data Travel {
+  time: Instant,
+  seconds: F64,
+  wind: F64?,
+  temperature: F64? = none,
+  allowed: F64 = 0.0,
+}
 
 // The travel time at the start and at the end of a period, and about when each was measured.
 pub data Change { before: F64, before_time: Instant, after: F64, after_time: Instant }
 
-// `compared` has the travels that the verdict rests on, as they would have been in the usual
-// weather. `rough_verdict` and `rough_change` are what's found if the wind readings are taken to be
-// rough. `has_temperatures` says whether enough of the travels have one.
+// `compared` has the travels that the verdict rests on, with the allowance made.
+// `rough_verdict` and `rough_change` are what's found if the wind readings are taken to be rough.
+// `has_temperatures` says whether enough of the travels have one.
 pub data Trend {
   verdict: Verdict,
   change: Change?,
@@ -65,6 +73,14 @@ data Finding { verdict: Verdict, rough_verdict: Verdict, change: Change }
 data Week { start: Instant, seconds: F64, weather: List<Weather> }
 
 fn Travel.weather(self) -> Weather { Weather { wind: @wind, temperature: @temperature } }
+
+fn Travel.in_usual_weather(self) -> F64 { @seconds - @allowed }
+
+// The travel time of a week or a month, in the usual weather and without its jams.
+pub fn typical_seconds(travels: [Travel]) -> F64 {
+  reach = if clock.is_coarse(travels.map(it => it.seconds)) { clock.rounding_reach } else { 0.0 }
+  numbers.middle_mean(travels.map(it => it.in_usual_weather()), reach)
+}
 
 pub fn Change.growth(self) -> F64 { @after - @before }
 
@@ -263,16 +279,15 @@ fn corrected(
 ) -> List<Travel> {
   travels.map(it => Travel {
     ..it,
-    seconds: it.seconds
-      - wind_times * allowance.extra_seconds(Weather { wind: it.wind })
-      - temperature_times * allowance.extra_seconds(Weather { temperature: it.temperature }),
+    allowed: wind_times * allowance.extra_seconds(Weather { wind: it.wind })
+      + temperature_times * allowance.extra_seconds(Weather { temperature: it.temperature }),
   })
 }
 
 fn weeks_of(travels: [Travel]) -> List<Week> {
   travels.chunks_by(travel => week_number(travel.time)).map(week => Week {
     start: week[0].time,
-    seconds: numbers.middle_mean(week.map(travel => travel.seconds)),
+    seconds: typical_seconds(week),
     weather: week.map(travel => travel.weather()),
   })
 }

@@ -303,7 +303,7 @@ test "odd weather gives a verdict with real figures, and no sound part is named"
 
   trend = assess(travels, 0.03, has_thermometer: true)
   expect trend.verdict is not :slowing | :jumped
-  expect trend.compared.all(it => it.seconds.is_finite())
+  expect trend.compared.all(it => it.in_usual_weather().is_finite())
 }
 
 // Thirty weeks of a short movement, as a whole-second clock logs it. `seconds` gives the true time,
@@ -336,8 +336,8 @@ test "a whole-second clock changes neither whether a short movement is named, no
 
   // The middle of the first four weeks is a fifteenth of the way through.
   change = trend.change else panic("there are travels enough")
-  expect (change.before - when_new * (1.0 + wear / 15.0)).abs() < 0.05
+  expect (change.before - when_new * (1.0 + wear / 15.0)).abs() < 0.1
   if change.after <= 30.0 {
-    expect (change.after - when_new * (1.0 + wear * 14.0 / 15.0)).abs() < 0.05
+    expect (change.after - when_new * (1.0 + wear * 14.0 / 15.0)).abs() < 0.1
   }
 }

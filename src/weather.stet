@@ -3,6 +3,7 @@
 // Only travels of the same month are compared, and a steady drift within the month is fitted too.
 // So wear over the months can't pass for weather, and a season can't pass for wear. Both effects
 // are fitted at once, so that neither is counted twice when cold and wind come together.
+import ./clock
 import ./logs { Reading }
 import ./numbers
 import ./spans { Instant }
@@ -140,7 +141,8 @@ fn fit_robustly<n>(
   usual: Weather,
   steps: [F64],
 ) -> (Allowance, List<List<Row<n>>>) {
-  var months = samples.chunks_by(sample => spans.month_of(sample.time)).map(month => {
+  by_month = samples.chunks_by(sample => spans.month_of(sample.time))
+  var months = by_month.map(month => {
     month.map(sample => {
       terms = terms_of(spans.days_between(month[0].time, sample.time), sample.weather, usual, steps)
       var row = Row<n> {
@@ -156,16 +158,21 @@ fn fit_robustly<n>(
 
   // No machine repeats itself exactly, even if a coarse clock makes it look that way.
   least_scatter = max(0.002 * numbers.middle_mean(samples.map(sample => sample.seconds)), 0.001)
-  var allowance = fit(edit months, usual, steps, least_scatter)
+
+  // A miss that's only the clock's rounding keeps its full weight, or a small effect wouldn't show.
+  coarse = by_month.filter(month => clock.is_coarse(month.map(sample => sample.seconds)))
+  is_mostly_coarse = 2 * coarse.sum(month => month.size) >= samples.size
+  rounding = if is_mostly_coarse { clock.rounding_reach } else { 0.0 }
+  var allowance = fit(edit months, usual, steps, least_scatter, rounding)
   for _ in 0..refits {
-    limit = full_weight_limit * allowance.scatter
+    limit = max(full_weight_limit * allowance.scatter, rounding)
     for edit month in months {
       for edit row in month {
         row.weight = limit / max(miss(row, allowance.effects), limit)
       }
     }
 
-    allowance = fit(edit months, usual, steps, least_scatter)
+    allowance = fit(edit months, usual, steps, least_scatter, rounding)
   }
 
   (allowance, months)
@@ -214,6 +221,7 @@ fn fit<n>(
   usual: Weather,
   steps: [F64],
   least_scatter: F64,
+  rounding: F64,
 ) -> Allowance {
   var information = List.filled(n, List.filled(n, 0.0))
   var right = List.filled(n, 0.0)
@@ -229,13 +237,8 @@ fn fit<n>(
   }
 
   effects = numbers.solve(information, right)
-  Allowance {
-    usual,
-    steps,
-    effects,
-    information,
-    scatter: max(scatter_of(months, effects, usual.term_count() + steps.size), least_scatter),
-  }
+  scatter = scatter_of(months, effects, usual.term_count() + steps.size, rounding)
+  Allowance { usual, steps, effects, information, scatter: max(scatter, least_scatter) }
 }
 
 // Makes each row relative to the month's weighted mean.
@@ -255,10 +258,16 @@ fn miss<n>(row: Row<n>, effects: [F64]) -> F64 {
 
 // Estimated from the median miss. Each thing that's fitted can remove one miss altogether, so that
 // many of the smallest are passed over.
-fn scatter_of<n>(months: [List<Row<n>>], effects: [F64], terms_used: Int) -> F64 {
+fn scatter_of<n>(months: [List<Row<n>>], effects: [F64], terms_used: Int, rounding: F64) -> F64 {
   misses = months.flat_map(month => month.map(row => miss(row, effects))).sorted()
   fitted = min(months.size + terms_used, misses.size - 1)
-  1.4826 * numbers.percentile(misses[fitted..], 50)
+  scatter = 1.4826 * numbers.percentile(misses[fitted..], 50)
+  if scatter >= rounding { return scatter }
+
+  // On a coarse clock, the median only shows which whole second is commonest. So this takes the
+  // standard deviation itself, without the jams.
+  near = misses.filter(it => it < rounding + scatter)
+  (numbers.dot(near, near) / F64(max(near.size - fitted, 1))).sqrt()
 }
 
 // How much longer the movement takes in this weather than in the usual one.
