@@ -90,3 +90,88 @@ test "on a whole-second clock, short times agree with the averages, and ignore a
       """
   })
 }
+
+// The winds of each month's weeks, as the season calms.
+const calming = [
+  [7, 9, 11, 12, 14],
+  [6, 7, 9, 10, 12],
+  [4, 6, 7, 8, 10],
+  [4, 6, 6, 7, 8],
+  [3, 3, 4, 4, 6],
+  [2, 3, 3, 4, 4],
+]
+
+// The deck takes 20 s longer to raise above 5 m/s.
+fn two_speed_lifts(winds: [Int], wear_ms: Int) -> List<Lift> {
+  List.filled_by(winds.size, at => Lift {
+    hours: 12 * at,
+    out_ms: wear_ms + (if winds[at] > 5 { 80_000 } else { 60_000 }),
+    back_ms: 60_000,
+    wind: winds[at],
+  })
+}
+
+test "an abrupt effect of a moderate wind doesn't hide wear" with scenarios {
+  with_tool(() => {
+    expect report(:span, 6, (month, _) => two_speed_lifts(calming[month], 1200 * month)) == """
+      Slowing down
+        mill  span raise  +7.5%  80.0 s in 2026-01  86.0 s in 2026-06
+
+      == mill ==
+      120 closures from 2026-01-05 to 2026-06-24: 0 with a second lift, 0 with a partial lift.
+      The longest took 4:00, from 2026-01-05 12:00:00 UTC.
+
+      The average closure
+        month    closures  closed  machinery  operator  boat
+        2026-01        20    4:00       2:20      0:00  1:40
+        2026-02        20    4:00       2:21      0:00  1:39
+        2026-03        20    4:00       2:18      0:00  1:42
+        2026-04        20    4:00       2:20      0:00  1:40
+        2026-05        20    4:00       2:09      0:00  1:51
+        2026-06        20    4:00       2:06      0:00  1:54
+        all           120    4:00       2:16      0:00  1:44
+
+      Movements
+                    full  interrupted  held the road  strong wind adds  verdict
+        span raise   120            0           100%  +0.0 s at 12 m/s  SLOWING
+        span lower   120            0           100%  +0.0 s at 12 m/s  not slowing
+
+      Seconds of full travel, in the usual wind (* without allowing for wind)
+                    2026-01  2026-02  2026-03  2026-04  2026-05  2026-06
+        span raise     80.0     81.2     82.4     83.6     84.8     86.0
+        span lower     60.0     60.0     60.0     60.0     60.0     60.0
+      """
+  })
+}
+
+test "nor does it pass for wear" with scenarios {
+  with_tool(() => {
+    expect report(:span, 6, (month, _) => two_speed_lifts(calming[5 - month], 0)) == """
+      No movement was found to be gradually slowing down.
+
+      == mill ==
+      120 closures from 2026-01-05 to 2026-06-24: 0 with a second lift, 0 with a partial lift.
+      The longest took 4:00, from 2026-01-05 12:00:00 UTC.
+
+      The average closure
+        month    closures  closed  machinery  operator  boat
+        2026-01        20    4:00       2:00      0:00  2:00
+        2026-02        20    4:00       2:04      0:00  1:56
+        2026-03        20    4:00       2:16      0:00  1:44
+        2026-04        20    4:00       2:16      0:00  1:44
+        2026-05        20    4:00       2:20      0:00  1:40
+        2026-06        20    4:00       2:20      0:00  1:40
+        all           120    4:00       2:13      0:00  1:47
+
+      Movements
+                    full  interrupted  held the road  strong wind adds  verdict
+        span raise   120            0           100%  +0.0 s at 12 m/s  not slowing
+        span lower   120            0           100%  +0.0 s at 12 m/s  not slowing
+
+      Seconds of full travel, in the usual wind (* without allowing for wind)
+                    2026-01  2026-02  2026-03  2026-04  2026-05  2026-06
+        span raise     80.0     80.0     80.0     80.0     80.0     80.0
+        span lower     60.0     60.0     60.0     60.0     60.0     60.0
+      """
+  })
+}
