@@ -7,14 +7,14 @@ const day_ms = 86_400_000
 const days = 240
 
 // What wind does to a part.
-type Law = no_effect | square | cube | step
+type Law = no_effect | square | cube | step(above: F64)
 
 fn Law.extra_seconds(self, wind: F64) -> F64 {
   match self {
     :no_effect => 0.0
     :square => wind.powi(2) / 15.0
     :cube => wind.powi(3) / 200.0
-    :step => if wind > 10.0 { 20.0 } else { 0.0 }
+    :step(above) => if wind > above { 20.0 } else { 0.0 }
   }
 }
 
@@ -60,7 +60,7 @@ fn percent(verdicts: [Verdict], wanted: Verdict) -> F64 {
 // README.md quotes the limits of this test and the next.
 test "a sound part is named in under 1% of records, however wind acts on it" {
   set_time_limit(120s)
-  (seconds, law) = each((8.0, Law.no_effect), (60.0, :square), (60.0, :cube), (60.0, :step))
+  (seconds, law) = each((8.0, Law.no_effect), (60.0, :square), (60.0, :cube), (60.0, :step(10.0)))
   verdicts = Trial { seconds, law, per_week: each(1, 2, 14) }.verdicts()
   expect percent(verdicts, :slowing) < 1.0
 }
@@ -80,9 +80,9 @@ test "a worn part is named if it has travels enough, and is nearly always listed
     (worn_deck(:cube, 14), 99.0),
     (worn_deck(:cube, 2), 98.0),
     (worn_deck(:cube, 1), 80.0),
-    (worn_deck(:step, 14), 99.0),
-    (worn_deck(:step, 2), 49.0),
-    (worn_deck(:step, 1), 21.0),
+    (worn_deck(:step(10.0), 14), 99.0),
+    (worn_deck(:step(10.0), 2), 49.0),
+    (worn_deck(:step(10.0), 1), 21.0),
     (worn_lock(14), 99.0),
     (worn_lock(2), 88.0),
     (worn_lock(1), 39.0),

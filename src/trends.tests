@@ -341,3 +341,18 @@ test "a whole-second clock changes neither whether a short movement is named, no
     expect (change.after - when_new * (1.0 + wear * 14.0 / 15.0)).abs() < 0.1
   }
 }
+
+test "with exact readings, a step at any whole m/s is allowed for, on top of wind's smooth effect" {
+  set_time_limit(120s)
+  (step, step_seconds) = (F64(each(2..=13)), each(5.0, 20.0))
+  ((first, last), wear) = (each((3.0, 11.0), (11.0, 3.0)), each(0.0, 6.0))
+  var travels =
+    record(1, 300, day => wear * day / 300.0, day => first + (last - first) * day / 300.0)
+  for edit travel in travels {
+    if travel.wind is some(speed) and speed > step { travel.seconds += step_seconds }
+  }
+
+  trend = assess(travels, 0.03)
+  expect trend.verdict == (if wear > 0.0 { Verdict.slowing } else { :steady })
+  expect trend.change is some(change) and (change.growth() - 0.9 * wear).abs() < 1.0
+}
