@@ -76,8 +76,8 @@
   lacks one kind of reading is still corrected for the other when it's counted.
 - The effects of wind and temperature are curves, learned together from travels of the same month.
   The usual wind and temperature are the medians of the compared travels, and a strong wind is one
-  that a twentieth of them exceed. Temperature's curve may also have up to two steps, at whole
-  degrees, where the record clearly shows them.
+  that a twentieth of them exceed. Each curve may also have up to two steps, where the record
+  clearly shows them: above a whole m/s, or below a whole degree.
 - The temperature only follows the calendar if it varies by over 1.5 °C, but by under 0.75 °C about
   each month's straight line (both are standard deviations). Then no allowance is made for it.
 - A movement is only called slowing, or suddenly slower, if its logged times also rise among travels

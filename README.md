@@ -201,17 +201,37 @@ either named or listed under "To watch":
 | Part and wear | Wind adds | 14 travels a week | 2 a week | 1 a week |
 |-|-|-:|-:|-:|
 | 60 s deck, 10% | its square or cube | 99% | 98% | 80% |
-| 60 s deck, 10% | 20 s above 10 m/s | 99% | 49% | 21% |
+| 60 s deck, 10% | 20 s above 10 m/s | 99% | 98% | 64% |
 | 8 s lock, 20% | nothing | 99% | 88% | 39% |
 
 On a whole-second clock, a short movement's times are averaged without its jams, so a fraction of a
 second shows once there are travels enough. With 42 a week, a 4 s lock that wears by 10% is named in
 at least 99% of records, and a sound one in under 1%.
 
-"To watch" is much less sure than a naming. With two travels a week, it lists the sound lock, and
-the sound deck whose wind effect is abrupt, in about two thirds of records. A sudden change can also
-pass for a gradual one: with two travels a week, a step of 10% is called slowing in about a quarter
-of records.
+"To watch" is much less sure than a naming. With two travels a week, it lists the sound lock in
+about two thirds of records. A sudden change can also pass for a gradual one: with two travels a
+week, a step of 10% is called slowing in about a quarter of records.
+
+### With an abrupt effect of a moderate wind
+A step at any whole m/s is allowed for if the record clearly shows it. But a reading that's a little
+out puts some travels on the wrong side of the step, and with few travels that can't always be
+settled. These records are like those above, so the readings are good to 0.5 m/s. The deck takes 60 s,
+and 20 s longer above the step. The tests keep the figures from getting worse.
+
+"Sound named" is how often a sound deck is called slowing or suddenly slower. "Worn missed" is how
+often a deck that wears by 10% isn't called slowing, and in brackets, how often it isn't even listed.
+
+| The step is at | Travels a week | Sound named | Worn missed |
+|-|-:|-:|-:|
+| 4 m/s | 14 | 0% | 0% (0%) |
+| | 2 | 0.4% | 12% (7%) |
+| | 1 | 0% | 60% (12%) |
+| 5 m/s | 14 | 0% | 0% (0%) |
+| | 2 | 0% | 9% (2%) |
+| | 1 | 0% | 61% (8%) |
+| 7 m/s | 14 | 0% | 0% (0%) |
+| | 2 | 0% | 6% (0%) |
+| | 1 | 0% | 61% (2%) |
 
 ### As the temperature changes
 Each figure is from 200 half-year records of a 60 s deck, and is rounded up. The usual temperature

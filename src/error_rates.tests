@@ -81,8 +81,8 @@ test "a worn part is named if it has travels enough, and is nearly always listed
     (worn_deck(:cube, 2), 98.0),
     (worn_deck(:cube, 1), 80.0),
     (worn_deck(:step(10.0), 14), 99.0),
-    (worn_deck(:step(10.0), 2), 49.0),
-    (worn_deck(:step(10.0), 1), 21.0),
+    (worn_deck(:step(10.0), 2), 98.0),
+    (worn_deck(:step(10.0), 1), 64.0),
     (worn_lock(14), 99.0),
     (worn_lock(2), 88.0),
     (worn_lock(1), 39.0),
@@ -90,6 +90,35 @@ test "a worn part is named if it has travels enough, and is nearly always listed
   verdicts = trial.verdicts()
   expect percent(verdicts, :slowing) >= least_percent_named
   expect percent(verdicts, :steady) + percent(verdicts, :too_few) < 3.0
+}
+
+// A 60 s deck that takes 20 s longer above a moderate wind. The last columns are in percent, and
+// README.md quotes them.
+table Motor | above: F64 | per_week: Int | sound_named: F64 | worn_missed: F64 | not_listed: F64 {
+  busy_4    | 4.0        | 14            | 0.0              | 0.0              | 0.0
+  quiet_4   | 4.0        | 2             | 0.4              | 12.0             | 7.0
+  rare_4    | 4.0        | 1             | 0.0              | 60.0             | 12.0
+  busy_5    | 5.0        | 14            | 0.0              | 0.0              | 0.0
+  quiet_5   | 5.0        | 2             | 0.0              | 9.0              | 2.0
+  rare_5    | 5.0        | 1             | 0.0              | 61.0             | 8.0
+  busy_7    | 7.0        | 14            | 0.0              | 0.0              | 0.0
+  quiet_7   | 7.0        | 2             | 0.0              | 6.0              | 0.0
+  rare_7    | 7.0        | 1             | 0.0              | 61.0             | 2.0
+}
+
+fn percent_named(verdicts: [Verdict]) -> F64 {
+  percent(verdicts, :slowing) + percent(verdicts, :jumped)
+}
+
+test "with a step in a moderate wind, the verdicts are wrong no more often than README.md says" {
+  set_time_limit(120s)
+  motor = each(Motor.all)
+  deck = worn_deck(:step(motor.above), motor.per_week)
+  expect percent_named(Trial { ..deck, wear: 0.0 }.verdicts()) <= motor.sound_named
+
+  worn = deck.verdicts()
+  expect 100.0 - percent(worn, :slowing) <= motor.worn_missed
+  expect percent(worn, :steady) + percent(worn, :too_few) <= motor.not_listed
 }
 
 // README.md quotes these too.

@@ -4,7 +4,7 @@
 // So wear over the months can't pass for weather, and a season can't pass for wear. Both effects
 // are fitted at once, so that neither is counted twice when cold and wind come together.
 import ./clock
-import ./logs { Reading }
+import ./logs { Measure, Reading }
 import ./numbers
 import ./spans { Instant }
 
@@ -22,18 +22,25 @@ const ridge = 1e-6
 // A good thermometer's errors and rounding can scatter its readings by up to this many degrees.
 const reading_scatter = 0.75
 
-// A part may slow abruptly beyond some temperature, as when a valve opens. So the curve gets a step
-// wherever one stands out from chance by this many standard deviations, with travels enough on each
-// side that a jam can't pass for one.
+// A part may slow abruptly beyond some wind or temperature, as when a motor drops to its low speed
+// or a valve opens. So each curve gets a step wherever one stands out from chance, with travels
+// enough on each side that a jam can't pass for one.
 const most_steps = 2
-const sure_of_step = 4.0
 const least_beside_step = 5
+
+// By how many standard deviations a step has to stand out, before and after it's fitted. Wind's can
+// be so large that it's most of the scatter until then, which hides it in a short record. But times
+// also scatter more in strong winds, so chance makes larger steps there.
+table sure_of_step(measure: Measure) -> (F64, F64) {
+  :wind        => (3.0, 8.0)
+  :temperature => (4.0, 0.0)
+}
 
 // The terms of the fit are the drift, then the wind and the temperature, each with its square, and
 // then the steps.
 const first_temperature_term = 3
 const first_step_term = 5
-const term_count = first_step_term + most_steps
+const term_count = first_step_term + 2 * most_steps
 type Terms = [F64; term_count]
 
 // In metres a second and degrees Celsius.
@@ -42,17 +49,20 @@ pub data Weather { wind: F64? = none, temperature: F64? = none }
 // A full travel, and the weather at the time.
 pub data Sample { time: Instant, seconds: F64, weather: Weather }
 
+// It applies in winds above `at`, or in temperatures below it.
+data Step { measure: Measure, at: F64 }
+
 // It allows for just what `usual` has.
 pub type Allowance {
   pub readonly usual: Weather,
-  steps: List<F64>,              // the temperatures below which each step applies
+  steps: List<Step>,
   effects: List<F64>,            // seconds for each unit of a term
   information: List<List<F64>>,  // the fit's normal matrix
   scatter: F64,                  // the standard deviation of what the fit leaves unexplained
 }
 
 // It has only the first n terms, since a long record is fitted faster without those that are zero.
-data Row<n> { terms: [F64; n], seconds: F64, temperature: F64?, weight: F64 = 1.0 }
+data Row<n> { terms: [F64; n], seconds: F64, weather: Weather, weight: F64 = 1.0 }
 
 // The nearest of the sorted readings, if it's near enough.
 pub fn value_at(readings: [Reading], time: Instant) -> F64? {
@@ -84,20 +94,35 @@ pub fn follows_calendar(readings: [Reading]) -> Bool {
       > (2.0 * reading_scatter).powi(2) * F64(readings.size)
 }
 
-fn terms_of(days: F64, weather: Weather, usual: Weather, steps: [F64]) -> Terms {
+fn terms_of(days: F64, weather: Weather, usual: Weather, steps: [Step]) -> Terms {
   (windier, warmer) =
     (excess(weather.wind, usual.wind), excess(weather.temperature, usual.temperature))
-  var terms = [days / 30.0, windier, windier * windier, warmer, warmer * warmer, 0.0, 0.0]
+  var terms = [days / 30.0, windier, windier * windier, warmer, warmer * warmer, 0.0, 0.0, 0.0, 0.0]
   for index, step in steps {
-    degrees = weather.temperature else usual.temperature
-    terms[first_step_term + index] = below(degrees, step) - below(usual.temperature, step)
+    reading = weather.reading(step.measure) else continue
+    usual_reading = usual.reading(step.measure) else continue
+    terms[first_step_term + index] = step.share(reading) - step.share(usual_reading)
   }
 
   terms
 }
 
-fn below(temperature: F64?, step: F64) -> F64 {
-  if temperature is some(degrees) and degrees < step { 1.0 } else { 0.0 }
+fn Weather.reading(self, measure: Measure) -> F64? {
+  match measure {
+    :wind => @wind
+    :temperature => @temperature
+  }
+}
+
+fn Step.applies(self, reading: F64) -> Bool {
+  match @measure {
+    :wind => reading > @at
+    :temperature => reading < @at
+  }
+}
+
+fn Step.share(self, reading: F64) -> F64 {
+  if @applies(reading) { 1.0 } else { 0.0 }
 }
 
 // Nothing is allowed for a reading that's missing, or that has no usual value.
@@ -123,33 +148,31 @@ pub fn learn(samples: [Sample], usual: Weather) -> Allowance {
   claim result.is_for_temperature() == (usual.temperature is not none)
 
   if usual.wind is none and usual.temperature is none { return no_allowance() }
-  if usual.temperature is none {
-    return fit_robustly<first_temperature_term>(samples, usual, []).0
+
+  var (allowance, to_try) = if usual.temperature is none {
+    fit_robustly<first_temperature_term>(samples, usual, [])
+  } else {
+    fit_robustly<first_step_term>(samples, usual, [])
   }
 
-  var steps = List<F64>()
-  loop {
-    (allowance, months) = fit_robustly<term_count>(samples, usual, steps)
-    if steps.size == most_steps { return allowance }
-    steps.push(missing_step(months, allowance) else return allowance)
+  while to_try.pop() is some(step) {
+    steps = copy allowance.steps + [step]
+    (stepped, more) = fit_robustly<term_count>(samples, usual, steps)
+    if stepped.sureness(first_step_term + allowance.steps.size) >= sure_of_step(step.measure).1 {
+      (allowance, to_try) = (stepped, more)
+    }
   }
+
+  allowance
 }
 
-// Also returns the rows, as they were last weighted and centred.
-fn fit_robustly<n>(
-  samples: [Sample],
-  usual: Weather,
-  steps: [F64],
-) -> (Allowance, List<List<Row<n>>>) {
+// Also returns the steps that the fit seems to lack, with the likeliest last.
+fn fit_robustly<n>(samples: [Sample], usual: Weather, steps: [Step]) -> (Allowance, List<Step>) {
   by_month = samples.chunks_by(sample => spans.month_of(sample.time))
   var months = by_month.map(month => {
     month.map(sample => {
       terms = terms_of(spans.days_between(month[0].time, sample.time), sample.weather, usual, steps)
-      var row = Row<n> {
-        terms: [0.0; n],
-        seconds: sample.seconds,
-        temperature: sample.weather.temperature,
-      }
+      var row = Row<n> { terms: [0.0; n], seconds: sample.seconds, weather: sample.weather }
 
       for term in 0..n { row.terms[term] = terms[term] }
       row
@@ -175,39 +198,47 @@ fn fit_robustly<n>(
     allowance = fit(edit months, usual, steps, least_scatter, rounding)
   }
 
-  (allowance, months)
+  missing = Measure.all.filter_map(measure => missing_step(months, allowance, measure))
+  (allowance, missing.sorted_by(((_, gain)) => gain).map(((step, _)) => step))
 }
 
-// The whole degree at which one more step would explain the most, if it's sure to be there.
-fn missing_step(months: [List<Row<term_count>>], allowance: Allowance) -> F64? {
-  degrees = months.flat_map(month => month.filter_map(row => row.temperature)).sorted()
-  if degrees.size < 2 * least_beside_step { return none }
+// The step at a whole m/s or degree that would explain the most, if it stands out, and its gain.
+fn missing_step<n>(months: [List<Row<n>>], allowance: Allowance, measure: Measure) -> (Step, F64)? {
+  if allowance.usual.reading(measure) is none { return none }
+  if allowance.steps.count(step => step.measure == measure) == most_steps { return none }
 
-  var best: F64? = none, best_gain = (sure_of_step * allowance.scatter).powi(2)
-  var step = degrees[least_beside_step - 1].floor() + 1.0
-  while step <= degrees[degrees.size - least_beside_step] {
-    gain = step_gain(months, allowance, step)
-    if gain > best_gain { (best, best_gain) = (step, gain) }
-    step += 1.0
+  readings = months.flat_map(month => month.filter_map(row => row.weather.reading(measure)))
+  (lowest, highest) = (try readings.min(), try readings.max())
+  var best: Step? = none, best_gain = (sure_of_step(measure).0 * allowance.scatter).powi(2)
+  var step = Step { measure, at: lowest.floor() }
+  while step.at <= highest {
+    count = readings.count(reading => step.applies(reading))
+    if min(count, readings.size - count) >= least_beside_step {
+      gain = step_gain(months, allowance, step)
+      if gain > best_gain { (best, best_gain) = (step, gain) }
+    }
+
+    step.at += 1.0
   }
 
-  best
+  (try best, best_gain)
 }
 
 // How much this step would take off the fit's weighted sum of squared misses.
-fn step_gain(months: [List<Row<term_count>>], allowance: Allowance, step: F64) -> F64 {
-  var missed = 0.0, spread = 0.0, overlap: Terms = [0.0; term_count]
+fn step_gain<n>(months: [List<Row<n>>], allowance: Allowance, step: Step) -> F64 {
+  var missed = 0.0, spread = 0.0, overlap = [0.0; n]
   for month in months {
-    var weight = 0.0, weight_below = 0.0
+    var weight = 0.0, weight_beyond = 0.0
     for row in month {
       weight += row.weight
-      if below(row.temperature, step) == 0.0 { continue }
-      weight_below += row.weight
+      reading = row.weather.reading(step.measure) else continue
+      if not step.applies(reading) { continue }
+      weight_beyond += row.weight
       missed += row.weight * (row.seconds - numbers.dot(row.terms, allowance.effects))
       for i, term in row.terms { overlap[i] += row.weight * term }
     }
 
-    spread += weight_below * (1.0 - weight_below / weight)
+    spread += weight_beyond * (1.0 - weight_beyond / weight)
   }
 
   // Only the part of the step that the other terms can't imitate is new.
@@ -219,7 +250,7 @@ fn step_gain(months: [List<Row<term_count>>], allowance: Allowance, step: F64) -
 fn fit<n>(
   edit months: [List<Row<n>>],
   usual: Weather,
-  steps: [F64],
+  steps: [Step],
   least_scatter: F64,
   rounding: F64,
 ) -> Allowance {
@@ -278,6 +309,17 @@ pub fn Allowance.extra_seconds(self, weather: Weather) -> F64 {
 // The standard error, in seconds, of allowing for the change from one spell of weather to another.
 pub fn Allowance.uncertainty(self, before: [Weather], after: [Weather]) -> F64 {
   change = List.filled_by(@effects.size, term => @mean_term(after, term) - @mean_term(before, term))
+  @standard_error(change)
+}
+
+// By how many standard errors this term's effect differs from none.
+fn Allowance.sureness(self, term: Size) -> F64 {
+  unit = List.filled_by(@effects.size, other => if other == term { 1.0 } else { 0.0 })
+  @effects[term].abs() / @standard_error(unit)
+}
+
+// Of the allowance for this change in the terms.
+fn Allowance.standard_error(self, change: [F64]) -> F64 {
   @scatter * numbers.dot(change, numbers.solve(@information, change)).abs().sqrt()
 }
 

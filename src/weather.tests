@@ -83,6 +83,20 @@ test "a part may slow abruptly in the cold, and again in the heat" {
   expect allowance.adds(15.0, none) == "10.00"
 }
 
+test "it may do so in two strengths of wind as well" {
+  var samples = half_year(day => F64(day / 30 + day * 3 % 11))
+  for day, edit sample in samples {
+    (wind, degrees) = (sample.weather.wind else 0.0, F64(20 - day / 12 - day * 5 % 9))
+    sample.weather.temperature = degrees
+    sample.seconds += 5.0
+      * F64([wind > 4.0, wind > 9.0, degrees < 5.0, degrees > 14.0].count(it => it))
+  }
+
+  allowance = learn(samples, Weather { wind: 0.0, temperature: 10.0 })
+  expect [4.0, 5.0, 10.0].map(wind => allowance.adds(wind, none)) == ["0.80", "6.25", "15.00"]
+  expect allowance.adds(none, each(4.0, 15.0)) == "5.00"
+}
+
 test "a smooth effect gets no step" {
   expect autumn(degrees => (degrees - 14.0).powi(2) / 25.0).steps == []
 }
