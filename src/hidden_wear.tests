@@ -175,3 +175,105 @@ test "nor does it pass for wear" with scenarios {
       """
   })
 }
+
+// The deck wears by a second a month, which calmer weather makes up for. From June on, the gauge
+// gives `dead_reading`.
+fn dying_gauge_report(dead_reading: Int?) -> Text {
+  report(:span, 7, (month, _) => List.filled_by(3, day => Lift {
+    hours: 24 * day,
+    out_ms: 68_000 + 2000 * day,
+    back_ms: 60_000,
+    wind: if month < 5 { 8 - month + 2 * day } else { dead_reading },
+  }))
+}
+
+// Here it's the spring that makes up for it.
+fn dying_thermometer_report(dead_reading: Int?) -> Text {
+  report(:span, 7, (month, _) => List.filled_by(4, day => Lift {
+    hours: 24 * day,
+    out_ms: 70_500 - 3000 * (day / 2),
+    back_ms: 60_000,
+    wind: 3 + day % 2 * 3,
+    temperature: if month < 5 { 2 * month - 1 + day / 2 * 6 } else { dead_reading },
+  }))
+}
+
+test "a wind gauge that dies doesn't clear a worn part" with scenarios {
+  with_tool(() => {
+    expect dying_gauge_report(none) == """
+      No movement was found to be gradually slowing down.
+
+      To watch
+        mill  span raise  +5.9%  68.0 s in 2026-01  72.0 s in 2026-05  slower, but the wind isn't known
+
+      == mill ==
+      84 closures from 2026-01-05 to 2026-07-29: 0 with a second lift, 0 with a partial lift.
+      The longest took 4:00, from 2026-01-05 12:00:00 UTC.
+
+      The average closure
+        month    closures  closed  machinery  operator  boat
+        2026-01        12    4:00       2:10      0:00  1:50
+        2026-02        12    4:00       2:10      0:00  1:50
+        2026-03        12    4:00       2:10      0:00  1:50
+        2026-04        12    4:00       2:10      0:00  1:50
+        2026-05        12    4:00       2:10      0:00  1:50
+        2026-06        12    4:00       2:10      0:00  1:50
+        2026-07        12    4:00       2:10      0:00  1:50
+        all            84    4:00       2:10      0:00  1:50
+
+      Movements
+                    full  interrupted  held the road  strong wind adds  verdict
+        span raise    84            0           100%                 -  slower, but the wind isn't known
+        span lower    84            0           100%                 -  not slowing
+
+      Seconds of full travel, in the usual wind (* without allowing for wind)
+                      2026-01  2026-02  2026-03  2026-04  2026-05  2026-06  2026-07
+        span raise *     70.0     70.0     70.0     70.0     70.0     70.0     70.0
+        span lower *     60.0     60.0     60.0     60.0     60.0     60.0     60.0
+      """
+  })
+}
+
+test "nor does a thermometer" with scenarios {
+  with_tool(() => {
+    expect dying_thermometer_report(none) == """
+      No movement was found to be gradually slowing down.
+
+      To watch
+        mill  span raise  +5.9%  67.5 s in 2026-01  71.5 s in 2026-05  slower, but the temperature isn't known
+
+      == mill ==
+      112 closures from 2026-01-05 to 2026-07-30: 0 with a second lift, 0 with a partial lift.
+      The longest took 4:00, from 2026-01-05 12:00:00 UTC.
+
+      The average closure
+        month    closures  closed  machinery  operator  boat
+        2026-01        16    4:00       2:09      0:00  1:51
+        2026-02        16    4:00       2:09      0:00  1:51
+        2026-03        16    4:00       2:09      0:00  1:51
+        2026-04        16    4:00       2:09      0:00  1:51
+        2026-05        16    4:00       2:09      0:00  1:51
+        2026-06        16    4:00       2:09      0:00  1:51
+        2026-07        16    4:00       2:09      0:00  1:51
+        all           112    4:00       2:09      0:00  1:51
+
+      Movements
+                    full  interrupted  held the road  strong wind adds  cold adds  verdict
+        span raise   112            0           100%   +0.0 s at 6 m/s          -  slower, but the temperature isn't known
+        span lower   112            0           100%   +0.0 s at 6 m/s          -  not slowing
+
+      Seconds of full travel, in the usual weather (* without allowing for wind, + without allowing for temperature)
+                      2026-01  2026-02  2026-03  2026-04  2026-05  2026-06  2026-07
+        span raise +     69.0     69.0     69.0     69.0     69.0     69.0     69.0
+        span lower +     60.0     60.0     60.0     60.0     60.0     60.0     60.0
+      """
+  })
+}
+
+test "nor does either, if it sticks" with scenarios {
+  with_tool(() => {
+    fault = "The check command lists 1 fault in the log.\n"
+    expect dying_gauge_report(0).replace(fault, "") == dying_gauge_report(none)
+    expect dying_thermometer_report(0).replace(fault, "") == dying_thermometer_report(none)
+  })
+}
