@@ -356,3 +356,41 @@ test "with exact readings, a step at any whole m/s is allowed for, on top of win
   expect trend.verdict == (if wear > 0.0 { Verdict.slowing } else { :steady })
   expect trend.change is some(change) and (change.growth() - 0.9 * wear).abs() < 1.0
 }
+
+test "missing readings never clear a part that the remaining ones would name" {
+  set_time_limit(120s)
+
+  // The weather eases by about as much as the part wears, whether that's gradually or all at once.
+  is_sudden = each(false, true)
+  calming = record(
+    1,
+    300,
+    day => if not is_sudden { day / 50.0 } else if day > 100.0 { 4.0 } else { 0.0 },
+    day => 11.0 - day / 40.0,
+  )
+  worn = with_season(calming, 0.0, 20.0)
+  gaps = [(0, 0), (0, 160), (60, 230), (200, 300), (260, 300)]
+  (no_winds, no_temperatures) = (each(gaps), each(gaps))
+  travels = without_temperatures(
+    without_readings(worn, no_winds.0, no_winds.1),
+    no_temperatures.0,
+    no_temperatures.1,
+  )
+
+  measured = travels.filter(it => it.wind is not none and it.temperature is not none)
+  alone = assess(measured, 0.03, has_thermometer: true)
+  trend = assess(travels, 0.03, has_thermometer: true)
+  if alone.verdict is :slowing | :jumped {
+    expect trend.verdict is not :too_few | :steady and trend.rough_verdict is not :too_few | :steady
+  }
+}
+
+test "it's listed with their figures, unless it's slower as logged too" {
+  (wear_a_day, is_slower_as_logged) = each((0.02, false), (0.06, true))
+  worn = record(1, 300, day => wear_a_day * day, day => 11.0 - day / 40.0)
+  trend = assess(without_readings(worn, 200, 300), 0.03)
+  expect trend.verdict == :no_wind and trend.compared.size == worn.size
+
+  source = if is_slower_as_logged { without_readings(worn, 0, 300) } else { worn[..400] }
+  expect trend.change == assess(source, 0.03).change
+}
