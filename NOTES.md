@@ -27,6 +27,7 @@
 11. Given good readings, a part isn't named because it got colder or warmer, and clear wear is named
     even if the season hides it.
 12. `--by-kind` changes no verdict, and no figure outside its four columns.
+13. Missing readings never clear a part that the remaining ones would name.
 
 ## Other rules
 - A row that can't be read, or names an unknown bridge, part or event, stops the run. So does a wind
@@ -74,6 +75,9 @@
   only slower once the weeks with no readings at all are counted, as they were logged.
 - Missing temperatures follow the same rules, among the travels that those rules keep. A week that
   lacks one kind of reading is still corrected for the other when it's counted.
+- A movement that's listed for what its travels with readings show goes by those that have both
+  kinds, if the bridge has a thermometer. If neither could be allowed for, its verdict blames the
+  wind. It stays listed, even after a repair, until new readings or `--from` say otherwise.
 - The effects of wind and temperature are curves, learned together from travels of the same month.
   The usual wind and temperature are the medians of the compared travels, and a strong wind is one
   that a twentieth of them exceed. Each curve may also have up to two steps, where the record

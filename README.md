@@ -97,6 +97,11 @@ file with no `wind` column, if it has one that begins with `wind`.
   that a twentieth of its travels are below. If too many temperatures are missing, its row of
   monthly times is marked `+`, and at worst it's "slower, but the temperature isn't known". If the
   temperature only follows the calendar, it "can't be told apart from the weather".
+- **If missing readings prevent an allowance,** the travels that do have readings are also judged by
+  themselves. If they'd get the movement named, it's listed under "To watch" with their figures, as
+  "slower, but the wind isn't known" or "slower, but the temperature isn't known". One that's listed
+  anyway keeps its row, and the monthly table has all the travels. Stuck readings count as missing.
+  **Wear that begins after the readings stop can still be hidden.**
 - **A wind gauge or a thermometer is stuck** if a source's successive readings have the very same
   value at ten or more different times, and the first and last are at least 7 days apart. A bridge
   has two sources: the files with a `part` column, and all the others. Each is judged by itself, on

@@ -74,6 +74,12 @@ data Week { start: Instant, seconds: F64, weather: List<Weather> }
 
 fn Travel.weather(self) -> Weather { Weather { wind: @wind, temperature: @temperature } }
 
+fn Travel.has_readings(self, has_thermometer: Bool) -> Bool {
+  @wind is not none and (@temperature is not none or not has_thermometer)
+}
+
+fn Verdict.is_naming(self) -> Bool { self is :slowing | :jumped }
+
 fn Travel.in_usual_weather(self) -> F64 { @seconds - @allowed }
 
 // The travel time of a week or a month, in the usual weather and without its jams.
@@ -121,6 +127,36 @@ pub fn assess(travels: [Travel], threshold: F64, has_thermometer: Bool = false) 
       and result.rough_verdict is not :too_few | :steady)
 
   // The monthly table has no travel that wasn't given.
+  claim every travel in result.compared { travels.any(given => given.time == travel.time) }
+
+  var trend = judge_record(travels, threshold, has_thermometer)
+
+  // Without an allowance, a change in the weather can hide wear that the measured travels show.
+  if trend.verdict is :steady and trend.lack(has_thermometer) is some(lack) {
+    measured = travels.filter(it => it.has_readings(has_thermometer))
+    if measured.size < travels.size {
+      alone = assess(measured, threshold, has_thermometer)
+      if alone.verdict.is_naming() { trend.list_as(lack, alone) }
+    }
+  }
+
+  trend
+}
+
+// The verdict that stands in for a naming, if an allowance wasn't made.
+fn Trend.lack(self, has_thermometer: Bool) -> Verdict? {
+  if not @allowance.is_for_wind() { return :no_wind }
+  if @allowance.is_for_temperature() != has_thermometer { :no_temperature } else { none }
+}
+
+// Gives it this verdict, with the figures of `found`.
+fn Trend.list_as(edit self, verdict: Verdict, found: Trend) {
+  (@verdict, @change) = (verdict, found.change)
+  (@rough_verdict, @rough_change) = (verdict, found.rough_change)
+}
+
+// Judges the travels as one record, with one allowance.
+fn judge_record(travels: [Travel], threshold: F64, has_thermometer: Bool) -> Trend {
   claim every travel in result.compared { travels.any(given => given.time == travel.time) }
 
   if not is_enough(travels) {
