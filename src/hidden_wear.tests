@@ -277,3 +277,48 @@ test "nor does either, if it sticks" with scenarios {
     expect dying_thermometer_report(0).replace(fault, "") == dying_thermometer_report(none)
   })
 }
+
+// Both movements get faster in June. Raising then wears, and lowering stays level.
+test "wear after a repair is named, and measured from there" with scenarios {
+  with_tool(() => {
+    text = report(:span, 10, (month, _) => List.filled_by(3, day => Lift {
+      hours: 24 * day,
+      out_ms: if month < 5 { 70_000 } else { 60_000 + 600 * (month - 5) },
+      back_ms: if month < 5 { 66_000 } else { 60_000 },
+      wind: 3 + 2 * day,
+    }))
+
+    expect text == """
+      Slowing down
+        mill  span raise  +4.0%  60.0 s in 2026-06  62.4 s in 2026-10
+
+      == mill ==
+      120 closures from 2026-01-05 to 2026-10-28: 0 with a second lift, 0 with a partial lift.
+      The longest took 4:06, from 2026-01-05 12:00:00 UTC.
+
+      The average closure
+        month    closures  closed  machinery  operator  boat
+        2026-01        12    4:06       2:16      0:00  1:50
+        2026-02        12    4:06       2:16      0:00  1:50
+        2026-03        12    4:06       2:16      0:00  1:50
+        2026-04        12    4:06       2:16      0:00  1:50
+        2026-05        12    4:06       2:16      0:00  1:50
+        2026-06        12    4:00       2:00      0:00  2:00
+        2026-07        12    4:00       2:01      0:00  1:59
+        2026-08        12    4:00       2:01      0:00  1:59
+        2026-09        12    4:00       2:02      0:00  1:58
+        2026-10        12    4:00       2:02      0:00  1:58
+        all           120    4:03       2:09      0:00  1:54
+
+      Movements
+                    full  interrupted  held the road  strong wind adds  verdict
+        span raise   120            0           100%   +0.0 s at 7 m/s  SLOWING
+        span lower   120            0           100%   +0.0 s at 7 m/s  not slowing
+
+      Seconds of full travel, in the usual wind (* without allowing for wind)
+                    2026-01  2026-02  2026-03  2026-04  2026-05  2026-06  2026-07  2026-08  2026-09  2026-10
+        span raise     70.0     70.0     70.0     70.0     70.0     60.0     60.6     61.2     61.8     62.4
+        span lower     66.0     66.0     66.0     66.0     66.0     60.0     60.0     60.0     60.0     60.0
+      """
+  })
+}

@@ -394,3 +394,21 @@ test "it's listed with their figures, unless it's slower as logged too" {
   source = if is_slower_as_logged { without_readings(worn, 0, 300) } else { worn[..400] }
   expect trend.change == assess(source, 0.03).change
 }
+
+// One travel a day from Thursday 1 January. The deck takes 70 s until Friday 1 May, and then wears
+// from 60 s by 9 s in ten weeks.
+fn repaired_in_may(days: Int) -> List<Travel> {
+  List.filled_by(days, day => Travel {
+    time: day * day_ms,
+    seconds: if day < 120 { 70.0 } else { 60.0 + 9.0 * F64(day - 120) / 69.0 },
+    wind: F64(3 + day * 3 % 7),
+  })
+}
+
+test "fast wear after a repair is named, once it has eight weeks in three months" {
+  trend = assess(repaired_in_may(190), 0.03)
+  expect trend.verdict == :slowing
+  expect trend.change is some(change)
+    and (100.0 * change.growth() / change.before).to_fixed(1) == "10.4"
+  expect verdict_of(repaired_in_may(181)) is not :slowing | :jumped
+}
