@@ -25,8 +25,17 @@ table Season | first: F64 | last: F64 {
   mild       | 5.0        | 8.0
 }
 
-// `wear` is the share by which the travel time grows over the whole record.
-data Trial { seconds: F64, law: Law, per_week: Int, wear: F64 = 0.0, reading_error: F64 = 0.5 }
+// `wear` is the share by which the travel time grows over the whole record, or else since the
+// repair. `repair` is the share of the record that comes before it, in which the part is 15%
+// slower.
+data Trial {
+  seconds: F64,
+  law: Law,
+  per_week: Int,
+  wear: F64 = 0.0,
+  reading_error: F64 = 0.5,
+  repair: F64 = 0.0,
+}
 
 fn Trial.record(self, season: Season, edit rng: random.Rng) -> List<Travel> {
   count = days * @per_week / 7
@@ -36,7 +45,8 @@ fn Trial.record(self, season: Season, edit rng: random.Rng) -> List<Travel> {
     age = F64(time) / F64(days * day_ms)
     wind = (season.first + (season.last - season.first) * age) * (0.35 * rng.normal()).exp()
     jam = if rng.chance(0.01) { 40.0 } else { 0.0 }
-    seconds = when_new * (1.0 + @wear * age + 0.015 * rng.normal()) + @law.extra_seconds(wind) + jam
+    slower = if age < @repair { 0.15 } else { @wear * (age - @repair) / (1.0 - @repair) }
+    seconds = when_new * (1.0 + slower + 0.015 * rng.normal()) + @law.extra_seconds(wind) + jam
     Travel {
       time,
       seconds: (seconds + rng.float()).floor(),
@@ -121,7 +131,21 @@ test "with a step in a moderate wind, the verdicts are wrong no more often than 
   expect percent(worn, :steady) + percent(worn, :too_few) <= motor.not_listed
 }
 
-// README.md quotes these too.
+// README.md quotes the limits of these three tests too.
+test "a repaired part that stays level is also named in under 1% of records" {
+  set_time_limit(120s)
+  (seconds, law) = each((8.0, Law.no_effect), (60.0, :square), (60.0, :step(10.0)))
+  (per_week, repair) = each((1, 0.2), (2, 0.2), (2, 0.6), (14, 0.45))
+  expect percent_named(Trial { seconds, law, per_week, repair }.verdicts()) < 1.0
+}
+
+test "a deck that wears by 10% after a repair is named" {
+  set_time_limit(120s)
+  (per_week, least_percent_named) = each((14, 99.0), (2, 90.0))
+  verdicts = Trial { ..worn_deck(:square, per_week), repair: 0.5 }.verdicts()
+  expect percent(verdicts, :slowing) >= least_percent_named
+}
+
 test "a busy 4 s lock is named if it wears by 10%, and seldom if it's sound" {
   set_time_limit(120s)
   lock = Trial { seconds: 4.0, law: :no_effect, per_week: 42 }

@@ -412,3 +412,82 @@ test "fast wear after a repair is named, once it has eight weeks in three months
     and (100.0 * change.growth() / change.before).to_fixed(1) == "10.4"
   expect verdict_of(repaired_in_may(181)) is not :slowing | :jumped
 }
+
+// Four travels a day with little scatter, in a wind that calms. `wear` gives each day's extra
+// seconds.
+fn calming_year(wear: fn(Int) -> F64) -> List<Travel> {
+  var rng = random.new(1)
+  List.filled_by(4 * 330, index => {
+    (day, wind) = (index / 4, (9.0 - F64(index) / 300.0) * (0.4 + 1.2 * rng.float()))
+    jam = if index % 101 == 50 { 90.0 } else { 0.0 }
+    seconds = 60.0 + wear(day) + wind * wind / 15.0 + 0.2 * rng.normal() + jam
+    Travel { time: index * day_ms / 4, seconds, wind }
+  })
+}
+
+// What a part did before its last repair.
+type Past = slow | a_little_slow | wearing | repaired_before
+
+fn Past.extra_seconds(self, days_before: Int) -> F64 {
+  match self {
+    :slow => 10.0
+    :a_little_slow => 3.0
+    :wearing => 8.0 - F64(days_before) / 12.0
+    :repaired_before => if days_before > 70 { 20.0 } else { 8.0 - F64(days_before) / 10.0 }
+  }
+}
+
+test "whenever a part was repaired, and whatever came before, its wear is judged as if from there" {
+  set_time_limit(120s)
+  (past, repair, wear) = (each(Past.all), each(20, 100, 165, 223, 255), each(4.0, 12.0))
+  travels = calming_year(day => if day < repair {
+    past.extra_seconds(repair - day)
+  } else {
+    wear * F64(day - repair) / F64(330 - repair)
+  })
+
+  (trend, since) = (assess(travels, 0.03), assess(travels[4 * repair..], 0.03))
+  expect (trend.verdict, since.verdict) == (:slowing, :slowing)
+  expect (trend.change, trend.rough_change) == (since.change, since.rough_change)
+}
+
+test "a repaired part that stays level isn't named, even if it's slower than when it was new" {
+  set_time_limit(120s)
+  (past, repair) = (each(Past.all), each(20, 100, 165, 223, 280, 305))
+  travels = calming_year(day => if day < repair { past.extra_seconds(repair - day) } else { 0.0 })
+  expect verdict_of(travels) is not :slowing | :jumped
+}
+
+test "a bad fortnight neither hides wear after a repair, nor passes for a repair of a worn part" {
+  (first, before_repair) = (each(200, 290), each(0.0, 10.0))
+  travels = calming_year(day => {
+    wear = if day < 120 { before_repair } else { F64(day - 120) / 40.0 }
+    if first <= day < first + 14 { wear + 20.0 } else { wear }
+  })
+
+  expect verdict_of(travels) == :slowing
+}
+
+test "missing readings don't clear a part that wears after a repair, nor get it named" {
+  travels = calming_year(day => if day < 120 { 10.0 } else { F64(day - 120) / 40.0 })
+  (first, end) = each((280, 330), (0, 200))
+  expect verdict_of(without_readings(travels, first, end)) == :no_wind
+}
+
+test "any times at all give a verdict" (levels: List<(u8, u8)>) {
+  var travels = List<Travel>(), day = 0
+  for (days, seconds) in levels.first_items(12) {
+    for _ in 0..Int(days) % 50 {
+      travels.push(Travel {
+        time: day / 2 * 3 * day_ms,
+        seconds: F64(seconds % 8 + u8(day % 3 / 2)),
+        wind: F64(day % 5),
+      })
+
+      day += 1
+    }
+  }
+
+  trend = assess(travels, 0.03)
+  expect (trend.change is none) == (trend.verdict is :too_few)
+}
