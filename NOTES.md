@@ -96,6 +96,13 @@
 - The last 13, 26, 52… weeks that have travels are judged, and so is the whole record, each by its
   first and last four weeks and by how steadily it rises. The most serious verdict is shown. So a
   repaired part drops off the list in about three weeks, and one that stays slow stays on it.
+- A repair is a fall between the two or four weeks on each side that stands out from chance, and is
+  over a third of the threshold. What follows the largest is judged by itself, later repairs and
+  all. A naming from there takes the place of the whole record's row, and a listing from there is
+  only shown if the whole record has none.
+- It takes a clearer fall to overrule a naming, and the end of a slow spell of up to four weeks never
+  does. After such a fall, a part that isn't named from there keeps its naming only if its weeks
+  have risen steadily since.
 - The report's "interrupted" counts each piece, so a travel that's stopped and resumed adds two.
 - The table of monthly travel times shows the last 12 months.
 

@@ -91,6 +91,13 @@ file with no `wind` column, if it has one that begins with `wind`.
   3% or more (`report --threshold`), and have also grown among travels in like winds. That takes
   travels in 8 different weeks and 3 months. A sudden or unsteady change, or one that wind could
   explain, is listed under "To watch".
+- **A repair** is a sudden fall in a movement's times, since the logs have no event for one. What
+  follows it is also judged by itself, as with `--from`. Wear that shows there is named, and measured
+  from the repair, once it has its own 8 weeks in 3 months. Those figures are in the usual weather of
+  that time, so they can differ from the monthly table's. A part that has been level since a clear
+  repair isn't named. If it's still slower than it once was, it's "slower, but not steadily". A fall
+  that's lost in the scatter, or that wear makes up for within about two weeks, isn't seen as a
+  repair: use `--from` then.
 - **On a bridge with any temperature reading,** even a stuck one or one outside the chosen days, the
   travels are corrected to the usual wind and temperature together, and have to grow in like
   temperatures too. `cold adds` is how much longer a movement takes than usual, at the temperature
@@ -209,6 +216,10 @@ either named or listed under "To watch":
 | 60 s deck, 10% | 20 s above 10 m/s | 99% | 98% | 64% |
 | 8 s lock, 20% | nothing | 99% | 88% | 39% |
 
+A part that was 15% slower until a repair, and then stays level, is also named in under 1% of records.
+If the deck to which wind adds its square is repaired halfway, and then wears by 10%, it's named in at
+least 99% of records with 14 travels a week, and in 90% with two.
+
 On a whole-second clock, a short movement's times are averaged without its jams, so a fraction of a
 second shows once there are travels enough. With 42 a week, a 4 s lock that wears by 10% is named in
 at least 99% of records, and a sound one in under 1%.
@@ -229,14 +240,14 @@ often a deck that wears by 10% isn't called slowing, and in brackets, how often 
 | The step is at | Travels a week | Sound named | Worn missed |
 |-|-:|-:|-:|
 | 4 m/s | 14 | 0% | 0% (0%) |
-| | 2 | 0.4% | 12% (7%) |
-| | 1 | 0% | 60% (12%) |
+| | 2 | 0.6% | 13% (7%) |
+| | 1 | 0.2% | 61% (11%) |
 | 5 m/s | 14 | 0% | 0% (0%) |
-| | 2 | 0% | 9% (2%) |
-| | 1 | 0% | 61% (8%) |
+| | 2 | 0% | 10% (2%) |
+| | 1 | 0% | 60% (6%) |
 | 7 m/s | 14 | 0% | 0% (0%) |
-| | 2 | 0% | 6% (0%) |
-| | 1 | 0% | 61% (2%) |
+| | 2 | 0% | 7% (0%) |
+| | 1 | 0% | 60% (1%) |
 
 ### As the temperature changes
 Each figure is from 200 half-year records of a 60 s deck, and is rounded up. The usual temperature

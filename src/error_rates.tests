@@ -106,14 +106,14 @@ test "a worn part is named if it has travels enough, and is nearly always listed
 // README.md quotes them.
 table Motor | above: F64 | per_week: Int | sound_named: F64 | worn_missed: F64 | not_listed: F64 {
   busy_4    | 4.0        | 14            | 0.0              | 0.0              | 0.0
-  quiet_4   | 4.0        | 2             | 0.4              | 12.0             | 7.0
-  rare_4    | 4.0        | 1             | 0.0              | 60.0             | 12.0
+  quiet_4   | 4.0        | 2             | 0.6              | 13.0             | 7.0
+  rare_4    | 4.0        | 1             | 0.2              | 61.0             | 11.0
   busy_5    | 5.0        | 14            | 0.0              | 0.0              | 0.0
-  quiet_5   | 5.0        | 2             | 0.0              | 9.0              | 2.0
-  rare_5    | 5.0        | 1             | 0.0              | 61.0             | 8.0
+  quiet_5   | 5.0        | 2             | 0.0              | 10.0             | 2.0
+  rare_5    | 5.0        | 1             | 0.0              | 60.0             | 6.0
   busy_7    | 7.0        | 14            | 0.0              | 0.0              | 0.0
-  quiet_7   | 7.0        | 2             | 0.0              | 6.0              | 0.0
-  rare_7    | 7.0        | 1             | 0.0              | 61.0             | 2.0
+  quiet_7   | 7.0        | 2             | 0.0              | 7.0              | 0.0
+  rare_7    | 7.0        | 1             | 0.0              | 60.0             | 1.0
 }
 
 fn percent_named(verdicts: [Verdict]) -> F64 {

@@ -2,6 +2,7 @@
 import ./clock
 import ./logs { Reading }
 import ./numbers
+import ./repairs
 import ./spans { Instant }
 import ./weather { Allowance, Sample, Weather }
 
@@ -24,6 +25,10 @@ const sure = 3.0
 // It then has to show again among travels in like weather. Fewer can be compared that way, so less
 // is asked of them.
 const sure_in_like_weather = 2.0
+
+// A fall of less than this share of the threshold can't hide much wear, and isn't taken for a
+// repair.
+const least_repair = 1.0 / 3.0
 
 // Like winds are in one band of this many m/s, and like temperatures in one of this many degrees.
 const wind_band = 1.0
@@ -130,17 +135,54 @@ pub fn assess(travels: [Travel], threshold: F64, has_thermometer: Bool = false) 
   claim every travel in result.compared { travels.any(given => given.time == travel.time) }
 
   var trend = judge_record(travels, threshold, has_thermometer)
+  lack = trend.lack(has_thermometer)
 
   // Without an allowance, a change in the weather can hide wear that the measured travels show.
-  if trend.verdict is :steady and trend.lack(has_thermometer) is some(lack) {
+  if trend.verdict is :steady and lack is some(verdict) {
     measured = travels.filter(it => it.has_readings(has_thermometer))
     if measured.size < travels.size {
       alone = assess(measured, threshold, has_thermometer)
-      if alone.verdict.is_naming() { trend.list_as(lack, alone) }
+      if alone.verdict.is_naming() { trend.list_as(verdict, alone) }
     }
   }
 
+  // The times before a repair hide the wear after it, so the rest is judged as a record of its own.
+  repair = trend.find_repair(threshold) else return trend
+  var since = assess(starting_at(travels, repair), threshold, has_thermometer)
+  if since.verdict.is_naming() and lack is some(verdict) { since.list_as(verdict, since) }
+
+  if since.verdict.is_naming()
+      or (trend.verdict is :steady and since.verdict is not :too_few | :steady) {
+    trend.take_verdict_of(since)
+  } else if trend.verdict.is_naming()
+      and not rises_steadily(weeks_of(starting_at(trend.compared, repair))) {
+    // It's slower than it once was, but has been level since the repair.
+    trend.list_as(:erratic, trend)
+  }
+
   trend
+}
+
+// The time of the first travel after it. Only a repair that's beyond doubt may overrule a naming.
+fn Trend.find_repair(self, threshold: F64) -> Instant? {
+  if @verdict is :too_few { return none }
+
+  weeks = @compared.chunks_by(travel => week_number(travel.time)).map(week => repairs.Week {
+    seconds: typical_seconds(week),
+    travels: week.map(travel => travel.in_usual_weather()),
+  })
+
+  count = try repairs.find(weeks, least_repair * threshold, only_beyond_doubt: @verdict.is_naming())
+  @compared[count].time
+}
+
+fn starting_at(travels: [Travel], time: Instant) -> [Travel] {
+  travels[travels.partition_point(travel => travel.time < time)..]
+}
+
+fn Trend.take_verdict_of(edit self, found: Trend) {
+  (@verdict, @change) = (found.verdict, found.change)
+  (@rough_verdict, @rough_change) = (found.rough_verdict, found.rough_change)
 }
 
 // The verdict that stands in for a naming, if an allowance wasn't made.
@@ -340,7 +382,7 @@ fn with_unmeasured(measured: [Week], travels: [Travel], allowance: Allowance) ->
 // and have the readings that it needs.
 fn judge(weeks: [Week], travels: [Travel], allowance: Allowance, threshold: F64) -> Finding {
   change = change_over(weeks)
-  of_period = travels[travels.partition_point(travel => travel.time < weeks[0].start)..]
+  of_period = starting_at(travels, weeks[0].start)
   least_growth = threshold * change.before
   (first, last) = (weeks.first_items(compared_weeks), weeks.last_items(compared_weeks))
   margin = sure * allowance.uncertainty(
@@ -355,7 +397,7 @@ fn judge(weeks: [Week], travels: [Travel], allowance: Allowance, threshold: F64)
     :unclear
   } else if not allowance.is_for_wind() {
     :no_wind
-  } else if numbers.rise_score([weeks.map(week => week.seconds)]) < sure {
+  } else if not rises_steadily(weeks) {
     :erratic
   } else if not rises_in_like_weather(of_period, allowance) {
     :unclear
@@ -368,6 +410,10 @@ fn judge(weeks: [Week], travels: [Travel], allowance: Allowance, threshold: F64)
   needs_good_wind =
     verdict is :slowing | :jumped and not outgrows_rough_wind(of_period, allowance, threshold)
   Finding { verdict, rough_verdict: if needs_good_wind { :unclear } else { verdict }, change }
+}
+
+fn rises_steadily(weeks: [Week]) -> Bool {
+  numbers.rise_score([weeks.map(week => week.seconds)]) >= sure
 }
 
 // Rough readings make wind's effect look smaller than it is, and what's left over looks like wear.
