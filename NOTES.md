@@ -102,7 +102,7 @@
   only shown if the whole record has none.
 - It takes a clearer fall to overrule a naming, and the end of a slow spell of up to four weeks never
   does. After such a fall, a part that isn't named from there keeps its naming only if its weeks
-  have risen steadily since.
+  have risen steadily since the last one.
 - The report's "interrupted" counts each piece, so a travel that's stopped and resumed adds two.
 - The table of monthly travel times shows the last 12 months.
 

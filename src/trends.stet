@@ -135,6 +135,7 @@ pub fn assess(travels: [Travel], threshold: F64, has_thermometer: Bool = false) 
   claim every travel in result.compared { travels.any(given => given.time == travel.time) }
 
   var trend = judge_record(travels, threshold, has_thermometer)
+  if trend.verdict is :too_few { return trend }
   lack = trend.lack(has_thermometer)
 
   // Without an allowance, a change in the weather can hide wear that the measured travels show.
@@ -147,33 +148,37 @@ pub fn assess(travels: [Travel], threshold: F64, has_thermometer: Bool = false) 
   }
 
   // The times before a repair hide the wear after it, so the rest is judged as a record of its own.
-  repair = trend.find_repair(threshold) else return trend
+  is_named = trend.verdict.is_naming()
+  repair = find_repair(trend.compared, threshold, only_beyond_doubt: is_named) else return trend
   var since = assess(starting_at(travels, repair), threshold, has_thermometer)
   if since.verdict.is_naming() and lack is some(verdict) { since.list_as(verdict, since) }
 
-  if since.verdict.is_naming()
-      or (trend.verdict is :steady and since.verdict is not :too_few | :steady) {
+  is_listed_since = since.verdict is not :too_few | :steady
+  if since.verdict.is_naming() or (is_listed_since and trend.verdict is :steady) {
     trend.take_verdict_of(since)
-  } else if trend.verdict.is_naming()
-      and not rises_steadily(weeks_of(starting_at(trend.compared, repair))) {
-    // It's slower than it once was, but has been level since the repair.
+  } else if is_named and not rises_since_last_repair(trend.compared, threshold) {
+    // It's slower than it once was, but it's no longer slowing.
     trend.list_as(:erratic, trend)
   }
 
   trend
 }
 
-// The time of the first travel after it. Only a repair that's beyond doubt may overrule a naming.
-fn Trend.find_repair(self, threshold: F64) -> Instant? {
-  if @verdict is :too_few { return none }
-
-  weeks = @compared.chunks_by(travel => week_number(travel.time)).map(week => repairs.Week {
+// The time of the first travel after the largest repair. `travels` have the allowance made.
+fn find_repair(travels: [Travel], threshold: F64, only_beyond_doubt: Bool) -> Instant? {
+  weeks = travels.chunks_by(travel => week_number(travel.time)).map(week => repairs.Week {
     seconds: typical_seconds(week),
     travels: week.map(travel => travel.in_usual_weather()),
   })
 
-  count = try repairs.find(weeks, least_repair * threshold, only_beyond_doubt: @verdict.is_naming())
-  @compared[count].time
+  travels[try repairs.find(weeks, least_repair * threshold, only_beyond_doubt)].time
+}
+
+fn rises_since_last_repair(travels: [Travel], threshold: F64) -> Bool {
+  match find_repair(travels, threshold, only_beyond_doubt: true) {
+    some(repair) => rises_since_last_repair(starting_at(travels, repair), threshold)
+    none => rises_steadily(weeks_of(travels))
+  }
 }
 
 fn starting_at(travels: [Travel], time: Instant) -> [Travel] {

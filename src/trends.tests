@@ -458,6 +458,18 @@ test "a repaired part that stays level isn't named, even if it's slower than whe
   expect verdict_of(travels) is not :slowing | :jumped
 }
 
+test "nor is it if that repair came after a larger one" {
+  travels = calming_year(day => if day < 100 {
+    F64(day) / 5.0
+  } else if day < 300 {
+    F64(day - 100) / 16.0
+  } else {
+    8.5
+  })
+
+  expect verdict_of(travels) == :erratic
+}
+
 test "a bad fortnight neither hides wear after a repair, nor passes for a repair of a worn part" {
   (first, before_repair) = (each(200, 290), each(0.0, 10.0))
   travels = calming_year(day => {
