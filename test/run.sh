@@ -49,3 +49,20 @@ sed '/^The average/,/^$/d' report | diff expected -
 { head -n 2 years.csv; sed 1d years.csv | grep -v lights; tail -n 1 years.csv; } |
   "$PROGRAM" closures "$harbour" - --by-kind > closures
 grep -Eq '^  2026-01-01 [0-9:]+ +[0-9:]+ +0:10 ' closures
+
+# A deck that's repaired every 20 weeks for five years is named for its wear since the last time.
+# If the gauge then dies for two months, it's still listed.
+python3 - > repaired.csv <<'END'
+from datetime import datetime, timedelta
+print("time,bridge,part,event,wind")
+for n in range(1815 * 24):
+    wind = n * 7 % 11
+    took = 60 + n / 24 % 140 / 20 + wind / 2
+    for at, event in (0, "raising"), (took, "up"), (300, "lowering"), (360, "down"):
+        time = datetime(2026, 1, 1) + timedelta(n / 24, at)
+        print(f"{time.isoformat(timespec='milliseconds')}Z,b,d,{event},{wind}")
+END
+printf 'bridge b\ndeck d\n' > b.txt
+"$PROGRAM" report b.txt repaired.csv | sed -n 2p | grep -q 'd raise .* in 2030-08 .* in 2030-12$'
+sed '/^2030-1[12]/s/[0-9]*$//' repaired.csv | "$PROGRAM" report b.txt - |
+  grep -q "d raise .*% .* the wind isn't known"
