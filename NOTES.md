@@ -1,11 +1,9 @@
 # Notes
 
 ## Open questions
-- **With `--by-kind`, whose is the time in which different kinds run together?** It can only count
-  once (rule 3). We give it to the one that held the road, since speeding up the other would save
-  nothing. If both did, or neither, it goes to the first of decks, barriers, locks and delays. So a
-  lock that always moves while the barriers do can show `0:00`. The alternatives are to share such
-  time equally, or always to go by that order.
+- **What should a part be called that's level since a repair, but still slower than it once was?**
+  It mustn't be named (rule 14). We list it as "slower, but not steadily", since the repair left it
+  slow. The alternative is "not slowing", as with `--from` at the repair.
 
 ## Rules that must always hold
 1. A second lift before the road reopens belongs to the same closure.
@@ -13,21 +11,25 @@
 3. Movements that run together are never added twice to the time that the road was closed:
    machinery, operator and boat time add up to exactly that time. The four columns of `--by-kind`
    add up to exactly the machinery time.
-4. A part isn't named as slowing because the weather got windier, or because it jammed once. Rough
-   readings need `--rough-wind` for that, and README.md gives its limits.
-5. A part that is clearly getting slower is named, even if calmer weather hides it. With
-   `--rough-wind`, one that windier weather could explain is only listed.
+4. A part isn't named as slowing because it jammed once, or because the weather got windier, beyond
+   the rates that README.md gives. Rough readings need `--rough-wind` for that.
+5. A part that is clearly getting slower is named: after a repair, on a whole-second clock, and even
+   if calmer weather hides it. That takes good readings and travels enough, and README.md gives the
+   rates. With `--rough-wind`, one that windier weather could explain is only listed.
 6. Where the log contradicts itself, I'm told, and that closure stays out of the figures.
 7. `--rough-wind` never names a movement that isn't named without it.
 8. No stuck reading, of wind or of temperature, enters a verdict or a figure.
-9. A silence never splits a closure, and a closure with one that's too long never enters the
-   figures.
+9. A silence between movements never splits a closure, and a closure with one that's too long never
+   enters the figures.
 10. On a bridge with temperature readings, no movement is named unless both wind and temperature
     were allowed for.
-11. Given good readings, a part isn't named because it got colder or warmer, and clear wear is named
-    even if the season hides it.
+11. A part isn't named because it got colder or warmer, and clear wear is named even if the season
+    hides it, at the rates that README.md gives. That takes good readings, with no false ones, and a
+    temperature that varies from day to day.
 12. `--by-kind` changes no verdict, and no figure outside its four columns.
 13. Missing readings never clear a part that the remaining ones would name.
+14. A sound part is named no more often than README.md says, whether or not it has been repaired.
+    Nor is a part named for the wear before a repair that its times clearly show.
 
 ## Other rules
 - A row that can't be read, or names an unknown bridge, part or event, stops the run. So does a wind
@@ -50,17 +52,18 @@
   `on` or `off` twice puts every closure between them in doubt. On a bridge with no lights, a
   barrier's or a deck's missing line puts in doubt every closure up to that part's next line. A part
   whose start is missing is taken to have stood where it was until it arrived.
-- A wait is met if the other part is at rest at that end, even if it never moved. A part can't wait
-  for itself, and waits can't form a circle.
+- A wait is met if the other part is at rest at that end, even if it never moved. That goes by where
+  the part is once the instant's arrivals and switches are all made. A part can't wait for itself,
+  and waits can't form a circle.
 - A delay that's cut short is a fault for `check`, but doesn't put its closure in doubt.
 - A lock doesn't close the road. A movement belongs to the closure in which it starts. A lock's
   movement that starts while the road is open is in no chart, and never held the road. But it's
   compared unless a doubt touches it, and is machinery time for as long as it runs into a closure.
 - The logs have no events for boats or operators. So a deck that's stuck halfway counts as boat
   time, and waiting for a boat with the decks down counts as operator time.
-- A described delay is machinery time only if the movement that waits for it does start.
-- A delay held the road if it ran out last of all that was running, or if it was the last thing that
-  a movement which held the road was waiting for.
+- A described delay is machinery time only if the movement that waits for it starts in that closure.
+- A delay can only hold the road if it was the last thing that its movement was waiting for. It then
+  did if it ran out last of all that was running, or if that movement held the road.
 - Times are rounded as running totals from left to right, so that each row adds up. So the same time
   can be shown a second longer in one row than in another.
 - Raising a deck after one began to lower is a second lift. A lift is partial if no deck got up.
@@ -100,9 +103,9 @@
   over a third of the threshold. What follows the largest is judged by itself, later repairs and
   all. A naming from there takes the place of the whole record's row, and a listing from there is
   only shown if the whole record has none.
-- It takes a clearer fall to overrule a naming, and the end of a slow spell of up to four weeks never
-  does. After such a fall, a part that isn't named from there keeps its naming only if its weeks
-  have risen steadily since the last one.
+- It takes a clearer fall to overrule a naming, and the end of a slow spell of up to four weeks
+  never does. After such a fall, a part that isn't named from there keeps its naming only if its
+  weeks have risen steadily since the last one.
 - The report's "interrupted" counts each piece, so a travel that's stopped and resumed adds two.
 - The table of monthly travel times shows the last 12 months.
 
@@ -118,3 +121,6 @@ The owner has settled these:
 - The rule above for a lock that starts to move while the road is open is right.
 - When the temperature only follows the calendar, even a movement that isn't slower is listed as
   "can't be told apart from the weather", since the season could be hiding wear.
+- With `--by-kind`, time in which different kinds run together goes to the one that held the road.
+- `--silent-after` is 2 hours by default.
+- What README.md lists under "Known limits" stays as it is.

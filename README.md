@@ -70,8 +70,9 @@ file with no `wind` column, if it has one that begins with `wind`.
 
 ## Reading the results
 - **A closure** lasts until the lights are off, the barriers are up and the decks are down.
-- **Machinery time** is when anything moves, or a described delay runs. **Boat time** is any other
-  time in which a deck is off its seat, even one leaf of two. **Operator time** is the rest.
+- **Machinery time** is when anything moves, or a described delay runs before one of the closure's
+  movements. **Boat time** is any other time in which a deck is off its seat, even one leaf of two.
+  **Operator time** is the rest.
 - **A movement held the road** if it finished last of those running, or if one that held the road
   was waiting for it. Those that tie all count. One that outlasts the closure doesn't.
 - **With `--by-kind`,** `delays` is the time that went on the description's delays. `barriers`,
@@ -92,18 +93,19 @@ file with no `wind` column, if it has one that begins with `wind`.
   travels in 8 different weeks and 3 months. A sudden or unsteady change, or one that wind could
   explain, is listed under "To watch".
 - **A repair** is a sudden fall in a movement's times, since the logs have no event for one. What
-  follows it is also judged by itself, as with `--from`. Wear that shows there is named, and measured
-  from the repair, once it has its own 8 weeks in 3 months. Those figures are in the usual weather of
-  that time, so they can differ from the monthly table's. A part that has been level since a clear
-  repair isn't named. If it's still slower than it once was, it's "slower, but not steadily". A fall
-  that's lost in the scatter, or that wear makes up for within about two weeks, isn't seen as a
-  repair: use `--from` then.
+  follows it is also judged by itself, as with `--from`. Wear that shows there is named, and
+  measured from the repair, once it has its own 8 weeks in 3 months. Those figures are in the usual
+  weather of that time, so they can differ from the monthly table's. A part that has been level
+  since a clear repair isn't named. If it's still slower than it once was, it's "slower, but not
+  steadily". A fall that's lost in the scatter, or that wear makes up for within about two weeks,
+  isn't seen as a repair: use `--from` then.
 - **On a bridge with any temperature reading,** even a stuck one or one outside the chosen days, the
   travels are corrected to the usual wind and temperature together, and have to grow in like
   temperatures too. `cold adds` is how much longer a movement takes than usual, at the temperature
   that a twentieth of its travels are below. If too many temperatures are missing, its row of
   monthly times is marked `+`, and at worst it's "slower, but the temperature isn't known". If the
-  temperature only follows the calendar, it "can't be told apart from the weather".
+  temperature only follows the calendar, over about 5 °C or more, it "can't be told apart from the
+  weather".
 - **If missing readings prevent an allowance,** the travels that do have readings are also judged by
   themselves. If they'd get the movement named, it's listed under "To watch" with their figures, as
   "slower, but the wind isn't known" or "slower, but the temperature isn't known". One that's listed
@@ -124,6 +126,28 @@ file with no `wind` column, if it has one that begins with `wind`.
   readings".
 
 NOTES.md has the finer rules.
+
+## Known limits
+These can give a wrong verdict:
+- **A few false temperatures aren't caught.** Six days of zeros, which are too few to count as
+  stuck, or a handful of wild readings, can hide wear, and now and then get a sound part named.
+- **A temperature that drifts evenly by under about 5 °C,** and hardly varies otherwise, isn't taken
+  to follow the calendar. Its effect can't be learned, so it can pass for wear, or hide it.
+- **Gradual wear that levels off** is called "suddenly slower" once it has been level for long.
+
+These can misplace a closure's time:
+- **A delay counts as operator time** if the lock that waits for it starts after the road reopens.
+- **A delay doesn't hold the road** if its movement then waits for something else, even if it ran
+  out last of all that was running. What ran beside it is then said to have held the road, and gets
+  that time with `--by-kind`.
+- **An outage no longer than `--silent-after`** can join two closures into one, with no fault.
+
+And on a whole-second clock, `check` can find a fault in a sound log:
+- **A closure that's called off** in the very second that a barrier starts can get a false "didn't
+  wait", which puts it in doubt.
+- **Very short times are taken as logged.** A delay of `+ 2.5s` that's logged as 2 s is a fault. A
+  reversal of a lock that travels in under a second can have "moved for too long", which puts its
+  closure in doubt.
 
 ## What's proved, and what's tested
 The proofs begin once the files are read, and hold for any log. They say nothing of a run that
@@ -150,9 +174,9 @@ crashes. That each part's events are in order of time is checked on every run.
   the time that's shared, and that the option changes nothing else, are only tested.
 - **A contradiction is reported.** If a part's line contradicts its line before, there's a fault at
   one of the two, and every closure that the fault touches is in doubt. Such a closure's time is
-  never split, and its lifts aren't counted. That a sound log has no faults is only tested, and so
-  is catching a broken wait, a reversal that took too long, or a closure that the log's end cuts
-  off.
+  never split, and its lifts aren't counted. That a sound log has no faults, apart from the known
+  limits, is only tested, and so is catching a broken wait, a reversal that took too long, or a
+  closure that the log's end cuts off.
 - **A closure with too long a silence is in doubt,** so it has no figures. The silence doesn't split
   it, as long as some part's last line has it blocking the road. That each silence is listed once,
   and no closure is doubted for one that it doesn't have, is only tested.
@@ -177,7 +201,8 @@ table). That the other movements' times really are corrected, and by the right a
 weather neither passes for wear nor hides it, is only tested.
 
 **Only tested:** reading the files, choosing bridges and days, what held the road, the counts of
-lifts, the verdicts and the printed text. Every closure's times and full travels are compared with
+lifts, the verdicts and the printed text. So is finding repairs, and that missing readings never
+clear a part that the rest would name. Every closure's times and full travels are compared with
 those of a simulated bridge that has a lock, waits and delays, under random orders. No real
 controller's log has been tried. Four million rows take 3 to 5 seconds and 600 MB.
 
@@ -216,9 +241,9 @@ either named or listed under "To watch":
 | 60 s deck, 10% | 20 s above 10 m/s | 99% | 98% | 64% |
 | 8 s lock, 20% | nothing | 99% | 88% | 39% |
 
-A part that was 15% slower until a repair, and then stays level, is also named in under 1% of records.
-If the deck to which wind adds its square is repaired halfway, and then wears by 10%, it's named in at
-least 99% of records with 14 travels a week, and in 90% with two.
+A part that was 15% slower until a repair, and then stays level, is also named in under 1% of
+records. If the deck to which wind adds its square is repaired halfway, and then wears by 10%, it's
+named in at least 99% of records with 14 travels a week, and in 90% with two.
 
 On a whole-second clock, a short movement's times are averaged without its jams, so a fraction of a
 second shows once there are travels enough. With 42 a week, a 4 s lock that wears by 10% is named in
@@ -231,11 +256,12 @@ week, a step of 10% is called slowing in about a quarter of records.
 ### With an abrupt effect of a moderate wind
 A step at any whole m/s is allowed for if the record clearly shows it. But a reading that's a little
 out puts some travels on the wrong side of the step, and with few travels that can't always be
-settled. These records are like those above, so the readings are good to 0.5 m/s. The deck takes 60 s,
-and 20 s longer above the step. The tests keep the figures from getting worse.
+settled. These records are like those above, so the readings are good to 0.5 m/s. The deck takes
+60 s, and 20 s longer above the step. The tests keep the figures from getting worse.
 
 "Sound named" is how often a sound deck is called slowing or suddenly slower. "Worn missed" is how
-often a deck that wears by 10% isn't called slowing, and in brackets, how often it isn't even listed.
+often a deck that wears by 10% isn't called slowing, and in brackets, how often it isn't even
+listed.
 
 | The step is at | Travels a week | Sound named | Worn missed |
 |-|-:|-:|-:|
@@ -253,8 +279,8 @@ often a deck that wears by 10% isn't called slowing, and in brackets, how often 
 Each figure is from 200 half-year records of a 60 s deck, and is rounded up. The usual temperature
 goes from 20 °C to 0 °C in autumn, and back in spring. Spells of a few days are about 3 °C warmer or
 colder, and cold brings wind. The deck runs about 6% slower at 0 °C than at 20 °C: in a straight
-line, on a curve that steepens with the cold, or all at once below 5 °C. A reading's error is random,
-with the standard deviation that's shown. The tests keep these figures from getting worse.
+line, on a curve that steepens with the cold, or all at once below 5 °C. A reading's error is
+random, with the standard deviation that's shown. The tests keep these figures from getting worse.
 
 "Sound named" is how often a sound deck is called slowing or suddenly slower. "Worn missed" is how
 often a deck that wears by 6% isn't called slowing, and in brackets, how often it isn't even listed.

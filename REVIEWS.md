@@ -1,4 +1,6 @@
 # Reviews
+Bugs 1, 3 and 4 have since been fixed, and questions 1, 3 and 4 settled. README.md gives the other
+findings under "Known limits".
 
 ## 2027-01-09, at 24af4f4
 **Tried:** files that were cut short, repeated, reversed, linked, piped or split into 1,966 pieces;
