@@ -1,35 +1,33 @@
 # Notes
+No question about the spec is open.
 
-## Open questions
-- **What should a part be called that's level since a repair, but still slower than it once was?**
-  It mustn't be named (rule 14). We list it as "slower, but not steadily", since the repair left it
-  slow. The alternative is "not slowing", as with `--from` at the repair.
+On this page, a movement is *named* if its verdict is SLOWING or "suddenly slower". It's *listed* if
+it's under "Slowing down" or "To watch".
 
 ## Rules that must always hold
 1. A second lift before the road reopens belongs to the same closure.
 2. An interrupted movement never enters the comparison of full travel times.
 3. Movements that run together are never added twice to the time that the road was closed:
-   machinery, operator and boat time add up to exactly that time. The four columns of `--by-kind`
-   add up to exactly the machinery time.
-4. A part isn't named as slowing because it jammed once, or because the weather got windier, beyond
-   the rates that README.md gives. Rough readings need `--rough-wind` for that.
-5. A part that is clearly getting slower is named: after a repair, on a whole-second clock, and even
-   if calmer weather hides it. That takes good readings and travels enough, and README.md gives the
-   rates. With `--rough-wind`, one that windier weather could explain is only listed.
-6. Where the log contradicts itself, I'm told, and that closure stays out of the figures.
-7. `--rough-wind` never names a movement that isn't named without it.
-8. No stuck reading, of wind or of temperature, enters a verdict or a figure.
-9. A silence between movements never splits a closure, and a closure with one that's too long never
-   enters the figures.
-10. On a bridge with temperature readings, no movement is named unless both wind and temperature
-    were allowed for.
-11. A part isn't named because it got colder or warmer, and clear wear is named even if the season
-    hides it, at the rates that README.md gives. That takes good readings, with no false ones, and a
-    temperature that varies from day to day.
-12. `--by-kind` changes no verdict, and no figure outside its four columns.
-13. Missing readings never clear a part that the remaining ones would name.
-14. A sound part is named no more often than README.md says, whether or not it has been repaired.
-    Nor is a part named for the wear before a repair that its times clearly show.
+   machinery, operator and boat time add up to exactly that time.
+4. The four columns of `--by-kind` add up to exactly the machinery time, and the option changes no
+   verdict and no other figure.
+5. **A sound part isn't named,** beyond the measured rates: not for one jam, not because the weather
+   got windier, colder or warmer, and not for the wear before a repair that its times clearly show.
+   Naming a sound part is worse than only listing a worn one.
+6. **A part that's clearly getting slower is called SLOWING,** at the measured rates: after a
+   repair, on a whole-second clock, and even if calmer weather or the season hides it. Missing
+   readings never clear a part that the remaining ones would name.
+7. No movement is named unless wind was allowed for, and temperature too if its bridge has any
+   temperature reading.
+8. `--rough-wind` never names a movement that isn't named without it.
+9. No stuck reading, of wind or of temperature, enters a verdict or a figure.
+10. Where the log contradicts itself, the user is told, and that closure stays out of the figures.
+11. A silence between movements never splits a closure, and a closure with one that's too long never
+    enters the figures.
+
+The rates in rules 5 and 6 take travels enough, good readings with no false ones, and a temperature
+that varies from day to day. With rough wind readings, rule 5 needs `--rough-wind`, and a worn part
+that windier weather could explain is then only listed.
 
 ## Other rules
 - A row that can't be read, or names an unknown bridge, part or event, stops the run. So does a wind
@@ -46,8 +44,8 @@
   it's set for road traffic. Silence while the road is open is no fault.
 - A reversal is taken for a lost stop or arrival if it comes after more than 1.5 times the median
   full travel. So it is if the part moved that way for longer than its way back accounts for, at its
-  median speeds, by over a quarter of a full travel plus a second for each movement. Any other
-  reversal is believed.
+  median speeds, by over a quarter of a full travel plus a second for each movement. That can put
+  a slow reversal's closure in doubt even in a sound log. Any other reversal is believed.
 - A missing line can also put in doubt a neighbouring closure that's within `--lost-after` of it.
   `on` or `off` twice puts every closure between them in doubt. On a bridge with no lights, a
   barrier's or a deck's missing line puts in doubt every closure up to that part's next line. A part
@@ -71,7 +69,7 @@
   even those that showed on another day.
 - A source's readings of wind, or of temperature, make one series, in order of time and then of
   value. `0` and `0.0` are the same value. Taking out a stuck run doesn't join its neighbours into
-  another. If both sources are stuck, each has its own fault.
+  another. If both sources are stuck, each has its own fault. What's left of the two is pooled.
 - A travel takes the nearest wind reading within an hour, and isn't compared if there's none. But if
   over half have none, or the last four weeks have none, or too few weeks are left, all are compared
   without wind, and the movement can only be listed under "To watch". It's also listed there if it's
@@ -84,9 +82,11 @@
 - The effects of wind and temperature are curves, learned together from travels of the same month.
   The usual wind and temperature are the medians of the compared travels, and a strong wind is one
   that a twentieth of them exceed. Each curve may also have up to two steps, where the record
-  clearly shows them: above a whole m/s, or below a whole degree.
+  clearly shows them: above a whole m/s, or below a whole degree. The wind's direction isn't allowed
+  for.
 - The temperature only follows the calendar if it varies by over 1.5 °C, but by under 0.75 °C about
-  each month's straight line (both are standard deviations). Then no allowance is made for it.
+  each month's straight line (both are standard deviations). Then no allowance is made for it, and
+  even a movement that isn't slower is listed, since the season could be hiding wear.
 - A movement is only called slowing, or suddenly slower, if its logged times also rise among travels
   whose winds had the same whole number of m/s. Otherwise it can't be told apart from the wind.
   Where temperature is allowed for, those times are first corrected for it. The times must then also
@@ -105,22 +105,6 @@
   only shown if the whole record has none.
 - It takes a clearer fall to overrule a naming, and the end of a slow spell of up to four weeks
   never does. After such a fall, a part that isn't named from there keeps its naming only if its
-  weeks have risen steadily since the last one.
+  weeks have risen steadily since the last one. Otherwise it's "slower, but not steadily".
 - The report's "interrupted" counts each piece, so a travel that's stopped and resumed adds two.
 - The table of monthly travel times shows the last 12 months.
-
-The owner has settled these:
-- The formats are README.md's, so a controller's export has to be converted.
-- The least slowing that matters is 3% by default.
-- A slow reversal may put its closure in doubt, even in a sound log.
-- Naming a sound part is worse than only listing a worn one.
-- Lights that only flash while the barriers move stay out of the description.
-- The wind's direction isn't allowed for.
-- A bridge has two sources of readings: the files with a `part` column, and all the others. Sticking
-  is judged in each by itself, and what's left is pooled.
-- The rule above for a lock that starts to move while the road is open is right.
-- When the temperature only follows the calendar, even a movement that isn't slower is listed as
-  "can't be told apart from the weather", since the season could be hiding wear.
-- With `--by-kind`, time in which different kinds run together goes to the one that held the road.
-- `--silent-after` is 2 hours by default.
-- What README.md lists under "Known limits" stays as it is.
