@@ -1,8 +1,8 @@
 // These tests run the real main with --by-kind.
 import server/scenarios { CommandResult, run_command, write_file }
-import ./main
 import ./mill
 import ./samples
+import ./tool { printed, refused, with_tool }
 import ./toy
 
 const quay = """
@@ -61,17 +61,16 @@ fn rows(day: Str, events: Str, bridge: Str = "quay") -> Text {
     .join("")
 }
 
-fn with_tool(description: Str, log: Str, scene: fn()) {
-  files = [("bridges.txt", description), ("log.csv", "time,bridge,part,event\n{log}")]
-  scenarios.run(main.main, autostart: false, files: files.map(x => (x.0, x.1.bytes)), scene)
+fn write_input(description: Str, log: Str) {
+  write_file("bridges.txt", description)
+  write_file("log.csv", "time,bridge,part,event\n{log}")
 }
 
 fn run(command: Str) -> CommandResult { run_command("{command} bridges.txt log.csv") }
 
-fn printed(text: Str) -> CommandResult { CommandResult { stdout: "{text}\n" } }
-
 test "four columns replace the machinery's, but only with the option" with scenarios {
-  with_tool(quay, rows("03-02", plain), () => {
+  with_tool(() => {
+    write_input(quay, rows("03-02", plain))
     expect run("closures --by-kind") == printed("""
       quay: 1 closure
         began (UTC)          closed  delays  barriers  locks  decks  operator  boat  lifts
@@ -86,7 +85,8 @@ test "four columns replace the machinery's, but only with the option" with scena
 }
 
 test "second lifts and interrupted movements count too" with scenarios {
-  with_tool(quay, rows("03-02", "{second_lift},{partial_lift},{no_lift}"), () => {
+  with_tool(() => {
+    write_input(quay, rows("03-02", "{second_lift},{partial_lift},{no_lift}"))
     expect run("closures --by-kind") == printed("""
       quay: 3 closures
         began (UTC)          closed  delays  barriers  locks  decks  operator  boat  lifts
@@ -104,7 +104,8 @@ test "a closure in doubt has a question mark in each column" with scenarios {
     15:04:22 span down, 15:04:25 bolt locking, 15:04:34 bolt locked, 15:04:40 gate raising,
     15:04:51 gate up, 15:04:51 lamp off
     """
-  with_tool(quay, rows("03-02", "{with_lost_lines()},{later}"), () => {
+  with_tool(() => {
+    write_input(quay, rows("03-02", "{with_lost_lines()},{later}"))
     expect run("closures --by-kind") == printed("""
       quay: 2 closures
         began (UTC)          closed  delays  barriers  locks  decks  operator  boat  lifts
@@ -120,7 +121,8 @@ test "a lock only counts while the road is closed" with scenarios {
     07:31:10 span up, 07:32:10 span lowering, 07:33:10 span down, 07:33:14 bolt locking,
     07:33:16 lamp off, 07:33:22 bolt locked
     """
-  with_tool("bridge quay\nlights lamp\nlock bolt\ndeck span\n", rows("03-02", events), () => {
+  with_tool(() => {
+    write_input("bridge quay\nlights lamp\nlock bolt\ndeck span\n", rows("03-02", events))
     expect run("closures --by-kind") == printed("""
       quay: 1 closure
         began (UTC)          closed  delays  barriers  locks  decks  operator  boat  lifts
@@ -132,7 +134,8 @@ test "a lock only counts while the road is closed" with scenarios {
 test "days can be chosen, and a bridge has all four columns whatever its parts" with scenarios {
   lift = "08:00:00 span raising, 08:01:00 span up, 08:02:30 span lowering, 08:03:35 span down"
   log = rows("03-02", plain) + rows("03-03", lift, "mill")
-  with_tool("{quay}\n\nbridge mill\ndeck span\n", log, () => {
+  with_tool(() => {
+    write_input("{quay}\n\nbridge mill\ndeck span\n", log)
     expect run("closures --by-kind --from 2026-03-03") == printed("""
       quay: 0 closures
 
@@ -144,18 +147,17 @@ test "days can be chosen, and a bridge has all four columns whatever its parts" 
 }
 
 test "the help explains the option" with scenarios {
-  with_tool(quay, "", () => {
+  with_tool(() => {
     expect run_command("{each("closures", "report")} --help").stdout
       .contains("--by-kind            split machinery into delays, barriers, locks and decks")
   })
 }
 
 test "steps and check refuse the option" with scenarios {
-  with_tool(quay, rows("03-02", plain), () => {
-    expect run("{each("steps", "check")} --by-kind") == CommandResult {
-      exit_code: 2,
-      stderr: "drawbridge: unknown option --by-kind (see --help)\n",
-    }
+  with_tool(() => {
+    write_input(quay, rows("03-02", plain))
+    expect run("{each("steps", "check")} --by-kind")
+      == refused("unknown option --by-kind (see --help)")
   })
 }
 
@@ -176,7 +178,8 @@ test "the report averages each kind, without the closures in doubt" with scenari
     + rows("03-09", partial)
     + rows("04-01", slower)
     + rows("04-02", with_lost_lines())
-  with_tool(quay, log, () => {
+  with_tool(() => {
+    write_input(quay, log)
     expect run("report --by-kind") == printed("""
       Too few travels to tell what's slowing down: that takes 8 weeks, in 3 months.
 
@@ -243,7 +246,8 @@ fn expect_only_machinery_is_split(command: Str) {
 }
 
 test "with any other option, no verdict changes and no other figure" with scenarios {
-  with_tool(mill.description, "", () => {
+  with_tool(() => {
+    write_file("bridges.txt", mill.description)
     write_file("log.csv", mill.log(mill.rough_readings))
     expect_only_machinery_is_split(
       each(
@@ -269,7 +273,8 @@ test "the four add up to the machinery time, though they overlap and aren't whol
     }
   }
 
-  with_tool(samples.parts + toy.waits, log, () => {
+  with_tool(() => {
+    write_input(samples.parts + toy.waits, log)
     expect_only_machinery_is_split(each("report", "closures"))
   })
 }

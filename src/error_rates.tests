@@ -1,9 +1,9 @@
 // Measures how often the verdicts are wrong, on made-up records that don't suit the fit: the wind
 // readings are rough, the clock has whole seconds, and wind needn't add its square.
 import random
+import ./samples { day_ms }
 import ./trends { Travel, Verdict }
 
-const day_ms = 86_400_000
 const days = 240
 
 // What wind does to a part.

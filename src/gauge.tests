@@ -1,4 +1,4 @@
-const day_ms = 86_400_000
+import ./samples { day_ms }
 
 // One reading a day, each with a digit's speed.
 fn daily(digits: Str) -> List<Reading> {

@@ -1,6 +1,6 @@
 // Runs the report on records whose wear is easy to miss, or to see where there's none.
-import server/scenarios { CommandResult, run_command, write_file }
-import ./main
+import server/scenarios { write_file }
+import ./tool { output_of, with_tool }
 
 // Noon on 5 January 2026, and the days from then to the first Monday of each month.
 const first_monday = Moment.from_seconds(1_767_614_400)
@@ -34,12 +34,8 @@ fn report(part: Part, months: Int, lifts: fn(Int, Int) -> List<Lift>) -> Text {
 
   write_file("mill.txt", "bridge mill\n{part.kind} {part.name}\n")
   write_file("log.csv", log)
-  ran = run_command("report mill.txt log.csv")
-  expect ran == CommandResult { stdout: ran.stdout }
-  ran.stdout.trim_end()
+  output_of("report mill.txt log.csv")
 }
-
-fn with_tool(scene: fn()) { scenarios.run(main.main, autostart: false, scene) }
 
 // One of ten whole seconds that average so many tenths.
 fn rounded_ms(tenths: Int, turn: Int) -> Int {

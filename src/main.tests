@@ -1,30 +1,9 @@
 // These tests run the real main on a simulated machine.
 import server/scenarios { CommandResult, run_command, write_file }
 import ./mill
+import ./tool { found_faults, morning, printed, refused, with_tool }
 
-const harbour: Str = embed "../examples/harbour.txt"
-const morning: Str = embed "../examples/morning.csv"
 const quay = "bridge quay\nlights lights\ndeck north south\n"
-
-fn with_tool(scene: fn()) {
-  scenarios.run(
-    main,
-    autostart: false,
-    files: [
-      ("harbour.txt", harbour),
-      ("morning.csv", morning),
-      ("mill.txt", mill.description),
-      ("quay.txt", quay),
-    ],
-    scene,
-  )
-}
-
-fn refused(message: Str) -> CommandResult {
-  CommandResult { exit_code: 2, stderr: "drawbridge: {message}\n" }
-}
-
-fn printed(text: Str) -> CommandResult { CommandResult { stdout: "{text}\n" } }
 
 test "closures lists a plain lift, a partial lift and a reopening" with scenarios {
   with_tool(() => {
@@ -375,8 +354,6 @@ test "a stuck wind gauge doesn't get a sound deck named" with scenarios {
   })
 }
 
-fn found_faults(text: Str) -> CommandResult { CommandResult { ..printed(text), exit_code: 1 } }
-
 // Rows of a weather file, at these hours from the start of 2026.
 fn weather_rows(hours: [Int], value: Str) -> Text {
   hours.map(hour => "{Moment.from_seconds(1_767_225_600) + 1h * hour},mill,{value}\n").join("")
@@ -574,6 +551,7 @@ const outage = """
 
 test "a closure with an outage in it is in doubt, and check says why" with scenarios {
   with_tool(() => {
+    write_file("quay.txt", quay)
     write_file("log.csv", outage)
     expect run_command("closures quay.txt log.csv") == printed("""
       quay: 2 closures
@@ -590,6 +568,7 @@ test "a closure with an outage in it is in doubt, and check says why" with scena
 
 test "--silent-after sets how long a silence may be" with scenarios {
   with_tool(() => {
+    write_file("quay.txt", quay)
     write_file("log.csv", outage)
     expect run_command("closures quay.txt log.csv --silent-after 72h") == printed("""
       quay: 2 closures
@@ -608,6 +587,7 @@ test "--silent-after sets how long a silence may be" with scenarios {
 
 test "the time that one leaf stands open is the boat's" with scenarios {
   with_tool(() => {
+    write_file("quay.txt", quay)
     write_file(
       "log.csv",
       """

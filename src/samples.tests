@@ -22,6 +22,8 @@ pub const interlocked = """
   lights off after gate raise
   """
 
+pub const day_ms = 86_400_000
+
 // Five minutes.
 const lost_after_ms = 300_000
 

@@ -2,9 +2,9 @@
 // 60 s deck. The clock has whole seconds, one travel in 100 jams, and wind adds its square.
 import math { pi }
 import random
+import ./samples { day_ms }
 import ./trends { Travel, Verdict }
 
-const day_ms = 86_400_000
 const days = 182
 
 // What temperature does to a part. Each makes it about 6% slower at 0 °C than at 20 °C.

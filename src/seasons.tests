@@ -1,7 +1,6 @@
 // Runs the report on a bridge with one deck, as the temperature changes.
-import server/scenarios { CommandResult, run_command, write_file }
-import ./main
-import ./mill
+import server/scenarios { run_command, write_file }
+import ./tool { output_of, with_tool }
 import ./weather { Weather }
 
 // The wind and the temperature at each lift, for six days a week.
@@ -76,13 +75,7 @@ fn log(made: [Lift]) -> Text {
 fn report(made: [Lift], options: Str = "", air: Str = "") -> Text {
   write_file("log.csv", log(made))
   write_file("air.csv", "time,bridge,temperature\n{air}")
-  ran = run_command("report mill.txt log.csv air.csv {options}")
-  expect ran == CommandResult { stdout: ran.stdout }
-  ran.stdout.trim_end()
-}
-
-fn with_tool(scene: fn()) {
-  scenarios.run(main.main, autostart: false, files: [("mill.txt", mill.description)], scene)
+  output_of("report mill.txt log.csv air.csv {options}")
 }
 
 // Raising is sound and lowering is worn. Cold slows both.

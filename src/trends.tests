@@ -1,6 +1,5 @@
 import random
-
-const day_ms = 86_400_000
+import ./samples { day_ms }
 
 // Two travels a day of about a minute, with a second of scatter, and a jam now and then. `wear`
 // gives the extra seconds on each day, and `season` the day's usual wind.

@@ -1,4 +1,4 @@
-const day_ms = 86_400_000
+import ./samples { day_ms }
 
 fn speed(time: Int) -> F64? {
   value_at([Reading { time: 0, value: 1.0 }, Reading { time: 1000, value: 2.0 }], time)
