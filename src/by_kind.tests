@@ -248,7 +248,7 @@ fn expect_only_machinery_is_split(command: Str) {
 test "with any other option, no verdict changes and no other figure" with scenarios {
   with_tool(() => {
     write_file("bridges.txt", mill.description)
-    write_file("log.csv", mill.log(mill.rough_readings))
+    write_file("log.csv", mill.wind_log(mill.rough_autumn()))
     expect_only_machinery_is_split(
       each(
         "report",

@@ -1,39 +1,28 @@
 // Runs the report on records whose wear is easy to miss, or to see where there's none.
 import server/scenarios { write_file }
+import ./mill { Lift, Part }
 import ./tool { output_of, with_tool }
 
 // Noon on 5 January 2026, and the days from then to the first Monday of each month.
 const first_monday = Moment.from_seconds(1_767_614_400)
 const mondays = [0, 28, 56, 91, 119, 147, 182, 210, 245, 273]
 
-// Its events, in the order in which a closure has them, and when it starts back.
-table Part | kind: Str | events: Str                | pause: Duration {
-  span     | "deck"    | "raising up lowering down" | 3m
-  gate     | "barrier" | "lowering down raising up" | 2m
+fn monday(month: Int, week: Int) -> Moment { first_monday + 24h * (mondays[month] + 7 * week) }
+
+// The part starts back this long after it set out, however long that travel took.
+table starts_back_ms(part: Part) -> Int {
+  :span => 180_000
+  :gate => 120_000
 }
-
-// `hours` count from noon on Monday. `out_ms` and `back_ms` are the lengths of the two travels.
-data Lift { hours: Int, out_ms: Int, back_ms: Int, wind: Int?, temperature: Int? = none }
-
-fn cell(reading: Int?) -> Text { reading.map(value => "{value}") else "" }
 
 // The log has four weeks of each month. `lifts` gives a week's, from the month and the week in it.
 fn report(part: Part, months: Int, lifts: fn(Int, Int) -> List<Lift>) -> Text {
-  var log = "time,bridge,part,event,wind,temperature\n"
-  for week in 0..4 * months {
-    for lift in lifts(week / 4, week % 4) {
-      start = first_monday + 24h * (mondays[week / 4] + week % 4 * 7) + 1h * lift.hours
-      back = start + part.pause
-      times = [start, start + 1ms * lift.out_ms, back, back + 1ms * lift.back_ms]
-      for index, event in part.events.words().list() {
-        readings = if index == 0 { "{cell(lift.wind)},{cell(lift.temperature)}" } else { "," }
-        log.add("{times[index]},mill,{part.name},{event},{readings}\n")
-      }
-    }
-  }
+  var made = List<Lift>()
+  for week in 0..4 * months { made.append(lifts(week / 4, week % 4)) }
+  for edit lift in made { lift.rest_ms = starts_back_ms(part) - lift.out_ms }
 
   write_file("mill.txt", "bridge mill\n{part.kind} {part.name}\n")
-  write_file("log.csv", log)
+  write_file("log.csv", mill.log(made, part))
   output_of("report mill.txt log.csv")
 }
 
@@ -50,10 +39,10 @@ test "on a whole-second clock, short times agree with the averages, and ignore a
     text = report(:gate, 5, (month, week) => List.filled_by(10, at => {
       turn = (at + [0, 3, 5, 8][week]) % 10
       Lift {
-        hours: 6 * at,
+        start: monday(month, week) + 6h * at,
         out_ms: if (month, week, at) == (2, 1, 4) { 34_000 } else { rounded_ms(38 + month, turn) },
         back_ms: rounded_ms([84, 84, 85, 86, 86][month], turn),
-        wind: 4 + at % 2 * 2,
+        wind: F64(4 + at % 2 * 2),
       }
     }))
 
@@ -98,18 +87,23 @@ const calming = [
 ]
 
 // The deck takes 20 s longer to raise above 5 m/s.
-fn two_speed_lifts(winds: [Int], wear_ms: Int) -> List<Lift> {
+fn two_speed_lifts(first: Moment, winds: [Int], wear_ms: Int) -> List<Lift> {
   List.filled_by(winds.size, at => Lift {
-    hours: 12 * at,
+    start: first + 12h * at,
     out_ms: wear_ms + (if winds[at] > 5 { 80_000 } else { 60_000 }),
     back_ms: 60_000,
-    wind: winds[at],
+    wind: F64(winds[at]),
   })
 }
 
 test "an abrupt effect of a moderate wind doesn't hide wear" with scenarios {
   with_tool(() => {
-    expect report(:span, 6, (month, _) => two_speed_lifts(calming[month], 1200 * month)) == """
+    text = report(
+      :span,
+      6,
+      (month, week) => two_speed_lifts(monday(month, week), calming[month], 1200 * month),
+    )
+    expect text == """
       Slowing down
         mill  span raise  +7.5%  80.0 s in 2026-01  86.0 s in 2026-06
 
@@ -142,7 +136,9 @@ test "an abrupt effect of a moderate wind doesn't hide wear" with scenarios {
 
 test "nor does it pass for wear" with scenarios {
   with_tool(() => {
-    expect report(:span, 6, (month, _) => two_speed_lifts(calming[5 - month], 0)) == """
+    text =
+      report(:span, 6, (month, week) => two_speed_lifts(monday(month, week), calming[5 - month], 0))
+    expect text == """
       No movement was found to be gradually slowing down.
 
       == mill ==
@@ -174,23 +170,23 @@ test "nor does it pass for wear" with scenarios {
 
 // The deck wears by a second a month, which calmer weather makes up for. From June on, the gauge
 // gives `dead_reading`.
-fn dying_gauge_report(dead_reading: Int?) -> Text {
-  report(:span, 7, (month, _) => List.filled_by(3, day => Lift {
-    hours: 24 * day,
+fn dying_gauge_report(dead_reading: F64?) -> Text {
+  report(:span, 7, (month, week) => List.filled_by(3, day => Lift {
+    start: monday(month, week) + 24h * day,
     out_ms: 68_000 + 2000 * day,
     back_ms: 60_000,
-    wind: if month < 5 { 8 - month + 2 * day } else { dead_reading },
+    wind: if month < 5 { F64(8 - month + 2 * day) } else { dead_reading },
   }))
 }
 
 // Here it's the spring that makes up for it.
-fn dying_thermometer_report(dead_reading: Int?) -> Text {
-  report(:span, 7, (month, _) => List.filled_by(4, day => Lift {
-    hours: 24 * day,
+fn dying_thermometer_report(dead_reading: F64?) -> Text {
+  report(:span, 7, (month, week) => List.filled_by(4, day => Lift {
+    start: monday(month, week) + 24h * day,
     out_ms: 70_500 - 3000 * (day / 2),
     back_ms: 60_000,
-    wind: 3 + day % 2 * 3,
-    temperature: if month < 5 { 2 * month - 1 + day / 2 * 6 } else { dead_reading },
+    wind: F64(3 + day % 2 * 3),
+    temperature: if month < 5 { F64(2 * month - 1 + day / 2 * 6) } else { dead_reading },
   }))
 }
 
@@ -269,19 +265,19 @@ test "nor does a thermometer" with scenarios {
 test "nor does either, if it sticks" with scenarios {
   with_tool(() => {
     fault = "The check command lists 1 fault in the log.\n"
-    expect dying_gauge_report(0).replace(fault, "") == dying_gauge_report(none)
-    expect dying_thermometer_report(0).replace(fault, "") == dying_thermometer_report(none)
+    expect dying_gauge_report(0.0).replace(fault, "") == dying_gauge_report(none)
+    expect dying_thermometer_report(0.0).replace(fault, "") == dying_thermometer_report(none)
   })
 }
 
 // Both movements get faster in June. Raising then wears, and lowering stays level.
 test "wear after a repair is named, and measured from there" with scenarios {
   with_tool(() => {
-    text = report(:span, 10, (month, _) => List.filled_by(3, day => Lift {
-      hours: 24 * day,
+    text = report(:span, 10, (month, week) => List.filled_by(3, day => Lift {
+      start: monday(month, week) + 24h * day,
       out_ms: if month < 5 { 70_000 } else { 60_000 + 600 * (month - 5) },
       back_ms: if month < 5 { 66_000 } else { 60_000 },
-      wind: 3 + 2 * day,
+      wind: F64(3 + 2 * day),
     }))
 
     expect text == """

@@ -1,6 +1,6 @@
 // These tests run the real main on a simulated machine.
 import server/scenarios { CommandResult, run_command, write_file }
-import ./mill
+import ./mill { Lift }
 import ./tool { found_faults, morning, printed, refused, with_tool }
 
 const quay = "bridge quay\nlights lights\ndeck north south\n"
@@ -106,39 +106,34 @@ test "steps charts each closure, and marks what held the road" with scenarios {
 }
 
 // About 5 m/s. The very same speed each day would be a stuck gauge's.
-fn steady_wind(day: Int) -> Text { "5.{day % 2}" }
+fn steady_wind(day: Int) -> F64 { [5.0, 5.1][day % 2] }
 
-// A bridge of one deck is lifted daily from January to April. Raising it takes 0.12 s longer each
-// day, and lowering it takes 10 s longer from March on.
-fn write_worn_bridge(wind_on: fn(Int) -> Text) {
-  var log = "time,bridge,part,event,wind\n"
-  for day in 0..120 {
-    start = Moment.from_seconds(1_767_261_600) + 24h * day
-    down = start + if day < 59 { 150s } else { 160s }
-    events = [
-      (start, "raising"),
-      (start + 50s + 120ms * day, "up"),
-      (start + 100s, "lowering"),
-      (down, "down"),
-    ]
-    for (at, event) in events { log.add("{at},old,deck,{event},{wind_on(day)}\n") }
-  }
+// Ten in the morning on 1 January 2026.
+const new_year = Moment.from_seconds(1_767_261_600)
 
-  write_file("old.txt", "bridge old\ndeck deck\n")
-  write_file("old.csv", log)
+// The deck is lifted daily from January to April. Raising it takes 0.12 s longer each day, and
+// lowering it takes 10 s longer from March on.
+fn worn_deck(wind_on: fn(Int) -> F64?) -> Text {
+  mill.wind_log(List.filled_by(120, day => Lift {
+    start: new_year + 24h * day,
+    out_ms: 50_000 + 120 * day,
+    rest_ms: 50_000 - 120 * day,
+    back_ms: if day < 59 { 50_000 } else { 60_000 },
+    wind: wind_on(day),
+  }))
 }
 
 test "the report names what's slowing, and shows the months" with scenarios {
   with_tool(() => {
-    write_worn_bridge(steady_wind)
-    expect run_command("report old.txt old.csv") == printed("""
+    write_file("log.csv", worn_deck(day => steady_wind(day)))
+    expect run_command("report mill.txt log.csv") == printed("""
       Slowing down
-        old  deck raise  +22.9%  51.3 s in 2026-01  63.0 s in 2026-04
+        mill  span raise  +22.9%  51.3 s in 2026-01  63.0 s in 2026-04
 
       To watch
-        old  deck lower  +20.0%  50.0 s in 2026-01  60.0 s in 2026-04  suddenly slower
+        mill  span lower  +20.0%  50.0 s in 2026-01  60.0 s in 2026-04  suddenly slower
 
-      == old ==
+      == mill ==
       120 closures from 2026-01-01 to 2026-04-30: 0 with a second lift, 0 with a partial lift.
       The longest took 2:40, from 2026-03-01 10:00:00 UTC.
 
@@ -152,28 +147,28 @@ test "the report names what's slowing, and shows the months" with scenarios {
 
       Movements
                     full  interrupted  held the road  strong wind adds  verdict
-        deck raise   120            0           100%   +0.0 s at 5 m/s  SLOWING
-        deck lower   120            0           100%   +0.0 s at 5 m/s  suddenly slower
+        span raise   120            0           100%   +0.0 s at 5 m/s  SLOWING
+        span lower   120            0           100%   +0.0 s at 5 m/s  suddenly slower
 
       Seconds of full travel, in the usual wind (* without allowing for wind)
                     2026-01  2026-02  2026-03  2026-04
-        deck raise     51.8     55.3     58.9     62.5
-        deck lower     50.0     50.0     60.0     60.0
+        span raise     51.8     55.3     58.9     62.5
+        span lower     50.0     50.0     60.0     60.0
       """)
 
-    expect run_command("report old.txt old.csv --threshold 25").stdout
-      .starts_with("No movement was found to be gradually slowing down.\n\n== old ==")
-    expect run_command("report old.txt old.csv --threshold 0").exit_code == 2
+    expect run_command("report mill.txt log.csv --threshold 25").stdout
+      .starts_with("No movement was found to be gradually slowing down.\n\n== mill ==")
+    expect run_command("report mill.txt log.csv --threshold 0").exit_code == 2
   })
 }
 
 test "the report says what it lacks" with scenarios {
   with_tool(() => {
-    write_worn_bridge(_ => "")
-    windless = run_command("report old.txt old.csv").stdout
+    write_file("log.csv", worn_deck(_ => none))
+    windless = run_command("report mill.txt log.csv").stdout
     expect windless.starts_with("No movement was found")
     expect windless.contains("63.0 s in 2026-04  slower, but the wind isn't known\n")
-    expect windless.contains("deck raise *")
+    expect windless.contains("span raise *")
 
     write_file("cut.csv", morning.replace("2026-03-02T11:21:56Z,harbour,lights,off,", ""))
     short = run_command("report harbour.txt cut.csv").stdout
@@ -230,7 +225,7 @@ test "a worn lock is named, even if it only engages once the road has reopened" 
   with_tool(() => {
     var log = "time,bridge,part,event,wind\n"
     for day in 0..120 {
-      start = Moment.from_seconds(1_767_261_600) + 24h * day
+      start = new_year + 24h * day
       events = [
         (start, "gate,lowering"),
         (start + 10s, "gate,down"),
@@ -253,7 +248,7 @@ test "a worn lock is named, even if it only engages once the road has reopened" 
 
 test "with --rough-wind, a deck isn't named for what rough readings can explain" with scenarios {
   with_tool(() => {
-    write_file("log.csv", mill.log(mill.rough_readings))
+    write_file("log.csv", mill.wind_log(mill.rough_autumn()))
     expect run_command("report mill.txt log.csv --rough-wind") == printed("""
       Slowing down
         mill  span lower  +10.9%  50.9 s in 2026-09  56.5 s in 2026-11
@@ -288,7 +283,7 @@ test "with --rough-wind, a deck isn't named for what rough readings can explain"
 
 test "without it, the report says which naming needs good readings" with scenarios {
   with_tool(() => {
-    write_file("log.csv", mill.log(mill.rough_readings))
+    write_file("log.csv", mill.wind_log(mill.rough_autumn()))
     expect run_command("report mill.txt log.csv") == printed("""
       Slowing down
         mill  span lower  +10.9%  50.9 s in 2026-09  56.5 s in 2026-11
@@ -321,7 +316,7 @@ test "without it, the report says which naming needs good readings" with scenari
 
 test "a stuck wind gauge doesn't get a sound deck named" with scenarios {
   with_tool(() => {
-    write_file("log.csv", mill.log(mill.stuck_readings))
+    write_file("log.csv", mill.wind_log(mill.stuck_autumn()))
     expect run_command("report mill.txt log.csv") == printed("""
       No movement was found to be gradually slowing down.
 
@@ -467,18 +462,18 @@ test "a thermometer's error code stops the run" with scenarios {
 }
 
 // The mill's rough autumn, in which the lifts from `first` up to `end` have this wind reading.
-fn autumn_with(wind: Str, first: Int, end: Int) -> Text {
-  var lifts = mill.rough_readings.split(',').map(lift => lift.words().list())
-  for edit lift in lifts[first..end] { lift[1] = wind }
-  mill.log(lifts.map(lift => lift.join(" ")).join(",")).replace(",empty\n", ",\n")
+fn autumn_with(wind: F64?, first: Int, end: Int) -> Text {
+  var lifts = mill.rough_autumn()
+  for edit lift in lifts[first..end] { lift.wind = wind }
+  mill.wind_log(lifts)
 }
 
 test "wherever a gauge sticks, and at any speed, it's as if those readings were empty"
     with scenarios {
   with_tool(() => {
     (first, length) = (each(0, 25, 48), each(10, 30))
-    write_file("stuck.csv", autumn_with(each("0", "30"), first, first + length))
-    write_file("empty.csv", autumn_with("empty", first, first + length))
+    write_file("stuck.csv", autumn_with(each(0.0, 30.0), first, first + length))
+    write_file("empty.csv", autumn_with(none, first, first + length))
 
     // The chosen days may have too little of the run to show that it's stuck.
     for command in [

@@ -1,26 +1,74 @@
-// Autumn logs of a bridge with one deck, which is lifted at nine in the morning.
+// Writes the logs of the mill, a bridge with one moving part.
 
 pub const description = "bridge mill\ndeck span\n"
 
-// Each lift is its day from 7 September 2026, its wind reading, and the seconds that it took to
-// raise and to lower the deck.
-pub fn log(lifts: Str) -> Text {
-  var rows = "time,bridge,part,event,wind\n"
-  for lift in lifts.split(',') {
-    [day, wind, raise, lower] = lift.words().list() else panic("not a lift")
-    start = Moment.from_seconds(1_788_771_600) + 24h * number(day)
-    up = start + 1s * number(raise)
-    rows.add("{start},mill,span,raising,{wind}\n{up},mill,span,up,\n")
-    rows.add("{up + 2m},mill,span,lowering,\n{up + 2m + 1s * number(lower)},mill,span,down,\n")
+// Its events are in the order in which a closure has them.
+pub table Part | kind: Str | events: Str {
+  span         | "deck"    | "raising up lowering down"
+  gate         | "barrier" | "lowering down raising up"
+}
+
+// The part travels out, rests and travels back. The readings are logged as it sets out.
+pub data Lift {
+  start: Moment,
+  out_ms: Int,
+  rest_ms: Int = 120_000,
+  back_ms: Int,
+  wind: F64? = none,
+  temperature: F64? = none,
+}
+
+pub fn cell(reading: F64?) -> Text { reading.map(value => "{value}") else "" }
+
+pub fn log(lifts: [Lift], part: Part = :span, has_temperature_column: Bool = true) -> Text {
+  var text = line("time,bridge,part,event,wind", "temperature", has_temperature_column)
+  for lift in lifts {
+    offsets = [
+      0,
+      lift.out_ms,
+      lift.out_ms + lift.rest_ms,
+      lift.out_ms + lift.rest_ms + lift.back_ms,
+    ]
+    for index, event in part.events.words().list() {
+      (wind, temperature) = if index == 0 { (lift.wind, lift.temperature) } else { (none, none) }
+      row = "{lift.start + 1ms * offsets[index]},mill,{part.name},{event},{cell(wind)}"
+      text.add(line(row, cell(temperature), has_temperature_column))
+    }
   }
 
-  rows
+  text
+}
+
+fn line(row: Str, temperature: Str, has_temperature_column: Bool) -> Text {
+  if has_temperature_column { "{row},{temperature}\n" } else { "{row}\n" }
+}
+
+// The log of a mill that has no thermometer.
+pub fn wind_log(lifts: [Lift]) -> Text { log(lifts, has_temperature_column: false) }
+
+// Nine in the morning on 7 September 2026.
+pub const september = Moment.from_seconds(1_788_771_600)
+
+// Each lift is its day from then, its wind reading, and the seconds that it took to raise and to
+// lower the deck.
+fn autumn(lifts: Str) -> List<Lift> {
+  lifts.split(',').map(lift => {
+    [day, wind, raise, lower] = lift.words().list() else panic("not a lift")
+    Lift {
+      start: september + 24h * number(day),
+      out_ms: 1000 * number(raise),
+      back_ms: 1000 * number(lower),
+      wind: wind.to_float() else panic("not a wind"),
+    }
+  })
 }
 
 fn number(word: Str) -> Int { word.to_int() else panic("not a number") }
 
 // Raising is sound and lowering is worn. It gets windier, and the readings are about 2 m/s out.
-pub const rough_readings = """
+pub fn rough_autumn() -> List<Lift> { autumn(rough_readings) }
+
+const rough_readings = """
   0 2.0 63 50, 1 0.0 60 50, 2 8.4 64 50, 3 0.0 59 50, 4 3.3 64 50, 5 5.7 67 50,
   7 0.4 63 51, 8 7.3 65 51, 9 2.5 61 51, 10 3.8 58 51, 11 5.3 64 51, 12 5.1 67 51,
   14 5.7 69 51, 15 1.8 60 51, 16 4.0 60 51, 17 3.3 61 51, 18 8.3 68 51, 19 3.2 62 51,
@@ -37,7 +85,9 @@ pub const rough_readings = """
   """
 
 // The deck is sound, and it gets windier. The gauge reads 0 from 12 October on.
-pub const stuck_readings = """
+pub fn stuck_autumn() -> List<Lift> { autumn(stuck_readings) }
+
+const stuck_readings = """
   0 3 59 50, 2 5 61 50, 4 4 60 50, 7 5 61 50, 9 4 60 50, 11 3 59 50,
   14 4 60 50, 16 3 59 50, 18 5 61 50, 21 3 59 50, 23 5 61 50, 25 4 60 50,
   28 5 61 50, 30 4 60 50, 32 3 59 50, 35 0 61 50, 37 0 60 50, 39 0 62 50,

@@ -1,7 +1,7 @@
 // Runs the report on a bridge with one deck, as the temperature changes.
 import server/scenarios { run_command, write_file }
+import ./mill { Lift, cell, log, september }
 import ./tool { output_of, with_tool }
-import ./weather { Weather }
 
 // The wind and the temperature at each lift, for six days a week.
 const cooling = """
@@ -34,11 +34,8 @@ const cooling_and_windier = """
   5 -2, 7 7, 5 4, 7 1, 11 -2, 9 1
   """
 
-// Nine in the morning, on 2 March and on 7 September 2026.
+// Nine in the morning on 2 March 2026.
 const march = Moment.from_seconds(1_772_442_000)
-const september = Moment.from_seconds(1_788_771_600)
-
-data Lift { start: Moment, readings: Weather, raise_ms: Int, lower_ms: Int }
 
 // `lengths` gives the milliseconds to raise and to lower, from the day, the wind and the
 // temperature.
@@ -47,28 +44,17 @@ fn lifts(first: Moment, season: Str, lengths: fn(Int, Int, Int) -> (Int, Int)) -
   for index, pair in season.split(',').list() {
     [wind, degrees] = pair.words().filter_map(word => word.to_int()) else panic("not a pair")
     day = index + index / 6
-    (raise_ms, lower_ms) = lengths(day, wind, degrees)
-    readings = Weather { wind: F64(wind), temperature: F64(degrees) }
-    made.push(Lift { start: first + 24h * day, readings, raise_ms, lower_ms })
+    (out_ms, back_ms) = lengths(day, wind, degrees)
+    made.push(Lift {
+      start: first + 24h * day,
+      out_ms,
+      back_ms,
+      wind: F64(wind),
+      temperature: F64(degrees),
+    })
   }
 
   made
-}
-
-fn cell(reading: F64?) -> Text { reading.map(value => "{value}") else "" }
-
-fn log(made: [Lift]) -> Text {
-  var rows = "time,bridge,part,event,wind,temperature\n"
-  for lift in made {
-    up = lift.start + 1ms * lift.raise_ms
-    rows.add(
-      "{lift.start},mill,span,raising,{cell(lift.readings.wind)},{cell(lift.readings.temperature)}\n"
-    )
-    rows.add("{up},mill,span,up,,\n{up + 2m},mill,span,lowering,,\n")
-    rows.add("{up + 2m + 1ms * lift.lower_ms},mill,span,down,,\n")
-  }
-
-  rows
 }
 
 // `air` has the rows of a station's file of temperatures.
@@ -125,8 +111,8 @@ test "spring doesn't hide wear, and a station may give the temperatures" with sc
       warming,
       (day, wind, degrees) => (62_800 + 63 * day + 400 * (wind - degrees), 49_300 + 100 * degrees),
     )
-    air = spring.map(it => "{it.start - 20m},mill,{cell(it.readings.temperature)}\n").join("")
-    for edit lift in spring { lift.readings.temperature = none }
+    air = spring.map(it => "{it.start - 20m},mill,{cell(it.temperature)}\n").join("")
+    for edit lift in spring { lift.temperature = none }
     expect report(spring, air: air) == """
       Slowing down
         mill  span raise  +6.4%  62.0 s in 2026-03  66.0 s in 2026-05
@@ -205,7 +191,7 @@ test "--rough-wind doubles only the allowance for wind" with scenarios {
 test "with a stuck thermometer, what's slower is only listed" with scenarios {
   with_tool(() => {
     var made = autumn()
-    for edit lift in made[21..] { lift.readings.temperature = 12.5 }
+    for edit lift in made[21..] { lift.temperature = 12.5 }
     expect report(made) == """
       No movement was found to be gradually slowing down.
 
@@ -246,7 +232,7 @@ test "with no wind readings, the times are still corrected for temperature" with
       cooling,
       (day, _, degrees) => (62_800 - 400 * degrees, 51_400 + 62 * day - 200 * degrees),
     )
-    for edit lift in made { lift.readings.wind = none }
+    for edit lift in made { lift.wind = none }
     expect report(made) == """
       No movement was found to be gradually slowing down.
 
@@ -284,8 +270,8 @@ test "wherever a thermometer sticks, and at any value, it's as if those readings
     (first, length, degrees) = (each(0, 25, 48), each(10, 30), each(-20.0, 30.0))
     var stuck = autumn(), empty = autumn()
     for at in first..first + length {
-      stuck[at].readings.temperature = degrees
-      empty[at].readings.temperature = none
+      stuck[at].temperature = degrees
+      empty[at].temperature = none
     }
 
     for options in ["", "--rough-wind", "--from 2026-09-14"] {
@@ -299,7 +285,7 @@ test "any temperature reading counts, even if it's stuck, or outside the chosen 
     with scenarios {
   with_tool(() => {
     var made = autumn()
-    for edit lift in made { lift.readings.temperature = none }
+    for edit lift in made { lift.temperature = none }
     expect report(made).starts_with("Slowing down") and not report(made).contains("cold adds")
 
     air = List.filled_by(each(1, 10), day => "{march + 24h * day},mill,4\n").join("")
@@ -308,7 +294,7 @@ test "any temperature reading counts, even if it's stuck, or outside the chosen 
     expect text.contains("-  slower, but the temperature isn't known\n")
       and text.contains("span raise + ")
 
-    for edit lift in made { lift.readings.wind = none }
+    for edit lift in made { lift.wind = none }
     expect report(made, "", air).contains("span raise *+ ")
   })
 }
@@ -316,9 +302,7 @@ test "any temperature reading counts, even if it's stuck, or outside the chosen 
 test "a cold that rounds to zero shows no minus sign" with scenarios {
   with_tool(() => {
     var made = autumn()
-    for edit lift in made {
-      lift.readings.temperature = lift.readings.temperature.map(it => it + 1.7)
-    }
+    for edit lift in made { lift.temperature = lift.temperature.map(it => it + 1.7) }
 
     expect report(made).contains("+3.6 s at 0 °C")
   })
@@ -331,7 +315,7 @@ test "if the temperature only follows the calendar, neither it nor wear is blame
     var made = lifts(september, cooling, (day, wind, _) => (60_000 + 62 * day + 400 * wind, 50_000))
     for edit lift in made {
       degrees = 10.0 + degrees_a_day * (lift.start - september).float_seconds() / 86_400.0
-      lift.readings.temperature = (degrees * per_degree).round() / per_degree
+      lift.temperature = (degrees * per_degree).round() / per_degree
     }
 
     expect report(made, each("", "--rough-wind")).starts_with("""
@@ -348,8 +332,8 @@ test "each bridge goes by its own readings, and a lack of temperatures ranks bel
     with scenarios {
   with_tool(() => {
     var no_temperatures = autumn(), neither = autumn()
-    for edit lift in no_temperatures { lift.readings.temperature = none }
-    for edit lift in neither { lift.readings = Weather {} }
+    for edit lift in no_temperatures { lift.temperature = none }
+    for edit lift in neither { (lift.wind, lift.temperature) = (none, none) }
     write_file("city.txt", "bridge mill\ndeck span\nbridge quay\ndeck span\n")
     write_file("mill.csv", log(no_temperatures) + "{march},mill,,,,4\n")
     write_file("quay.csv", log(neither).replace("mill", "quay"))
