@@ -46,6 +46,11 @@ fn line(row: Str, temperature: Str, has_temperature_column: Bool) -> Text {
 // The log of a mill that has no thermometer.
 pub fn wind_log(lifts: [Lift]) -> Text { log(lifts, has_temperature_column: false) }
 
+// Rows of a weather file, at these hours from the start of 2026.
+pub fn weather_rows(hours: [Int], value: Str) -> Text {
+  hours.map(hour => "{Moment.from_seconds(1_767_225_600) + 1h * hour},mill,{value}\n").join("")
+}
+
 // Nine in the morning on 7 September 2026.
 pub const september = Moment.from_seconds(1_788_771_600)
 

@@ -5,13 +5,19 @@ import ./mill
 
 const harbour: Str = embed "../examples/harbour.txt"
 pub const morning: Str = embed "../examples/morning.csv"
+const quay = "bridge quay\nlights lights\ndeck north south\n"
 
-// The machine starts with the examples, and with the mill's description.
+// The machine starts with the examples, and with descriptions of the mill and of a two-leaf quay.
 pub fn with_tool(scene: fn()) {
   scenarios.run(
     main.main,
     autostart: false,
-    files: [("harbour.txt", harbour), ("morning.csv", morning), ("mill.txt", mill.description)],
+    files: [
+      ("harbour.txt", harbour),
+      ("morning.csv", morning),
+      ("mill.txt", mill.description),
+      ("quay.txt", quay),
+    ],
     scene,
   )
 }

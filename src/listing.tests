@@ -1,0 +1,88 @@
+// Runs `closures`, `steps` and `check`, and reads what they print.
+import server/scenarios { run_command, write_file }
+import ./tool { morning, printed, with_tool }
+
+test "closures lists a plain lift, a partial lift and a reopening" with scenarios {
+  with_tool(() => {
+    expect run_command("closures harbour.txt morning.csv") == printed("""
+      harbour: 3 closures
+        began (UTC)          closed  machinery  operator  boat  lifts
+        2026-03-02 07:30:00    4:46       2:59      0:13  1:34  full
+        2026-03-02 09:00:00    2:51       1:52      0:14  0:45  partial
+        2026-03-02 11:15:00    6:56       3:53      0:13  2:50  full + full
+      """)
+  })
+}
+
+test "a closure with a missing line has no times, and check says why" with scenarios {
+  with_tool(() => {
+    expect run_command("check harbour.txt morning.csv") == printed("harbour: 0 faults")
+
+    write_file("lost.csv", morning.replace("2026-03-02T09:00:40Z,harbour,north-deck,raising,", ""))
+    why = "north-deck finished a movement whose start isn't logged"
+    expect run_command("closures harbour.txt lost.csv").stdout
+      .contains("09:00:00       ?          ?         ?     ?  in doubt: {why}\n")
+
+    checked = run_command("check harbour.txt lost.csv")
+    expect checked.exit_code == 1
+    expect checked.stdout.starts_with("harbour: 2 faults\n  2026-03-02 09:01:10  {why}\n")
+  })
+}
+
+test "steps charts each closure, and marks what held the road" with scenarios {
+  with_tool(() => {
+    charts = run_command("steps harbour.txt morning.csv").stdout.split_text("\n\n").list()
+    expect charts.size == 3
+    expect charts[1] == """
+      harbour, 2026-03-02 09:00:00 UTC: closed 2:51 = machinery 1:52 + operator 0:14 + boat 0:45
+        start  movement               took  # held the road
+         0:00  lights on                    |.......................................
+         0:10  north-barrier lower  12.0 s  ..====..................................  full travel
+         0:10  south-barrier lower  14.0 s  ..####..................................  full travel
+         0:30  centre-lock unlock    8.0 s  .......##...............................  full travel
+         0:40  north-deck raise     30.0 s  .........########.......................  stopped
+         1:55  north-deck lower     31.0 s  ..........................#########.....  completed from partway
+         2:30  centre-lock lock      8.0 s  ...................................##...  full travel
+         2:40  north-barrier raise  10.0 s  .....................................===  full travel
+         2:40  south-barrier raise  11.0 s  .....................................###  full travel
+         2:51  lights off                   .......................................|
+      """
+  })
+}
+
+test "the time that one leaf stands open is the boat's" with scenarios {
+  with_tool(() => {
+    write_file(
+      "log.csv",
+      """
+        time,bridge,part,event,wind
+        2026-03-02T08:00:00Z,quay,lights,on,
+        2026-03-02T08:00:20Z,quay,north,raising,
+        2026-03-02T08:01:20Z,quay,north,up,
+        2026-03-02T08:06:20Z,quay,south,raising,
+        2026-03-02T08:07:20Z,quay,south,up,
+        2026-03-02T08:09:20Z,quay,north,lowering,
+        2026-03-02T08:10:20Z,quay,north,down,
+        2026-03-02T08:14:20Z,quay,south,lowering,
+        2026-03-02T08:15:20Z,quay,south,down,
+        2026-03-02T08:15:30Z,quay,lights,off,
+        2026-03-02T10:00:00Z,quay,lights,on,
+        2026-03-02T10:00:20Z,quay,north,raising,
+        2026-03-02T10:01:20Z,quay,north,up,
+        2026-03-02T10:03:20Z,quay,north,lowering,
+        2026-03-02T10:04:20Z,quay,north,down,
+        2026-03-02T10:05:20Z,quay,south,raising,
+        2026-03-02T10:05:50Z,quay,south,stopped,
+        2026-03-02T10:06:35Z,quay,south,lowering,
+        2026-03-02T10:07:05Z,quay,south,down,
+        2026-03-02T10:07:15Z,quay,lights,off,
+        """,
+    )
+    expect run_command("closures quay.txt log.csv") == printed("""
+      quay: 2 closures
+        began (UTC)          closed  machinery  operator   boat  lifts
+        2026-03-02 08:00:00   15:30       4:00      0:30  11:00  full
+        2026-03-02 10:00:00    7:15       3:00      1:30   2:45  full + partial
+      """)
+  })
+}
