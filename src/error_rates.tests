@@ -1,8 +1,9 @@
 // Measures how often the verdicts are wrong, on made-up records that don't suit the fit: the wind
 // readings are rough, the clock has whole seconds, and wind needn't add its square.
 import random
+import ./rates { Rates }
 import ./samples { day_ms }
-import ./trends { Travel, Verdict }
+import ./trends { Travel }
 
 const days = 240
 
@@ -55,24 +56,18 @@ fn Trial.record(self, season: Season, edit rng: random.Rng) -> List<Travel> {
   })
 }
 
-// The verdicts on 500 records, half getting windier and half calmer. They're the same on every run.
-fn Trial.verdicts(self) -> List<Verdict> {
-  List.filled_by(500, seed => {
-    var rng = random.new(seed)
+// Of 500 records, half getting windier and half calmer.
+fn Trial.rates(self) -> Rates {
+  rates.measure(500, (seed, edit rng) => {
     trends.assess(@record(if seed % 2 == 0 { :windier } else { :calmer }, edit rng), 0.03).verdict
   })
-}
-
-fn percent(verdicts: [Verdict], wanted: Verdict) -> F64 {
-  F64(100 * verdicts.count(verdict => verdict == wanted)) / F64(verdicts.size)
 }
 
 // README.md quotes the limits of this test and the next.
 test "a sound part is named in under 1% of records, however wind acts on it" {
   set_time_limit(120s)
   (seconds, law) = each((8.0, Law.no_effect), (60.0, :square), (60.0, :cube), (60.0, :step(10.0)))
-  verdicts = Trial { seconds, law, per_week: each(1, 2, 14) }.verdicts()
-  expect percent(verdicts, :slowing) < 1.0
+  expect Trial { seconds, law, per_week: each(1, 2, 14) }.rates().slowing < 1.0
 }
 
 fn worn_deck(law: Law, per_week: Int) -> Trial { Trial { seconds: 60.0, law, per_week, wear: 0.1 } }
@@ -83,7 +78,7 @@ fn worn_lock(per_week: Int) -> Trial {
 
 test "a worn part is named if it has travels enough, and is nearly always listed" {
   set_time_limit(120s)
-  (trial, least_percent_named) = each(
+  (trial, least_percent) = each(
     (worn_deck(:square, 14), 99.0),
     (worn_deck(:square, 2), 98.0),
     (worn_deck(:square, 1), 80.0),
@@ -97,9 +92,9 @@ test "a worn part is named if it has travels enough, and is nearly always listed
     (worn_lock(2), 88.0),
     (worn_lock(1), 39.0),
   )
-  verdicts = trial.verdicts()
-  expect percent(verdicts, :slowing) >= least_percent_named
-  expect percent(verdicts, :steady) + percent(verdicts, :too_few) < 3.0
+  worn = trial.rates()
+  expect worn.slowing >= least_percent
+  expect worn.unlisted < 3.0
 }
 
 // A 60 s deck that takes 20 s longer above a moderate wind. The last columns are in percent, and
@@ -116,19 +111,15 @@ table Motor | above: F64 | per_week: Int | sound_named: F64 | worn_missed: F64 |
   rare_7    | 7.0        | 1             | 0.0              | 60.0             | 1.0
 }
 
-fn percent_named(verdicts: [Verdict]) -> F64 {
-  percent(verdicts, :slowing) + percent(verdicts, :jumped)
-}
-
 test "with a step in a moderate wind, the verdicts are wrong no more often than README.md says" {
   set_time_limit(120s)
   motor = each(Motor.all)
   deck = worn_deck(:step(motor.above), motor.per_week)
-  expect percent_named(Trial { ..deck, wear: 0.0 }.verdicts()) <= motor.sound_named
+  expect Trial { ..deck, wear: 0.0 }.rates().slowing_or_jumped <= motor.sound_named
 
-  worn = deck.verdicts()
-  expect 100.0 - percent(worn, :slowing) <= motor.worn_missed
-  expect percent(worn, :steady) + percent(worn, :too_few) <= motor.not_listed
+  worn = deck.rates()
+  expect worn.missed <= motor.worn_missed
+  expect worn.unlisted <= motor.not_listed
 }
 
 // README.md quotes the limits of these three tests too.
@@ -136,21 +127,20 @@ test "a repaired part that stays level is also named in under 1% of records" {
   set_time_limit(120s)
   (seconds, law) = each((8.0, Law.no_effect), (60.0, :square), (60.0, :step(10.0)))
   (per_week, repair) = each((1, 0.2), (2, 0.2), (2, 0.6), (14, 0.45))
-  expect percent_named(Trial { seconds, law, per_week, repair }.verdicts()) < 1.0
+  expect Trial { seconds, law, per_week, repair }.rates().slowing_or_jumped < 1.0
 }
 
 test "a deck that wears by 10% after a repair is named" {
   set_time_limit(120s)
-  (per_week, least_percent_named) = each((14, 99.0), (2, 90.0))
-  verdicts = Trial { ..worn_deck(:square, per_week), repair: 0.5 }.verdicts()
-  expect percent(verdicts, :slowing) >= least_percent_named
+  (per_week, least_percent) = each((14, 99.0), (2, 90.0))
+  expect Trial { ..worn_deck(:square, per_week), repair: 0.5 }.rates().slowing >= least_percent
 }
 
 test "a busy 4 s lock is named if it wears by 10%, and seldom if it's sound" {
   set_time_limit(120s)
   lock = Trial { seconds: 4.0, law: :no_effect, per_week: 42 }
-  expect percent(Trial { ..lock, wear: 0.1 }.verdicts(), :slowing) >= 99.0
-  expect percent(lock.verdicts(), :slowing) < 1.0
+  expect Trial { ..lock, wear: 0.1 }.rates().slowing >= 99.0
+  expect lock.rates().slowing < 1.0
 }
 
 test "one jam doesn't get a part named, whenever it comes and however few the travels" {
@@ -181,8 +171,8 @@ table Station | season: Season | per_week: Int | reading_error: F64 | sound_name
   mild_remote   | :mild    | 14 | 3.0 | 1.0  | 0.0
 }
 
-// The verdicts that --rough-wind gives.
-fn Station.verdicts(self, wear: F64) -> List<Verdict> {
+// Of the verdicts that --rough-wind gives.
+fn Station.rates(self, wear: F64) -> Rates {
   trial = Trial {
     seconds: 60.0,
     law: :square,
@@ -191,8 +181,7 @@ fn Station.verdicts(self, wear: F64) -> List<Verdict> {
     reading_error: @reading_error,
   }
 
-  List.filled_by(200, seed => {
-    var rng = random.new(seed)
+  rates.measure(200, (_, edit rng) => {
     trends.assess(trial.record(@season, edit rng), 0.03).rough_verdict
   })
 }
@@ -200,13 +189,13 @@ fn Station.verdicts(self, wear: F64) -> List<Verdict> {
 test "on rough readings, a sound deck is seldom named" {
   set_time_limit(120s)
   station = each(Station.all)
-  expect percent(station.verdicts(wear: 0.0), :slowing) <= station.sound_named
+  expect station.rates(wear: 0.0).slowing <= station.sound_named
 }
 
 test "and a worn one is still named, or at least listed" {
   set_time_limit(120s)
   station = each(Station.all)
-  verdicts = station.verdicts(wear: 0.1)
-  expect 100.0 - percent(verdicts, :slowing) <= station.worn_only_listed
-  expect not verdicts.has(:steady) and not verdicts.has(:too_few)
+  worn = station.rates(wear: 0.1)
+  expect worn.missed <= station.worn_only_listed
+  expect worn.unlisted == 0.0
 }

@@ -2,8 +2,9 @@
 // 60 s deck. The clock has whole seconds, one travel in 100 jams, and wind adds its square.
 import math { pi }
 import random
+import ./rates { Rates }
 import ./samples { day_ms }
-import ./trends { Travel, Verdict }
+import ./trends { Travel }
 
 const days = 182
 
@@ -55,31 +56,15 @@ fn Trial.record(self, wear: F64, edit rng: random.Rng) -> List<Travel> {
   })
 }
 
-// The verdicts on 200 records. They're the same on every run.
-fn Trial.verdicts(self, wear: F64) -> List<Verdict> {
-  List.filled_by(200, seed => {
-    var rng = random.new(seed)
+fn Trial.rates(self, wear: F64) -> Rates {
+  rates.measure(200, (_, edit rng) => {
     trends.assess(@record(wear, edit rng), 0.03, has_thermometer: true).verdict
   })
 }
 
-// Rounded up.
-fn percent(verdicts: [Verdict], is_wrong: fn(Verdict) -> Bool) -> Int {
-  (100 * verdicts.count(is_wrong)).ceil_div(verdicts.size)
-}
-
-// How often a sound deck is called slowing or suddenly slower, how often one that wears by 6% isn't
-// called slowing, and how often that one isn't even listed.
-fn Trial.error_rates(self) -> [Int; 3] {
-  worn = @verdicts(wear: 0.06)
-  [
-    percent(@verdicts(wear: 0.0), it => it is :slowing | :jumped),
-    percent(worn, it => it is not :slowing),
-    percent(worn, it => it is :steady | :too_few),
-  ]
-}
-
-// The last columns have those three rates, in percent. README.md quotes them.
+// The last columns have three rates, in percent: how often a sound deck is called slowing or
+// suddenly slower, how often one that wears by 6% isn't called slowing, and how often that one
+// isn't even listed. README.md quotes them.
 table Case | effect: Effect | per_week: Int | reading_error: F64 | autumn: [Int; 3]
     | spring: [Int; 3] {
   straight_good   | :straight | 14 | 0.5 | [0, 0, 0]  | [0, 1, 1]
@@ -101,7 +86,12 @@ table Case | effect: Effect | per_week: Int | reading_error: F64 | autumn: [Int;
 
 fn Case.check(self, season: Season, most: [Int; 3]) {
   trial = Trial { effect: @effect, season, per_week: @per_week, reading_error: @reading_error }
-  for index, rate in trial.error_rates() { expect rate <= most[index] }
+  [sound_named, worn_missed, worn_unlisted] = most
+  expect trial.rates(wear: 0.0).slowing_or_jumped <= F64(sound_named)
+
+  worn = trial.rates(wear: 0.06)
+  expect worn.missed <= F64(worn_missed)
+  expect worn.unlisted <= F64(worn_unlisted)
 }
 
 test "in autumn, the verdicts are wrong no more often than README.md says" {
