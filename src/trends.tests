@@ -1,4 +1,5 @@
 import random
+import ./logs { Measure }
 import ./samples { day_ms }
 
 // Two travels a day of about a minute, with a second of scatter, and a jam now and then. `wear`
@@ -97,32 +98,36 @@ test "travels that take no time at all are steady" {
   })) == :steady
 }
 
-// The travels from day `first` up to day `end` lose their wind readings.
-fn without_readings(travels: [Travel], first: Int, end: Int) -> List<Travel> {
-  travels.map(it => if first * day_ms <= it.time < end * day_ms {
-    Travel { ..it, wind: none }
-  } else {
-    it
-  })
+// The travels from day `first` up to day `end` lose their readings of this measure.
+fn without(measure: Measure, take travels: List<Travel>, first: Int, end: Int) -> List<Travel> {
+  for edit travel in travels {
+    if not (first * day_ms <= travel.time < end * day_ms) { continue }
+    match measure {
+      :wind => travel.wind = none
+      :temperature => travel.temperature = none
+    }
+  }
+
+  travels
 }
 
 test "one reading at the end doesn't hide a decline that came while the wind gauge was dead" {
   travels = record(1, 300, day => max(day - 180.0, 0.0) / 10.0, _ => 5.0)
-  expect verdict_of(without_readings(travels, 180, 299)) == :no_wind
+  expect verdict_of(without(:wind, travels, 180, 299)) == :no_wind
 }
 
 test "wherever readings are missing, a part that has got 20% slower is never called steady" {
   (wear_start, wear_days) = (F64(each(30, 120, 200, 270)), each(10.0, 30.0))
   travels = record(1, 300, day => 12.0 * ((day - wear_start) / wear_days).clamp(0.0, 1.0), _ => 5.0)
   first = each(0..12) * 25
-  expect verdict_of(without_readings(travels, first, first + each(24, 74, 124, 299))) != :steady
+  expect verdict_of(without(:wind, travels, first, first + each(24, 74, 124, 299))) != :steady
 }
 
 test "nor do missing readings get a sound part named, or listed if the weather stays the same" {
   (first, days) = (each(0..12) * 25, each(24, 74, 124))
   windier = record(1, 300, _ => 0.0, day => 3.0 + day / 40.0)
-  expect verdict_of(without_readings(windier, first, first + days)) is not :slowing | :jumped
-  expect verdict_of(without_readings(record(1, 300, _ => 0.0, _ => 5.0), first, first + days))
+  expect verdict_of(without(:wind, windier, first, first + days)) is not :slowing | :jumped
+  expect verdict_of(without(:wind, record(1, 300, _ => 0.0, _ => 5.0), first, first + days))
     == :steady
 }
 
@@ -192,13 +197,13 @@ test "with no temperatures, only a naming changes" {
   expect seasonal_verdict(record(1, 300, day => if day > 283.0 { 6.0 } else { 0.0 }, _ => 5.0))
     == :erratic
   expect seasonal_verdict(record(1, 300, _ => 0.0, _ => 5.0)) == :steady
-  expect seasonal_verdict(without_readings(record(1, 300, day => day / 60.0, _ => 5.0), 0, 300))
+  expect seasonal_verdict(without(:wind, record(1, 300, day => day / 60.0, _ => 5.0), 0, 300))
     == :no_wind
 }
 
 test "with no winds, temperature is still allowed for" {
   (first, last) = each((20.0, 0.0), (0.0, 20.0))
-  windless = without_readings(with_season(record(1, 300, _ => 0.0, _ => 3.0), first, last), 0, 300)
+  windless = without(:wind, with_season(record(1, 300, _ => 0.0, _ => 3.0), first, last), 0, 300)
   expect seasonal_verdict(windless) == :steady
   expect seasonal_verdict(windless.map(it => Travel {
     ..it,
@@ -206,55 +211,46 @@ test "with no winds, temperature is still allowed for" {
   })) == :no_wind
 }
 
-fn without_temperatures(take travels: List<Travel>, first: Int, end: Int) -> List<Travel> {
-  for edit travel in travels {
-    if first * day_ms <= travel.time < end * day_ms { travel.temperature = none }
-  }
-
-  travels
-}
-
 test "temperature is allowed for if half of the travels that have a wind have one too" {
-  worn =
-    without_readings(with_season(record(1, 300, day => day / 30.0, _ => 5.0), 20.0, 0.0), 0, 100)
-  half = assess(without_temperatures(worn, 0, 200), 0.03, has_thermometer: true)
+  worn = without(:wind, with_season(record(1, 300, day => day / 30.0, _ => 5.0), 20.0, 0.0), 0, 100)
+  half = assess(without(:temperature, worn, 0, 200), 0.03, has_thermometer: true)
   expect (half.verdict, half.compared.size) == (:slowing, 200)
 
-  fewer = assess(without_temperatures(worn, 0, 201), 0.03, has_thermometer: true)
+  fewer = assess(without(:temperature, worn, 0, 201), 0.03, has_thermometer: true)
   expect (fewer.verdict, fewer.compared.size) == (:no_temperature, 400)
 }
 
 test "and if one of the last four weeks' travels has" {
   worn = with_season(record(1, 300, day => day / 30.0, _ => 5.0), 20.0, 0.0)
-  expect seasonal_verdict(without_temperatures(worn, 272, 300)) == :slowing
-  expect seasonal_verdict(without_temperatures(worn, 271, 300)) == :no_temperature
+  expect seasonal_verdict(without(:temperature, worn, 272, 300)) == :slowing
+  expect seasonal_verdict(without(:temperature, worn, 271, 300)) == :no_temperature
 }
 
 test "one reading at the end doesn't hide a decline that came while the thermometer was dead" {
   worn = with_season(record(1, 300, day => max(day - 180.0, 0.0) / 10.0, _ => 5.0), 10.0, 10.0)
-  patchy = without_temperatures(worn, 180, 299)
+  patchy = without(:temperature, worn, 180, 299)
   expect seasonal_verdict(patchy) == :no_temperature
-  expect seasonal_verdict(without_readings(patchy, 50, 70)) == :no_temperature
-  expect seasonal_verdict(without_readings(patchy, 180, 299)) == :no_wind
-  expect seasonal_verdict(without_readings(patchy, 0, 300)) == :no_wind
+  expect seasonal_verdict(without(:wind, patchy, 50, 70)) == :no_temperature
+  expect seasonal_verdict(without(:wind, patchy, 180, 299)) == :no_wind
+  expect seasonal_verdict(without(:wind, patchy, 0, 300)) == :no_wind
 }
 
 test "weeks that lack one kind of reading are still corrected for the other" {
   colder = with_season(record(1, 300, _ => 0.0, _ => 5.0), 20.0, 0.0)
-  expect seasonal_verdict(without_readings(colder, 200, 299)) == :steady
+  expect seasonal_verdict(without(:wind, colder, 200, 299)) == :steady
 
   windier = with_season(record(1, 300, _ => 0.0, day => 3.0 + day / 40.0), 10.0, 10.0)
-  expect seasonal_verdict(without_temperatures(windier, 200, 299)) == :steady
+  expect seasonal_verdict(without(:temperature, windier, 200, 299)) == :steady
 }
 
 test "wherever temperatures are missing, cold gets no part named, and 20% of wear isn't passed over" {
   first = each(0..12) * 25
   end = first + each(24, 74, 124, 299)
   sound = with_season(record(1, 300, _ => 0.0, _ => 5.0), 20.0, 0.0)
-  expect seasonal_verdict(without_temperatures(sound, first, end)) is not :slowing | :jumped
+  expect seasonal_verdict(without(:temperature, sound, first, end)) is not :slowing | :jumped
 
   worn = with_season(record(1, 300, day => day / 25.0, _ => 5.0), 0.0, 20.0)
-  expect seasonal_verdict(without_temperatures(worn, first, end)) != :steady
+  expect seasonal_verdict(without(:temperature, worn, first, end)) != :steady
 }
 
 test "a part that slows abruptly below 5 °C isn't named for it, and its wear still is" {
@@ -370,8 +366,9 @@ test "missing readings never clear a part that the remaining ones would name" {
   worn = with_season(calming, 0.0, 20.0)
   gaps = [(0, 0), (0, 160), (60, 230), (200, 300), (260, 300)]
   (no_winds, no_temperatures) = (each(gaps), each(gaps))
-  travels = without_temperatures(
-    without_readings(worn, no_winds.0, no_winds.1),
+  travels = without(
+    :temperature,
+    without(:wind, worn, no_winds.0, no_winds.1),
     no_temperatures.0,
     no_temperatures.1,
   )
@@ -387,10 +384,10 @@ test "missing readings never clear a part that the remaining ones would name" {
 test "it's listed with their figures, unless it's slower as logged too" {
   (wear_a_day, is_slower_as_logged) = each((0.02, false), (0.06, true))
   worn = record(1, 300, day => wear_a_day * day, day => 11.0 - day / 40.0)
-  trend = assess(without_readings(worn, 200, 300), 0.03)
+  trend = assess(without(:wind, worn, 200, 300), 0.03)
   expect trend.verdict == :no_wind and trend.compared.size == worn.size
 
-  source = if is_slower_as_logged { without_readings(worn, 0, 300) } else { worn[..400] }
+  source = if is_slower_as_logged { without(:wind, worn, 0, 300) } else { worn[..400] }
   expect trend.change == assess(source, 0.03).change
 }
 
@@ -482,7 +479,7 @@ test "a bad fortnight neither hides wear after a repair, nor passes for a repair
 test "missing readings don't clear a part that wears after a repair, nor get it named" {
   travels = calming_year(day => if day < 120 { 10.0 } else { F64(day - 120) / 40.0 })
   (first, end) = each((280, 330), (0, 200))
-  expect verdict_of(without_readings(travels, first, end)) == :no_wind
+  expect verdict_of(without(:wind, travels, first, end)) == :no_wind
 }
 
 test "any times at all give a verdict" (levels: List<(u8, u8)>) {
