@@ -19,7 +19,7 @@ test "a delay in the description is machinery time" {
   expect seconds(samples.interlocked, script) == (149, 11, 40)
 }
 
-test "so is a delay that ran out while something else was still awaited" {
+test "a delay that ran out while something else was still awaited is machinery time" {
   description = "{samples.parts}gate lower after lights on + 10s, bolt unlock"
   script = [
     "0 lights on, 8 bolt unlocking, 12 bolt unlocked, 12 gate lowering, 20 gate down",
@@ -28,7 +28,7 @@ test "so is a delay that ran out while something else was still awaited" {
   expect seconds(description, script.join(",")) == (30, 0, 0)
 }
 
-test "so is a lock that began to move just before the road was closed" {
+test "a lock that began to move just before the road was closed is machinery time" {
   script = "0 bolt unlocking, 1 lights on, 20 bolt unlocked, 20 bolt locking, 31 bolt locked, 31 lights off"
   expect seconds(samples.parts, script) == (30, 0, 0)
 }
@@ -135,12 +135,12 @@ test "a delay holds the road if it was the last thing that a movement waited for
   expect holding_delays(waits, "{start}, 12 bolt unlocked, {rest}") == []
 }
 
-test "but not if that movement held nothing up" {
+test "a delay doesn't hold the road if the movement that waited for it held nothing up" {
   script = "0 lights on, 0 leaf raising, 10 gate lowering, 15 gate down, 15 gate raising, 20 gate up, 30 leaf up, 30 leaf lowering, 60 leaf down, 60 lights off"
   expect holding_delays("gate lower after lights on + 10s", script) == []
 }
 
-test "a delay before the lights go off holds the road too" {
+test "a delay before the lights go off holds the road" {
   script = "0 lights on, 0 gate lowering, 5 gate down, 5 gate raising, 10 gate up, 13 lights off"
   expect holding_delays("lights off after gate raise + 3s", script) == [(10, 13)]
 }

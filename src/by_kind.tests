@@ -68,7 +68,7 @@ fn write_input(description: Str, log: Str) {
 
 fn run(command: Str) -> CommandResult { run_command("{command} bridges.txt log.csv") }
 
-test "four columns replace the machinery's, but only with the option" with scenarios {
+test "four columns replace the machinery's, but only with --by-kind" with scenarios {
   with_tool(() => {
     write_input(quay, rows("03-02", plain))
     expect run("closures --by-kind") == printed("""
@@ -84,7 +84,7 @@ test "four columns replace the machinery's, but only with the option" with scena
   })
 }
 
-test "second lifts and interrupted movements count too" with scenarios {
+test "--by-kind counts second lifts and interrupted movements" with scenarios {
   with_tool(() => {
     write_input(quay, rows("03-02", "{second_lift},{partial_lift},{no_lift}"))
     expect run("closures --by-kind") == printed("""
@@ -146,14 +146,14 @@ test "days can be chosen, and a bridge has all four columns whatever its parts" 
   })
 }
 
-test "the help explains the option" with scenarios {
+test "the help explains --by-kind" with scenarios {
   with_tool(() => {
     expect run_command("{each("closures", "report")} --help").stdout
       .contains("--by-kind            split machinery into delays, barriers, locks and decks")
   })
 }
 
-test "steps and check refuse the option" with scenarios {
+test "steps and check refuse --by-kind" with scenarios {
   with_tool(() => {
     write_input(quay, rows("03-02", plain))
     expect run("{each("steps", "check")} --by-kind")
@@ -245,7 +245,7 @@ fn expect_only_machinery_is_split(command: Str) {
   expect added_up(split.stdout) == added_up(whole.stdout)
 }
 
-test "with any other option, no verdict changes and no other figure" with scenarios {
+test "whatever the other options, --by-kind changes no verdict and no other figure" with scenarios {
   with_tool(() => {
     write_file("bridges.txt", mill.description)
     write_file("log.csv", mill.wind_log(mill.rough_autumn()))
@@ -261,7 +261,7 @@ test "with any other option, no verdict changes and no other figure" with scenar
   })
 }
 
-test "the four add up to the machinery time, though they overlap and aren't whole seconds"
+test "the four kinds add up to the machinery time, though they overlap and aren't whole seconds"
     with scenarios {
   // `second` is how long one of the toy's seconds lasts.
   (seed, second) = (each(0..5), each(1337ms, 2500ms))

@@ -64,7 +64,7 @@ fn Trial.rates(self) -> Rates {
 }
 
 // README.md quotes the limits of this test and the next.
-test "a sound part is named in under 1% of records, however wind acts on it" {
+test "a sound part is called slowing in under 1% of records, however wind acts on it" {
   set_time_limit(120s)
   (seconds, law) = each((8.0, Law.no_effect), (60.0, :square), (60.0, :cube), (60.0, :step(10.0)))
   expect Trial { seconds, law, per_week: each(1, 2, 14) }.rates().slowing < 1.0
@@ -76,7 +76,7 @@ fn worn_lock(per_week: Int) -> Trial {
   Trial { seconds: 8.0, law: :no_effect, per_week, wear: 0.2 }
 }
 
-test "a worn part is named if it has travels enough, and is nearly always listed" {
+test "a worn part is called slowing if it has travels enough, and is nearly always listed" {
   set_time_limit(120s)
   (trial, least_percent) = each(
     (worn_deck(:square, 14), 99.0),
@@ -123,20 +123,20 @@ test "with a step in a moderate wind, the verdicts are wrong no more often than 
 }
 
 // README.md quotes the limits of these three tests too.
-test "a repaired part that stays level is also named in under 1% of records" {
+test "a repaired part that stays level is named in under 1% of records" {
   set_time_limit(120s)
   (seconds, law) = each((8.0, Law.no_effect), (60.0, :square), (60.0, :step(10.0)))
   (per_week, repair) = each((1, 0.2), (2, 0.2), (2, 0.6), (14, 0.45))
   expect Trial { seconds, law, per_week, repair }.rates().slowing_or_jumped < 1.0
 }
 
-test "a deck that wears by 10% after a repair is named" {
+test "a deck that wears by 10% after a repair is called slowing" {
   set_time_limit(120s)
   (per_week, least_percent) = each((14, 99.0), (2, 90.0))
   expect Trial { ..worn_deck(:square, per_week), repair: 0.5 }.rates().slowing >= least_percent
 }
 
-test "a busy 4 s lock is named if it wears by 10%, and seldom if it's sound" {
+test "a busy 4 s lock is called slowing if it wears by 10%, and seldom if it's sound" {
   set_time_limit(120s)
   lock = Trial { seconds: 4.0, law: :no_effect, per_week: 42 }
   expect Trial { ..lock, wear: 0.1 }.rates().slowing >= 99.0
@@ -186,13 +186,13 @@ fn Station.rates(self, wear: F64) -> Rates {
   })
 }
 
-test "on rough readings, a sound deck is seldom named" {
+test "with --rough-wind, a sound deck is seldom called slowing" {
   set_time_limit(120s)
   station = each(Station.all)
   expect station.rates(wear: 0.0).slowing <= station.sound_named
 }
 
-test "and a worn one is still named, or at least listed" {
+test "with --rough-wind, a worn deck is still called slowing, or at least listed" {
   set_time_limit(120s)
   station = each(Station.all)
   worn = station.rates(wear: 0.1)

@@ -134,7 +134,7 @@ test "an abrupt effect of a moderate wind doesn't hide wear" with scenarios {
   })
 }
 
-test "nor does it pass for wear" with scenarios {
+test "an abrupt effect of a moderate wind doesn't pass for wear" with scenarios {
   with_tool(() => {
     text =
       report(:span, 6, (month, week) => two_speed_lifts(monday(month, week), calming[5 - month], 0))
@@ -226,7 +226,7 @@ test "a wind gauge that dies doesn't clear a worn part" with scenarios {
   })
 }
 
-test "nor does a thermometer" with scenarios {
+test "a thermometer that dies doesn't clear a worn part" with scenarios {
   with_tool(() => {
     expect dying_thermometer_report(none) == """
       No movement was found to be gradually slowing down.
@@ -262,7 +262,7 @@ test "nor does a thermometer" with scenarios {
   })
 }
 
-test "nor does either, if it sticks" with scenarios {
+test "a wind gauge or a thermometer that sticks doesn't clear a worn part" with scenarios {
   with_tool(() => {
     fault = "The check command lists 1 fault in the log.\n"
     expect dying_gauge_report(0.0).replace(fault, "") == dying_gauge_report(none)

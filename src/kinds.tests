@@ -41,7 +41,7 @@ test "time that's shared goes to what held the road" {
   expect seconds("", "{lowering}, 8 gate down, 8 bolt unlocked, {raising}") == [[0, 18, 0, 0]]
 }
 
-test "that needn't be the one that finishes last" {
+test "shared time goes to what held the road, even if something else finishes later" {
   script = [
     "0 gate lowering, 0 bolt unlocking, 8 bolt unlocked, 8 leaf raising, 12 gate down, 20 leaf up",
     "30 leaf lowering, 40 leaf down, 40 gate raising, 45 bolt locking, 50 gate up, 55 bolt locked",

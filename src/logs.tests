@@ -37,7 +37,7 @@ test "wind comes beside an event, or in a file of its own" {
   expect log.events[0] == [Event { time: 2000, signal: :switch(:river) }]
 }
 
-test "so does temperature, with or without wind" {
+test "temperature comes beside an event or in a file of its own, with or without wind" {
   log = read_files([
     "time,bridge,part,event,temperature\n1970-01-01T00:00:02Z,b,lights,on,-3.5",
     "time,bridge,part,event,temperature\n1970-01-01T00:00:01Z,b,,,0",
@@ -145,7 +145,7 @@ test "a log is read as it was written, even if it's given twice" (moves: List<(B
   expect leaf_signals(["{script},{script}"]) == signals_of(rows)
 }
 
-test "and however it's cut into files, which overlap and come in any order" (
+test "a log is read as it was written, however it's cut into overlapping files" (
   moves: List<(Bool, Choice)>,
   picks: [u8; 4],
 ) {
@@ -203,7 +203,7 @@ test "however a column of readings is headed, they're either read or refused" {
   }
 }
 
-test "a column that only has such a word further on is ignored" {
+test "a column whose name only has `wind` or `temp` further on is ignored" {
   column = each("attempt", "headwind", "air temperature", "tem", "win")
   expect refusal("time,bridge,part,event,{column}\n1970-01-01T00:00:00Z,b,leaf,up,7") == "accepted"
 }

@@ -44,7 +44,7 @@ test "closures, their times and their full travels are the toy's" (
 }
 
 // Generated lists are mostly short, and seldom have two things happen in the same second.
-test "the same goes for long runs" {
+test "in long runs, closures, their times and their full travels are the toy's" {
   expect_agreement(toy.random_orders(each(0..200), 60), each(false, true))
 }
 

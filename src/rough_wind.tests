@@ -38,7 +38,7 @@ test "with --rough-wind, a deck isn't named for what rough readings can explain"
   })
 }
 
-test "without it, the report says which naming needs good readings" with scenarios {
+test "without --rough-wind, the report says which naming needs good readings" with scenarios {
   with_tool(() => {
     write_file("log.csv", mill.wind_log(mill.rough_autumn()))
     expect run_command("report mill.txt log.csv") == printed("""

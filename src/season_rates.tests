@@ -100,7 +100,7 @@ test "in autumn, the verdicts are wrong no more often than README.md says" {
   case.check(:autumn, case.autumn)
 }
 
-test "nor in spring" {
+test "in spring, the verdicts are wrong no more often than README.md says" {
   set_time_limit(300s)
   case = each(Case.all)
   case.check(:spring, case.spring)

@@ -73,7 +73,7 @@ test "a station's file doesn't hide a stuck gauge, and a source may span several
   })
 }
 
-test "check lists a stuck thermometer too, and its readings don't break a silence" with scenarios {
+test "check lists a stuck thermometer, and its readings don't break a silence" with scenarios {
   with_tool(() => {
     write_file(
       "log.csv",

@@ -123,7 +123,7 @@ test "wherever readings are missing, a part that has got 20% slower is never cal
   expect verdict_of(without(:wind, travels, first, first + each(24, 74, 124, 299))) != :steady
 }
 
-test "nor do missing readings get a sound part named, or listed if the weather stays the same" {
+test "missing winds don't get a sound part named, or listed if the weather stays the same" {
   (first, days) = (each(0..12) * 25, each(24, 74, 124))
   windier = record(1, 300, _ => 0.0, day => 3.0 + day / 40.0)
   expect verdict_of(without(:wind, windier, first, first + days)) is not :slowing | :jumped
@@ -155,7 +155,7 @@ test "on rough readings, a change has to reach the threshold with twice the allo
     == (:jumped, :jumped, false)
 }
 
-test "that's asked of each period, so a recent decline can be named when the whole record isn't" {
+test "on rough readings, a recent decline can be named when the whole record isn't" {
   trend = windier_year(day => F64(max(day - 170, 0)) * 0.029)
   expect both_verdicts(trend) == (:slowing, :slowing, false)
   expect trend.change is some(whole)
@@ -220,7 +220,7 @@ test "temperature is allowed for if half of the travels that have a wind have on
   expect (fewer.verdict, fewer.compared.size) == (:no_temperature, 400)
 }
 
-test "and if one of the last four weeks' travels has" {
+test "temperature is only allowed for if one of the last four weeks' travels has a reading" {
   worn = with_season(record(1, 300, day => day / 30.0, _ => 5.0), 20.0, 0.0)
   expect seasonal_verdict(without(:temperature, worn, 272, 300)) == :slowing
   expect seasonal_verdict(without(:temperature, worn, 271, 300)) == :no_temperature
@@ -381,7 +381,7 @@ test "missing readings never clear a part that the remaining ones would name" {
   }
 }
 
-test "it's listed with their figures, unless it's slower as logged too" {
+test "a part that its measured travels name has their figures, unless it's slower as logged too" {
   (wear_a_day, is_slower_as_logged) = each((0.02, false), (0.06, true))
   worn = record(1, 300, day => wear_a_day * day, day => 11.0 - day / 40.0)
   trend = assess(without(:wind, worn, 200, 300), 0.03)
@@ -454,7 +454,7 @@ test "a repaired part that stays level isn't named, even if it's slower than whe
   expect verdict_of(travels) is not :slowing | :jumped
 }
 
-test "nor is it if that repair came after a larger one" {
+test "a part that's level since its last repair isn't named, even if an earlier one was larger" {
   travels = calming_year(day => if day < 100 {
     F64(day) / 5.0
   } else if day < 300 {

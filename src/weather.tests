@@ -83,7 +83,7 @@ test "a part may slow abruptly in the cold, and again in the heat" {
   expect allowance.adds(15.0, none) == "10.00"
 }
 
-test "it may do so in two strengths of wind as well" {
+test "a part may slow abruptly at two strengths of wind, as well as at two temperatures" {
   var samples = half_year(day => F64(day / 30 + day * 3 % 11))
   for day, edit sample in samples {
     (wind, degrees) = (sample.weather.wind else 0.0, F64(20 - day / 12 - day * 5 % 9))
