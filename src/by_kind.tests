@@ -131,6 +131,28 @@ test "a lock only counts while the road is closed" with scenarios {
   })
 }
 
+test "time that a barrier and a lock share counts once, and each row still adds up" with scenarios {
+  events = """
+    08:00:00 gate lowering, 08:00:00 bolt unlocking, 08:00:08 bolt unlocked,
+    08:00:12 gate down, 08:00:20 span raising, 08:01:20 span up,
+    08:02:20 span lowering, 08:03:20 span down, 08:03:20 bolt locking,
+    08:03:25 gate raising, 08:03:32 bolt locked, 08:03:35 gate up,
+    09:00:00 gate lowering, 09:00:00 bolt unlocking, 09:00:08.400 gate down,
+    09:00:12.400 bolt unlocked, 09:00:12.400 span raising, 09:01:12.800 span up,
+    09:02:10 span lowering, 09:03:10 span down, 09:03:10 bolt locking,
+    09:03:10 gate raising, 09:03:20.400 bolt locked, 09:03:20.400 gate up
+    """
+  with_tool(() => {
+    write_input("bridge quay\nbarrier gate\nlock bolt\ndeck span\n", rows("03-02", events))
+    expect run("closures --by-kind") == printed("""
+      quay: 2 closures
+        began (UTC)          closed  delays  barriers  locks  decks  operator  boat  lifts
+        2026-03-02 08:00:00    3:35    0:00      0:22   0:05   2:00      0:08  1:00  full
+        2026-03-02 09:00:00    3:20    0:00      0:10   0:13   2:00      0:00  0:57  full
+      """)
+  })
+}
+
 test "days can be chosen, and a bridge has all four columns whatever its parts" with scenarios {
   lift = "08:00:00 span raising, 08:01:00 span up, 08:02:30 span lowering, 08:03:35 span down"
   log = rows("03-02", plain) + rows("03-03", lift, "mill")

@@ -5,7 +5,7 @@ import ./tool { output_of, with_tool }
 
 // Noon on 5 January 2026, and the days from then to the first Monday of each month.
 const first_monday = Moment.from_seconds(1_767_614_400)
-const mondays = [0, 28, 56, 91, 119, 147, 182, 210, 245, 273]
+const mondays = [0, 28, 56, 91, 119, 147, 182, 210, 245, 273, 301, 336, 364]
 
 fn monday(month: Int, week: Int) -> Moment { first_monday + 24h * (mondays[month] + 7 * week) }
 
@@ -16,14 +16,14 @@ table starts_back_ms(part: Part) -> Int {
 }
 
 // The log has four weeks of each month. `lifts` gives a week's, from the month and the week in it.
-fn report(part: Part, months: Int, lifts: fn(Int, Int) -> List<Lift>) -> Text {
+fn report(part: Part, months: Int, lifts: fn(Int, Int) -> List<Lift>, options: Str = "") -> Text {
   var made = List<Lift>()
   for week in 0..4 * months { made.append(lifts(week / 4, week % 4)) }
   for edit lift in made { lift.rest_ms = starts_back_ms(part) - lift.out_ms }
 
   write_file("mill.txt", "bridge mill\n{part.kind} {part.name}\n")
   write_file("log.csv", mill.log(made, part))
-  output_of("report mill.txt log.csv")
+  output_of("report mill.txt log.csv {options}")
 }
 
 // One of ten whole seconds that average so many tenths.
@@ -270,15 +270,28 @@ test "a wind gauge or a thermometer that sticks doesn't clear a worn part" with 
   })
 }
 
+// Lifts from Monday to Wednesday, in winds that have no effect.
+fn three_lifts(first: Moment, out_ms: Int, back_ms: Int) -> List<Lift> {
+  List.filled_by(3, day => Lift {
+    start: first + 24h * day,
+    out_ms,
+    back_ms,
+    wind: F64(3 + 2 * day),
+  })
+}
+
 // Both movements get faster in June. Raising then wears, and lowering stays level.
 test "wear after a repair is named, and measured from there" with scenarios {
   with_tool(() => {
-    text = report(:span, 10, (month, week) => List.filled_by(3, day => Lift {
-      start: monday(month, week) + 24h * day,
-      out_ms: if month < 5 { 70_000 } else { 60_000 + 600 * (month - 5) },
-      back_ms: if month < 5 { 66_000 } else { 60_000 },
-      wind: F64(3 + 2 * day),
-    }))
+    text = report(
+      :span,
+      10,
+      (month, week) => three_lifts(
+        monday(month, week),
+        out_ms: if month < 5 { 70_000 } else { 60_000 + 600 * (month - 5) },
+        back_ms: if month < 5 { 66_000 } else { 60_000 },
+      ),
+    )
 
     expect text == """
       Slowing down
@@ -311,6 +324,142 @@ test "wear after a repair is named, and measured from there" with scenarios {
                     2026-01  2026-02  2026-03  2026-04  2026-05  2026-06  2026-07  2026-08  2026-09  2026-10
         span raise     70.0     70.0     70.0     70.0     70.0     60.0     60.6     61.2     61.8     62.4
         span lower     66.0     66.0     66.0     66.0     66.0     60.0     60.0     60.0     60.0     60.0
+      """
+  })
+}
+
+// Raising wears until a repair in November, which only undoes part of it. Lowering jumps in July.
+test "a part that's level since a partial repair is slower, but not steadily" with scenarios {
+  with_tool(() => {
+    text = report(
+      :span,
+      13,
+      (month, week) => three_lifts(
+        monday(month, week),
+        out_ms: if month < 10 { 60_000 + 1000 * month } else { 66_000 },
+        back_ms: if month < 6 { 50_000 } else { 54_000 },
+      ),
+    )
+
+    expect text == """
+      No movement was found to be gradually slowing down.
+
+      To watch
+        mill  span lower   +8.0%  50.0 s in 2026-01  54.0 s in 2027-01  suddenly slower
+        mill  span raise  +10.0%  60.0 s in 2026-01  66.0 s in 2027-01  slower, but not steadily
+
+      == mill ==
+      156 closures from 2026-01-05 to 2027-01-27: 0 with a second lift, 0 with a partial lift.
+      The longest took 3:54, from 2026-07-06 12:00:00 UTC.
+
+      The average closure
+        month    closures  closed  machinery  operator  boat
+        2026-01        12    3:50       1:50      0:00  2:00
+        2026-02        12    3:50       1:51      0:00  1:59
+        2026-03        12    3:50       1:52      0:00  1:58
+        2026-04        12    3:50       1:53      0:00  1:57
+        2026-05        12    3:50       1:54      0:00  1:56
+        2026-06        12    3:50       1:55      0:00  1:55
+        2026-07        12    3:54       2:00      0:00  1:54
+        2026-08        12    3:54       2:01      0:00  1:53
+        2026-09        12    3:54       2:02      0:00  1:52
+        2026-10        12    3:54       2:03      0:00  1:51
+        2026-11        12    3:54       2:00      0:00  1:54
+        2026-12        12    3:54       2:00      0:00  1:54
+        2027-01        12    3:54       2:00      0:00  1:54
+        all           156    3:52       1:57      0:00  1:55
+
+      Movements
+                    full  interrupted  held the road  strong wind adds  verdict
+        span raise   156            0           100%   +0.0 s at 7 m/s  slower, but not steadily
+        span lower   156            0           100%   +0.0 s at 7 m/s  suddenly slower
+
+      Seconds of full travel, in the usual wind (* without allowing for wind)
+                    2026-02  2026-03  2026-04  2026-05  2026-06  2026-07  2026-08  2026-09  2026-10  2026-11  2026-12  2027-01
+        span raise     61.0     62.0     63.0     64.0     65.0     66.0     67.0     68.0     69.0     66.0     66.0     66.0
+        span lower     50.0     50.0     50.0     50.0     50.0     54.0     54.0     54.0     54.0     54.0     54.0     54.0
+      """
+  })
+}
+
+test "a lower threshold shows slight wear, but not what's slighter still" with scenarios {
+  with_tool(() => {
+    text = report(
+      :span,
+      5,
+      (month, week) => three_lifts(monday(month, week), 60_000 + 300 * month, 50_000 + 200 * month),
+      "--threshold 1.8",
+    )
+    expect text == """
+      Slowing down
+        mill  span raise  +2.0%  60.0 s in 2026-01  61.2 s in 2026-05
+
+      == mill ==
+      60 closures from 2026-01-05 to 2026-05-27: 0 with a second lift, 0 with a partial lift.
+      The longest took 3:51, from 2026-05-04 12:00:00 UTC.
+
+      The average closure
+        month    closures  closed  machinery  operator  boat
+        2026-01        12    3:50       1:50      0:00  2:00
+        2026-02        12    3:50       1:51      0:00  1:59
+        2026-03        12    3:50       1:51      0:00  1:59
+        2026-04        12    3:51       1:52      0:00  1:59
+        2026-05        12    3:51       1:52      0:00  1:59
+        all            60    3:50       1:51      0:00  1:59
+
+      Movements
+                    full  interrupted  held the road  strong wind adds  verdict
+        span raise    60            0           100%   +0.0 s at 7 m/s  SLOWING
+        span lower    60            0           100%   +0.0 s at 7 m/s  not slowing
+
+      Seconds of full travel, in the usual wind (* without allowing for wind)
+                    2026-01  2026-02  2026-03  2026-04  2026-05
+        span raise     60.0     60.3     60.6     60.9     61.2
+        span lower     50.0     50.2     50.4     50.6     50.8
+      """
+  })
+}
+
+test "a temperature that follows the calendar gets even a level movement listed" with scenarios {
+  with_tool(() => {
+    text = report(:span, 5, (month, week) => {
+      var lifts = three_lifts(monday(month, week), 60_000 + 1000 * month, 50_000)
+      for day, edit lift in lifts {
+        lift.temperature = F64(4 + mondays[month] + 7 * week + day) / 10.0
+      }
+
+      lifts
+    })
+
+    expect text == """
+      No movement was found to be gradually slowing down.
+
+      To watch
+        mill  span raise  +6.7%  60.0 s in 2026-01  64.0 s in 2026-05  can't be told apart from the weather
+        mill  span lower  +0.0%  50.0 s in 2026-01  50.0 s in 2026-05  can't be told apart from the weather
+
+      == mill ==
+      60 closures from 2026-01-05 to 2026-05-27: 0 with a second lift, 0 with a partial lift.
+      The longest took 3:50, from 2026-01-05 12:00:00 UTC.
+
+      The average closure
+        month    closures  closed  machinery  operator  boat
+        2026-01        12    3:50       1:50      0:00  2:00
+        2026-02        12    3:50       1:51      0:00  1:59
+        2026-03        12    3:50       1:52      0:00  1:58
+        2026-04        12    3:50       1:53      0:00  1:57
+        2026-05        12    3:50       1:54      0:00  1:56
+        all            60    3:50       1:52      0:00  1:58
+
+      Movements
+                    full  interrupted  held the road  strong wind adds  cold adds  verdict
+        span raise    60            0           100%   +0.0 s at 7 m/s          -  can't be told apart from the weather
+        span lower    60            0           100%   +0.0 s at 7 m/s          -  can't be told apart from the weather
+
+      Seconds of full travel, in the usual weather (* without allowing for wind, + without allowing for temperature)
+                      2026-01  2026-02  2026-03  2026-04  2026-05
+        span raise +     60.0     61.0     62.0     63.0     64.0
+        span lower +     50.0     50.0     50.0     50.0     50.0
       """
   })
 }

@@ -1,6 +1,6 @@
 // Runs `closures`, `steps` and `check`, and reads what they print.
 import server/scenarios { run_command, write_file }
-import ./tool { morning, printed, with_tool }
+import ./tool { found_faults, morning, printed, with_tool }
 
 test "closures lists a plain lift, a partial lift and a reopening" with scenarios {
   with_tool(() => {
@@ -83,6 +83,108 @@ test "the time that one leaf stands open is the boat's" with scenarios {
         began (UTC)          closed  machinery  operator   boat  lifts
         2026-03-02 08:00:00   15:30       4:00      0:30  11:00  full
         2026-03-02 10:00:00    7:15       3:00      1:30   2:45  full + partial
+      """)
+  })
+}
+
+const two_barriers = """
+  bridge quay
+  lights lamp
+  barrier east west
+  deck span
+  east lower after lamp on + 10s
+  west lower after lamp on + 10s
+  span raise after east lower, west lower
+  east raise after span lower
+  west raise after span lower
+  """
+
+test "steps charts a reversal, and marks the slower of two barriers" with scenarios {
+  with_tool(() => {
+    write_file("quay.txt", two_barriers)
+    write_file(
+      "log.csv",
+      """
+        time,bridge,part,event
+        2026-03-02T07:30:00Z,quay,lamp,on
+        2026-03-02T07:30:10Z,quay,east,lowering
+        2026-03-02T07:30:10Z,quay,west,lowering
+        2026-03-02T07:30:20Z,quay,east,down
+        2026-03-02T07:30:30Z,quay,west,down
+        2026-03-02T07:30:40Z,quay,span,raising
+        2026-03-02T07:31:40Z,quay,span,up
+        2026-03-02T07:33:20Z,quay,span,lowering
+        2026-03-02T07:33:40Z,quay,span,raising
+        2026-03-02T07:34:00Z,quay,span,up
+        2026-03-02T07:35:00Z,quay,span,lowering
+        2026-03-02T07:36:00Z,quay,span,down
+        2026-03-02T07:36:10Z,quay,east,raising
+        2026-03-02T07:36:10Z,quay,west,raising
+        2026-03-02T07:36:20Z,quay,west,up
+        2026-03-02T07:36:30Z,quay,east,up
+        2026-03-02T07:36:40Z,quay,lamp,off
+        """,
+    )
+    expect run_command("steps quay.txt log.csv") == printed("""
+      quay, 2026-03-02 07:30:00 UTC: closed 6:40 = machinery 3:30 + operator 0:30 + boat 2:40
+        start  movement      took  # held the road
+         0:00  lamp on             |.......................................
+         0:10  east lower  10.0 s  .=......................................  full travel
+         0:10  west lower  20.0 s  .##.....................................  full travel
+         0:40  span raise  60.0 s  ....######..............................  full travel
+         3:20  span lower  20.0 s  ....................##..................  reversed
+         3:40  span raise  20.0 s  ......................##................  completed from partway
+         5:00  span lower  60.0 s  ..............................######....  full travel
+         6:10  west raise  10.0 s  .....................................=..  full travel
+         6:10  east raise  20.0 s  .....................................##.  full travel
+         6:40  lamp off            .......................................|
+      """)
+  })
+}
+
+test "check lists a short delay, a broken wait, and a closure that's cut off" with scenarios {
+  with_tool(() => {
+    write_file("quay.txt", two_barriers)
+    write_file(
+      "log.csv",
+      """
+        time,bridge,part,event
+        2026-03-02T08:00:00Z,quay,lamp,on
+        2026-03-02T08:00:07Z,quay,east,lowering
+        2026-03-02T08:00:10Z,quay,west,lowering
+        2026-03-02T08:00:17Z,quay,east,down
+        2026-03-02T08:00:20Z,quay,west,down
+        2026-03-02T08:00:30Z,quay,span,raising
+        2026-03-02T08:01:30Z,quay,span,up
+        2026-03-02T08:03:20Z,quay,span,lowering
+        2026-03-02T08:04:20Z,quay,span,down
+        2026-03-02T08:04:30Z,quay,east,raising
+        2026-03-02T08:04:30Z,quay,west,raising
+        2026-03-02T08:04:40Z,quay,east,up
+        2026-03-02T08:04:40Z,quay,west,up
+        2026-03-02T08:04:40Z,quay,lamp,off
+        2026-03-02T09:00:00Z,quay,lamp,on
+        2026-03-02T09:00:10Z,quay,east,lowering
+        2026-03-02T09:00:10Z,quay,west,lowering
+        2026-03-02T09:00:20Z,quay,east,down
+        2026-03-02T09:00:25Z,quay,span,raising
+        2026-03-02T09:00:30Z,quay,west,down
+        2026-03-02T09:01:25Z,quay,span,up
+        2026-03-02T09:03:20Z,quay,span,lowering
+        2026-03-02T09:04:20Z,quay,span,down
+        2026-03-02T09:04:30Z,quay,east,raising
+        2026-03-02T09:04:30Z,quay,west,raising
+        2026-03-02T09:04:40Z,quay,east,up
+        2026-03-02T09:04:40Z,quay,west,up
+        2026-03-02T09:04:40Z,quay,lamp,off
+        2026-03-02T10:00:00Z,quay,lamp,on
+        """,
+    )
+    expect run_command("check quay.txt log.csv") == found_faults("""
+      quay: 3 faults
+        2026-03-02 08:00:07  east lower didn't wait 10s after lamp on
+        2026-03-02 09:00:25  span raise didn't wait for west lower
+        2026-03-02 10:00:00  lamp isn't back when the log ends
       """)
   })
 }

@@ -107,3 +107,57 @@ test "a thermometer's error code stops the run" with scenarios {
       == refused("air.csv:5: expected a temperature from -90 to 120 °C")
   })
 }
+
+test "a closure is put together from a file and standard input, across midnight" with scenarios {
+  with_tool(() => {
+    write_file("city.txt", "bridge quay\ndeck span\nbridge mill\ndeck span\n")
+    write_file(
+      "early.csv",
+      """
+        time,bridge,part,event
+        2026-03-02T12:00:00Z,quay,span,raising
+        2026-03-02T12:01:00Z,quay,span,up
+        2026-03-02T12:02:00Z,quay,span,lowering
+        2026-03-02T12:03:00Z,quay,span,down
+        2026-03-02T23:58:00Z,mill,span,raising
+        2026-03-02T23:59:00Z,mill,span,up
+        2026-03-03T00:00:30Z,mill,span,lowering
+        """,
+    )
+    late = """
+      time,bridge,part,event
+      2026-03-03T00:59:00+01:00,mill,span,up
+      2026-03-03T01:00:30+01:00,mill,span,lowering
+      2026-03-03T01:01:35+01:00,mill,span,down
+      2026-03-03T09:00:00+01:00,mill,span,raising
+      2026-03-03T09:01:00+01:00,mill,span,up
+      2026-03-03T09:02:00+01:00,mill,span,lowering
+      2026-03-03T09:03:00+01:00,mill,span,down
+      """
+    command = "closures city.txt - early.csv --bridge mill --to 2026-03-02"
+    expect run_command(command, input: late) == printed("""
+      mill: 1 closure
+        began (UTC)          closed  machinery  operator  boat  lifts
+        2026-03-02 23:58:00    3:35       2:05      0:00  1:30  full
+      """)
+  })
+}
+
+test "waits that form a circle are refused, with their line" with scenarios {
+  with_tool(() => {
+    write_file(
+      "quay.txt",
+      """
+        bridge quay
+        lock bolt
+        deck span
+        span raise after bolt unlock
+        bolt unlock after span raise
+        """,
+    )
+    write_file("log.csv", "time,bridge,part,event\n")
+    expect run_command("check quay.txt log.csv") == refused(
+      "quay.txt:5: these wait for each other, so none could start: bolt unlock, span raise"
+    )
+  })
+}
