@@ -4,7 +4,8 @@ import ./bridges { Action, Bridge, End }
 import ./closures { Closure, History }
 import ./gauge { Readings }
 import ./movements { Movement }
-import ./trends { Travel, Trend }
+import ./travels { Travel }
+import ./trends { Trend }
 import ./weather
 
 // `held_count` is how many of the full travels held the road.

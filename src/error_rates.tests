@@ -3,7 +3,8 @@
 import random
 import ./rates { Rates }
 import ./samples { day_ms }
-import ./trends { Travel }
+import ./travels { Travel }
+import ./trends
 
 const days = 240
 

@@ -2,6 +2,8 @@
 // only sign.
 import ./clock
 import ./numbers
+import ./spans { Instant }
+import ./travels { Travel, Week, starting_at, weeks_of }
 
 // A fall is looked for between this many weeks on each side. Four show a small one through noise,
 // and two show it before fast wear has made up for it.
@@ -15,8 +17,9 @@ const beyond_doubt = 5.0
 // A part that was slow for no more than half of this many weeks only had a bad spell.
 const recent_weeks = 8
 
-// `seconds` is the week's travel time, and `travels` has each travel's, in order.
-pub data Week { seconds: F64, travels: List<F64> }
+// A fall of less than this share of the threshold can't hide much wear, and isn't taken for a
+// repair.
+const least_repair = 1.0 / 3.0
 
 // Between the weeks before `at` and those from it on.
 data Fall { at: Int, from: F64, to: F64 }
@@ -28,14 +31,15 @@ fn Fall.ends_bad_spell(self, weeks: [Week]) -> Bool {
   lower_median(weeks[..@at].last_items(recent_weeks)) < @halfway()
 }
 
-// How many travels came before the largest fall, if it's more than `least_share` of the travel
-// time. It's never in the first week or the last. The end of a bad spell only counts if there's no
-// other fall, and is never beyond doubt, since a few jams look the same.
-pub fn find(weeks: [Week], least_share: F64, only_beyond_doubt: Bool) -> Int? {
+// The time of the first travel after the largest fall, which is never in the first week or the
+// last. The end of a bad spell only counts if there's no other fall, and is never beyond doubt,
+// since a few jams look the same.
+pub fn find(weeks: [Week], threshold: F64, only_beyond_doubt: Bool) -> Instant? {
   if weeks.size < 2 * least_width { return none }
 
   (week_noise, travel_noise) = (noise_of_weeks(weeks), noise_of_travels(weeks))
   sureness = if only_beyond_doubt { beyond_doubt } else { sure }
+  least_share = least_repair * threshold
   var falls = List<Fall>()
   for at in least_width..=weeks.size - least_width {
     for width in widths {
@@ -53,7 +57,14 @@ pub fn find(weeks: [Week], least_share: F64, only_beyond_doubt: Bool) -> Int? {
 
   largest = try falls.max_by(fall => (not fall.ends_bad_spell(weeks), fall.size()))
   if only_beyond_doubt and largest.ends_bad_spell(weeks) { return none }
-  travels_before(largest, weeks)
+  first_fast_travel(largest, weeks).time
+}
+
+// The weeks that follow the last repair that's beyond doubt, or all of them if there's none.
+pub fn weeks_since_last(travels: [Travel], threshold: F64) -> List<Week> {
+  weeks = weeks_of(travels)
+  repair = find(weeks, threshold, only_beyond_doubt: true) else return weeks
+  weeks_since_last(starting_at(travels, repair), threshold)
 }
 
 // These take the middle value that makes a fall smaller, so that one odd week can't pass for one.
@@ -79,21 +90,22 @@ fn noise_of_weeks(weeks: [Week]) -> F64 {
 
 // The same for one travel, from how much each differs from the next.
 fn noise_of_travels(weeks: [Week]) -> F64 {
-  seconds = weeks.flat_map(week => week.travels)
+  seconds = weeks.flat_map(week => week.travels.map(travel => travel.in_usual_weather()))
   differences = List.filled_by(seconds.size - 1, at => (seconds[at + 1] - seconds[at]).abs())
   numbers.middle_mean(differences, clock.rounding_reach)
 }
 
 // The weeks only show about where it was. This finds the place that best parts the slow travels
 // from the fast. A jam counts for no more than any other slow travel.
-fn travels_before(fall: Fall, weeks: [Week]) -> Int {
+fn first_fast_travel(fall: Fall, weeks: [Week]) -> Travel {
   (first, end) = (max(fall.at - least_width, 1), min(fall.at + least_width, weeks.size - 1))
   most = max(fall.size() / 2.0, clock.rounding_reach)
   var slow_lead = 0.0, best_lead = 0.0, best_count = 0
-  for index, seconds in weeks[first..end].flat_map(week => week.travels) {
-    slow_lead += (seconds - fall.halfway()).clamp(-most, most)
+  for index, travel in weeks[first..end].flat_map(week => week.travels) {
+    slow_lead += (travel.in_usual_weather() - fall.halfway()).clamp(-most, most)
     if slow_lead > best_lead { (best_lead, best_count) = (slow_lead, index + 1) }
   }
 
-  travel_count(weeks[..first]) + best_count
+  // If all of those were slow, it's the first travel of the next week.
+  weeks[first..=end].flat_map(week => week.travels)[best_count]
 }

@@ -7,6 +7,7 @@ import ./comparison { Comparison }
 import ./kinds
 import ./numbers
 import ./spans
+import ./travels { typical_seconds }
 import ./trends { Change, Verdict }
 import ./weather { Weather }
 import ./wording
@@ -215,7 +216,7 @@ fn travel_months(study: Study, first: time.YearMonth, last: time.YearMonth) -> T
     by_month = compared.trend.compared.group_by(travel => spans.month_of(travel.time))
     cells = months.map(month => {
       travels = by_month.get(month) else return "-"
-      trends.typical_seconds(travels).to_fixed(1)
+      typical_seconds(travels).to_fixed(1)
     })
 
     allowance = compared.trend.allowance

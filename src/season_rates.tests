@@ -4,7 +4,8 @@ import math { pi }
 import random
 import ./rates { Rates }
 import ./samples { day_ms }
-import ./trends { Travel }
+import ./travels { Travel }
+import ./trends
 
 const days = 182
 

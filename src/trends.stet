@@ -1,12 +1,10 @@
 // Decides whether one movement's full travels are getting slower.
-import ./clock
 import ./logs { Reading }
 import ./numbers
 import ./repairs
 import ./spans { Instant }
+import ./travels { Travel, Week, corrected, starting_at, week_ms, week_number, weeks_of }
 import ./weather { Allowance, Sample, Weather }
-
-const week_ms = 7 * 86_400_000
 
 // No verdict is given on less than this.
 pub const least_weeks = 8
@@ -26,10 +24,6 @@ const sure = 3.0
 // is asked of them.
 const sure_in_like_weather = 2.0
 
-// A fall of less than this share of the threshold can't hide much wear, and isn't taken for a
-// repair.
-const least_repair = 1.0 / 3.0
-
 // Like winds are in one band of this many m/s, and like temperatures in one of this many degrees.
 const wind_band = 1.0
 const temperature_band = 2.0
@@ -44,15 +38,6 @@ pub table Verdict | text: Str {
   no_wind         | "slower, but the wind isn't known"
   jumped          | "suddenly slower"
   slowing         | "SLOWING"
-}
-
-// `seconds` is as logged, and `allowed` is how much of that has been put down to the weather.
-pub data Travel {
-  time: Instant,
-  seconds: F64,
-  wind: F64?,
-  temperature: F64? = none,
-  allowed: F64 = 0.0,
 }
 
 // The travel time at the start and at the end of a period, and about when each was measured.
@@ -74,24 +59,11 @@ pub data Trend {
 // What one period shows.
 data Finding { verdict: Verdict, rough_verdict: Verdict, change: Change }
 
-// Each week counts once however busy it was, since the travels of one spell of weather are alike.
-data Week { start: Instant, seconds: F64, weather: List<Weather> }
-
-fn Travel.weather(self) -> Weather { Weather { wind: @wind, temperature: @temperature } }
-
-fn Travel.has_readings(self, has_thermometer: Bool) -> Bool {
-  @wind is not none and (@temperature is not none or not has_thermometer)
+fn has_readings(travel: Travel, has_thermometer: Bool) -> Bool {
+  travel.wind is not none and (travel.temperature is not none or not has_thermometer)
 }
 
 fn Verdict.is_naming(self) -> Bool { self is :slowing | :jumped }
-
-fn Travel.in_usual_weather(self) -> F64 { @seconds - @allowed }
-
-// The travel time of a week or a month, in the usual weather and without its jams.
-pub fn typical_seconds(travels: [Travel]) -> F64 {
-  reach = if clock.is_coarse(travels.map(it => it.seconds)) { clock.rounding_reach } else { 0.0 }
-  numbers.middle_mean(travels.map(it => it.in_usual_weather()), reach)
-}
 
 pub fn Change.growth(self) -> F64 { @after - @before }
 
@@ -140,7 +112,7 @@ pub fn assess(travels: [Travel], threshold: F64, has_thermometer: Bool = false) 
 
   // Without an allowance, a change in the weather can hide wear that the measured travels show.
   if trend.verdict is :steady and lack is some(verdict) {
-    measured = travels.filter(it => it.has_readings(has_thermometer))
+    measured = travels.filter(it => has_readings(it, has_thermometer))
     if measured.size < travels.size {
       alone = assess(measured, threshold, has_thermometer)
       if alone.verdict.is_naming() { trend.list_as(verdict, alone) }
@@ -149,40 +121,23 @@ pub fn assess(travels: [Travel], threshold: F64, has_thermometer: Bool = false) 
 
   // The times before a repair hide the wear after it, so the rest is judged as a record of its own.
   is_named = trend.verdict.is_naming()
-  repair = find_repair(trend.compared, threshold, only_beyond_doubt: is_named) else return trend
+  repair =
+    repairs.find(weeks_of(trend.compared), threshold, only_beyond_doubt: is_named) else return trend
   var since = assess(starting_at(travels, repair), threshold, has_thermometer)
   if since.verdict.is_naming() and lack is some(verdict) { since.list_as(verdict, since) }
 
   is_listed_since = since.verdict is not :too_few | :steady
   if since.verdict.is_naming() or (is_listed_since and trend.verdict is :steady) {
     trend.take_verdict_of(since)
-  } else if is_named and not rises_since_last_repair(trend.compared, threshold) {
+  } else if is_named
+      and not rises_steadily(
+        repairs.weeks_since_last(starting_at(trend.compared, repair), threshold)
+      ) {
     // It's slower than it once was, but it's no longer slowing.
     trend.list_as(:erratic, trend)
   }
 
   trend
-}
-
-// The time of the first travel after the largest repair. `travels` have the allowance made.
-fn find_repair(travels: [Travel], threshold: F64, only_beyond_doubt: Bool) -> Instant? {
-  weeks = travels.chunks_by(travel => week_number(travel.time)).map(week => repairs.Week {
-    seconds: typical_seconds(week),
-    travels: week.map(travel => travel.in_usual_weather()),
-  })
-
-  travels[try repairs.find(weeks, least_repair * threshold, only_beyond_doubt)].time
-}
-
-fn rises_since_last_repair(travels: [Travel], threshold: F64) -> Bool {
-  match find_repair(travels, threshold, only_beyond_doubt: true) {
-    some(repair) => rises_since_last_repair(starting_at(travels, repair), threshold)
-    none => rises_steadily(weeks_of(travels))
-  }
-}
-
-fn starting_at(travels: [Travel], time: Instant) -> [Travel] {
-  travels[travels.partition_point(travel => travel.time < time)..]
 }
 
 fn Trend.take_verdict_of(edit self, found: Trend) {
@@ -320,9 +275,6 @@ fn most_serious(found: [(Verdict, Change)]) -> (Verdict, Change) {
   (verdict, change)
 }
 
-// Weeks begin on Monday, and 1970 began on a Thursday.
-fn week_number(time: Instant) -> Int { (time + 3 * 86_400_000).floor_div(week_ms) }
-
 fn is_enough(travels: [Travel]) -> Bool {
   travels.chunks_by(travel => week_number(travel.time)).size >= least_weeks
     and travels.chunks_by(travel => spans.month_of(travel.time)).size >= least_months
@@ -353,47 +305,22 @@ fn learn(travels: [Travel], for_wind: Bool, for_temperature: Bool) -> Allowance 
   )
 }
 
-// Makes each allowance this many times.
-fn corrected(
-  travels: [Travel],
-  allowance: Allowance,
-  wind_times: F64 = 1.0,
-  temperature_times: F64 = 1.0,
-) -> List<Travel> {
-  travels.map(it => Travel {
-    ..it,
-    allowed: wind_times * allowance.extra_seconds(Weather { wind: it.wind })
-      + temperature_times * allowance.extra_seconds(Weather { temperature: it.temperature }),
-  })
-}
-
-fn weeks_of(travels: [Travel]) -> List<Week> {
-  travels.chunks_by(travel => week_number(travel.time)).map(week => Week {
-    start: week[0].time,
-    seconds: typical_seconds(week),
-    weather: week.map(travel => travel.weather()),
-  })
-}
-
 // Adds the weeks in which none of the travels was compared, corrected for what readings they have.
 fn with_unmeasured(measured: [Week], travels: [Travel], allowance: Allowance) -> List<Week> {
-  known = Set.of(measured.map(week => week_number(week.start)))
+  known = Set.of(measured.map(week => week_number(week.start())))
   unmeasured =
-    weeks_of(corrected(travels, allowance)).filter(week => not known.has(week_number(week.start)))
-  (measured + unmeasured).sorted_by(week => week.start)
+    weeks_of(corrected(travels, allowance)).filter(week => not known.has(week_number(week.start())))
+  (measured + unmeasured).sorted_by(week => week.start())
 }
 
 // `weeks` are the period's, with the allowance made. `travels` are the whole record's, as logged,
 // and have the readings that it needs.
 fn judge(weeks: [Week], travels: [Travel], allowance: Allowance, threshold: F64) -> Finding {
   change = change_over(weeks)
-  of_period = starting_at(travels, weeks[0].start)
+  of_period = starting_at(travels, weeks[0].start())
   least_growth = threshold * change.before
   (first, last) = (weeks.first_items(compared_weeks), weeks.last_items(compared_weeks))
-  margin = sure * allowance.uncertainty(
-    first.flat_map(week => week.weather),
-    last.flat_map(week => week.weather),
-  )
+  margin = sure * allowance.uncertainty(weather_of(first), weather_of(last))
   verdict: Verdict = if not change.is_slower_by(threshold) {
     // The allowance may be so unsure that a change of twice the threshold would look like this.
     could_hide_slowing = margin > least_growth and change.growth() + margin > 2.0 * least_growth
@@ -415,6 +342,10 @@ fn judge(weeks: [Week], travels: [Travel], allowance: Allowance, threshold: F64)
   needs_good_wind =
     verdict is :slowing | :jumped and not outgrows_rough_wind(of_period, allowance, threshold)
   Finding { verdict, rough_verdict: if needs_good_wind { :unclear } else { verdict }, change }
+}
+
+fn weather_of(weeks: [Week]) -> List<Weather> {
+  weeks.flat_map(week => week.travels.map(travel => travel.weather()))
 }
 
 fn rises_steadily(weeks: [Week]) -> Bool {
@@ -450,9 +381,9 @@ fn change_over(weeks: [Week]) -> Change {
   (first, last) = (weeks.first_items(compared_weeks), weeks.last_items(compared_weeks))
   Change {
     before: level(first),
-    before_time: first[compared_weeks / 2].start,
+    before_time: first[compared_weeks / 2].start(),
     after: level(last),
-    after_time: last[compared_weeks / 2].start,
+    after_time: last[compared_weeks / 2].start(),
   }
 }
 
@@ -461,7 +392,7 @@ fn level(weeks: [Week]) -> F64 { numbers.middle_mean(weeks.map(week => week.seco
 // Whether two flat levels leave less than half as much unexplained as a straight line does.
 fn is_one_step(weeks: [Week]) -> Bool {
   seconds = weeks.map(week => week.seconds)
-  days = weeks.map(week => spans.days_between(weeks[0].start, week.start))
+  days = weeks.map(week => spans.days_between(weeks[0].start(), week.start()))
   line_misses = numbers.line_misses(days, seconds)
   for at in 1..weeks.size {
     if numbers.spread(seconds[..at]) + numbers.spread(seconds[at..]) < line_misses / 2.0 {
