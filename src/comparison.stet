@@ -35,7 +35,7 @@ pub fn compare(
 
   // On a bridge with temperature readings, nothing is named unless both were allowed for.
   claim every it in result {
-    if temperature.has_any() and it.trend.verdict is :slowing | :jumped {
+    if temperature.has_any() and it.trend.judgement.ordinary.verdict is :slowing | :jumped {
       it.trend.allowance.is_for_wind() and it.trend.allowance.is_for_temperature()
     }
   }

@@ -60,7 +60,7 @@ fn Trial.record(self, season: Season, edit rng: random.Rng) -> List<Travel> {
 // Of 500 records, half getting windier and half calmer.
 fn Trial.rates(self) -> Rates {
   rates.measure(500, (seed, edit rng) => {
-    trends.assess(@record(if seed % 2 == 0 { :windier } else { :calmer }, edit rng), 0.03).verdict
+    trends.assess(@record(if seed % 2 == 0 { :windier } else { :calmer }, edit rng), 0.03).verdict()
   })
 }
 
@@ -152,7 +152,7 @@ test "one jam doesn't get a part named, whenever it comes and however few the tr
   })
 
   travels[each(0..travels.size)].seconds += each(10.0, 200.0)
-  expect trends.assess(travels, 0.03).verdict is not :slowing | :jumped
+  expect trends.assess(travels, 0.03).verdict() is not :slowing | :jumped
 }
 
 // A 60 s deck, to which wind adds its square. The last columns are in percent of 200 records, and
@@ -183,7 +183,7 @@ fn Station.rates(self, wear: F64) -> Rates {
   }
 
   rates.measure(200, (_, edit rng) => {
-    trends.assess(trial.record(@season, edit rng), 0.03).rough_verdict
+    trends.assess(trial.record(@season, edit rng), 0.03).judgement.rough.verdict
   })
 }
 

@@ -144,7 +144,7 @@ fn study(subject: Subject, judging: Judging) -> Study {
     subject.bridge, subject.history, subject.wind, subject.temperature, threshold,
   )
   if judging.rough_wind {
-    for edit compared in comparisons { compared.trend.take_wind_as_rough() }
+    for edit compared in comparisons { compared.trend.judgement.take_wind_as_rough() }
   }
 
   Study {

@@ -1,6 +1,6 @@
 // Counts how often each kind of verdict is given, over many made-up records.
 import random
-import ./trends { Verdict }
+import ./verdicts { Verdict }
 
 // Each is in percent of the records.
 pub data Rates {

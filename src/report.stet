@@ -8,7 +8,8 @@ import ./kinds
 import ./numbers
 import ./spans
 import ./travels { typical_seconds }
-import ./trends { Change, Verdict }
+import ./trends
+import ./verdicts { Change, Verdict }
 import ./weather { Weather }
 import ./wording
 
@@ -38,7 +39,7 @@ fn findings(studies: [Study]) -> Text {
 
   var text = if not slowing.is_empty() {
     "Slowing down\n" + wording.indented_table(slowing, "llrrrl")
-  } else if studies.all(study => study.comparisons.all(it => it.trend.verdict is :too_few)) {
+  } else if studies.all(study => study.comparisons.all(it => it.trend.verdict() is :too_few)) {
     "Too few travels to tell what's slowing down: that takes {trends.least_weeks} weeks, in {trends.least_months} months.\n"
   } else {
     "No movement was found to be gradually slowing down.\n"
@@ -56,9 +57,9 @@ fn finding_rows(studies: [Study], verdicts: [Verdict]) -> List<List<Text>> {
   var found = List<(Int, F64, List<Text>)>()
   for study in studies {
     for compared in study.comparisons {
-      verdict = compared.trend.verdict
+      verdict = compared.trend.verdict()
       rank = verdicts.find(verdict) else continue
-      change = compared.trend.change else panic("only too_few has no change")
+      change = compared.trend.judgement.ordinary.figures()
       var row: List<Text> = [
         study.bridge.name,
         study.bridge.label(compared.action),
@@ -67,7 +68,10 @@ fn finding_rows(studies: [Study], verdicts: [Verdict]) -> List<List<Text>> {
         "{wording.seconds(change.after)} in {spans.month_of(change.after_time)}",
       ]
       if verdict is not :slowing { row.push(compared.trend.verdict_text()) }
-      if compared.trend.needs_good_wind() { row.push("only if the wind readings are good") }
+      if compared.trend.judgement.needs_good_wind() {
+        row.push("only if the wind readings are good")
+      }
+
       found.push((rank, -change.growth() / change.before, row))
     }
   }

@@ -59,7 +59,7 @@ fn Trial.record(self, wear: F64, edit rng: random.Rng) -> List<Travel> {
 
 fn Trial.rates(self, wear: F64) -> Rates {
   rates.measure(200, (_, edit rng) => {
-    trends.assess(@record(wear, edit rng), 0.03, has_thermometer: true).verdict
+    trends.assess(@record(wear, edit rng), 0.03, has_thermometer: true).verdict()
   })
 }
 

@@ -2,8 +2,9 @@
 import ./logs { Reading }
 import ./numbers
 import ./repairs
-import ./spans { Instant }
+import ./spans
 import ./travels { Travel, Week, corrected, starting_at, week_ms, week_number, weeks_of }
+import ./verdicts { Change, Finding, Judgement, Verdict }
 import ./weather { Allowance, Sample, Weather }
 
 // No verdict is given on less than this.
@@ -28,121 +29,85 @@ const sure_in_like_weather = 2.0
 const wind_band = 1.0
 const temperature_band = 2.0
 
-// The cases go from the least serious to the most.
-pub table Verdict | text: Str {
-  too_few         | "too few travels to tell"
-  steady          | "not slowing"
-  unclear         | "can't be told apart from the wind"
-  erratic         | "slower, but not steadily"
-  no_temperature  | "slower, but the temperature isn't known"
-  no_wind         | "slower, but the wind isn't known"
-  jumped          | "suddenly slower"
-  slowing         | "SLOWING"
-}
-
-// The travel time at the start and at the end of a period, and about when each was measured.
-pub data Change { before: F64, before_time: Instant, after: F64, after_time: Instant }
-
 // `compared` has the travels that the verdict rests on, with the allowance made.
-// `rough_verdict` and `rough_change` are what's found if the wind readings are taken to be rough.
 // `has_temperatures` says whether enough of the travels have one.
 pub data Trend {
-  verdict: Verdict,
-  change: Change?,
-  rough_verdict: Verdict,
-  rough_change: Change?,
+  judgement: Judgement,
   allowance: Allowance,
   compared: List<Travel>,
   has_temperatures: Bool,
 }
 
-// What one period shows.
-data Finding { verdict: Verdict, rough_verdict: Verdict, change: Change }
-
 fn has_readings(travel: Travel, has_thermometer: Bool) -> Bool {
   travel.wind is not none and (travel.temperature is not none or not has_thermometer)
 }
 
-fn Verdict.is_naming(self) -> Bool { self is :slowing | :jumped }
-
-pub fn Change.growth(self) -> F64 { @after - @before }
-
-fn Change.is_slower_by(self, threshold: F64) -> Bool {
-  @growth() > 0.0 and @growth() >= threshold * @before
-}
+pub fn Trend.verdict(self) -> Verdict { @judgement.ordinary.verdict }
 
 pub fn Trend.verdict_text(self) -> Str {
-  if @verdict is :unclear and @has_temperatures {
+  if @verdict() is :unclear and @has_temperatures {
     "can't be told apart from the weather"
   } else {
-    @verdict.text
+    @verdict().text
   }
-}
-
-pub fn Trend.take_wind_as_rough(edit self) { (@verdict, @change) = (@rough_verdict, @rough_change) }
-
-pub fn Trend.needs_good_wind(self) -> Bool {
-  @verdict is :slowing and @rough_verdict is not :slowing
 }
 
 // `travels` are in order of time. `threshold` is the least slowing that matters, such as 0.03.
 // `has_thermometer` says whether the bridge has any temperature reading, even if no travel does.
 pub fn assess(travels: [Travel], threshold: F64, has_thermometer: Bool = false) -> Trend {
+  spec verdict = result.judgement.ordinary.verdict
+  spec rough_verdict = result.judgement.rough.verdict
+
   // A part is never named without allowing for wind, and for temperature if its bridge reads that.
-  claim if result.verdict is :slowing | :jumped {
+  claim if verdict is :slowing | :jumped {
     result.allowance.is_for_wind() and result.allowance.is_for_temperature() == has_thermometer
   }
 
   // A bridge with no thermometer is judged without temperature.
-  claim has_thermometer or not (result.has_temperatures or result.verdict is :no_temperature)
+  claim has_thermometer or not (result.has_temperatures or verdict is :no_temperature)
 
   // Taking the readings as rough never makes a verdict more serious. It only changes a naming, or
   // what would be one if the temperature were known, and leaves that movement on a list.
-  claim Int(result.rough_verdict) <= Int(result.verdict)
-  claim result.rough_verdict == result.verdict
-    or (result.verdict is :slowing | :jumped | :no_temperature
-      and result.rough_verdict is not :too_few | :steady)
+  claim Int(rough_verdict) <= Int(verdict)
+  claim rough_verdict == verdict
+    or (verdict is :slowing | :jumped | :no_temperature and rough_verdict is not :too_few | :steady)
 
   // The monthly table has no travel that wasn't given.
   claim every travel in result.compared { travels.any(given => given.time == travel.time) }
 
   var trend = judge_record(travels, threshold, has_thermometer)
-  if trend.verdict is :too_few { return trend }
+  if trend.verdict() is :too_few { return trend }
   lack = trend.lack(has_thermometer)
 
   // Without an allowance, a change in the weather can hide wear that the measured travels show.
-  if trend.verdict is :steady and lack is some(verdict) {
+  if trend.verdict() is :steady and lack is some(lacking) {
     measured = travels.filter(it => has_readings(it, has_thermometer))
     if measured.size < travels.size {
       alone = assess(measured, threshold, has_thermometer)
-      if alone.verdict.is_naming() { trend.list_as(verdict, alone) }
+      if alone.verdict().is_naming() { trend.judgement = alone.judgement.with_verdict(lacking) }
     }
   }
 
   // The times before a repair hide the wear after it, so the rest is judged as a record of its own.
-  is_named = trend.verdict.is_naming()
+  is_named = trend.verdict().is_naming()
   repair =
     repairs.find(weeks_of(trend.compared), threshold, only_beyond_doubt: is_named) else return trend
   var since = assess(starting_at(travels, repair), threshold, has_thermometer)
-  if since.verdict.is_naming() and lack is some(verdict) { since.list_as(verdict, since) }
+  if since.verdict().is_naming() and lack is some(lacking) {
+    since.judgement = since.judgement.with_verdict(lacking)
+  }
 
-  is_listed_since = since.verdict is not :too_few | :steady
-  if since.verdict.is_naming() or (is_listed_since and trend.verdict is :steady) {
-    trend.take_verdict_of(since)
+  if since.verdict().is_naming() or (since.verdict().is_listed() and trend.verdict() is :steady) {
+    trend.judgement = since.judgement
   } else if is_named
       and not rises_steadily(
         repairs.weeks_since_last(starting_at(trend.compared, repair), threshold)
       ) {
     // It's slower than it once was, but it's no longer slowing.
-    trend.list_as(:erratic, trend)
+    trend.judgement = trend.judgement.with_verdict(:erratic)
   }
 
   trend
-}
-
-fn Trend.take_verdict_of(edit self, found: Trend) {
-  (@verdict, @change) = (found.verdict, found.change)
-  (@rough_verdict, @rough_change) = (found.rough_verdict, found.rough_change)
 }
 
 // The verdict that stands in for a naming, if an allowance wasn't made.
@@ -151,22 +116,13 @@ fn Trend.lack(self, has_thermometer: Bool) -> Verdict? {
   if @allowance.is_for_temperature() != has_thermometer { :no_temperature } else { none }
 }
 
-// Gives it this verdict, with the figures of `found`.
-fn Trend.list_as(edit self, verdict: Verdict, found: Trend) {
-  (@verdict, @change) = (verdict, found.change)
-  (@rough_verdict, @rough_change) = (verdict, found.rough_change)
-}
-
 // Judges the travels as one record, with one allowance.
 fn judge_record(travels: [Travel], threshold: F64, has_thermometer: Bool) -> Trend {
   claim every travel in result.compared { travels.any(given => given.time == travel.time) }
 
   if not is_enough(travels) {
     return Trend {
-      verdict: :too_few,
-      change: none,
-      rough_verdict: :too_few,
-      rough_change: none,
+      judgement: Judgement.in_any_wind(Finding { verdict: :too_few, change: none }),
       allowance: weather.no_allowance(),
       compared: travels,
       has_temperatures: false,
@@ -188,35 +144,28 @@ fn judge_record(travels: [Travel], threshold: F64, has_thermometer: Bool) -> Tre
   allowance = learn(chosen, for_wind, for_temperature)
   compared = corrected(chosen, allowance)
   var weeks = weeks_of(compared)
-  var findings = judge_periods(weeks, chosen, allowance, threshold)
+  var judgement = judge_periods(weeks, chosen, allowance, threshold)
 
   // The part may have slowed in weeks that have no temperatures at all, or in those with no winds.
-  if findings.all(it => it.verdict is :steady) and chosen.size < kept.size {
+  if judgement.ordinary.verdict is :steady and chosen.size < kept.size {
     weeks = with_unmeasured(weeks, kept, allowance)
     lacking: Verdict = if allowance.is_for_wind() { :no_temperature } else { :no_wind }
-    findings = if_slower(weeks, lacking, threshold) else findings
+    judgement = if_slower(weeks, lacking, threshold) else judgement
   }
 
-  if findings.all(it => it.verdict is :steady) and kept.size < travels.size {
+  if judgement.ordinary.verdict is :steady and kept.size < travels.size {
     weeks = with_unmeasured(weeks, travels, allowance)
-    findings = if_slower(weeks, :no_wind, threshold) else findings
+    judgement = if_slower(weeks, :no_wind, threshold) else judgement
   }
 
-  var (verdict, change) = most_serious(findings.map(it => (it.verdict, it.change)))
-  var (rough_verdict, rough_change) =
-    most_serious(findings.map(it => (it.rough_verdict, it.change)))
   if has_temperatures and not for_temperature {
     // The season could have caused any change, or hidden one.
-    (verdict, rough_verdict, rough_change) = (:unclear, :unclear, change)
+    judgement = Judgement.in_any_wind(judgement.ordinary).with_verdict(:unclear)
   } else if has_thermometer and not has_temperatures {
-    (verdict, rough_verdict) = (without_temperature(verdict), without_temperature(rough_verdict))
+    judgement = judgement.without_naming(:no_temperature)
   }
 
-  Trend { verdict, change, rough_verdict, rough_change, allowance, compared, has_temperatures }
-}
-
-fn without_temperature(verdict: Verdict) -> Verdict {
-  if verdict is :slowing | :jumped { :no_temperature } else { verdict }
+  Trend { judgement, allowance, compared, has_temperatures }
 }
 
 fn judge_periods(
@@ -224,55 +173,49 @@ fn judge_periods(
   travels: [Travel],
   allowance: Allowance,
   threshold: F64,
-) -> List<Finding> {
-  claim every it in result {
-    if it.verdict is :slowing | :jumped {
-      allowance.is_for_wind() and (it.rough_verdict == it.verdict or it.rough_verdict is :unclear)
-    } else {
-      it.rough_verdict == it.verdict
-    }
+) -> Judgement {
+  spec verdict = result.ordinary.verdict
+  claim if verdict is :slowing | :jumped {
+    allowance.is_for_wind() and Int(Verdict.unclear) <= Int(result.rough.verdict) <= Int(verdict)
+  } else {
+    result.rough.verdict == verdict
   }
 
-  claim every it in result {
-    it.verdict is not :no_temperature and not (allowance.is_for_wind() and it.verdict is :no_wind)
+  claim every it in [verdict, result.rough.verdict] {
+    it is not :no_temperature and not (allowance.is_for_wind() and it is :no_wind)
   }
 
-  var findings: List<Finding> = [judge(weeks, travels, allowance, threshold)]
+  judged = periods_of(weeks).map(period => judge(period, travels, allowance, threshold))
+  Judgement {
+    ordinary: verdicts.most_serious(judged.map(it => it.ordinary)),
+    rough: verdicts.most_serious(judged.map(it => it.rough)),
+  }
+}
+
+// The whole record comes first.
+fn periods_of(weeks: [Week]) -> List<[Week]> {
+  var periods: List<[Week]> = [weeks]
   var length = shortest_period_weeks
   while length < weeks.size {
-    findings.push(judge(weeks.last_items(length), travels, allowance, threshold))
+    periods.push(weeks.last_items(length))
     length *= 2
   }
 
-  findings
+  periods
 }
 
-// Gives this verdict to each period that's slower, and is none if there's no such period.
-fn if_slower(weeks: [Week], verdict: Verdict, threshold: F64) -> List<Finding>? {
-  claim if result is some(findings) {
-    every it in findings { it.verdict == verdict and it.rough_verdict == verdict }
+// Gives this verdict to the period that has slowed the most, and is none if none has. The verdict
+// already says that a reading is lacking, so only the size of the change is tested.
+fn if_slower(weeks: [Week], verdict: Verdict, threshold: F64) -> Judgement? {
+  claim if result is some(found) {
+    found.ordinary.verdict == verdict and found.rough.verdict == verdict
   }
 
-  slower = judge_periods(weeks, [], weather.no_allowance(), threshold)
-    .filter(it => it.verdict is not :steady)
+  slower = periods_of(weeks)
+    .map(period => change_over(period))
+    .filter(change => not change.is_steady(threshold, margin: 0.0))
   if slower.is_empty() { return none }
-  slower.map(it => Finding { verdict, rough_verdict: verdict, change: it.change })
-}
-
-// Of equal verdicts, that with the larger change wins.
-fn most_serious(found: [(Verdict, Change)]) -> (Verdict, Change) {
-  claim any it in found { it.0 == result.0 }
-  claim every it in found { Int(it.0) <= Int(result.0) }
-
-  var (verdict, change) = found[0]
-  for (other_verdict, other_change) in found {
-    is_larger = other_verdict is not :steady and other_change.growth() > change.growth()
-    if Int(other_verdict) > Int(verdict) or (other_verdict == verdict and is_larger) {
-      (verdict, change) = (other_verdict, other_change)
-    }
-  }
-
-  (verdict, change)
+  Judgement.in_any_wind(verdicts.most_serious(slower.map(change => Finding { verdict, change })))
 }
 
 fn is_enough(travels: [Travel]) -> Bool {
@@ -315,17 +258,14 @@ fn with_unmeasured(measured: [Week], travels: [Travel], allowance: Allowance) ->
 
 // `weeks` are the period's, with the allowance made. `travels` are the whole record's, as logged,
 // and have the readings that it needs.
-fn judge(weeks: [Week], travels: [Travel], allowance: Allowance, threshold: F64) -> Finding {
+fn judge(weeks: [Week], travels: [Travel], allowance: Allowance, threshold: F64) -> Judgement {
   change = change_over(weeks)
   of_period = starting_at(travels, weeks[0].start())
-  least_growth = threshold * change.before
   (first, last) = (weeks.first_items(compared_weeks), weeks.last_items(compared_weeks))
   margin = sure * allowance.uncertainty(weather_of(first), weather_of(last))
-  verdict: Verdict = if not change.is_slower_by(threshold) {
-    // The allowance may be so unsure that a change of twice the threshold would look like this.
-    could_hide_slowing = margin > least_growth and change.growth() + margin > 2.0 * least_growth
-    if could_hide_slowing { :unclear } else { :steady }
-  } else if change.growth() <= margin {
+  verdict: Verdict = if change.is_steady(threshold, margin) {
+    :steady
+  } else if not change.is_slower_by(threshold) or change.growth() <= margin {
     :unclear
   } else if not allowance.is_for_wind() {
     :no_wind
@@ -339,9 +279,12 @@ fn judge(weeks: [Week], travels: [Travel], allowance: Allowance, threshold: F64)
     :slowing
   }
 
-  needs_good_wind =
-    verdict is :slowing | :jumped and not outgrows_rough_wind(of_period, allowance, threshold)
-  Finding { verdict, rough_verdict: if needs_good_wind { :unclear } else { verdict }, change }
+  ordinary = Finding { verdict, change }
+  if verdict.is_naming() and not outgrows_rough_wind(of_period, allowance, threshold) {
+    Judgement { ordinary, rough: Finding { ..ordinary, verdict: :unclear } }
+  } else {
+    Judgement.in_any_wind(ordinary)
+  }
 }
 
 fn weather_of(weeks: [Week]) -> List<Weather> {

@@ -17,7 +17,7 @@ fn record(seed: u64, days: Int, wear: fn(F64) -> F64, season: fn(F64) -> F64) ->
   travels
 }
 
-fn verdict_of(travels: [Travel]) -> Verdict { assess(travels, 0.03).verdict }
+fn verdict_of(travels: [Travel]) -> Verdict { assess(travels, 0.03).verdict() }
 
 test "a sound part isn't named, whether the seasons get windier or calmer" {
   seed = u64(each(0..10))
@@ -27,8 +27,8 @@ test "a sound part isn't named, whether the seasons get windier or calmer" {
 
 test "wear is found and measured, even when calmer weather makes the times shorter" {
   trend = assess(record(u64(each(0..10)), 300, day => day / 60.0, day => 11.0 - day / 40.0), 0.03)
-  expect trend.verdict == :slowing
-  expect trend.change is some(change) and (change.growth() - 4.6).abs() < 1.0
+  expect trend.verdict() == :slowing
+  expect trend.judgement.ordinary.change is some(change) and (change.growth() - 4.6).abs() < 1.0
 }
 
 test "years of steady running don't hide a recent decline" {
@@ -48,8 +48,8 @@ test "a sudden change isn't called gradual, and a recent one isn't passed over" 
 
 test "the threshold decides how much slowing matters" {
   travels = record(1, 300, day => day / 250.0, _ => 5.0)
-  expect assess(travels, 0.03).verdict == :steady
-  expect assess(travels, 0.01).verdict == :slowing
+  expect assess(travels, 0.03).verdict() == :steady
+  expect assess(travels, 0.01).verdict() == :slowing
 }
 
 test "a verdict needs eight weeks, in three months" {
@@ -143,7 +143,7 @@ fn windier_year(wear: fn(Int) -> F64) -> Trend {
 }
 
 fn both_verdicts(trend: Trend) -> (Verdict, Verdict, Bool) {
-  (trend.verdict, trend.rough_verdict, trend.needs_good_wind())
+  (trend.verdict(), trend.judgement.rough.verdict, trend.judgement.needs_good_wind())
 }
 
 test "on rough readings, a change has to reach the threshold with twice the allowance" {
@@ -158,8 +158,8 @@ test "on rough readings, a change has to reach the threshold with twice the allo
 test "on rough readings, a recent decline can be named when the whole record isn't" {
   trend = windier_year(day => F64(max(day - 170, 0)) * 0.029)
   expect both_verdicts(trend) == (:slowing, :slowing, false)
-  expect trend.change is some(whole)
-    and trend.rough_change is some(recent)
+  expect trend.judgement.ordinary.change is some(whole)
+    and trend.judgement.rough.change is some(recent)
     and whole.before_time < recent.before_time
 }
 
@@ -177,7 +177,7 @@ fn with_season(take travels: List<Travel>, first: F64, last: F64) -> List<Travel
 }
 
 fn seasonal_verdict(travels: [Travel]) -> Verdict {
-  assess(travels, 0.03, has_thermometer: true).verdict
+  assess(travels, 0.03, has_thermometer: true).verdict()
 }
 
 test "cold doesn't pass for wear, nor does warming hide it, whatever the wind does" {
@@ -214,10 +214,10 @@ test "with no winds, temperature is still allowed for" {
 test "temperature is allowed for if half of the travels that have a wind have one too" {
   worn = without(:wind, with_season(record(1, 300, day => day / 30.0, _ => 5.0), 20.0, 0.0), 0, 100)
   half = assess(without(:temperature, worn, 0, 200), 0.03, has_thermometer: true)
-  expect (half.verdict, half.compared.size) == (:slowing, 200)
+  expect (half.verdict(), half.compared.size) == (:slowing, 200)
 
   fewer = assess(without(:temperature, worn, 0, 201), 0.03, has_thermometer: true)
-  expect (fewer.verdict, fewer.compared.size) == (:no_temperature, 400)
+  expect (fewer.verdict(), fewer.compared.size) == (:no_temperature, 400)
 }
 
 test "temperature is only allowed for if one of the last four weeks' travels has a reading" {
@@ -297,7 +297,7 @@ test "odd weather gives a verdict with real figures, and no sound part is named"
   })
 
   trend = assess(travels, 0.03, has_thermometer: true)
-  expect trend.verdict is not :slowing | :jumped
+  expect trend.verdict() is not :slowing | :jumped
   expect trend.compared.all(it => it.in_usual_weather().is_finite())
 }
 
@@ -327,10 +327,10 @@ test "a whole-second clock changes neither whether a short movement is named, no
     in_whole_seconds((age, wind) => when_new * (1.0 + wear * age + wind_share * (wind - 8.0))),
     0.03,
   )
-  expect (trend.verdict is :slowing) == (wear > 0.03) and trend.verdict is not :jumped
+  expect (trend.verdict() is :slowing) == (wear > 0.03) and trend.verdict() is not :jumped
 
   // The middle of the first four weeks is a fifteenth of the way through.
-  change = trend.change else panic("there are travels enough")
+  change = trend.judgement.ordinary.change else panic("there are travels enough")
   expect (change.before - when_new * (1.0 + wear / 15.0)).abs() < 0.1
   if change.after <= 30.0 {
     expect (change.after - when_new * (1.0 + wear * 14.0 / 15.0)).abs() < 0.1
@@ -348,8 +348,9 @@ test "with exact readings, a step at any whole m/s is allowed for, on top of win
   }
 
   trend = assess(travels, 0.03)
-  expect trend.verdict == (if wear > 0.0 { Verdict.slowing } else { :steady })
-  expect trend.change is some(change) and (change.growth() - 0.9 * wear).abs() < 1.0
+  expect trend.verdict() == (if wear > 0.0 { Verdict.slowing } else { :steady })
+  expect trend.judgement.ordinary.change is some(change)
+    and (change.growth() - 0.9 * wear).abs() < 1.0
 }
 
 test "missing readings never clear a part that the remaining ones would name" {
@@ -376,8 +377,9 @@ test "missing readings never clear a part that the remaining ones would name" {
   measured = travels.filter(it => it.wind is not none and it.temperature is not none)
   alone = assess(measured, 0.03, has_thermometer: true)
   trend = assess(travels, 0.03, has_thermometer: true)
-  if alone.verdict is :slowing | :jumped {
-    expect trend.verdict is not :too_few | :steady and trend.rough_verdict is not :too_few | :steady
+  if alone.verdict() is :slowing | :jumped {
+    expect trend.verdict() is not :too_few | :steady
+      and trend.judgement.rough.verdict is not :too_few | :steady
   }
 }
 
@@ -385,10 +387,10 @@ test "a part that its measured travels name has their figures, unless it's slowe
   (wear_a_day, is_slower_as_logged) = each((0.02, false), (0.06, true))
   worn = record(1, 300, day => wear_a_day * day, day => 11.0 - day / 40.0)
   trend = assess(without(:wind, worn, 200, 300), 0.03)
-  expect trend.verdict == :no_wind and trend.compared.size == worn.size
+  expect trend.verdict() == :no_wind and trend.compared.size == worn.size
 
   source = if is_slower_as_logged { without(:wind, worn, 0, 300) } else { worn[..400] }
-  expect trend.change == assess(source, 0.03).change
+  expect trend.judgement.ordinary.change == assess(source, 0.03).judgement.ordinary.change
 }
 
 // One travel a day from Thursday 1 January. The deck takes 70 s until Friday 1 May, and then wears
@@ -403,8 +405,8 @@ fn repaired_in_may(days: Int) -> List<Travel> {
 
 test "fast wear after a repair is named, once it has eight weeks in three months" {
   trend = assess(repaired_in_may(190), 0.03)
-  expect trend.verdict == :slowing
-  expect trend.change is some(change)
+  expect trend.verdict() == :slowing
+  expect trend.judgement.ordinary.change is some(change)
     and (100.0 * change.growth() / change.before).to_fixed(1) == "10.4"
   expect verdict_of(repaired_in_may(181)) is not :slowing | :jumped
 }
@@ -443,8 +445,9 @@ test "whenever a part was repaired, and whatever came before, its wear is judged
   })
 
   (trend, since) = (assess(travels, 0.03), assess(travels[4 * repair..], 0.03))
-  expect (trend.verdict, since.verdict) == (:slowing, :slowing)
-  expect (trend.change, trend.rough_change) == (since.change, since.rough_change)
+  expect (trend.verdict(), since.verdict()) == (:slowing, :slowing)
+  expect trend.judgement.ordinary.change == since.judgement.ordinary.change
+  expect trend.judgement.rough.change == since.judgement.rough.change
 }
 
 test "a repaired part that stays level isn't named, even if it's slower than when it was new" {
@@ -497,5 +500,5 @@ test "any times at all give a verdict" (levels: List<(u8, u8)>) {
   }
 
   trend = assess(travels, 0.03)
-  expect (trend.change is none) == (trend.verdict is :too_few)
+  expect (trend.judgement.ordinary.change is none) == (trend.verdict() is :too_few)
 }
