@@ -28,20 +28,31 @@ const reading_scatter = 0.75
 const most_steps = 2
 const least_beside_step = 5
 
-// By how many standard deviations a step has to stand out, before and after it's fitted. Wind's can
-// be so large that it's most of the scatter until then, which hides it in a short record. But times
-// also scatter more in strong winds, so chance makes larger steps there.
-table sure_of_step(measure: Measure) -> (F64, F64) {
-  :wind        => (3.0, 8.0)
-  :temperature => (4.0, 0.0)
+// By how many standard deviations a step has to stand out before it's fitted. Wind's can be so
+// large that it's most of the scatter until then, which hides it in a short record.
+table sure_to_try(measure: Measure) -> F64 {
+  :wind        => 3.0
+  :temperature => 4.0
 }
 
-// The terms of the fit are the drift, then the wind and the temperature, each with its square, and
-// then the steps.
-const first_temperature_term = 3
-const first_step_term = 5
-const term_count = first_step_term + 2 * most_steps
-type Terms = [F64; term_count]
+// And by how many once it's fitted, if it's tested again. Times scatter more in strong winds, so
+// chance makes larger steps there.
+table sure_to_keep(measure: Measure) -> F64? {
+  :wind        => 8.0
+  :temperature => none
+}
+
+// The terms of a fit are the drift, the wind's curve, the temperature's curve, and then the steps.
+// It stops after the last that it needs, since a long record is fitted faster without those that
+// are zero.
+const drift_size = 1
+const curve_size = 2
+const size_with_wind = drift_size + curve_size
+const size_with_temperature = size_with_wind + curve_size
+const size_with_steps = size_with_temperature + 2 * most_steps
+type Terms = [F64; size_with_steps]
+
+fn term_of_step(index: Int) -> Int { size_with_temperature + index }
 
 // In metres a second and degrees Celsius.
 pub data Weather { wind: F64? = none, temperature: F64? = none }
@@ -61,7 +72,7 @@ pub type Allowance {
   scatter: F64,                  // the standard deviation of what the fit leaves unexplained
 }
 
-// It has only the first n terms, since a long record is fitted faster without those that are zero.
+// A sample, as the first n terms of a fit see it.
 data Row<n> { terms: [F64; n], seconds: F64, weather: Weather, weight: F64 = 1.0 }
 
 // The nearest of the sorted readings, if it's near enough.
@@ -95,13 +106,22 @@ pub fn follows_calendar(readings: [Reading]) -> Bool {
 }
 
 fn terms_of(days: F64, weather: Weather, usual: Weather, steps: [Step]) -> Terms {
-  (windier, warmer) =
-    (excess(weather.wind, usual.wind), excess(weather.temperature, usual.temperature))
-  var terms = [days / 30.0, windier, windier * windier, warmer, warmer * warmer, 0.0, 0.0, 0.0, 0.0]
+  [wind, wind_squared] = curve(weather.wind, usual.wind)
+  [temperature, temperature_squared] = curve(weather.temperature, usual.temperature)
+  smooth: [F64; size_with_temperature] = [
+    days / 30.0,
+    wind,
+    wind_squared,
+    temperature,
+    temperature_squared,
+  ]
+
+  var terms = [0.0; size_with_steps]
+  for index, term in smooth { terms[index] = term }
   for index, step in steps {
     reading = weather.reading(step.measure) else continue
     usual_reading = usual.reading(step.measure) else continue
-    terms[first_step_term + index] = step.share(reading) - step.share(usual_reading)
+    terms[term_of_step(index)] = step.share(reading) - step.share(usual_reading)
   }
 
   terms
@@ -125,14 +145,19 @@ fn Step.share(self, reading: F64) -> F64 {
   if @applies(reading) { 1.0 } else { 0.0 }
 }
 
-// Nothing is allowed for a reading that's missing, or that has no usual value.
-fn excess(reading: F64?, usual: F64?) -> F64 {
-  (some(value), some(median)) = (reading, usual) else return 0.0
-  (value - median) / 10.0
+// How far the reading is above the usual one, and the square of that. Nothing is allowed for a
+// reading that's missing, or that has no usual value.
+fn curve(reading: F64?, usual: F64?) -> [F64; curve_size] {
+  (some(value), some(median)) = (reading, usual) else return [0.0, 0.0]
+  excess = (value - median) / 10.0
+  [excess, excess * excess]
 }
 
-// How many of the terms before the steps are in use.
-fn Weather.term_count(self) -> Int { 1 + 2 * [@wind, @temperature].count(it => it is not none) }
+// How many of a fit's terms can be other than zero.
+fn used_term_count(usual: Weather, steps: [Step]) -> Int {
+  curve_count = Measure.all.count(measure => usual.reading(measure) is not none)
+  drift_size + curve_size * curve_count + steps.size
+}
 
 pub fn no_allowance() -> Allowance {
   Allowance { usual: Weather {}, steps: [], effects: [], information: [], scatter: 0.0 }
@@ -150,17 +175,15 @@ pub fn learn(samples: [Sample], usual: Weather) -> Allowance {
   if usual.wind is none and usual.temperature is none { return no_allowance() }
 
   var (allowance, to_try) = if usual.temperature is none {
-    fit_robustly<first_temperature_term>(samples, usual, [])
+    fit_robustly<size_with_wind>(samples, usual, [])
   } else {
-    fit_robustly<first_step_term>(samples, usual, [])
+    fit_robustly<size_with_temperature>(samples, usual, [])
   }
 
   while to_try.pop() is some(step) {
     steps = copy allowance.steps + [step]
-    (stepped, more) = fit_robustly<term_count>(samples, usual, steps)
-    if stepped.sureness(first_step_term + allowance.steps.size) >= sure_of_step(step.measure).1 {
-      (allowance, to_try) = (stepped, more)
-    }
+    (stepped, more) = fit_robustly<size_with_steps>(samples, usual, steps)
+    if stepped.is_sure_of_step(allowance.steps.size) { (allowance, to_try) = (stepped, more) }
   }
 
   allowance
@@ -209,7 +232,7 @@ fn missing_step<n>(months: [List<Row<n>>], allowance: Allowance, measure: Measur
 
   readings = months.flat_map(month => month.filter_map(row => row.weather.reading(measure)))
   (lowest, highest) = (try readings.min(), try readings.max())
-  var best: Step? = none, best_gain = (sure_of_step(measure).0 * allowance.scatter).powi(2)
+  var best: Step? = none, best_gain = (sure_to_try(measure) * allowance.scatter).powi(2)
   var step = Step { measure, at: lowest.floor() }
   while step.at <= highest {
     count = readings.count(reading => step.applies(reading))
@@ -268,7 +291,7 @@ fn fit<n>(
   }
 
   effects = numbers.solve(information, right)
-  scatter = scatter_of(months, effects, usual.term_count() + steps.size, rounding)
+  scatter = scatter_of(months, effects, used_term_count(usual, steps), rounding)
   Allowance { usual, steps, effects, information, scatter: max(scatter, least_scatter) }
 }
 
@@ -310,6 +333,11 @@ pub fn Allowance.extra_seconds(self, weather: Weather) -> F64 {
 pub fn Allowance.uncertainty(self, before: [Weather], after: [Weather]) -> F64 {
   change = List.filled_by(@effects.size, term => @mean_term(after, term) - @mean_term(before, term))
   @standard_error(change)
+}
+
+fn Allowance.is_sure_of_step(self, index: Size) -> Bool {
+  least = sure_to_keep(@steps[index].measure) else return true
+  @sureness(term_of_step(index)) >= least
 }
 
 // By how many standard errors this term's effect differs from none.
