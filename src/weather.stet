@@ -75,6 +75,16 @@ pub type Allowance {
 // A sample, as the first n terms of a fit see it.
 data Row<n> { terms: [F64; n], seconds: F64, weather: Weather, weight: F64 = 1.0 }
 
+// What the clock lets a fit expect. The scatter is never taken to be under `least_scatter`, and a
+// miss of up to `rounding` may be nothing but the clock's.
+data Precision { least_scatter: F64, rounding: F64 }
+
+// An allowance, and the steps that it seems to lack, with the likeliest last.
+data Attempt { allowance: Allowance, missing: List<Candidate> }
+
+// `gain` is how much the step would explain.
+data Candidate { step: Step, gain: F64 }
+
 // The nearest of the sorted readings, if it's near enough.
 pub fn value_at(readings: [Reading], time: Instant) -> F64? {
   claim if result is some(value) {
@@ -174,59 +184,76 @@ pub fn learn(samples: [Sample], usual: Weather) -> Allowance {
 
   if usual.wind is none and usual.temperature is none { return no_allowance() }
 
-  var (allowance, to_try) = if usual.temperature is none {
-    fit_robustly<size_with_wind>(samples, usual, [])
+  months = samples.chunks_by(sample => spans.month_of(sample.time))
+  precision = precision_of(samples, months)
+  var best = if usual.temperature is none {
+    attempt<size_with_wind>(months, usual, [], precision)
   } else {
-    fit_robustly<size_with_temperature>(samples, usual, [])
+    attempt<size_with_temperature>(months, usual, [], precision)
   }
 
-  while to_try.pop() is some(step) {
-    steps = copy allowance.steps + [step]
-    (stepped, more) = fit_robustly<size_with_steps>(samples, usual, steps)
-    if stepped.is_sure_of_step(allowance.steps.size) { (allowance, to_try) = (stepped, more) }
+  while best.missing.pop() is some(candidate) {
+    steps = copy best.allowance.steps + [candidate.step]
+    stepped = attempt<size_with_steps>(months, usual, steps, precision)
+    if stepped.allowance.is_sure_of_step(steps.size - 1) { best = stepped }
   }
 
-  allowance
+  best.allowance
 }
 
-// Also returns the steps that the fit seems to lack, with the likeliest last.
-fn fit_robustly<n>(samples: [Sample], usual: Weather, steps: [Step]) -> (Allowance, List<Step>) {
-  by_month = samples.chunks_by(sample => spans.month_of(sample.time))
-  var months = by_month.map(month => {
-    month.map(sample => {
-      terms = terms_of(spans.days_between(month[0].time, sample.time), sample.weather, usual, steps)
-      var row = Row<n> { terms: [0.0; n], seconds: sample.seconds, weather: sample.weather }
-
-      for term in 0..n { row.terms[term] = terms[term] }
-      row
-    })
-  })
-
+// `months` has the same samples, by month.
+fn precision_of(samples: [Sample], months: [[Sample]]) -> Precision {
   // No machine repeats itself exactly, even if a coarse clock makes it look that way.
   least_scatter = max(0.002 * numbers.middle_mean(samples.map(sample => sample.seconds)), 0.001)
 
-  // A miss that's only the clock's rounding keeps its full weight, or a small effect wouldn't show.
-  coarse = by_month.filter(month => clock.is_coarse(month.map(sample => sample.seconds)))
+  coarse = months.filter(month => clock.is_coarse(month.map(sample => sample.seconds)))
   is_mostly_coarse = 2 * coarse.sum(month => month.size) >= samples.size
-  rounding = if is_mostly_coarse { clock.rounding_reach } else { 0.0 }
-  var allowance = fit(edit months, usual, steps, least_scatter, rounding)
+  Precision { least_scatter, rounding: if is_mostly_coarse { clock.rounding_reach } else { 0.0 } }
+}
+
+fn attempt<n>(months: [[Sample]], usual: Weather, steps: [Step], precision: Precision) -> Attempt {
+  var rows = months.map(month => rows_of<n>(month, usual, steps))
+  allowance = fit_robustly(edit rows, usual, steps, precision)
+  missing = Measure.all.filter_map(measure => missing_step(rows, allowance, measure))
+  Attempt { allowance, missing: missing.sorted_by(candidate => candidate.gain) }
+}
+
+fn rows_of<n>(month: [Sample], usual: Weather, steps: [Step]) -> List<Row<n>> {
+  month.map(sample => {
+    terms = terms_of(spans.days_between(month[0].time, sample.time), sample.weather, usual, steps)
+    var row = Row<n> { terms: [0.0; n], seconds: sample.seconds, weather: sample.weather }
+
+    for term in 0..n { row.terms[term] = terms[term] }
+    row
+  })
+}
+
+// Leaves the rows centred and weighted as the last fit had them.
+fn fit_robustly<n>(
+  edit months: [List<Row<n>>],
+  usual: Weather,
+  steps: [Step],
+  precision: Precision,
+) -> Allowance {
+  var allowance = fit(edit months, usual, steps, precision)
   for _ in 0..refits {
-    limit = max(full_weight_limit * allowance.scatter, rounding)
+    // A miss that's only the clock's rounding keeps its full weight, or a small effect wouldn't
+    // show.
+    limit = max(full_weight_limit * allowance.scatter, precision.rounding)
     for edit month in months {
       for edit row in month {
         row.weight = limit / max(miss(row, allowance.effects), limit)
       }
     }
 
-    allowance = fit(edit months, usual, steps, least_scatter, rounding)
+    allowance = fit(edit months, usual, steps, precision)
   }
 
-  missing = Measure.all.filter_map(measure => missing_step(months, allowance, measure))
-  (allowance, missing.sorted_by(((_, gain)) => gain).map(((step, _)) => step))
+  allowance
 }
 
-// The step at a whole m/s or degree that would explain the most, if it stands out, and its gain.
-fn missing_step<n>(months: [List<Row<n>>], allowance: Allowance, measure: Measure) -> (Step, F64)? {
+// The step at a whole m/s or degree that would explain the most, if it stands out.
+fn missing_step<n>(months: [List<Row<n>>], allowance: Allowance, measure: Measure) -> Candidate? {
   if allowance.usual.reading(measure) is none { return none }
   if allowance.steps.count(step => step.measure == measure) == most_steps { return none }
 
@@ -244,7 +271,7 @@ fn missing_step<n>(months: [List<Row<n>>], allowance: Allowance, measure: Measur
     step.at += 1.0
   }
 
-  (try best, best_gain)
+  Candidate { step: try best, gain: best_gain }
 }
 
 // How much this step would take off the fit's weighted sum of squared misses.
@@ -274,8 +301,7 @@ fn fit<n>(
   edit months: [List<Row<n>>],
   usual: Weather,
   steps: [Step],
-  least_scatter: F64,
-  rounding: F64,
+  precision: Precision,
 ) -> Allowance {
   var information = List.filled(n, List.filled(n, 0.0))
   var right = List.filled(n, 0.0)
@@ -291,8 +317,8 @@ fn fit<n>(
   }
 
   effects = numbers.solve(information, right)
-  scatter = scatter_of(months, effects, used_term_count(usual, steps), rounding)
-  Allowance { usual, steps, effects, information, scatter: max(scatter, least_scatter) }
+  scatter = scatter_of(months, effects, used_term_count(usual, steps), precision.rounding)
+  Allowance { usual, steps, effects, information, scatter: max(scatter, precision.least_scatter) }
 }
 
 // Makes each row relative to the month's weighted mean.
