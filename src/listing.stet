@@ -2,8 +2,8 @@
 import ./anatomy
 import ./bridges { Bridge }
 import ./closures { Closure, Fault }
-import ./kinds
 import ./spans { Span }
+import ./time_columns
 import ./wording
 
 const chart_width = 40
@@ -13,18 +13,14 @@ pub fn closure_table(bridge: Bridge, closures: [Closure], by_kind: Bool = false)
   title = wording.line("{bridge.name}: {closures.size.with_noun("closure", "closures")}")
   if closures.is_empty() { return title }
 
-  headings = wording.time_headings(by_kind)
+  headings = time_columns.headings(by_kind)
   var rows: List<List<Text>> = [["began (UTC)"] + headings + ["lifts"]]
-  for closure in closures {
+  for at, closure in closures {
     began = wording.date_time(closure.began())
     if closure.faults.first_where(fault => fault.casts_doubt) is some(fault) {
       rows.push([began] + List.filled(headings.size, "?") + ["in doubt: {fault.text}"])
     } else {
-      var times = wording.breakdown_cells(anatomy.break_down(closure))
-      if by_kind {
-        times = wording.with_kinds(times, [kinds.shares(bridge, closure)])
-      }
-
+      times = time_columns.cells(bridge, closures[at..=at], by_kind)
       rows.push([began] + times + [lifts_text(bridge, closure)])
     }
   }
@@ -69,9 +65,7 @@ fn closure_chart(bridge: Bridge, closure: Closure) -> Text {
 }
 
 fn summary(closure: Closure) -> Text {
-  if closure.is_in_doubt() { return "in doubt" }
-  times = wording.breakdown_cells(anatomy.break_down(closure))
-  "closed {times[0]} = machinery {times[1]} + operator {times[2]} + boat {times[3]}"
+  if closure.is_in_doubt() { "in doubt" } else { time_columns.as_sum(anatomy.break_down(closure)) }
 }
 
 // Marks each column that the span reaches into, and always at least one. A lock that's still moving

@@ -1,12 +1,12 @@
 // The text of the `report` command.
 import time
-import ./anatomy { Breakdown }
+import ./anatomy
 import ./bridges { Bridge }
 import ./closures { Closure, History }
 import ./comparison { Comparison }
-import ./kinds
 import ./numbers
 import ./spans
+import ./time_columns
 import ./travels { typical_seconds }
 import ./trends
 import ./verdicts { Change, Verdict }
@@ -141,7 +141,7 @@ fn overview(study: Study, sound: [Closure]) -> Text {
 fn closure_months(bridge: Bridge, closures: [Closure], by_kind: Bool) -> Text {
   proved require every closure in closures { not closure.is_in_doubt() }
 
-  headings = wording.time_headings(by_kind)
+  headings = time_columns.headings(by_kind)
   var rows: List<List<Text>> = [["month", "closures"] + headings]
   for month in closures.chunks_by(closure => spans.month_of(closure.began())) {
     rows.push(average_row("{spans.month_of(month[0].began())}", bridge, month, by_kind))
@@ -154,19 +154,7 @@ fn closure_months(bridge: Bridge, closures: [Closure], by_kind: Bool) -> Text {
 fn average_row(take title: Text, bridge: Bridge, closures: [Closure], by_kind: Bool) -> List<Text> {
   proved require every closure in closures { not closure.is_in_doubt() }
 
-  times = closures.map(closure => anatomy.break_down(closure))
-  average = Breakdown {
-    machinery_ms: times.sum(it => it.machinery_ms) / times.size,
-    operator_ms: times.sum(it => it.operator_ms) / times.size,
-    boat_ms: times.sum(it => it.boat_ms) / times.size,
-  }
-
-  var cells = wording.breakdown_cells(average)
-  if by_kind {
-    cells = wording.with_kinds(cells, closures.map(it => kinds.shares(bridge, it)))
-  }
-
-  [title, closures.size.with_commas()] + cells
+  [title, closures.size.with_commas()] + time_columns.cells(bridge, closures, by_kind)
 }
 
 fn movement_table(study: Study) -> Text {
