@@ -157,30 +157,42 @@ fn average_row(take title: Text, bridge: Bridge, closures: [Closure], by_kind: B
   [title, closures.size.with_commas()] + time_columns.cells(bridge, closures, by_kind)
 }
 
+// The columns of the table of movements, in order.
+table Column  | heading: Str       | alignment: Str {
+  movement    | ""                 | "l"
+  full        | "full"             | "r"
+  interrupted | "interrupted"      | "r"
+  held        | "held the road"    | "r"
+  wind        | "strong wind adds" | "r"
+  cold        | "cold adds"        | "r"
+  verdict     | "verdict"          | "l"
+}
+
+fn Column.cell(self, bridge: Bridge, compared: Comparison) -> Text {
+  match self {
+    :movement => bridge.label(compared.action)
+    :full => compared.full_count.with_commas()
+    :interrupted => compared.interrupted_count.with_commas()
+    :held => held_text(compared)
+    :wind => wind_text(compared)
+    :cold => cold_text(compared)
+    :verdict => compared.trend.verdict_text()
+  }
+}
+
 fn movement_table(study: Study) -> Text {
-  var rows: List<List<Text>> = [
-    ["", "full", "interrupted", "held the road", "strong wind adds", "cold adds", "verdict"],
-  ]
+  columns = Column.all.filter(column => column is not :cold or study.has_thermometer)
+  var rows: List<List<Text>> = [columns.map(column => "{column.heading}")]
   for compared in study.comparisons {
-    rows.push([
-      study.bridge.label(compared.action),
-      compared.full_count.with_commas(),
-      compared.interrupted_count.with_commas(),
-      if compared.full_count == 0 {
-        "-"
-      } else {
-        "{100 * compared.held_count / compared.full_count}%"
-      },
-      wind_text(compared),
-      cold_text(compared),
-      compared.trend.verdict_text(),
-    ])
+    rows.push(columns.map(column => column.cell(study.bridge, compared)))
   }
 
-  if study.has_thermometer { return wording.indented_table(rows, "lrrrrrl") }
+  wording.indented_table(rows, columns.map(column => column.alignment).join(""))
+}
 
-  cold_column = 5
-  wording.indented_table(rows.map(row => row[..cold_column] + row[cold_column + 1..]), "lrrrrl")
+fn held_text(compared: Comparison) -> Text {
+  if compared.full_count == 0 { return "-" }
+  "{100 * compared.held_count / compared.full_count}%"
 }
 
 fn wind_text(compared: Comparison) -> Text {
