@@ -25,9 +25,9 @@ it's under "Slowing down" or "To watch".
 11. A silence between movements never splits a closure, and a closure with one that's too long never
     enters the figures.
 
-The rates in rules 5 and 6 take travels enough, good readings with no false ones, and a temperature
-that varies from day to day. With rough wind readings, rule 5 needs `--rough-wind`, and a worn part
-that windier weather could explain is then only listed.
+RATES.md has the rates for rules 5 and 6. They take travels enough, good readings with no false ones,
+and a temperature that varies from day to day. With rough wind readings, rule 5 needs
+`--rough-wind`, and a worn part that windier weather could explain is then only under "To watch".
 
 ## Other rules
 - A row that can't be read, or names an unknown bridge, part or event, stops the run. So does a wind

@@ -64,7 +64,7 @@ fn Trial.rates(self) -> Rates {
   })
 }
 
-// README.md quotes the limits of this test and the next.
+// RATES.md quotes the limits of this test and the next.
 test "a sound part is called slowing in under 1% of records, however wind acts on it" {
   set_time_limit(120s)
   (seconds, law) = each((8.0, Law.no_effect), (60.0, :square), (60.0, :cube), (60.0, :step(10.0)))
@@ -99,7 +99,7 @@ test "a worn part is called slowing if it has travels enough, and is nearly alwa
 }
 
 // A 60 s deck that takes 20 s longer above a moderate wind. The last columns are in percent, and
-// README.md quotes them.
+// RATES.md quotes them.
 table Motor | above: F64 | per_week: Int | sound_named: F64 | worn_missed: F64 | not_listed: F64 {
   busy_4    | 4.0        | 14            | 0.0              | 0.0              | 0.0
   quiet_4   | 4.0        | 2             | 0.6              | 13.0             | 7.0
@@ -112,7 +112,7 @@ table Motor | above: F64 | per_week: Int | sound_named: F64 | worn_missed: F64 |
   rare_7    | 7.0        | 1             | 0.0              | 60.0             | 1.0
 }
 
-test "with a step in a moderate wind, the verdicts are wrong no more often than README.md says" {
+test "with a step in a moderate wind, the verdicts are wrong no more often than RATES.md says" {
   set_time_limit(120s)
   motor = each(Motor.all)
   deck = worn_deck(:step(motor.above), motor.per_week)
@@ -123,7 +123,7 @@ test "with a step in a moderate wind, the verdicts are wrong no more often than 
   expect worn.unlisted <= motor.not_listed
 }
 
-// README.md quotes the limits of these three tests too.
+// RATES.md quotes the limits of these three tests too.
 test "a repaired part that stays level is named in under 1% of records" {
   set_time_limit(120s)
   (seconds, law) = each((8.0, Law.no_effect), (60.0, :square), (60.0, :step(10.0)))
@@ -156,7 +156,7 @@ test "one jam doesn't get a part named, whenever it comes and however few the tr
 }
 
 // A 60 s deck, to which wind adds its square. The last columns are in percent of 200 records, and
-// README.md quotes them.
+// RATES.md quotes them.
 table Station | season: Season | per_week: Int | reading_error: F64 | sound_named: F64
     | worn_only_listed: F64 {
   near          | :windier | 14 | 0.5 | 0.0  | 100.0

@@ -65,7 +65,7 @@ fn Trial.rates(self, wear: F64) -> Rates {
 
 // The last columns have three rates, in percent: how often a sound deck is called slowing or
 // suddenly slower, how often one that wears by 6% isn't called slowing, and how often that one
-// isn't even listed. README.md quotes them.
+// isn't even listed. RATES.md quotes them.
 table Case | effect: Effect | per_week: Int | reading_error: F64 | autumn: [Int; 3]
     | spring: [Int; 3] {
   straight_good   | :straight | 14 | 0.5 | [0, 0, 0]  | [0, 1, 1]
@@ -95,13 +95,13 @@ fn Case.check(self, season: Season, most: [Int; 3]) {
   expect worn.unlisted <= F64(worn_unlisted)
 }
 
-test "in autumn, the verdicts are wrong no more often than README.md says" {
+test "in autumn, the verdicts are wrong no more often than RATES.md says" {
   set_time_limit(300s)
   case = each(Case.all)
   case.check(:autumn, case.autumn)
 }
 
-test "in spring, the verdicts are wrong no more often than README.md says" {
+test "in spring, the verdicts are wrong no more often than RATES.md says" {
   set_time_limit(300s)
   case = each(Case.all)
   case.check(:spring, case.spring)
