@@ -7,6 +7,11 @@ harbour=$examples/harbour.txt
 "$PROGRAM" closures "$harbour" "$examples/morning.csv" | grep -q 'harbour: 3 closures'
 "$PROGRAM" --help | grep -q usage
 
+# README.md's first example prints what it shows.
+python3 "$examples/make_log.py" > half-year.csv
+"$PROGRAM" report "$harbour" half-year.csv | sed '/^$/,$d; s/^/    /' > report
+grep -A2 '^    Slowing down$' "$examples/../README.md" | diff - report
+
 # Five years of a busy bridge, in about a million rows. Just the two worn movements are named.
 python3 "$examples/make_log.py" 1826 24 > years.csv
 "$PROGRAM" check "$harbour" years.csv
