@@ -77,6 +77,15 @@ fn judge_period(
   allowance: Allowance,
   threshold: F64,
 ) -> Judgement {
+  spec found = result.ordinary.verdict
+  claim if found is :slowing | :jumped {
+    allowance.is_for_wind() and (result.rough.verdict == found or result.rough.verdict is :unclear)
+  } else {
+    result.rough.verdict == found
+  }
+
+  claim found is not :no_temperature and not (allowance.is_for_wind() and found is :no_wind)
+
   change = change_over(weeks)
   of_period = starting_at(travels, weeks[0].start())
   (first, last) = (weeks.first_items(compared_weeks), weeks.last_items(compared_weeks))
