@@ -212,6 +212,8 @@ fn precision_of(samples: [Sample], months: [[Sample]]) -> Precision {
 }
 
 fn attempt<n>(months: [[Sample]], usual: Weather, steps: [Step], precision: Precision) -> Attempt {
+  claim identical(result.allowance.usual, usual)
+
   var rows = months.map(month => rows_of<n>(month, usual, steps))
   allowance = fit_robustly(edit rows, usual, steps, precision)
   missing = Measure.all.filter_map(measure => missing_step(rows, allowance, measure))
